@@ -1,0 +1,13 @@
+# Notes
+
+## Open questions
+- **Who selects the objects to cut?** SPEC.md says "selected objects". Here the program selects them, from those in a cycle. An artist can't mark an object as one to keep whole.
+- **What if two boxes share space?** Neither is then the nearer one, and no cut would help, so the scene is refused. Boxes may touch.
+- **Where can a character walk?** SPEC.md doesn't say. Here it's a box that stands at whole-number positions, on the ground or on top of an object. Positions partway through a step aren't tried, and a place counts even if no path leads to it.
+
+## Rules that must always hold
+1. Wherever two pieces overlap on screen, the nearer one is drawn later.
+2. The pieces of a split object fill its original box exactly.
+3. Objects that take part in no cycle are never split.
+4. A place is listed exactly when no drawing order would look right with the character standing there, and the cuts listed with it put that right.
+5. A scene that can't be drawn is refused, with the line at fault. It never gets an order that's wrong.
