@@ -1,0 +1,157 @@
+// Boxes on the grid, and which of them hide which.
+//
+// x and y run along the ground, and z is up. The viewer looks from where all three are large, so a
+// line of sight comes nearer by adding the same amount to x, y and z.
+
+pub type Axis = x | y | z
+
+// From `low` up to `high`. As a set of whole numbers, it has `low` and not `high`.
+pub data Span { low: Int, high: Int } where low < high
+
+pub fn Span.size(self) -> Int { @high - @low }
+
+// Spans that only touch don't overlap.
+pub fn Span.overlaps(self, other: Span) -> Bool { @low < other.high and other.low < @high }
+
+// Whether `at` is inside the span, and not at either end.
+pub fn Span.straddles(self, at: Int) -> Bool { @low < at < @high }
+
+// The values that a - b takes, for a in this span and b in the other.
+fn Span.minus(self, other: Span) -> Span {
+  Span { low: @low - other.high, high: @high - other.low }
+}
+
+pub data Cuboid { x: Span, y: Span, z: Span }
+
+pub fn Cuboid.new(x: Int, y: Int, z: Int, width: Int, depth: Int, height: Int) -> Cuboid {
+  require width > 0, depth > 0, height > 0
+
+  Cuboid {
+    x: Span { low: x, high: x + width },
+    y: Span { low: y, high: y + depth },
+    z: Span { low: z, high: z + height },
+  }
+}
+
+pub fn Cuboid.along(self, axis: Axis) -> Span {
+  match axis {
+    :x => @x
+    :y => @y
+    :z => @z
+  }
+}
+
+// A box's six-sided outline on screen. The differences x - y, x - z and y - z don't change along a
+// line of sight, and the range of each lies between one pair of the hexagon's parallel sides.
+pub data Outline { xy: Span, xz: Span, yz: Span }
+
+pub fn Cuboid.outline(self) -> Outline {
+  Outline { xy: @x.minus(@y), xz: @x.minus(@z), yz: @y.minus(@z) }
+}
+
+pub fn Outline.overlaps(self, other: Outline) -> Bool {
+  @xy.overlaps(other.xy) and @xz.overlaps(other.xz) and @yz.overlaps(other.yz)
+}
+
+// Whether some of this box is in front of some of the other, on screen. Two boxes that share space
+// each hide the other.
+pub fn Cuboid.hides(self, other: Cuboid) -> Bool {
+  claim result == covers(self, other)
+
+  other.x.low < @x.high
+    and other.y.low < @y.high
+    and other.z.low < @z.high
+    and @outline().overlaps(other.outline())
+}
+
+pub fn Cuboid.shares_space_with(self, other: Cuboid) -> Bool {
+  claim result == (covers(self, other) and covers(other, self))
+
+  @x.overlaps(other.x) and @y.overlaps(other.y) and @z.overlaps(other.z)
+}
+
+// The grid plane where the coordinate on `axis` is `at`.
+pub data Plane { axis: Axis, at: Int }
+
+pub fn Cuboid.straddles(self, plane: Plane) -> Bool { @along(plane.axis).straddles(plane.at) }
+
+// Returns the part that's beyond the plane, and then the part on the viewer's side of it.
+pub fn Cuboid.split(self, plane: Plane) -> (Cuboid, Cuboid) {
+  require @straddles(plane)
+  claim every cell: Point {
+    Int(has_cell(result.0, cell)) + Int(has_cell(result.1, cell)) == Int(has_cell(self, cell))
+  }
+
+  claim not covers(result.0, result.1)
+
+  whole = @along(plane.axis)
+  far = Span { low: whole.low, high: plane.at }
+  near = Span { low: plane.at, high: whole.high }
+  match plane.axis {
+    :x => (Cuboid { ..self, x: far }, Cuboid { ..self, x: near })
+    :y => (Cuboid { ..self, y: far }, Cuboid { ..self, y: near })
+    :z => (Cuboid { ..self, z: far }, Cuboid { ..self, z: near })
+  }
+}
+
+pub spec data Point { x: Int, y: Int, z: Int }
+
+// Whether the box has the unit cube whose lowest corner is `cell`.
+pub spec fn has_cell(box: Cuboid, cell: Point) -> Bool {
+  box.x.low <= cell.x < box.x.high
+    and box.y.low <= cell.y < box.y.high
+    and box.z.low <= cell.z < box.z.high
+}
+
+// Moving `far` toward the viewer by some distance makes it run into `near`: it has reached it on
+// every axis before it has passed it on any. The two lemmas below tie this to lines of sight.
+pub spec fn covers(near: Cuboid, far: Cuboid) -> Bool {
+  reached = max(near.x.low - far.x.high, max(near.y.low - far.y.high, near.z.low - far.z.high))
+  passed = min(near.x.high - far.x.low, min(near.y.high - far.y.low, near.z.high - far.z.low))
+  max(reached, 0) < passed
+}
+
+// Whether a point is strictly inside the box, if it's measured in units of 1 / `scale`.
+spec fn is_inside(box: Cuboid, point: Point, scale: Int) -> Bool {
+  box.x.low * scale < point.x < box.x.high * scale
+    and box.y.low * scale < point.y < box.y.high * scale
+    and box.z.low * scale < point.z < box.z.high * scale
+}
+
+// Two points on one line of sight, of which the second is `distance` nearer on every axis.
+spec data SightLine { from: Point, distance: Int, scale: Int }
+
+spec fn is_blocked(line: SightLine, near: Cuboid, far: Cuboid) -> Bool {
+  to = Point {
+    x: line.from.x + line.distance,
+    y: line.from.y + line.distance,
+    z: line.from.z + line.distance,
+  }
+
+  line.scale > 0
+    and line.distance > 0
+    and is_inside(far, line.from, line.scale)
+    and is_inside(near, to, line.scale)
+}
+
+// No overlap is missed, however small.
+proof fn blocking_is_covering(line: SightLine, near: Cuboid, far: Cuboid) {
+  require is_blocked(line, near, far)
+  claim covers(near, far)
+}
+
+// No overlap is made up.
+proof fn covering_is_blocking(near: Cuboid, far: Cuboid) {
+  require covers(near, far)
+  claim any line: SightLine { is_blocked(line, near, far) }
+
+  passed = min(near.x.high - far.x.low, min(near.y.high - far.y.low, near.z.high - far.z.low))
+  distance = 4 * passed - 2
+  from = Point {
+    x: max(4 * far.x.low, 4 * near.x.low - distance) + 1,
+    y: max(4 * far.y.low, 4 * near.y.low - distance) + 1,
+    z: max(4 * far.z.low, 4 * near.z.low - distance) + 1,
+  }
+
+  prove is_blocked(SightLine { from, distance, scale: 4 }, near, far)
+}
