@@ -16,6 +16,11 @@ pub fn Span.overlaps(self, other: Span) -> Bool { @low < other.high and other.lo
 // Whether `at` is inside the span, and not at either end.
 pub fn Span.straddles(self, at: Int) -> Bool { @low < at < @high }
 
+// The smallest span that includes both.
+pub fn Span.join(self, other: Span) -> Span {
+  Span { low: min(@low, other.low), high: max(@high, other.high) }
+}
+
 // The values that a - b takes, for a in this span and b in the other.
 fn Span.minus(self, other: Span) -> Span {
   Span { low: @low - other.high, high: @high - other.low }
@@ -51,6 +56,10 @@ pub fn Cuboid.outline(self) -> Outline {
 
 pub fn Outline.overlaps(self, other: Outline) -> Bool {
   @xy.overlaps(other.xy) and @xz.overlaps(other.xz) and @yz.overlaps(other.yz)
+}
+
+pub fn Outline.join(self, other: Outline) -> Outline {
+  Outline { xy: @xy.join(other.xy), xz: @xz.join(other.xz), yz: @yz.join(other.yz) }
 }
 
 // Whether some of this box is in front of some of the other, on screen. Two boxes that share space
@@ -111,6 +120,12 @@ pub spec fn covers(near: Cuboid, far: Cuboid) -> Bool {
   max(reached, 0) < passed
 }
 
+pub spec fn is_back_to_front(boxes: [Cuboid]) -> Bool {
+  every earlier in 0..boxes.size {
+    every later in earlier + 1..boxes.size { not covers(boxes[earlier], boxes[later]) }
+  }
+}
+
 // Whether a point is strictly inside the box, if it's measured in units of 1 / `scale`.
 spec fn is_inside(box: Cuboid, point: Point, scale: Int) -> Bool {
   box.x.low * scale < point.x < box.x.high * scale
@@ -119,9 +134,9 @@ spec fn is_inside(box: Cuboid, point: Point, scale: Int) -> Bool {
 }
 
 // Two points on one line of sight, of which the second is `distance` nearer on every axis.
-spec data SightLine { from: Point, distance: Int, scale: Int }
+pub spec data SightLine { from: Point, distance: Int, scale: Int }
 
-spec fn is_blocked(line: SightLine, near: Cuboid, far: Cuboid) -> Bool {
+pub spec fn is_blocked(line: SightLine, near: Cuboid, far: Cuboid) -> Bool {
   to = Point {
     x: line.from.x + line.distance,
     y: line.from.y + line.distance,
@@ -135,13 +150,13 @@ spec fn is_blocked(line: SightLine, near: Cuboid, far: Cuboid) -> Bool {
 }
 
 // No overlap is missed, however small.
-proof fn blocking_is_covering(line: SightLine, near: Cuboid, far: Cuboid) {
+pub proof fn blocking_is_covering(line: SightLine, near: Cuboid, far: Cuboid) {
   require is_blocked(line, near, far)
   claim covers(near, far)
 }
 
 // No overlap is made up.
-proof fn covering_is_blocking(near: Cuboid, far: Cuboid) {
+pub proof fn covering_is_blocking(near: Cuboid, far: Cuboid) {
   require covers(near, far)
   claim any line: SightLine { is_blocked(line, near, far) }
 
