@@ -41,3 +41,6 @@ pub fn is_in_front(near: Picture, far: Picture) -> Bool {
 }
 
 pub fn share_a_cell(a: Cuboid, b: Cuboid) -> Bool { Set.of(cells(a)).has_any(Set.of(cells(b))) }
+
+// Three bars, each along one axis. Each hides the next, and the last hides the first.
+pub const pinwheel = [Cuboid(0, 1, 0, 3, 1, 1), Cuboid(1, 0, 0, 1, 1, 3), Cuboid(0, 0, 1, 1, 3, 1)]
