@@ -1,0 +1,29 @@
+import ./model { pinwheel }
+
+fn cut_at(position: Int, axis: Axis, at: Int) -> Candidate {
+  Candidate { position, plane: Plane { axis, at } }
+}
+
+test "any bar of a pinwheel can be cut across its length" {
+  expect candidates(pinwheel, none) == [cut_at(1, :z, 1), cut_at(2, :y, 1), cut_at(0, :x, 1)]
+}
+
+test "a box that has to stay whole is neither cut nor cut along" {
+  spread = [Cuboid(0, 4, 0, 9, 2, 2), Cuboid(4, 0, 0, 2, 2, 9), Cuboid(0, 0, 4, 2, 9, 2)]
+  expect candidates(spread, none).size == 6
+  expect candidates(spread, 0) == [cut_at(1, :z, 4), cut_at(2, :y, 2)]
+}
+
+test "a box that the cycle doesn't need is left out" {
+  expect shorten(pinwheel) == [0, 1, 2]
+
+  // The first bar is two planks, side by side, and both hide the post.
+  planks = [
+    Cuboid(0, 3, 0, 6, 1, 2),
+    Cuboid(0, 2, 0, 6, 1, 2),
+    Cuboid(2, 0, 0, 2, 2, 6),
+    Cuboid(0, 0, 2, 2, 6, 2),
+  ]
+  for at, box in planks { expect box.hides(planks[(at + 1) % 4]) }
+  expect shorten(planks) == [0, 2, 3]
+}
