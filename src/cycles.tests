@@ -27,3 +27,24 @@ test "a box that the cycle doesn't need is left out" {
   for at, box in planks { expect box.hides(planks[(at + 1) % 4]) }
   expect shorten(planks) == [0, 2, 3]
 }
+
+test "where no single box crosses back over a plane, a longer run is cut" {
+  ring = [
+    Cuboid(3, 10, 8, 1, 16, 2),
+    Cuboid(0, 8, 6, 1, 21, 1),
+    Cuboid(-5, 18, 4, 12, 1, 1),
+    Cuboid(0, 16, 2, 20, 1, 1),
+    Cuboid(5, 13, -2, 1, 2, 12),
+    Cuboid(4, 12, 2, 1, 1, 7),
+  ]
+
+  for at, box in ring { expect box.hides(ring[(at + 1) % 6]) }
+  expect candidates(ring, none) == [
+    cut_at(2, :x, 1),
+    cut_at(2, :x, 5),
+    cut_at(4, :z, 3),
+    cut_at(4, :z, 8),
+    cut_at(0, :y, 13),
+    cut_at(0, :y, 18),
+  ]
+}

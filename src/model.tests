@@ -1,4 +1,5 @@
 // A slow model of the view for tests, which works on unit cubes and knows nothing about outlines.
+import random
 import ./geometry { Cuboid }
 
 pub fn cells(box: Cuboid) -> List<(Int, Int, Int)> {
@@ -44,3 +45,45 @@ pub fn share_a_cell(a: Cuboid, b: Cuboid) -> Bool { Set.of(cells(a)).has_any(Set
 
 // Three bars, each along one axis. Each hides the next, and the last hides the first.
 pub const pinwheel = [Cuboid(0, 1, 0, 3, 1, 1), Cuboid(1, 0, 0, 1, 1, 3), Cuboid(0, 0, 1, 1, 3, 1)]
+
+// For each picture, whether following what it hides can lead back to it.
+pub fn is_on_cycle(pictures: [Picture]) -> List<Bool> {
+  var leads_to = pictures.map(near => pictures.map(far => is_in_front(near, far)))
+  for middle in 0..pictures.size {
+    for from in 0..pictures.size {
+      for to in 0..pictures.size {
+        if leads_to[from][middle] and leads_to[middle][to] { leads_to[from][to] = true }
+      }
+    }
+  }
+
+  List.filled_by(pictures.size, id => leads_to[id][id])
+}
+
+// Bars and plates, packed into a cube. Those shapes make cycles far more often than blocks do.
+pub fn jumble(seed: u64, side: Int, tries: Int) -> List<Cuboid> {
+  var rng = random.new(seed), boxes = List<Cuboid>(), filled = Set<(Int, Int, Int)>()
+  for _ in 0..tries {
+    var sizes = [1, 1 + rng.below(2), 3 + rng.below(side)]
+    rng.shuffle(edit sizes)
+    corner = sizes.map(size => rng.below(side) - size / 2)
+    box = Cuboid(corner[0], corner[1], corner[2], sizes[0], sizes[1], sizes[2])
+    if not cells(box).any(cell => filled.has(cell)) {
+      filled.extend(cells(box))
+      boxes.push(box)
+    }
+  }
+
+  boxes
+}
+
+pub fn scaled(box: Cuboid, factor: Int) -> Cuboid {
+  Cuboid(
+    box.x.low * factor,
+    box.y.low * factor,
+    box.z.low * factor,
+    box.x.size() * factor,
+    box.y.size() * factor,
+    box.z.size() * factor,
+  )
+}

@@ -1,0 +1,217 @@
+// Puts boxes in drawing order, and cuts them where a cycle is in the way.
+import graph
+import ./cycles
+import ./dissection { Dissection, fill_exactly, only_cycles_are_split }
+import ./geometry { Cuboid, Plane, is_back_to_front }
+import ./screen { Screen }
+
+// Two objects share space. `first` is the one that was given earlier.
+pub data Collision { first: Int, second: Int }
+
+pub data Drawing {
+  // The pieces are in drawing order.
+  parts: Dissection,
+  // The boxes of those pieces, in the same order.
+  screen: Screen,
+  // All the objects that take part in cycles, grouped so that cycles which meet are together.
+  knots: List<List<Int>>,
+}
+
+// The object at `uncut` stays whole, and others are cut in its place.
+pub fn arrange(objects: [Cuboid], uncut: Int? = none) -> Drawing {
+  claim if succeeds {
+    is_back_to_front(result.parts.pieces.map(piece => piece.box))
+  }
+
+  claim if succeeds { fill_exactly(result.parts.pieces, objects) }
+  claim if succeeds {
+    only_cycles_are_split(result.parts.pieces, objects, result.parts.cuts)
+  }
+
+  hides = who_hides_whom(objects)
+  knot_of = graph.Graph.of_lists(hides).cycles()
+  var parts = Dissection(objects), sorter = Sorter(objects, hides, knot_of)
+  while sorter.draw_until_stuck(parts) is some(cycle) {
+    sorter.break_cycle(edit parts, cycle, uncut)
+  }
+
+  parts.arrange(sorter.turns())
+  screen = Screen(parts.pieces.map(piece => piece.box))
+  if not screen.is_back_to_front() { panic("a piece was drawn before one that it hides") }
+  Drawing { parts, screen, knots: group_knots(knot_of) }
+}
+
+fn who_hides_whom(objects: [Cuboid]) -> List<List<Int>> {
+  screen = Screen(copy objects)
+  var hides = List<List<Int>>()
+  for id, box in objects {
+    var hidden = screen.overlapping(box.outline())
+    hidden.retain(other => other != id and box.hides(objects[other]))
+    hidden.sort()
+    if hidden.first_where(other => box.shares_space_with(objects[other])) is some(other) {
+      fail Collision { first: id, second: other }
+    }
+
+    hides.push(hidden)
+  }
+
+  hides
+}
+
+fn group_knots(knot_of: [Int?]) -> List<List<Int>> {
+  var members = Map<Int, List<Int>>()
+  for object, knot in knot_of {
+    if knot is some(label) { members.get_or_insert(label, []).push(object) }
+  }
+
+  members.values()
+}
+
+type State = waiting | on_path(depth: Int) | drawn(turn: Int)
+
+// What the search knows about a piece. A cut shrinks a piece without visiting its neighbors' lists,
+// so the lists may also name pieces that no longer overlap this one.
+data Node { hides: List<Int>, hidden_by: List<Int> = [], knot: Int?, state: State = :waiting }
+
+// A depth-first search, which draws a piece once it has drawn all that the piece hides. A cut only
+// undoes part of the path, and never what has been drawn.
+type Sorter {
+  // In the same order as the Dissection's pieces.
+  nodes: List<Node>,
+  // The pieces to start from, with the next one last.
+  starts: List<Int>,
+  // Each piece here hides the next, and none hides an earlier one.
+  path: List<Int> = [],
+  drawn_count: Int = 0,
+}
+
+fn Sorter.new(objects: [Cuboid], hides: [List<Int>], knot_of: [Int?]) -> Sorter {
+  var nodes = List.filled_by(objects.size, id => Node { hides: hides[id], knot: knot_of[id] })
+  for near, hidden in hides {
+    for far in hidden { nodes[far].hidden_by.push(near) }
+  }
+
+  // Starting with the farthest keeps the path short, and gives the order that an artist expects.
+  var starts = List.filled_by(objects.size, id => id)
+  starts.sort_by_int(id => objects[id].x.low + objects[id].y.low + objects[id].z.low)
+  starts.reverse()
+  Sorter { nodes, starts }
+}
+
+// Returns a cycle of pieces at the end of the path, or none once everything is drawn.
+fn Sorter.draw_until_stuck(edit self, parts: Dissection) -> List<Int>? {
+  loop {
+    if @path.last() is some(id) {
+      if @next_hidden(parts, id) is some(hidden) {
+        if @enter(parts, hidden) is some(cycle) { return cycle }
+      } else {
+        _ = @path.pop()
+        @nodes[id].state = :drawn(@drawn_count)
+        @drawn_count += 1
+      }
+    } else {
+      start = try @starts.last()
+      if @nodes[start].state is :drawn(_) { _ = @starts.pop() } else { _ = @enter(parts, start) }
+    }
+  }
+}
+
+// Whether `far` still has to be drawn before `near` can be.
+fn Sorter.waits_for(self, parts: Dissection, near: Int, far: Int) -> Bool {
+  @nodes[far].state is not :drawn(_) and parts.pieces[near].box.hides(parts.pieces[far].box)
+}
+
+fn Sorter.next_hidden(edit self, parts: Dissection, id: Int) -> Int? {
+  while @nodes[id].hides.last() is some(hidden) {
+    if @waits_for(parts, id, hidden) { return hidden }
+    _ = @nodes[id].hides.pop()
+  }
+
+  none
+}
+
+// Adds a piece to the path, and returns the shortest end of the path that it makes into a cycle.
+fn Sorter.enter(edit self, parts: Dissection, id: Int) -> List<Int>? {
+  @nodes[id].state = :on_path(@path.size)
+  @path.push(id)
+  depths = @nodes[id].hides.filter_map(hidden => {
+    :on_path(depth) = @nodes[hidden].state else return none
+    if @waits_for(parts, id, hidden) { depth } else { none }
+  })
+
+  deepest = try depths.max()
+  copy @path[deepest..]
+}
+
+// Makes one cut. If that isn't enough, the search will meet what's left of the cycle.
+fn Sorter.break_cycle(edit self, edit parts: Dissection, found: [Int], uncut: Int?) {
+  claim parts.objects == old parts.objects
+
+  cycle = cycles.shorten(boxes_of(parts, found)).map(position => found[position])
+  candidates = cycles.candidates(boxes_of(parts, cycle), cycle.find_where(id => id == uncut))
+  best = candidates.max_by(it => @routes_severed(parts, cycle[it.position], it.plane))
+    else panic("every cycle has a candidate")
+
+  id = cycle[best.position]
+  var objects =
+    (cycle[best.position..] + cycle[..best.position]).map(each => parts.pieces[each].object)
+  objects.dedup()
+  if objects.last() == objects.first() { _ = objects.pop() }
+
+  // allow(slow-guard): it walks one short cycle, and no object is split without that check.
+  parts.cut(id, best.plane, objects)
+  @back_out_of(id)
+  @add_near_half(parts, id)
+}
+
+fn boxes_of(parts: Dissection, ids: [Int]) -> List<Cuboid> { ids.map(id => parts.pieces[id].box) }
+
+// How many pairs of pieces in the knot would no longer be linked through this piece after a cut.
+// The more there are, the more cycles the cut is likely to break.
+fn Sorter.routes_severed(self, parts: Dissection, id: Int, plane: Plane) -> Int {
+  node = @nodes[id]
+  (far_half, near_half) = parts.pieces[id].box.split(plane)
+  before_far_half = node.hidden_by.count(other => {
+    @nodes[other].knot == node.knot
+      and @waits_for(parts, other, id)
+      and not parts.pieces[other].box.hides(near_half)
+  })
+
+  behind_near_half = node.hides.count(other => {
+    @nodes[other].knot == node.knot
+      and @waits_for(parts, id, other)
+      and not far_half.hides(parts.pieces[other].box)
+  })
+
+  before_far_half * behind_near_half
+}
+
+fn Sorter.back_out_of(edit self, id: Int) {
+  while @path.pop() is some(last) {
+    @nodes[last].state = :waiting
+    if last == id { return }
+  }
+}
+
+// Makes a node for the newest piece, which was just cut from the one at `far_half`.
+fn Sorter.add_near_half(edit self, parts: Dissection, far_half: Int) {
+  id = @nodes.size
+  @nodes.push(Node { hides: [], knot: @nodes[far_half].knot })
+  hides = @nodes[far_half].hides.filter(other => @waits_for(parts, id, other)) + [far_half]
+  hidden_by = @nodes[far_half].hidden_by.filter(other => @waits_for(parts, other, id))
+  for other in hides { @link(id, other) }
+  for other in hidden_by { @link(other, id) }
+  @starts.push(id)
+}
+
+fn Sorter.link(edit self, near: Int, far: Int) {
+  @nodes[near].hides.push(far)
+  @nodes[far].hidden_by.push(near)
+}
+
+fn Sorter.turns(self) -> List<Int> {
+  @nodes.map(node => {
+    :drawn(turn) = node.state else panic("the search ends only when every piece is drawn")
+    turn
+  })
+}

@@ -1,0 +1,65 @@
+import ./model { pinwheel }
+
+// Checks the spec's three rules against the model.
+fn expect_the_rules(objects: [Cuboid], drawing: Drawing) {
+  pieces = drawing.parts.pieces
+  pictures = pieces.map(piece => model.picture(piece.box))
+  for later, picture in pictures {
+    for earlier in pictures[..later] { expect not model.is_in_front(earlier, picture) }
+  }
+
+  is_on_cycle = model.is_on_cycle(objects.map(model.picture))
+  for object, box in objects {
+    own = pieces.filter(piece => piece.object == object)
+    expect own.flat_map(piece => model.cells(piece.box)).sorted() == model.cells(box)
+    expect is_on_cycle[object] or own.size == 1
+    expect drawing.knots.count(knot => knot.has(object)) == Int(is_on_cycle[object])
+  }
+}
+
+test "a scene with no cycle is only sorted" {
+  (crate, floor, lamp) =
+    (Cuboid(1, 1, 0, 1, 1, 1), Cuboid(0, 0, -1, 9, 9, 1), Cuboid(1, 1, 1, 1, 1, 1))
+  drawing = arrange([crate, floor, lamp])
+  expect drawing.parts.pieces.map(piece => piece.box) == [floor, crate, lamp]
+  expect drawing.parts.cuts.is_empty() and drawing.knots.is_empty()
+}
+
+expect arrange([]).parts.pieces.is_empty()
+
+test "one cut is enough for a pinwheel, and each pinwheel is a knot of its own" {
+  objects = pinwheel[..] + [Cuboid(-9, -9, -1, 99, 99, 1)] + pinwheel.map(box => Cuboid {
+    ..box,
+    x: geometry.Span { low: box.x.low + 20, high: box.x.high + 20 },
+  })
+
+  drawing = arrange(objects)
+  expect drawing.knots == [[0, 1, 2], [4, 5, 6]]
+  expect drawing.parts.cuts.size == 2
+}
+
+test "objects that share space are refused" {
+  expect arrange(pinwheel[..] + [Cuboid(1, 0, 2, 5, 5, 5)]) fails Collision { first: 1, second: 3 }
+  expect arrange([pinwheel[0], pinwheel[0]]) fails Collision { first: 0, second: 1 }
+}
+
+test "jumbles follow the rules, whichever object has to stay whole" (seed: u64, spared: u8?) {
+  objects = model.jumble(seed, 8, 100)
+  uncut = spared.map(number => Int(number) % objects.size)
+  drawing = arrange(objects, uncut)
+  expect_the_rules(objects, drawing)
+  expect drawing.parts.cuts.all(cut => cut.piece.object != uncut)
+}
+
+test "the jumbles do have cycles, including long ones" {
+  cuts = List.filled_by(50, seed => arrange(model.jumble(u64(seed), 8, 100)).parts.cuts).join([])
+  expect cuts.size > 50
+  expect cuts.any(cut => cut.cycle.size > 3)
+}
+
+test "finer units don't change the answer" (seed: u64) {
+  objects = model.jumble(seed, 8, 80)
+  factor = 1_000_000_000_000
+  expect arrange(objects.map(box => model.scaled(box, factor))).parts.pieces.map(piece => piece.box)
+    == arrange(objects).parts.pieces.map(piece => model.scaled(piece.box, factor))
+}
