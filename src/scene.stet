@@ -1,0 +1,64 @@
+// Reads a scene, which has a line such as `well 4 7 0 2 2 3` for each object.
+import ./geometry { Cuboid }
+
+// A box's far corner is then exact even in a game that keeps its numbers as doubles, and no sum in
+// this program can overflow.
+const max_number = 1_000_000_000_000_000
+
+pub type Coordinate = Int where -max_number <= it <= max_number
+pub type Length = Int where 1 <= it <= max_number
+
+pub data Object { name: Text, box: Cuboid, line_number: Int }
+
+pub data BadLine { line_number: Int, problem: Text }
+
+pub fn parse(input: [u8]) -> List<Object> {
+  var objects = List<Object>(), line_of = Map<Text, Int>(), line_number = 0
+  for line in (input.strip_prefix("\u{FEFF}") else input).split('\n') {
+    line_number += 1
+    object = parse_line(line.cut('#').0, line_number) else continue
+    if line_of.get(object.name) is some(earlier) {
+      fail BadLine { line_number, problem: "{object.name} is already the name on line {earlier}" }
+    }
+
+    line_of[object.name] = line_number
+    objects.push(object)
+  }
+
+  objects
+}
+
+// Returns none for a blank line.
+fn parse_line(line: [u8], line_number: Int) -> Object? {
+  text = line.utf8() else fail BadLine { line_number, problem: "this isn't UTF-8 text" }
+  if text.is_blank() { return none }
+
+  [name, x, y, z, width, depth, height] = text.words().list()
+    else fail BadLine { line_number, problem: "expected NAME X Y Z WIDTH DEPTH HEIGHT" }
+  if name.char_list().any(char => char.is_unsafe_to_print()) {
+    fail BadLine { line_number, problem: "the name has a character that can't be printed" }
+  }
+
+  box = Cuboid(
+    coordinate("x", x, line_number),
+    coordinate("y", y, line_number),
+    coordinate("z", z, line_number),
+    length("the width", width, line_number),
+    length("the depth", depth, line_number),
+    length("the height", height, line_number),
+  )
+
+  Object { name, box, line_number }
+}
+
+fn coordinate(label: Str, word: Str, line_number: Int) -> Coordinate {
+  if word.to_int() is some(number) and Coordinate.of(number) is some(value) { return value }
+  fail BadLine { line_number, problem: "{label} must be a whole number from -10^15 to 10^15" }
+}
+
+fn length(label: Str, word: Str, line_number: Int) -> Length {
+  parse_length(word)
+    else fail BadLine { line_number, problem: "{label} must be a whole number from 1 to 10^15" }
+}
+
+pub fn parse_length(word: Str) -> Length? { Length.of(try word.to_int()) }

@@ -1,0 +1,39 @@
+test "comments, blank lines, tabs, CR LF and a byte-order mark are allowed" {
+  expect parse("\u{FEFF}# a town\r\n\r\nwell\t4 -7 0  1 2 3 # dry\r\ncafé 0 0 0 1 1 1") == [
+    Object { name: "well", box: Cuboid(4, -7, 0, 1, 2, 3), line_number: 3 },
+    Object { name: "café", box: Cuboid(0, 0, 0, 1, 1, 1), line_number: 4 },
+  ]
+}
+
+expect parse("").is_empty()
+
+test "a bad line is refused, with its number" {
+  (line, problem) = each(
+    ("b 0 0 0 1 1", "expected NAME X Y Z WIDTH DEPTH HEIGHT"),
+    ("b 0 0 0 1 1 1 1", "expected NAME X Y Z WIDTH DEPTH HEIGHT"),
+    ("b 0.5 0 0 1 1 1", "x must be a whole number from -10^15 to 10^15"),
+    ("b 0 -1000000000000001 0 1 1 1", "y must be a whole number from -10^15 to 10^15"),
+    ("b 0 0 99999999999999999999 1 1 1", "z must be a whole number from -10^15 to 10^15"),
+    ("b 0 0 0 0 1 1", "the width must be a whole number from 1 to 10^15"),
+    ("b 0 0 0 1 -1 1", "the depth must be a whole number from 1 to 10^15"),
+    ("b 0 0 0 1 1 1000000000000001", "the height must be a whole number from 1 to 10^15"),
+    ("b\u{1B}[2J 0 0 0 1 1 1", "the name has a character that can't be printed"),
+    ("a 5 5 5 1 1 1", "a is already the name on line 1"),
+  )
+
+  expect parse("a 0 0 0 1 1 1\n{line}\n") fails BadLine { line_number: 2, problem }
+}
+
+expect parse([0xFF]) fails BadLine { line_number: 1, problem: "this isn't UTF-8 text" }
+
+test "any box in range reads back" (
+  x: Coordinate,
+  y: Coordinate,
+  z: Coordinate,
+  width: Length,
+  depth: Length,
+  height: Length,
+) {
+  expect parse("a {x} {y} {z} {width} {depth} {height}")[0].box
+    == Cuboid(x, y, z, width, depth, height)
+}
