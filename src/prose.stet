@@ -1,0 +1,46 @@
+// Writes a report for a person to read.
+import unicode
+import ./report { Bounds, Cut, Piece, Report }
+
+pub fn write(report: Report) -> Text {
+  [
+    order_table(report.order),
+    section("Objects in cycles", report.cycles.map(names => names.join(", "))),
+    section("Cuts", report.cuts.map(cut => "{cut_text(cut)}, because {cycle_text(cut.cycle)}")),
+  ].join("\n")
+}
+
+fn section(title: Str, lines: [Text]) -> Text {
+  if lines.is_empty() { return "{title}: none\n" }
+
+  var text = "{title}:\n"
+  for line in lines { text.add("  {line}\n") }
+  text
+}
+
+fn order_table(order: [Piece]) -> Text {
+  var rows = List<List<Text>>()
+  if not order.is_empty() {
+    rows.push(["object", "x", "y", "z", "width", "depth", "height"])
+  }
+
+  for piece in order {
+    var row = [piece.object] + numbers(piece.box)
+    if piece.pieces > 1 { row.push("piece {piece.piece} of {piece.pieces}") }
+    rows.push(row)
+  }
+
+  aligned = unicode.format_table(rows, [:left, :right, :right, :right, :right, :right, :right])
+  section("Drawing order, back to front", aligned.lines().map(line => copy line))
+}
+
+fn numbers(box: Bounds) -> List<Text> {
+  [box.x, box.y, box.z, box.width, box.depth, box.height].map(number => "{number}")
+}
+
+fn cut_text(cut: Cut) -> Text {
+  piece = if cut.is_whole { "" } else { " (its piece {numbers(cut.box).join(" ")})" }
+  "{cut.object}{piece} at {cut.axis.name}={cut.at}"
+}
+
+fn cycle_text(cycle: [Text]) -> Text { "{cycle.join(" hides ")} hides {cycle[0]}" }
