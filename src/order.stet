@@ -41,13 +41,12 @@ pub fn arrange(objects: [Cuboid], uncut: Int? = none) -> Drawing {
   Drawing { parts, screen, knots: group_knots(knot_of) }
 }
 
+// This stops at the first collision, since a pile of boxes in one place would all hide each other.
 fn who_hides_whom(objects: [Cuboid]) -> List<List<Int>> {
   screen = Screen(copy objects)
   var hides = List<List<Int>>()
   for id, box in objects {
-    var hidden = screen.overlapping(box.outline())
-    hidden.retain(other => other != id and box.hides(objects[other]))
-    hidden.sort()
+    hidden = screen.hidden_behind(id)
     if hidden.first_where(other => box.shares_space_with(objects[other])) is some(other) {
       fail Collision { first: id, second: other }
     }

@@ -34,6 +34,27 @@ pub fn Screen.overlapping(self, outline: Outline) -> List<Int> {
   found
 }
 
+// The other boxes that this one hides, in order.
+pub fn Screen.hidden_behind(self, id: Int) -> List<Int> {
+  var hidden = @overlapping(@entries[id].outline)
+  hidden.retain(other => other != id and @boxes[id].hides(@boxes[other]))
+  hidden.sort()
+  hidden
+}
+
+// Whether the boxes can be drawn in the order that they're in.
+pub fn Screen.is_back_to_front(self) -> Bool {
+  claim if result { geometry.is_back_to_front(@boxes) }
+
+  for id, box in @boxes {
+    for other in @overlapping(@entries[id].outline) {
+      if other > id and box.hides(@boxes[other]) { return false }
+    }
+  }
+
+  true
+}
+
 fn build(take entries: List<Entry>) -> Tree {
   claim is_sound(result)
   claim every entry: Entry { holds(result, entry) == (old entries).has(entry) }
@@ -111,17 +132,4 @@ spec fn is_sound(tree: Tree) -> Bool {
   is_sound(first) and is_sound(second) and every entry: Entry {
     if holds(tree, entry) { surrounds(bounds, entry.outline) }
   }
-}
-
-// Whether the boxes can be drawn in the order that they're in.
-pub fn Screen.is_back_to_front(self) -> Bool {
-  claim if result { geometry.is_back_to_front(@boxes) }
-
-  for id, box in @boxes {
-    for other in @overlapping(@entries[id].outline) {
-      if other > id and box.hides(@boxes[other]) { return false }
-    }
-  }
-
-  true
 }

@@ -47,6 +47,8 @@ pub fn Zone.join(self, other: Zone) -> Zone {
   Zone { x: @x.join(other.x), y: @y.join(other.y), xy: @xy.join(other.xy) }
 }
 
+pub fn Zone.overlaps(self, other: Zone) -> Bool { @meet(other) is not none }
+
 pub fn Zone.includes(self, other: Zone) -> Bool { @join(other) == self }
 
 pub fn Zone.is_rectangle(self) -> Bool { @xy == @x.minus(@y) }
@@ -84,7 +86,7 @@ fn Zone.split(self, direction: Direction, at: Int) -> (Zone, Zone)? {
 // Splits this zone along the middle one of the others' sides that cross it. Returns none if there's
 // no such side, and then each of the others includes either all of it or none of it.
 pub fn Zone.split_by(self, others: [Zone]) -> (Zone, Zone)? {
-  partial = others.filter(other => not other.includes(self) and other.meet(self) is not none)
+  partial = others.filter(other => not other.includes(self) and other.overlaps(self))
   (across, down) = (@sides_crossing(partial, :x), @sides_crossing(partial, :y))
 
   // A slanted side comes last, since rectangles are easier to read.

@@ -1,0 +1,102 @@
+import ./model { pinwheel }
+
+type Side = Int where 1 <= it <= 3
+
+fn spots(place: Place) -> List<(Int, Int, Int)> {
+  zone = place.zone
+  var found = List<(Int, Int, Int)>()
+  for x in zone.x.first..=zone.x.last {
+    for y in zone.y.first..=zone.y.last {
+      if zone.xy.first <= x - y <= zone.xy.last { found.push((x, y, place.z)) }
+    }
+  }
+
+  found
+}
+
+// Whether no order suits these boxes, which is so if some are left once all that can be drawn are.
+fn has_cycle(boxes: [Cuboid]) -> Bool {
+  var left = copy boxes
+  while left.find_where(near => left.all(far => far == near or not near.hides(far))) is some(free) {
+    _ = left.remove(free)
+  }
+
+  not left.is_empty()
+}
+
+// Tries each position in a block around the scene.
+fn expected_spots(boxes: [Cuboid], character: Character) -> List<(Int, Int, Int)> {
+  model.cells(Cuboid(-16, -16, -6, 30, 30, 20)).filter(((x, y, z)) => {
+    body = character.at(x, y, z)
+    soles = Cuboid(x, y, z - 1, character.width, character.depth, 1)
+    (z == 0 or boxes.any(box => box.shares_space_with(soles)))
+      and not boxes.any(box => box.shares_space_with(body))
+      and boxes.any(box => box.hides(body))
+      and has_cycle(boxes + [body])
+  })
+}
+
+fn after_cuts(drawing: Drawing, cuts: [FurtherCut]) -> List<Cuboid> {
+  var pieces = copy drawing.parts.pieces
+  for cut in cuts {
+    at = pieces.find(cut.piece) else panic("a cut names a piece that isn't there")
+    (far, near) = cut.piece.box.split(cut.plane)
+    pieces[at].box = far
+    pieces.push(Piece { object: cut.piece.object, box: near })
+  }
+
+  pieces.map(piece => piece.box)
+}
+
+// Returns the number of positions that need cuts.
+fn expect_the_right_places(objects: [Cuboid], character: Character) -> Int {
+  drawing = order.arrange(objects)
+  places = find_places(drawing, character)
+  listed = places.flat_map(spots).sorted()
+  expect listed == expected_spots(drawing.screen.boxes, character)
+  for place in places {
+    boxes = after_cuts(drawing, place.cuts)
+    for (x, y, z) in spots(place) { expect not has_cycle(boxes + [character.at(x, y, z)]) }
+  }
+
+  listed.size
+}
+
+test "a character in place of a pinwheel's post needs one of the bars cut" {
+  drawing = order.arrange([pinwheel[0], pinwheel[2]])
+  places = find_places(drawing, Character { width: 1, depth: 1, height: 2 })
+  expect places.flat_map(spots) == [(1, 0, 0)]
+  expect places[0].cuts.size == 1
+  expect find_places(drawing, Character { width: 1, depth: 1, height: 1 }).is_empty()
+}
+
+expect find_places(order.arrange([]), Character { width: 1, depth: 1, height: 2 }).is_empty()
+
+test "the places are those that trying every position finds, and their cuts are enough" (
+  seed: u64,
+  width: Side,
+  depth: Side,
+  height: Side,
+) {
+  set_time_limit(120s)
+  _ = expect_the_right_places(model.jumble(seed, 7, 20), Character { width, depth, height })
+}
+
+test "so they are on a finer grid, where a zone has many positions" {
+  character = Character { width: 2, depth: 3, height: 4 }
+  counts = List.filled_by(30, seed => {
+    expect_the_right_places(
+      model.jumble(u64(seed), 4, 30).map(box => model.scaled(box, 2)),
+      character,
+    )
+  })
+
+  expect counts.sum() > 50
+}
+
+test "a huge scene takes no more places than a small one" {
+  size = 1_000_000_000_000
+  drawing = order.arrange([pinwheel[0], pinwheel[2]].map(box => model.scaled(box, size)))
+  places = find_places(drawing, Character { width: size, depth: size, height: 2 * size })
+  expect 1 <= places.size <= 9
+}
