@@ -1,18 +1,22 @@
 import cli
 import io
 import system
+import ./character { Character }
 import ./order
 import ./prose
 import ./report { Report }
 import ./scene { BadLine, Object }
+import ./walking
 
 // Prints an order to draw an isometric scene in, and cuts the objects that no order would suit.
 // The scene has a line for each object: NAME X Y Z WIDTH DEPTH HEIGHT.
 data Options {
   file: cli.FileOrDash?,  // the scene, which is otherwise read from standard input
+  // the walking character's size
+  character: Character = Character { width: 1, depth: 1, height: 2 },
 }
 
-Options is cli.Cli { file as "FILE" }
+Options is cli.Cli { file as "FILE", character as "-c --character WxDxH" }
 
 table Failure  | exit_code: u8 {
   bad_scene    | 1
@@ -30,9 +34,11 @@ fn arrange(objects: [Object]) -> order.Drawing {
   }
 }
 
-fn answer(input: [u8]) -> Text {
+fn answer(input: [u8], options: Options) -> Text {
   objects = scene.parse(input)
-  prose.write(Report(objects, arrange(objects)))
+  drawing = arrange(objects)
+  places = walking.find_places(drawing, options.character)
+  prose.write(Report(objects, drawing, options.character, places))
 }
 
 fn report_failure(failure: Failure, message: Str) -> u8 {
@@ -45,7 +51,7 @@ fn main() -> u8 {
     return report_failure(:read_failed, "{e}")
   }
 
-  output = answer(input) catch bad {
+  output = answer(input, options) catch bad {
     return report_failure(:bad_scene, "line {bad.line_number}: {bad.problem}")
   }
 

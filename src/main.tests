@@ -23,6 +23,10 @@ test "a cycle is found and cut, from a file or from standard input" with scenari
     Cuts:
       post at z=1, because post hides rail hides beam hides post
 
+    Further cuts for a 1x1x2 character:
+      rail at y=1
+        when it stands at x=2 y=0 z=0
+
     """
 
   with_tool(() => {
@@ -35,7 +39,21 @@ test "a cycle is found and cut, from a file or from standard input" with scenari
 test "an empty scene has nothing to draw" with scenarios {
   with_tool(() => {
     expect run_command("", input: "# nothing yet\n").stdout
-      == "Drawing order, back to front: none\n\nObjects in cycles: none\n\nCuts: none\n"
+      == "Drawing order, back to front: none\n\nObjects in cycles: none\n\nCuts: none\n\n"
+        + "Further cuts for a 1x1x2 character: none\n"
+  })
+}
+
+test "the character's size can be set, and a place can have a slanted side" with scenarios {
+  with_tool(() => {
+    expect run_command("-c 2x2x8", input: "beam 0 4 0 12 4 4\nrail 0 0 4 4 12 4\n").stdout
+      .ends_with("""
+        Further cuts for a 2x2x8 character:
+          rail at y=4
+            when it stands at x=4..7 y=-1..2 z=0, where x-y=2..5
+
+        """)
+    expect run_command("pinwheel --character 1x0x2").exit_code == 2
   })
 }
 
@@ -64,7 +82,7 @@ test "damaged input is answered or refused, with no hang or panic" (position: u1
   if new_byte is some(byte) { input[index] = byte } else { input.truncate(index) }
   _ = tasks.isolated(
     limits: tasks.Limits { cpu: :total(1s), memory: 1 << 28 },
-    () => answer(input).size catch BadLine(_) { 0 },
+    () => answer(input, Options { file: none }).size catch BadLine(_) { 0 },
   )
 }
 

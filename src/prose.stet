@@ -1,12 +1,17 @@
 // Writes a report for a person to read.
 import unicode
-import ./report { Bounds, Cut, Piece, Report }
+import ./report { Bounds, Cut, ForcedCut, FurtherCuts, Piece, Place, Report }
+import ./zone { Range }
 
 pub fn write(report: Report) -> Text {
   [
     order_table(report.order),
     section("Objects in cycles", report.cycles.map(names => names.join(", "))),
-    section("Cuts", report.cuts.map(cut => "{cut_text(cut)}, because {cycle_text(cut.cycle)}")),
+    section("Cuts", report.cuts.map(forced_text)),
+    section(
+      "Further cuts for a {report.character} character",
+      report.further_cuts.flat_map(further_lines),
+    ),
   ].join("\n")
 }
 
@@ -43,4 +48,20 @@ fn cut_text(cut: Cut) -> Text {
   "{cut.object}{piece} at {cut.axis.name}={cut.at}"
 }
 
-fn cycle_text(cycle: [Text]) -> Text { "{cycle.join(" hides ")} hides {cycle[0]}" }
+fn forced_text(forced: ForcedCut) -> Text {
+  "{cut_text(forced.cut)}, because {forced.cycle.join(" hides ")} hides {forced.cycle[0]}"
+}
+
+fn further_lines(further: FurtherCuts) -> List<Text> {
+  [further.cuts.map(cut_text).join(", and ")]
+    + further.places.map(place => "  when it stands at {place_text(place)}")
+}
+
+fn place_text(place: Place) -> Text {
+  slant = if place.x_minus_y is some(range) { ", where x-y={range_text(range)}" } else { "" }
+  "x={range_text(place.x)} y={range_text(place.y)} z={place.z}{slant}"
+}
+
+fn range_text(range: Range) -> Text {
+  if range.first == range.last { "{range.first}" } else { "{range.first}..{range.last}" }
+}

@@ -1,15 +1,20 @@
 // The answer for a scene, in the terms that its author used: names, corners and sizes.
+import ./character { Character }
 import ./dissection
-import ./geometry { Axis, Cuboid }
+import ./geometry { Axis, Cuboid, Plane }
 import ./order { Drawing }
 import ./scene { Object }
+import ./walking { Places }
+import ./zone { Range }
 
 pub data Report {
   // Back to front.
   order: List<Piece>,
   // The names of the objects in cycles, grouped so that cycles which meet are together.
   cycles: List<List<Text>>,
-  cuts: List<Cut>,
+  cuts: List<ForcedCut>,
+  character: Character,
+  further_cuts: List<FurtherCuts>,
 }
 
 pub data Bounds { x: Int, y: Int, z: Int, width: Int, depth: Int, height: Int }
@@ -18,21 +23,66 @@ pub data Bounds { x: Int, y: Int, z: Int, width: Int, depth: Int, height: Int }
 pub data Piece { object: Text, box: Bounds, piece: Int, pieces: Int }
 
 // `box` is what gets cut: the whole object, or a piece that an earlier cut left.
-pub data Cut { object: Text, box: Bounds, is_whole: Bool, axis: Axis, at: Int, cycle: List<Text> }
+pub data Cut { object: Text, box: Bounds, is_whole: Bool, axis: Axis, at: Int }
 
-pub fn Report.new(objects: [Object], drawing: Drawing) -> Report {
+// Each object in the cycle hides the next, and the last hides the first.
+pub data ForcedCut { cut: Cut, cycle: List<Text> }
+
+// The cuts to make when the character stands in any of the places.
+pub data FurtherCuts { cuts: List<Cut>, places: List<Place> }
+
+// The positions whose x and y are in range, and x - y too if the place has a slanted side.
+pub data Place { x: Range, y: Range, x_minus_y: Range?, z: Int }
+
+pub fn Report.new(
+  objects: [Object],
+  drawing: Drawing,
+  character: Character,
+  places: Places,
+) -> Report {
   cuts = drawing.parts.cuts.sorted_by(cut => cut.piece.object)
   Report {
     order: number_pieces(objects, drawing.parts.pieces),
     cycles: drawing.knots.map(knot => names(objects, knot)),
-    cuts: cuts.map(cut => Cut {
-      object: objects[cut.piece.object].name,
-      box: Bounds(cut.piece.box),
-      is_whole: cut.piece.box == objects[cut.piece.object].box,
-      axis: cut.plane.axis,
-      at: cut.plane.at,
+    cuts: cuts.map(cut => ForcedCut {
+      cut: Cut(objects, cut.piece, cut.plane),
       cycle: names(objects, cut.cycle),
     }),
+    character,
+    further_cuts: further_cuts(objects, places),
+  }
+}
+
+fn Cut.new(objects: [Object], piece: dissection.Piece, plane: Plane) -> Cut {
+  object = objects[piece.object]
+  Cut {
+    object: object.name,
+    box: Bounds(piece.box),
+    is_whole: piece.box == object.box,
+    axis: plane.axis,
+    at: plane.at,
+  }
+}
+
+fn further_cuts(objects: [Object], places: Places) -> List<FurtherCuts> {
+  var groups = places.map((cuts, alike) => FurtherCuts {
+    cuts: cuts.map(cut => Cut(objects, cut.piece, cut.plane)),
+    places: alike.map(place => Place(place)).sorted_by(reading_order),
+  })
+
+  groups.sort_by(group => reading_order(group.places[0]))
+  groups
+}
+
+fn reading_order(place: Place) -> (Int, Int, Int) { (place.z, place.x.first, place.y.first) }
+
+fn Place.new(place: walking.Place) -> Place {
+  zone = place.zone
+  Place {
+    x: zone.x,
+    y: zone.y,
+    x_minus_y: if zone.is_rectangle() { none } else { zone.xy },
+    z: place.z,
   }
 }
 

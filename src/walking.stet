@@ -8,17 +8,19 @@ import ./zone { Zone }
 
 pub data FurtherCut { piece: Piece, plane: Plane }
 
-// Wherever in the zone the character stands, it needs further cuts, and these are enough.
-pub data Place { z: Int, zone: Zone, cuts: List<FurtherCut> }
+pub data Place { z: Int, zone: Zone }
 
-// No position is in two of the places.
-pub fn find_places(drawing: Drawing, character: Character) -> List<Place> {
+// The places where the character needs further cuts, by the cuts that are enough there. No position
+// is in two of the places.
+pub type Places = Map<List<FurtherCut>, List<Place>>
+
+pub fn find_places(drawing: Drawing, character: Character) -> Places {
   boxes = drawing.screen.boxes
   hides = List.filled_by(boxes.size, id => drawing.screen.hidden_behind(id))
   var tops = Map.of_pairs([(0, List<Zone>())])
   for box in boxes { tops.get_or_insert(box.z.high, []).push(character.over(box)) }
 
-  var places = List<Place>()
+  var places = Places()
   for z, footholds in tops {
     level = Level { drawing, hides, character, z }
     nearby = level.survey(footholds)
@@ -110,7 +112,7 @@ fn Surroundings.zones(self) -> List<Zone> {
 }
 
 // Splits the zone until all its positions are alike, and then lets one of them stand for the rest.
-fn Level.search(self, zone: Zone, around: Surroundings, edit places: List<Place>) {
+fn Level.search(self, zone: Zone, around: Surroundings, edit places: Places) {
   nearby = around.within(zone) else return
   var halves = zone.split_by(nearby.zones())
   if halves is none {
@@ -120,13 +122,27 @@ fn Level.search(self, zone: Zone, around: Surroundings, edit places: List<Place>
     // New pieces have new outlines, which may tell the zone's positions apart after all.
     (cuts, new_boxes) = @cut_around(zone, caught)
     halves = zone.split_by(new_boxes.flat_map(box => @overlap_zones(box)))
-    if halves is none { places.push(Place { z: @z, zone, cuts }) }
+    if halves is none {
+      add_place(edit places.get_or_insert(cuts, []), Place { z: @z, zone })
+    }
   }
 
   if halves is some((first, second)) {
     @search(first, nearby, edit places)
     @search(second, nearby, edit places)
   }
+}
+
+// The search splits zones for all sorts of reasons, so this joins them up again where it can.
+fn add_place(edit places: List<Place>, place: Place) {
+  for at, other in reverse places {
+    if other.z == place.z and other.zone.merged_with(place.zone) is some(zone) {
+      _ = places.remove(at)
+      return add_place(edit places, Place { z: place.z, zone })
+    }
+  }
+
+  places.push(place)
 }
 
 fn Level.overlap_zones(self, box: Cuboid) -> List<Zone> {

@@ -14,6 +14,10 @@ fn spots(place: Place) -> List<(Int, Int, Int)> {
   found
 }
 
+fn all_spots(places: Places) -> List<(Int, Int, Int)> {
+  places.values().join([]).flat_map(spots).sorted()
+}
+
 // Whether no order suits these boxes, which is so if some are left once all that can be drawn are.
 fn has_cycle(boxes: [Cuboid]) -> Bool {
   var left = copy boxes
@@ -52,11 +56,11 @@ fn after_cuts(drawing: Drawing, cuts: [FurtherCut]) -> List<Cuboid> {
 fn expect_the_right_places(objects: [Cuboid], character: Character) -> Int {
   drawing = order.arrange(objects)
   places = find_places(drawing, character)
-  listed = places.flat_map(spots).sorted()
+  listed = all_spots(places)
   expect listed == expected_spots(drawing.screen.boxes, character)
-  for place in places {
-    boxes = after_cuts(drawing, place.cuts)
-    for (x, y, z) in spots(place) { expect not has_cycle(boxes + [character.at(x, y, z)]) }
+  for cuts, alike in places {
+    boxes = after_cuts(drawing, cuts)
+    for (x, y, z) in alike.flat_map(spots) { expect not has_cycle(boxes + [character.at(x, y, z)]) }
   }
 
   listed.size
@@ -65,8 +69,8 @@ fn expect_the_right_places(objects: [Cuboid], character: Character) -> Int {
 test "a character in place of a pinwheel's post needs one of the bars cut" {
   drawing = order.arrange([pinwheel[0], pinwheel[2]])
   places = find_places(drawing, Character { width: 1, depth: 1, height: 2 })
-  expect places.flat_map(spots) == [(1, 0, 0)]
-  expect places[0].cuts.size == 1
+  expect all_spots(places) == [(1, 0, 0)]
+  expect places.keys()[0].size == 1
   expect find_places(drawing, Character { width: 1, depth: 1, height: 1 }).is_empty()
 }
 
@@ -98,5 +102,21 @@ test "a huge scene takes no more places than a small one" {
   size = 1_000_000_000_000
   drawing = order.arrange([pinwheel[0], pinwheel[2]].map(box => model.scaled(box, size)))
   places = find_places(drawing, Character { width: size, depth: size, height: 2 * size })
-  expect 1 <= places.size <= 9
+  expect 1 <= places.values().sum(alike => alike.size) <= 9
+}
+
+test "floor tiles don't break up a place" {
+  bars = [pinwheel[0], pinwheel[2]].map(box => model.scaled(box, 4))
+  character = Character { width: 2, depth: 2, height: 8 }
+  lifted =
+    bars.map(box => Cuboid { ..box, z: geometry.Span { low: box.z.low + 1, high: box.z.high + 1 } })
+  tiles = model.cells(Cuboid(0, 0, 0, 12, 12, 1)).map(((x, y, z)) => Cuboid(x, y, z, 1, 1, 1))
+  on_tiles = find_places(order.arrange(lifted + tiles), character)
+    .values()
+    .join([])
+    .filter(place => place.z == 1)
+  on_ground =
+    find_places(order.arrange(bars), character).values().join([]).filter(place => place.z == 0)
+  expect on_ground.size == 1
+  expect on_tiles.map(place => place.zone) == on_ground.map(place => place.zone)
 }
