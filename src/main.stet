@@ -1,5 +1,6 @@
 import cli
 import io
+import json
 import system
 import ./character { Character }
 import ./order
@@ -14,9 +15,14 @@ data Options {
   file: cli.FileOrDash?,  // the scene, which is otherwise read from standard input
   // the walking character's size
   character: Character = Character { width: 1, depth: 1, height: 2 },
+  format: Format = :text,  // what to print
 }
 
-Options is cli.Cli { file as "FILE", character as "-c --character WxDxH" }
+type Format = text | json
+
+Options is cli.Cli {
+  file as "FILE", character as "-c --character WxDxH", format as "-f --format"
+}
 
 table Failure  | exit_code: u8 {
   bad_scene    | 1
@@ -38,7 +44,11 @@ fn answer(input: [u8], options: Options) -> Text {
   objects = scene.parse(input)
   drawing = arrange(objects)
   places = walking.find_places(drawing, options.character)
-  prose.write(Report(objects, drawing, options.character, places))
+  result = Report(objects, drawing, options.character, places)
+  match options.format {
+    :text => prose.write(result)
+    :json => json.encode(result) + "\n"
+  }
 }
 
 fn report_failure(failure: Failure, message: Str) -> u8 {

@@ -36,6 +36,28 @@ test "a cycle is found and cut, from a file or from standard input" with scenari
   })
 }
 
+test "JSON has the same answer" with scenarios {
+  expected = [
+    `{"order":[`,
+    `{"object":"post","box":{"x":1,"y":0,"z":0,"width":1,"depth":1,"height":1},"piece":1,"pieces":2},`,
+    `{"object":"beam","box":{"x":0,"y":1,"z":0,"width":3,"depth":1,"height":1},"piece":1,"pieces":1},`,
+    `{"object":"rail","box":{"x":0,"y":0,"z":1,"width":1,"depth":3,"height":1},"piece":1,"pieces":1},`,
+    `{"object":"post","box":{"x":1,"y":0,"z":1,"width":1,"depth":1,"height":2},"piece":2,"pieces":2}],`,
+    `"cycles":[["beam","post","rail"]],`,
+    `"cuts":[{"cut":{"object":"post","box":{"x":1,"y":0,"z":0,"width":1,"depth":1,"height":3},`,
+    `"is_whole":true,"axis":"z","at":1},"cycle":["post","rail","beam"]}],`,
+    `"character":"1x1x2","further_cuts":[{"cuts":[`,
+    `{"object":"rail","box":{"x":0,"y":0,"z":1,"width":1,"depth":3,"height":1},`,
+    `"is_whole":true,"axis":"y","at":1}],`,
+    `"places":[{"x":{"first":2,"last":2},"y":{"first":0,"last":0},"z":0}]}]}`,
+    "\n",
+  ].join("")
+
+  with_tool(() => {
+    expect run_command("pinwheel --format json") == CommandResult { stdout: expected }
+  })
+}
+
 test "an empty scene has nothing to draw" with scenarios {
   with_tool(() => {
     expect run_command("", input: "# nothing yet\n").stdout

@@ -1,4 +1,5 @@
 // The answer for a scene, in the terms that its author used: names, corners and sizes.
+import json { Json }
 import ./character { Character }
 import ./dissection
 import ./geometry { Axis, Cuboid, Plane }
@@ -16,6 +17,8 @@ pub data Report {
   character: Character,
   further_cuts: List<FurtherCuts>,
 }
+
+pub Report is Json
 
 pub data Bounds { x: Int, y: Int, z: Int, width: Int, depth: Int, height: Int }
 
