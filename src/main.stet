@@ -4,6 +4,7 @@ import json
 import system
 import ./character { Character }
 import ./order
+import ./picture
 import ./prose
 import ./report { Report }
 import ./scene { BadLine, Object }
@@ -18,7 +19,7 @@ data Options {
   format: Format = :text,  // what to print
 }
 
-type Format = text | json
+type Format = text | json | svg
 
 Options is cli.Cli {
   file as "FILE", character as "-c --character WxDxH", format as "-f --format"
@@ -48,6 +49,7 @@ fn answer(input: [u8], options: Options) -> Text {
   match options.format {
     :text => prose.write(result)
     :json => json.encode(result) + "\n"
+    :svg => picture.write(result)
   }
 }
 

@@ -58,6 +58,22 @@ test "JSON has the same answer" with scenarios {
   })
 }
 
+test "the picture has three faces for each piece, in order, and then marks the places"
+    with scenarios {
+  with_tool(() => {
+    svg = run_command("-f svg", input: pinwheel.replace("beam", "<b&m>")).stdout
+    titles = svg.lines().filter_map(line => line.cut_text("<title>").1?.cut('<').0)
+    expect titles.chunks_by(title => title).map(run => "{run.size} {run[0]}") == [
+      "3 post, piece 1 of 2",
+      "3 &lt;b&amp;m&gt;",
+      "3 rail",
+      "3 post, piece 2 of 2",
+      "4 a character here needs cuts: rail at y=1",
+    ]
+    expect run_command("-f svg", input: "").stdout.ends_with(">\n</svg>\n")
+  })
+}
+
 test "an empty scene has nothing to draw" with scenarios {
   with_tool(() => {
     expect run_command("", input: "# nothing yet\n").stdout

@@ -89,7 +89,7 @@ fn Place.new(place: walking.Place) -> Place {
   }
 }
 
-fn Bounds.new(box: Cuboid) -> Bounds {
+pub fn Bounds.new(box: Cuboid) -> Bounds {
   Bounds {
     x: box.x.low,
     y: box.y.low,
