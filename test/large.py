@@ -1,0 +1,80 @@
+#!/usr/bin/env python3
+# Runs the built program, $PROGRAM, on a large town and on the largest numbers. It checks the town by
+# painting its pieces cube by cube, in the order given: no cube may be painted over a nearer one.
+import itertools
+import json
+import os
+import random
+import subprocess
+import xml.etree.ElementTree as ElementTree
+
+SIDE = 300
+FIELDS = ("x", "y", "z", "width", "depth", "height")
+# The triangles of the screen that a unit cube covers, from its corner at (x - z, y - z).
+TRIANGLES = [(0, 0, 0), (0, 0, 1), (-1, -1, 0), (-1, -1, 1), (-1, 0, 1), (0, -1, 0)]
+
+
+def run(boxes, *options):
+    scene = "".join(f"{name} {' '.join(map(str, box))}\n" for name, box in enumerate(boxes))
+    command = [os.environ["PROGRAM"], *options]
+    return subprocess.run(command, input=scene, text=True, stdout=subprocess.PIPE, check=True).stdout
+
+
+def cells(x, y, z, width, depth, height):
+    return itertools.product(range(x, x + width), range(y, y + depth), range(z, z + height))
+
+
+def make_town():
+    """Returns floor tiles, walls, posts, huts and beams, and which of them has each cell."""
+    rng = random.Random(1)
+    tries = [(x, y, -1, 1, 1, 1) for x in range(SIDE) for y in range(SIDE)]
+    for _ in range(SIDE * SIDE // 3):
+        length, lift = rng.randint(2, 7), rng.randint(1, 3)
+        shapes = [(0, length, 1, 1), (0, 1, length, 2), (0, 1, 1, length), (0, 3, 3, 3),
+                  (lift, length, 1, 1), (lift, 1, length, 1)]
+        tries.append((rng.randrange(SIDE), rng.randrange(SIDE), *rng.choice(shapes)))
+
+    boxes, owner = [], {}
+    for box in tries:
+        if not any(cell in owner for cell in cells(*box)):
+            owner.update((cell, len(boxes)) for cell in cells(*box))
+            boxes.append(box)
+    return boxes, owner
+
+
+def check_town():
+    boxes, owner = make_town()
+    answer = json.loads(run(boxes, "--format", "json"))
+    assert len(answer["cuts"]) > 50 and len(answer["further_cuts"]) > 50
+    assert len(answer["order"]) == len(boxes) + len(answer["cuts"])
+
+    in_cycles = {name for group in answer["cycles"] for name in group}
+    painted = {}
+    for piece in answer["order"]:
+        assert piece["pieces"] == 1 or piece["object"] in in_cycles, piece
+        for x, y, z in cells(*(piece["box"][field] for field in FIELDS)):
+            assert owner.pop((x, y, z)) == int(piece["object"]), piece
+            for across, down, half in TRIANGLES:
+                triangle = (x - z + across, y - z + down, half)
+                assert painted.get(triangle, x + y + z) <= x + y + z, piece
+                painted[triangle] = x + y + z
+    assert not owner
+
+    assert run(boxes).count(", because ") == len(answer["cuts"])
+    assert len(ElementTree.fromstring(run(boxes, "--format", "svg"))) > 3 * len(answer["order"])
+
+
+def check_largest_numbers():
+    most = 10**15
+    third = most // 3
+    boxes = [(x, y, z, most, most, most) for x, y, z in itertools.product((-most, most), repeat=3)]
+    boxes += [(0, third, 0, most, third, third), (third, 0, 0, third, third, most),
+              (0, 0, third, third, most, third)]
+    for character in ("1x1x2", f"{most}x{most}x{most}"):
+        answer = json.loads(run(boxes, "--format", "json", "--character", character))
+        assert answer["cycles"] == [["8", "9", "10"]] and len(answer["cuts"]) == 1
+        ElementTree.fromstring(run(boxes, "--format", "svg", "--character", character))
+
+
+check_town()
+check_largest_numbers()
