@@ -95,6 +95,20 @@ test "the character's size can be set, and a place can have a slanted side" with
   })
 }
 
+test "places are listed by position, whatever the order of the scene's lines" with scenarios {
+  lines = ["beam 0 1 0 9 1 1", "west 0 0 1 1 3 1", "east 4 0 1 1 3 1"]
+  input = each(lines.join("\n"), lines.reversed().join("\n"))
+  with_tool(() => {
+    expect run_command("", input: input).stdout.ends_with("""
+        west at y=1
+          when it stands at x=1 y=0 z=0
+        east at y=1
+          when it stands at x=5 y=0 z=0
+
+      """)
+  })
+}
+
 test "each failure has its message and exit code, and prints no order" with scenarios {
   with_tool(() => {
     expect run_command("", input: "\nwell 1 2 3\n") == CommandResult {

@@ -120,3 +120,8 @@ test "floor tiles don't break up a place" {
   expect on_ground.size == 1
   expect on_tiles.map(place => place.zone) == on_ground.map(place => place.zone)
 }
+
+test "cuts that suit one corner of a zone aren't taken to suit all of it" {
+  objects = [Cuboid(-8, 0, 4, 20, 4, 4), Cuboid(-4, 4, -12, 4, 4, 36), Cuboid(4, -12, 0, 4, 24, 4)]
+  expect expect_the_right_places(objects, Character { width: 6, depth: 2, height: 7 }) > 0
+}

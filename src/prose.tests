@@ -1,0 +1,18 @@
+import ./report
+
+test "a cut names its piece if the object was cut before, and the cuts for a place are one line" {
+  box = Bounds { x: 0, y: -1, z: 2, width: 9, depth: 1, height: 1 }
+  first = Cut { object: "beam", box, is_whole: true, axis: :x, at: 5 }
+  second = Cut { ..first, box: Bounds { ..box, width: 5 }, is_whole: false, at: 2 }
+  place = Place {
+    x: Range { first: 1, last: 3 },
+    y: Range { first: 0, last: 0 },
+    x_minus_y: none,
+    z: 0,
+  }
+
+  expect further_lines(FurtherCuts { cuts: [first, second], places: [place] }) == [
+    "beam at x=5, and beam (its piece 0 -1 2 5 1 1) at x=2",
+    "  when it stands at x=1..3 y=0 z=0",
+  ]
+}
