@@ -11,3 +11,13 @@
 3. Objects that take part in no cycle are never split.
 4. A place is listed exactly when no drawing order would look right with the character standing there, and the cuts listed with it put that right.
 5. A scene that can't be drawn is refused, with the line at fault. It never gets an order that's wrong.
+
+## Other rules
+- A name is one word with no `#` and no control characters, and no two objects have the same one.
+- Sizes are at least 1, so a floor needs a thickness. No number in a scene or in the character's size is beyond 10^15 either way.
+- Only the first mistake in a scene is reported.
+- The ground is at z=0 and has no edge, even in a scene that has floors of its own. The character can also stand on an object if at least one cell under its feet is on it. It's never inside an object.
+- Objects whose cycles share a member are listed on one line.
+- Every cut is along a plane where some object has a face.
+- The further cuts for a place are worked out for that place alone. They apply to the pieces of the drawing order, in the order listed, and may split an object that's only in a cycle when the character is there.
+- The same scene and options always give the same answer.
