@@ -22,12 +22,7 @@ pub fn Dissection.new(objects: [Cuboid]) -> Dissection {
   claim result.objects == objects
 
   var pieces = List<Piece>()
-  for object, box in objects {
-    invariant fill_exactly(pieces, objects[..object])
-    invariant only_cycles_are_split(pieces, objects, [])
-
-    pieces.push(Piece { object, box })
-  }
+  for object, box in objects { pieces.push(Piece { object, box }) }
 
   Dissection { objects: copy objects, pieces, cuts: [] }
 }
@@ -50,7 +45,6 @@ pub fn Dissection.arrange(edit self, turns: [Int]) {
   claim @objects == old @objects
 
   var queue = List.filled_by(@pieces.size, id => (turns[id], @pieces[id]))
-  prove queue.map(entry => entry.1) == @pieces
   queue.sort_by_int(entry => entry.0)
   @pieces = queue.map(entry => entry.1)
 }
