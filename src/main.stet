@@ -7,7 +7,7 @@ import ./order
 import ./picture
 import ./prose
 import ./report { Report }
-import ./scene { BadLine, Object }
+import ./scene { Object }
 import ./walking
 
 // Prints an order to draw an isometric scene in, and cuts the objects that no order would suit.
@@ -33,11 +33,7 @@ table Failure  | exit_code: u8 {
 
 fn arrange(objects: [Object]) -> order.Drawing {
   order.arrange(objects.map(object => object.box)) catch collision {
-    (first, second) = (objects[collision.first], objects[collision.second])
-    fail BadLine {
-      line_number: second.line_number,
-      problem: "{second.name} shares space with {first.name} on line {first.line_number}",
-    }
+    fail scene.shared_space(objects, collision)
   }
 }
 

@@ -1,6 +1,8 @@
 // These tests run the real main on a simulated machine.
+import random
 import tasks
 import server/scenarios { CommandResult, run_command, start_command }
+import ./scene { BadLine }
 
 const pinwheel = "beam 0 1 0 3 1 1\npost 1 0 0 1 1 3\nrail 0 0 1 1 3 1\n"
 
@@ -125,6 +127,80 @@ test "each failure has its message and exit code, and prints no order" with scen
       == CommandResult { exit_code: 2, stderr: "isosort: \"x\": no such file or folder\n" }
     expect run_command("--nonsense").exit_code == 2
   })
+}
+
+test "the first line that's wrong is reported, whatever is wrong further down" with scenarios {
+  (input, message) = each(
+    (
+      "a 0 0 0 2 2 2\nb 9 9 9 1 1 1\nc 9 9 9 1 1 1\nd 0 0 0 1 1 1",
+      "line 3: c shares space with b on line 2",
+    ),
+    ("a 0 0 0 1 1 1\nb 0 0 0 1 1 1\nc 1 2", "line 2: b shares space with a on line 1"),
+    ("a 0 0 0 1 1 1\nb 0 0 0 1 1 1\na 5 5 5 1 1 1", "line 2: b shares space with a on line 1"),
+    ("a 0 0 0 1 1 1\nc 1 2\nb 0 0 0 1 1 1", "line 2: expected NAME X Y Z WIDTH DEPTH HEIGHT"),
+    ("a 0 0 0 1 1 1\na 0 0 0 1 1 1", "line 2: a is already the name on line 1"),
+    ("a 0 0 0 1 1 1\na 0 ? 0 0 1 1", "line 2: y must be a whole number from -10^15 to 10^15"),
+    ("a 1 0 0 1 1 1\nb 0 0 0 1 1 1\nc 0 0 0 2 1 1", "line 3: c shares space with a on line 1"),
+  )
+
+  with_tool(() => {
+    expect run_command("", input: input)
+      == CommandResult { exit_code: 1, stderr: "isosort: {message}\n" }
+  })
+}
+
+// A line of a scene whose objects are all in one row of cells.
+type Line = blank | unreadable | object(name: Int, x: Int, width: Int)
+
+fn random_line(edit rng: random.Rng) -> Line {
+  match rng.below(20) {
+    0 => :unreadable
+    1 | 2 => :blank
+    else => :object(rng.below(200), rng.below(80), 1 + rng.below(5))
+  }
+}
+
+// Reads from the top, and compares each line with every line above it.
+fn first_mistake(lines: [Line]) -> BadLine? {
+  for at, line in lines {
+    line_number = at + 1
+    if line is :unreadable {
+      return BadLine { line_number, problem: "expected NAME X Y Z WIDTH DEPTH HEIGHT" }
+    }
+
+    :object(name, x, width) = line else continue
+    if lines[..at].find_where(it => it is :object(other, _, _) and other == name) is some(above) {
+      return BadLine { line_number, problem: "{name} is already the name on line {above + 1}" }
+    }
+
+    for above in 0..at {
+      :object(other, other_x, other_width) = lines[above] else continue
+      if x < other_x + other_width and other_x < x + width {
+        problem = "{name} shares space with {other} on line {above + 1}"
+        return BadLine { line_number, problem }
+      }
+    }
+  }
+
+  none
+}
+
+test "a scene is refused just when it has a mistake, and for the first from the top" (seed: u64) {
+  var rng = random.new(seed)
+  lines = List.filled_by(rng.below(30), _ => random_line(edit rng))
+  input = lines
+    .map(line => match line {
+      :blank => "# nothing"
+      :unreadable => "nonsense"
+      :object(name, x, width) => "{name} {x} 0 0 {width} 1 1"
+    })
+    .join("\n")
+
+  if first_mistake(lines) is some(mistake) {
+    expect answer(input, Options { file: none }) fails mistake
+  } else {
+    expect answer(input, Options { file: none }) succeeds
+  }
 }
 
 // Changes one byte of a valid input, or truncates the input there.

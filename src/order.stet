@@ -1,12 +1,10 @@
 // Puts boxes in drawing order, and cuts them where a cycle is in the way.
 import graph
+import ./collision { Collision }
 import ./cycles
 import ./dissection { Dissection, fill_exactly, only_cycles_are_split }
 import ./geometry { Cuboid, Plane, is_back_to_front }
 import ./screen { Screen }
-
-// Two objects share space. `first` is the one that was given earlier.
-pub data Collision { first: Int, second: Int }
 
 pub data Drawing {
   // The pieces are in drawing order.
@@ -41,14 +39,16 @@ pub fn arrange(objects: [Cuboid], uncut: Int? = none) -> Drawing {
   Drawing { parts, screen, knots: group_knots(knot_of) }
 }
 
-// This stops at the first collision, since a pile of boxes in one place would all hide each other.
+// This stops as soon as it meets a collision, since a pile of boxes in one place would all hide
+// each other.
 fn who_hides_whom(objects: [Cuboid]) -> List<List<Int>> {
   screen = Screen(copy objects)
   var hides = List<List<Int>>()
   for id, box in objects {
     hidden = screen.hidden_behind(id)
-    if hidden.first_where(other => box.shares_space_with(objects[other])) is some(other) {
-      fail Collision { first: id, second: other }
+    if hidden.any(other => box.shares_space_with(objects[other])) {
+      // The one to report may be another, whose second object comes earlier.
+      fail collision.find_first(objects) else panic("two objects share space")
     }
 
     hides.push(hidden)

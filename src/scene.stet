@@ -1,4 +1,5 @@
 // Reads a scene, which has a line such as `well 4 7 0 2 2 3` for each object.
+import ./collision { Collision }
 import ./geometry { Cuboid }
 
 // A box's far corner is then exact even in a game that keeps its numbers as doubles, and no sum in
@@ -12,8 +13,29 @@ pub data Object { name: Text, box: Cuboid, line_number: Int }
 
 pub data BadLine { line_number: Int, problem: Text }
 
+// If every line can be read, it's left to the sorting to notice objects that share space.
 pub fn parse(input: [u8]) -> List<Object> {
-  var objects = List<Object>(), line_of = Map<Text, Int>(), line_number = 0
+  var objects = List<Object>()
+  read_objects(input, edit objects) catch bad {
+    earlier = collision.find_first(objects.map(object => object.box)) else fail bad
+    fail shared_space(objects, earlier)
+  }
+
+  objects
+}
+
+// The later of the two objects is the one at fault.
+pub fn shared_space(objects: [Object], pair: Collision) -> BadLine {
+  (first, second) = (objects[pair.first], objects[pair.second])
+  BadLine {
+    line_number: second.line_number,
+    problem: "{second.name} shares space with {first.name} on line {first.line_number}",
+  }
+}
+
+// If this fails, it has added the objects that are above the bad line.
+fn read_objects(input: [u8], edit objects: List<Object>) {
+  var line_of = Map<Text, Int>(), line_number = 0
   for line in (input.strip_prefix("\u{FEFF}") else input).split('\n') {
     line_number += 1
     object = parse_line(line.cut('#').0, line_number) else continue
@@ -24,8 +46,6 @@ pub fn parse(input: [u8]) -> List<Object> {
     line_of[object.name] = line_number
     objects.push(object)
   }
-
-  objects
 }
 
 // Returns none for a blank line.

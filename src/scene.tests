@@ -24,6 +24,20 @@ test "a bad line is refused, with its number" {
   expect parse("a 0 0 0 1 1 1\n{line}\n") fails BadLine { line_number: 2, problem }
 }
 
+test "of several mistakes on a line, the one that's listed first in the notes is reported" {
+  (line, problem) = each(
+    ("\u{1B} ? 0 0 1 1", "expected NAME X Y Z WIDTH DEPTH HEIGHT"),
+    ("\u{1B} ? 0 0 1 1 1", "the name has a character that can't be printed"),
+    ("b ? ? ? ? ? ?", "x must be a whole number from -10^15 to 10^15"),
+    ("b 0 ? ? ? ? ?", "y must be a whole number from -10^15 to 10^15"),
+    ("b 0 0 ? ? ? ?", "z must be a whole number from -10^15 to 10^15"),
+    ("b 0 0 0 ? ? ?", "the width must be a whole number from 1 to 10^15"),
+    ("b 0 0 0 1 ? ?", "the depth must be a whole number from 1 to 10^15"),
+  )
+
+  expect parse(line) fails BadLine { line_number: 1, problem }
+}
+
 expect parse([0xFF]) fails BadLine { line_number: 1, problem: "this isn't UTF-8 text" }
 
 test "any box in range reads back" (

@@ -5,8 +5,11 @@ const leaf_size = 8
 
 data Entry { id: Int, outline: Outline }
 
-// A fork's outline surrounds all the entries below it.
-type Tree = leaf(List<Entry>) | fork(Outline, Tree, Tree)
+// An outline that surrounds some entries, and the least of their ids.
+data Bounds { outline: Outline, least_id: Int }
+
+// A fork has the bounds of all the entries below it.
+type Tree = leaf(List<Entry>) | fork(Bounds, Tree, Tree)
 
 // `entries` has the outline of each box, in the same order, and `tree` has them sorted by place.
 pub type Screen { pub readonly boxes: List<Cuboid>, entries: List<Entry>, tree: Tree }
@@ -29,8 +32,13 @@ pub fn Screen.overlapping(self, outline: Outline) -> List<Int> {
     if box.outline().overlaps(outline) { result.has(id) }
   }
 
+  @overlapping_before(outline, @boxes.size)
+}
+
+// The same for the boxes before `end`. Later ones cost little, however many of them overlap.
+pub fn Screen.overlapping_before(self, outline: Outline, end: Int) -> List<Int> {
   var found = List<Int>()
-  search(@tree, outline, edit found)
+  search(@tree, outline, end, edit found)
   found
 }
 
@@ -67,13 +75,17 @@ fn build(take entries: List<Entry>) -> Tree {
   :fork(bounds, build(entries), build(second_half))
 }
 
-fn surround(entries: [Entry]) -> Outline {
+fn surround(entries: [Entry]) -> Bounds {
   require entries.size > 0
-  claim every entry in entries { surrounds(result, entry.outline) }
+  claim every entry in entries { surrounds(result, entry) }
 
-  var bounds = entries[0].outline
-  for entry in entries { bounds = bounds.join(entry.outline) }
-  bounds
+  var outline = entries[0].outline, least_id = entries[0].id
+  for entry in entries {
+    outline = outline.join(entry.outline)
+    least_id = min(least_id, entry.id)
+  }
+
+  Bounds { outline, least_id }
 }
 
 // This goes by the outlines' middles, so that one long wall or one huge floor doesn't decide it.
@@ -94,20 +106,22 @@ fn spread(entries: [Entry], side: fn(Outline) -> Span) -> Int {
   if middles.min() is some(least) and middles.max() is some(most) { most - least } else { 0 }
 }
 
-fn search(tree: Tree, outline: Outline, edit found: List<Int>) {
+fn search(tree: Tree, outline: Outline, end: Int, edit found: List<Int>) {
   proved require is_sound(tree)
   claim every id in old found { found.has(id) }
   claim every entry: Entry {
-    if holds(tree, entry) and entry.outline.overlaps(outline) { found.has(entry.id) }
+    if holds(tree, entry) and entry.id < end and entry.outline.overlaps(outline) {
+      found.has(entry.id)
+    }
   }
 
   match tree {
     :leaf(entries) => for entry in entries {
-      if entry.outline.overlaps(outline) { found.push(entry.id) }
+      if entry.id < end and entry.outline.overlaps(outline) { found.push(entry.id) }
     }
-    :fork(bounds, first, second) => if bounds.overlaps(outline) {
-      search(first, outline, edit found)
-      search(second, outline, edit found)
+    :fork(bounds, first, second) => if bounds.least_id < end and bounds.outline.overlaps(outline) {
+      search(first, outline, end, edit found)
+      search(second, outline, end, edit found)
     }
   }
 }
@@ -116,8 +130,11 @@ spec fn includes(outer: Span, inner: Span) -> Bool {
   outer.low <= inner.low and inner.high <= outer.high
 }
 
-spec fn surrounds(outer: Outline, inner: Outline) -> Bool {
-  includes(outer.xy, inner.xy) and includes(outer.xz, inner.xz) and includes(outer.yz, inner.yz)
+spec fn surrounds(bounds: Bounds, entry: Entry) -> Bool {
+  bounds.least_id <= entry.id
+    and includes(bounds.outline.xy, entry.outline.xy)
+    and includes(bounds.outline.xz, entry.outline.xz)
+    and includes(bounds.outline.yz, entry.outline.yz)
 }
 
 spec fn holds(tree: Tree, entry: Entry) -> Bool {
@@ -130,6 +147,6 @@ spec fn holds(tree: Tree, entry: Entry) -> Bool {
 spec fn is_sound(tree: Tree) -> Bool {
   :fork(bounds, first, second) = tree else return true
   is_sound(first) and is_sound(second) and every entry: Entry {
-    if holds(tree, entry) { surrounds(bounds, entry.outline) }
+    if holds(tree, entry) { surrounds(bounds, entry) }
   }
 }

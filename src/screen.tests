@@ -21,6 +21,9 @@ test "a search finds what comparing with every box finds" (seed: u64, count: u8)
     }
 
     expect screen.overlapping(box.outline()).sorted() == expected
+
+    end = rng.below(boxes.size + 1)
+    expect screen.overlapping_before(box.outline(), end).sorted() == expected.filter(id => id < end)
   }
 }
 

@@ -1,6 +1,7 @@
 // Finds the places where a character would be caught in a cycle, and the cuts that would free it.
 import graph
 import ./character { Character }
+import ./collision { Collision }
 import ./dissection { Piece }
 import ./geometry { Cuboid, Plane }
 import ./order { Drawing }
@@ -174,7 +175,7 @@ fn Level.cut_around(self, zone: Zone, caught: [Int]) -> (List<FurtherCut>, List<
   pieces = caught.map(piece => @drawing.parts.pieces[piece])
   (x, y) = zone.corner()
   boxes = pieces.map(piece => piece.box) + [@character.at(x, y, @z)]
-  local = order.arrange(boxes, uncut: pieces.size) catch order.Collision(_) {
+  local = order.arrange(boxes, uncut: pieces.size) catch Collision(_) {
     panic("no place is inside a piece")
   }
 

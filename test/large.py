@@ -76,5 +76,17 @@ def check_largest_numbers():
         ElementTree.fromstring(run(boxes, "--format", "svg", "--character", character))
 
 
+def check_pile():
+    """Every box of the pile shares space with every tile, so comparing them all would take minutes."""
+    tiles = [f"tile-{x}-{y} {x} {y} 0 1 1 1\n" for x in range(SIDE) for y in range(SIDE)]
+    pile = [f"pile-{number} 0 0 0 {SIDE} {SIDE} 1\n" for number in range(len(tiles))]
+    expected = f"isosort: line {len(tiles) + 1}: pile-0 shares space with tile-0-0 on line 1\n"
+    for ending in ("", "nonsense\n"):
+        ended = subprocess.run([os.environ["PROGRAM"]], input="".join(tiles + pile) + ending,
+                               text=True, capture_output=True, timeout=60)
+        assert (ended.returncode, ended.stdout, ended.stderr) == (1, "", expected), ended.stderr
+
+
 check_town()
+check_pile()
 check_largest_numbers()
