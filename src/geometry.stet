@@ -75,7 +75,15 @@ pub fn Cuboid.hides(self, other: Cuboid) -> Bool {
 
 pub fn Cuboid.shares_space_with(self, other: Cuboid) -> Bool {
   claim result == (covers(self, other) and covers(other, self))
+  claim result == share_a_cell(self, other)
 
+  spec lowest = Point {
+    x: max(@x.low, other.x.low),
+    y: max(@y.low, other.y.low),
+    z: max(@z.low, other.z.low),
+  }
+
+  prove share_a_cell(self, other) == (has_cell(self, lowest) and has_cell(other, lowest))
   @x.overlaps(other.x) and @y.overlaps(other.y) and @z.overlaps(other.z)
 }
 
@@ -110,6 +118,10 @@ pub spec fn has_cell(box: Cuboid, cell: Point) -> Bool {
   box.x.low <= cell.x < box.x.high
     and box.y.low <= cell.y < box.y.high
     and box.z.low <= cell.z < box.z.high
+}
+
+pub spec fn share_a_cell(a: Cuboid, b: Cuboid) -> Bool {
+  any cell: Point { has_cell(a, cell) and has_cell(b, cell) }
 }
 
 // Moving `far` toward the viewer by some distance makes it run into `near`: it has reached it on

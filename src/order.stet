@@ -17,6 +17,8 @@ pub data Drawing {
 
 // The object at `uncut` stays whole, and others are cut in its place.
 pub fn arrange(objects: [Cuboid], uncut: Int? = none) -> Drawing {
+  claim succeeds == collision.are_apart(objects)
+  claim if fails Collision(pair) { collision.is_first(pair, objects) }
   claim if succeeds {
     is_back_to_front(result.parts.pieces.map(piece => piece.box))
   }

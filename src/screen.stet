@@ -1,5 +1,5 @@
 // Finds the boxes that overlap an outline on screen, without comparing it with all of them.
-import ./geometry { Cuboid, Outline, Span }
+import ./geometry { Cuboid, Outline, Span, covers }
 
 const leaf_size = 8
 
@@ -18,6 +18,7 @@ pub type Screen { pub readonly boxes: List<Cuboid>, entries: List<Entry>, tree: 
   claim every id, entry in @entries {
     entry.id == id and entry.outline == @boxes[id].outline() and holds(@tree, entry)
   }
+  claim every entry: Entry { holds(@tree, entry) == @entries.has(entry) }
 
 pub fn Screen.new(take boxes: List<Cuboid>) -> Screen {
   claim result.boxes == old boxes
@@ -28,8 +29,8 @@ pub fn Screen.new(take boxes: List<Cuboid>) -> Screen {
 
 // Returns positions in `boxes`, in no particular order.
 pub fn Screen.overlapping(self, outline: Outline) -> List<Int> {
-  claim every id, box in @boxes {
-    if box.outline().overlaps(outline) { result.has(id) }
+  claim every id: Int {
+    result.has(id) == (0 <= id < @boxes.size and @boxes[id].outline().overlaps(outline))
   }
 
   @overlapping_before(outline, @boxes.size)
@@ -37,6 +38,10 @@ pub fn Screen.overlapping(self, outline: Outline) -> List<Int> {
 
 // The same for the boxes before `end`. Later ones cost little, however many of them overlap.
 pub fn Screen.overlapping_before(self, outline: Outline, end: Int) -> List<Int> {
+  claim every id: Int {
+    result.has(id) == (0 <= id < min(end, @boxes.size) and @boxes[id].outline().overlaps(outline))
+  }
+
   var found = List<Int>()
   search(@tree, outline, end, edit found)
   found
@@ -44,6 +49,12 @@ pub fn Screen.overlapping_before(self, outline: Outline, end: Int) -> List<Int> 
 
 // The other boxes that this one hides, in order.
 pub fn Screen.hidden_behind(self, id: Int) -> List<Int> {
+  require 0 <= id < @boxes.size
+  claim every other: Int {
+    result.has(other)
+      == (0 <= other < @boxes.size and other != id and covers(@boxes[id], @boxes[other]))
+  }
+
   var hidden = @overlapping(@entries[id].outline)
   hidden.retain(other => other != id and @boxes[id].hides(@boxes[other]))
   hidden.sort()
@@ -52,7 +63,7 @@ pub fn Screen.hidden_behind(self, id: Int) -> List<Int> {
 
 // Whether the boxes can be drawn in the order that they're in.
 pub fn Screen.is_back_to_front(self) -> Bool {
-  claim if result { geometry.is_back_to_front(@boxes) }
+  claim result == geometry.is_back_to_front(@boxes)
 
   for id, box in @boxes {
     for other in @overlapping(@entries[id].outline) {
@@ -113,6 +124,13 @@ fn search(tree: Tree, outline: Outline, end: Int, edit found: List<Int>) {
     if holds(tree, entry) and entry.id < end and entry.outline.overlaps(outline) {
       found.has(entry.id)
     }
+  }
+
+  claim every id in found {
+    (old found).has(id)
+      or id < end and any entry: Entry {
+        entry.id == id and holds(tree, entry) and entry.outline.overlaps(outline)
+      }
   }
 
   match tree {
