@@ -30,6 +30,8 @@ pub data Cuboid { x: Span, y: Span, z: Span }
 
 pub fn Cuboid.new(x: Int, y: Int, z: Int, width: Int, depth: Int, height: Int) -> Cuboid {
   require width > 0, depth > 0, height > 0
+  claim result.x.low == x and result.y.low == y and result.z.low == z
+  claim result.x.high == x + width and result.y.high == y + depth and result.z.high == z + height
 
   Cuboid {
     x: Span { low: x, high: x + width },

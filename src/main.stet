@@ -3,12 +3,10 @@ import io
 import json
 import system
 import ./character { Character }
-import ./order
 import ./picture
 import ./prose
-import ./report { Report }
-import ./scene { Object }
-import ./walking
+import ./scene
+import ./solver
 
 // Prints an order to draw an isometric scene in, and cuts the objects that no order would suit.
 // The scene has a line for each object: NAME X Y Z WIDTH DEPTH HEIGHT.
@@ -31,17 +29,9 @@ table Failure  | exit_code: u8 {
   write_failed | 3
 }
 
-fn arrange(objects: [Object]) -> order.Drawing {
-  order.arrange(objects.map(object => object.box)) catch collision {
-    fail scene.shared_space(objects, collision)
-  }
-}
-
-fn answer(input: [u8], options: Options) -> Text {
-  objects = scene.parse(input)
-  drawing = arrange(objects)
-  places = walking.find_places(drawing, options.character)
-  result = Report(objects, drawing, options.character, places)
+// With no ports, this can't read a clock or a random number, so its answer is always the same.
+fn answer(input: [u8], options: Options) -> Text uses nothing {
+  result = solver.solve(scene.parse(input), options.character)
   match options.format {
     :text => prose.write(result)
     :json => json.encode(result) + "\n"

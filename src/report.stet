@@ -43,6 +43,8 @@ pub fn Report.new(
   character: Character,
   places: Places,
 ) -> Report {
+  claim lists(result.order, drawing.parts.pieces, objects)
+
   cuts = drawing.parts.cuts.sorted_by(cut => cut.piece.object)
   Report {
     order: number_pieces(objects, drawing.parts.pieces),
@@ -90,6 +92,8 @@ fn Place.new(place: walking.Place) -> Place {
 }
 
 pub fn Bounds.new(box: Cuboid) -> Bounds {
+  claim describes(result, box)
+
   Bounds {
     x: box.x.low,
     y: box.y.low,
@@ -103,15 +107,58 @@ pub fn Bounds.new(box: Cuboid) -> Bounds {
 fn names(objects: [Object], ids: [Int]) -> List<Text> { ids.map(id => objects[id].name) }
 
 fn number_pieces(objects: [Object], pieces: [dissection.Piece]) -> List<Piece> {
+  claim lists(result, pieces, objects)
+
   var totals = List.filled(objects.size, 0), seen = List.filled(objects.size, 0)
-  for piece in pieces { totals[piece.object] += 1 }
-  pieces.map(piece => {
+  for at, piece in pieces {
+    invariant totals.size == objects.size
+    invariant every object, total in totals { total == count_pieces(pieces[..at], object) }
+
+    totals[piece.object] += 1
+  }
+
+  var order = List<Piece>()
+  for at, piece in pieces {
+    invariant seen.size == objects.size and order.size == at
+    invariant every object, count in seen { count == count_pieces(pieces[..at], object) }
+    invariant every turn, line in order { is_line(line, turn, pieces, objects) }
+
     seen[piece.object] += 1
-    Piece {
+    order.push(Piece {
       object: objects[piece.object].name,
       box: Bounds(piece.box),
       piece: seen[piece.object],
       pieces: totals[piece.object],
-    }
-  })
+    })
+  }
+
+  order
+}
+
+// The order has a line for each piece, in turn, and no others.
+pub spec fn lists(order: [Piece], pieces: [dissection.Piece], objects: [Object]) -> Bool {
+  order.size == pieces.size and every turn, line in order { is_line(line, turn, pieces, objects) }
+}
+
+// The line has the name, the box and the number of the piece that's drawn at `turn`.
+pub spec fn is_line(line: Piece, turn: Int, pieces: [dissection.Piece], objects: [Object]) -> Bool {
+  piece = pieces.get(turn) else return false
+  0 <= piece.object < objects.size
+    and line.object == objects[piece.object].name
+    and describes(line.box, piece.box)
+    and line.piece == count_pieces(pieces[..turn], piece.object) + 1
+    and line.pieces == count_pieces(pieces, piece.object)
+}
+
+pub spec fn count_pieces(pieces: [dissection.Piece], object: Int) -> Int {
+  pieces.count(piece => piece.object == object)
+}
+
+pub spec fn describes(bounds: Bounds, box: Cuboid) -> Bool {
+  bounds.x == box.x.low
+    and bounds.y == box.y.low
+    and bounds.z == box.z.low
+    and bounds.x + bounds.width == box.x.high
+    and bounds.y + bounds.depth == box.y.high
+    and bounds.z + bounds.height == box.z.high
 }

@@ -15,6 +15,8 @@ pub data BadLine { line_number: Int, problem: Text }
 
 // If every line can be read, it's left to the sorting to notice objects that share space.
 pub fn parse(input: [u8]) -> List<Object> {
+  claim if succeeds { have_different_names(result) }
+
   var objects = List<Object>()
   read_objects(input, edit objects) catch bad {
     earlier = collision.find_first(objects.map(object => object.box)) else fail bad
@@ -35,8 +37,14 @@ pub fn shared_space(objects: [Object], pair: Collision) -> BadLine {
 
 // If this fails, it has added the objects that are above the bad line.
 fn read_objects(input: [u8], edit objects: List<Object>) {
+  proved require objects.is_empty()
+  claim have_different_names(objects)
+
   var line_of = Map<Text, Int>(), line_number = 0
   for line in (input.strip_prefix("\u{FEFF}") else input).split('\n') {
+    invariant have_different_names(objects)
+    invariant every object in objects { line_of.has(object.name) }
+
     line_number += 1
     object = parse_line(line.cut('#').0, line_number) else continue
     if line_of.get(object.name) is some(earlier) {
@@ -50,6 +58,10 @@ fn read_objects(input: [u8], edit objects: List<Object>) {
 
 // Returns none for a blank line.
 fn parse_line(line: [u8], line_number: Int) -> Object? {
+  claim if succeeds and result is some(object) {
+    object.line_number == line_number and spells(line.word_list(), object)
+  }
+
   text = line.utf8() else fail BadLine { line_number, problem: "this isn't UTF-8 text" }
   if text.is_blank() { return none }
 
@@ -82,3 +94,22 @@ fn length(label: Str, word: Str, line_number: Int) -> Length {
 }
 
 pub fn parse_length(word: Str) -> Length? { Length.of(try word.to_int()) }
+
+pub spec fn have_different_names(objects: [Object]) -> Bool {
+  every later in 0..objects.size {
+    every earlier in 0..later { objects[earlier].name != objects[later].name }
+  }
+}
+
+// The words are the object's name, its lowest corner and its size.
+spec fn spells(words: [[u8]], object: Object) -> Bool {
+  box = object.box
+  words.size == 7
+    and words[0] == object.name.bytes
+    and parsed_int(words[1]) == box.x.low
+    and parsed_int(words[2]) == box.y.low
+    and parsed_int(words[3]) == box.z.low
+    and parsed_int(words[4]) == box.x.high - box.x.low
+    and parsed_int(words[5]) == box.y.high - box.y.low
+    and parsed_int(words[6]) == box.z.high - box.z.low
+}

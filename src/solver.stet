@@ -1,0 +1,77 @@
+// Goes from a scene's objects to its report. The claims here are the spec's rules, for the report.
+import ./character { Character }
+import ./collision { Collision, are_apart, is_first }
+import ./dissection { Dissection, fill_exactly, only_cycles_are_split }
+import ./geometry { Cuboid, Point, has_cell, is_back_to_front }
+import ./order
+import ./report { Bounds, Piece, Report, lists }
+import ./scene { BadLine, Object, have_different_names }
+import ./walking
+
+pub fn solve(objects: [Object], character: Character) -> Report {
+  proved require have_different_names(objects)
+  claim succeeds == are_apart(boxes_of(objects))
+  claim if fails BadLine(bad) {
+    any pair: Collision {
+      is_first(pair, boxes_of(objects)) and bad.line_number == objects[pair.second].line_number
+    }
+  }
+
+  claim if succeeds {
+    any parts: Dissection {
+      lists(result.order, parts.pieces, objects)
+        and is_back_to_front(parts.pieces.map(piece => piece.box))
+        and fill_exactly(parts.pieces, boxes_of(objects))
+        and only_cycles_are_split(parts.pieces, boxes_of(objects), parts.cuts)
+    }
+  }
+
+  // A game that only has the names draws each cell of an object once, and nothing else as it.
+  claim if succeeds {
+    every object in objects {
+      every cell: Point {
+        times_drawn(result.order, object.name, cell) == Int(has_cell(object.box, cell))
+      }
+    }
+  }
+
+  drawing = order.arrange(objects.map(object => object.box)) catch pair {
+    fail scene.shared_space(objects, pair)
+  }
+
+  solved = Report(objects, drawing, character, walking.find_places(drawing, character))
+  prove every id, object in objects {
+    every cell: Point {
+      times_drawn(solved.order, object.name, cell) == Int(has_cell(object.box, cell))
+    }
+  } by {
+    names_stand_for_objects(solved.order, drawing.parts.pieces, objects, id)
+  }
+
+  solved
+}
+
+spec fn boxes_of(objects: [Object]) -> [Cuboid] { objects.map(object => object.box) }
+
+spec fn times_drawn(lines: [Piece], name: Str, cell: Point) -> Int {
+  lines.count(line => line.object == name and is_within(line.box, cell))
+}
+
+spec fn is_within(bounds: Bounds, cell: Point) -> Bool {
+  0 <= cell.x - bounds.x < bounds.width
+    and 0 <= cell.y - bounds.y < bounds.depth
+    and 0 <= cell.z - bounds.z < bounds.height
+}
+
+proof fn names_stand_for_objects(
+  lines: [Piece],
+  pieces: [dissection.Piece],
+  objects: [Object],
+  id: Int,
+) {
+  require lists(lines, pieces, objects), have_different_names(objects), 0 <= id < objects.size
+  claim every cell: Point {
+    times_drawn(lines, objects[id].name, cell)
+      == pieces.count(piece => piece.object == id and has_cell(piece.box, cell))
+  }
+}
