@@ -16,6 +16,7 @@ pub data BadLine { line_number: Int, problem: Text }
 // If every line can be read, it's left to the sorting to notice objects that share space.
 pub fn parse(input: [u8]) -> List<Object> {
   claim if succeeds { have_different_names(result) }
+  claim if succeeds { are_written_in(lines_of(input), result) }
 
   var objects = List<Object>()
   read_objects(input, edit objects) catch bad {
@@ -39,11 +40,16 @@ pub fn shared_space(objects: [Object], pair: Collision) -> BadLine {
 fn read_objects(input: [u8], edit objects: List<Object>) {
   proved require objects.is_empty()
   claim have_different_names(objects)
+  claim if succeeds { are_written_in(lines_of(input), objects) }
 
   var line_of = Map<Text, Int>(), line_number = 0
   for line in (input.strip_prefix("\u{FEFF}") else input).split('\n') {
     invariant have_different_names(objects)
     invariant every object in objects { line_of.has(object.name) }
+
+    invariant 0 <= line_number <= lines_of(input).size
+    invariant _rest.remaining() == lines_of(input)[line_number..]
+    invariant are_written_in(lines_of(input)[..line_number], objects)
 
     line_number += 1
     object = parse_line(line.cut('#').0, line_number) else continue
@@ -58,6 +64,7 @@ fn read_objects(input: [u8], edit objects: List<Object>) {
 
 // Returns none for a blank line.
 fn parse_line(line: [u8], line_number: Int) -> Object? {
+  claim if succeeds { (result is none) == is_blank(line) }
   claim if succeeds and result is some(object) {
     object.line_number == line_number and spells(line.word_list(), object)
   }
@@ -99,6 +106,26 @@ pub spec fn have_different_names(objects: [Object]) -> Bool {
   every later in 0..objects.size {
     every earlier in 0..later { objects[earlier].name != objects[later].name }
   }
+}
+
+pub spec fn lines_of(input: [u8]) -> [[u8]] {
+  (input.strip_prefix("\u{FEFF}") else input).parts('\n')
+}
+
+// There's an object for each line that has more than a comment, in order, and there are no others.
+pub spec fn are_written_in(lines: [[u8]], objects: [Object]) -> Bool {
+  (every at, object in objects {
+    1 <= object.line_number <= lines.size
+      and spells(lines[object.line_number - 1].cut('#').0.word_list(), object)
+      and (at == 0 or objects[at - 1].line_number < object.line_number)
+  })
+    and every at, line in lines {
+      is_blank(line.cut('#').0) or any object in objects { object.line_number == at + 1 }
+    }
+}
+
+spec fn is_blank(line: [u8]) -> Bool {
+  every char in utf8_chars(line) { is_blank_char(char) }
 }
 
 // The words are the object's name, its lowest corner and its size.
