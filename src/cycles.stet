@@ -1,6 +1,6 @@
 // Finds the planes that can break a cycle. A cycle is a list of boxes, of which each hides the
 // next, and the last hides the first.
-import ./geometry { Axis, Cuboid, Plane }
+import ./geometry { Axis, Cuboid, Plane, has_face }
 
 // `position` is where the box to cut is in the cycle.
 pub data Candidate { position: Int, plane: Plane }
@@ -25,6 +25,10 @@ pub fn shorten(cycle: [Cuboid]) -> List<Int> {
 // Each plane is a face of another box, so cutting has to end, however large the numbers are. The
 // box at `uncut` is never cut, and its faces aren't used.
 pub fn candidates(cycle: [Cuboid], uncut: Int?) -> List<Candidate> {
+  claim every candidate in result {
+    any position, box in cycle { position != uncut and has_face(box, candidate.plane) }
+  }
+
   var found = List<Candidate>()
   for run_size in 1..cycle.size - 1 {
     for before in 0..cycle.size {

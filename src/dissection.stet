@@ -1,6 +1,6 @@
-// The pieces that objects have been cut into. Every cut goes through here, so this is where the two
+// The pieces that objects have been cut into. Every cut goes through here, so this is where the
 // rules about splitting are kept.
-import ./geometry { Cuboid, Plane, Point, covers, has_cell }
+import ./geometry { Cuboid, Plane, Point, covers, has_cell, has_face }
 
 // `object` is a position in the list of boxes that were given.
 pub data Piece { object: Int, box: Cuboid }
@@ -16,6 +16,12 @@ pub type Dissection {
 }
   claim fill_exactly(@pieces, @objects)
   claim only_cycles_are_split(@pieces, @objects, @cuts)
+  claim every cut in @cuts { is_a_face(cut.plane, @objects) }
+  claim every piece in @pieces {
+    every plane: Plane {
+      if has_face(piece.box, plane) { is_a_face(plane, @objects) }
+    }
+  }
 
 // At first, each object is one piece.
 pub fn Dissection.new(objects: [Cuboid]) -> Dissection {
@@ -30,6 +36,7 @@ pub fn Dissection.new(objects: [Cuboid]) -> Dissection {
 // The far half takes the piece's place, and the near half is added at the end.
 pub fn Dissection.cut(edit self, id: Int, plane: Plane, cycle: [Int]) {
   require is_cycle(cycle, @objects), cycle[0] == @pieces[id].object
+  proved require any piece in @pieces { has_face(piece.box, plane) }
   claim @objects == old @objects
 
   piece = @pieces[id]
@@ -90,4 +97,8 @@ pub spec fn each_hides_the_next(cycle: [Int], objects: [Cuboid]) -> Bool {
       and near != far
       and covers(objects[near], objects[far])
   }
+}
+
+pub spec fn is_a_face(plane: Plane, objects: [Cuboid]) -> Bool {
+  any object in objects { has_face(object, plane) }
 }

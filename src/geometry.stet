@@ -122,6 +122,10 @@ pub spec fn has_cell(box: Cuboid, cell: Point) -> Bool {
     and box.z.low <= cell.z < box.z.high
 }
 
+pub spec fn has_face(box: Cuboid, plane: Plane) -> Bool {
+  plane.at == box.along(plane.axis).low or plane.at == box.along(plane.axis).high
+}
+
 pub spec fn share_a_cell(a: Cuboid, b: Cuboid) -> Bool {
   any cell: Point { has_cell(a, cell) and has_cell(b, cell) }
 }

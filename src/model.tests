@@ -1,6 +1,6 @@
 // A slow model of the view for tests, which works on unit cubes and knows nothing about outlines.
 import random
-import ./geometry { Cuboid }
+import ./geometry { Cuboid, Plane }
 
 pub fn cells(box: Cuboid) -> List<(Int, Int, Int)> {
   var found = List<(Int, Int, Int)>()
@@ -46,8 +46,8 @@ pub fn share_a_cell(a: Cuboid, b: Cuboid) -> Bool { Set.of(cells(a)).has_any(Set
 // Three bars, each along one axis. Each hides the next, and the last hides the first.
 pub const pinwheel = [Cuboid(0, 1, 0, 3, 1, 1), Cuboid(1, 0, 0, 1, 1, 3), Cuboid(0, 0, 1, 1, 3, 1)]
 
-// For each picture, whether following what it hides can lead back to it.
-pub fn is_on_cycle(pictures: [Picture]) -> List<Bool> {
+// The pictures that are on cycles, grouped with those that they lead to and that lead back to them.
+pub fn knots(pictures: [Picture]) -> List<List<Int>> {
   var leads_to = pictures.map(near => pictures.map(far => is_in_front(near, far)))
   for middle in 0..pictures.size {
     for from in 0..pictures.size {
@@ -57,7 +57,21 @@ pub fn is_on_cycle(pictures: [Picture]) -> List<Bool> {
     }
   }
 
-  List.filled_by(pictures.size, id => leads_to[id][id])
+  ids = List.filled_by(pictures.size, id => id)
+  var groups = List<List<Int>>()
+  for id in ids.filter(id => leads_to[id][id]) {
+    groups.push_unique(ids.filter(other => leads_to[id][other] and leads_to[other][id]))
+  }
+
+  groups
+}
+
+// Whether one of the boxes has a cell on one side of the plane, and none opposite it on the other.
+pub fn is_a_face(plane: Plane, boxes: [Cuboid]) -> Bool {
+  boxes.any(box => {
+    layers = cells(box).map(((x, y, z)) => [x, y, z][Int(plane.axis)])
+    layers.has(plane.at - 1) != layers.has(plane.at)
+  })
 }
 
 // Bars and plates, packed into a cube. Those shapes make cycles far more often than blocks do.
@@ -86,4 +100,8 @@ pub fn scaled(box: Cuboid, factor: Int) -> Cuboid {
     box.y.size() * factor,
     box.z.size() * factor,
   )
+}
+
+pub fn moved(box: Cuboid, x: Int, y: Int, z: Int) -> Cuboid {
+  Cuboid(box.x.low + x, box.y.low + y, box.z.low + z, box.x.size(), box.y.size(), box.z.size())
 }

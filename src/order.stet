@@ -2,7 +2,7 @@
 import graph
 import ./collision { Collision }
 import ./cycles
-import ./dissection { Dissection, fill_exactly, only_cycles_are_split }
+import ./dissection { Dissection, fill_exactly, is_a_face, only_cycles_are_split }
 import ./geometry { Cuboid, Plane, is_back_to_front }
 import ./screen { Screen }
 
@@ -26,6 +26,10 @@ pub fn arrange(objects: [Cuboid], uncut: Int? = none) -> Drawing {
   claim if succeeds { fill_exactly(result.parts.pieces, objects) }
   claim if succeeds {
     only_cycles_are_split(result.parts.pieces, objects, result.parts.cuts)
+  }
+
+  claim if succeeds {
+    every cut in result.parts.cuts { is_a_face(cut.plane, objects) }
   }
 
   hides = who_hides_whom(objects)

@@ -1,6 +1,6 @@
 import ./model { pinwheel }
 
-// Checks the spec's three rules against the model.
+// Checks the spec's three rules, the groups and the planes of the cuts against the model.
 fn expect_the_rules(objects: [Cuboid], drawing: Drawing) {
   pieces = drawing.parts.pieces
   pictures = pieces.map(piece => model.picture(piece.box))
@@ -8,12 +8,13 @@ fn expect_the_rules(objects: [Cuboid], drawing: Drawing) {
     for earlier in pictures[..later] { expect not model.is_in_front(earlier, picture) }
   }
 
-  is_on_cycle = model.is_on_cycle(objects.map(model.picture))
+  knots = model.knots(objects.map(model.picture))
+  expect drawing.knots == knots
+  for cut in drawing.parts.cuts { expect model.is_a_face(cut.plane, objects) }
   for object, box in objects {
     own = pieces.filter(piece => piece.object == object)
     expect own.flat_map(piece => model.cells(piece.box)).sorted() == model.cells(box)
-    expect is_on_cycle[object] or own.size == 1
-    expect drawing.knots.count(knot => knot.has(object)) == Int(is_on_cycle[object])
+    expect knots.any(knot => knot.has(object)) or own.size == 1
   }
 }
 
@@ -38,6 +39,16 @@ test "one cut is enough for a pinwheel, and each pinwheel is a knot of its own" 
   expect drawing.parts.cuts.size == 2
 }
 
+test "two cycles are one knot if they share a member, and not if one only hides the other" {
+  (beam, post, rail) = (Cuboid(0, 1, 0, 9, 1, 1), pinwheel[1], pinwheel[2])
+  sharing = [beam, post, rail, model.moved(post, 4, 0, 0), model.moved(rail, 4, 0, 0)]
+  expect arrange(sharing).knots == [[0, 1, 2, 3, 4]]
+
+  in_line = pinwheel.flat_map(box => [box, model.moved(box, 9, 9, 9)])
+  expect in_line[1].hides(in_line[0])
+  expect arrange(in_line).knots == [[0, 2, 4], [1, 3, 5]]
+}
+
 test "objects that share space are refused" {
   expect arrange(pinwheel[..] + [Cuboid(1, 0, 2, 5, 5, 5)]) fails Collision { first: 1, second: 3 }
   expect arrange([pinwheel[0], pinwheel[0]]) fails Collision { first: 0, second: 1 }
@@ -51,8 +62,10 @@ test "jumbles follow the rules, whichever object has to stay whole" (seed: u64, 
   expect drawing.parts.cuts.all(cut => cut.piece.object != uncut)
 }
 
-test "the jumbles do have cycles, including long ones" {
-  cuts = List.filled_by(50, seed => arrange(model.jumble(u64(seed), 8, 100)).parts.cuts).join([])
+test "the jumbles do have cycles, including long ones, and some have several knots" {
+  drawings = List.filled_by(50, seed => arrange(model.jumble(u64(seed), 8, 100)))
+  cuts = drawings.flat_map(drawing => drawing.parts.cuts)
+  expect drawings.count(drawing => drawing.knots.size > 1) >= 5
   expect cuts.size > 50
   expect cuts.any(cut => cut.cycle.size > 3)
 }

@@ -44,6 +44,11 @@ pub fn Report.new(
   places: Places,
 ) -> Report {
   claim lists(result.order, drawing.parts.pieces, objects)
+  claim every forced in result.cuts {
+    any cut in drawing.parts.cuts {
+      cut.plane == Plane { axis: forced.cut.axis, at: forced.cut.at }
+    }
+  }
 
   cuts = drawing.parts.cuts.sorted_by(cut => cut.piece.object)
   Report {

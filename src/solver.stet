@@ -1,8 +1,8 @@
 // Goes from a scene's objects to its report. The claims here are the spec's rules, for the report.
 import ./character { Character }
 import ./collision { Collision, are_apart, is_first }
-import ./dissection { Dissection, fill_exactly, only_cycles_are_split }
-import ./geometry { Cuboid, Point, has_cell, is_back_to_front }
+import ./dissection { Dissection, fill_exactly, is_a_face, only_cycles_are_split }
+import ./geometry { Cuboid, Plane, Point, has_cell, is_back_to_front }
 import ./order
 import ./report { Bounds, Piece, Report, lists }
 import ./scene { BadLine, Object, have_different_names }
@@ -32,6 +32,12 @@ pub fn solve(objects: [Object], character: Character) -> Report {
       every cell: Point {
         times_drawn(result.order, object.name, cell) == Int(has_cell(object.box, cell))
       }
+    }
+  }
+
+  claim if succeeds {
+    every forced in result.cuts {
+      is_a_face(Plane { axis: forced.cut.axis, at: forced.cut.at }, boxes_of(objects))
     }
   }
 

@@ -59,6 +59,7 @@ fn expect_the_right_places(objects: [Cuboid], character: Character) -> Int {
   listed = all_spots(places)
   expect listed == expected_spots(drawing.screen.boxes, character)
   for cuts, alike in places {
+    for cut in cuts { expect model.is_a_face(cut.plane, objects) }
     boxes = after_cuts(drawing, cuts)
     for (x, y, z) in alike.flat_map(spots) { expect not has_cycle(boxes + [character.at(x, y, z)]) }
   }
