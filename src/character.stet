@@ -1,6 +1,6 @@
 // The walking character, and the positions where it meets a box in some way. A position is that of
 // the character's lowest corner, and each zone is for the level where its feet are at `z`.
-import ./geometry { Cuboid, Span, covers }
+import ./geometry { Cuboid, Point, Span, covers, has_cell }
 import ./scene { Length }
 import ./zone { Range, Spot, Zone, has }
 
@@ -24,11 +24,17 @@ pub Character is FromText {
 }
 
 pub fn Character.at(self, x: Int, y: Int, z: Int) -> Cuboid {
+  claim is_body(self, result, z) and spot_of(result) == Spot { x, y }
+
   Cuboid(x, y, z, @width, @depth, @height)
 }
 
 // The positions where at least one cell under the character's feet is directly over the box.
 pub fn Character.over(self, box: Cuboid) -> Zone {
+  claim every body: Cuboid {
+    if is_body(self, body, body.z.low) { has(result, spot_of(body)) == is_over(body, box) }
+  }
+
   origin = @at(0, 0, 0)
   (x, y) = (overlapping_shifts(origin.x, box.x), overlapping_shifts(origin.y, box.y))
   Zone.of(x, y, x.minus(y)) else panic("it's over the box at the box's own corner")
@@ -79,6 +85,14 @@ fn overlapping_shifts(moving: Span, fixed: Span) -> Range {
 
 // A box that includes the character wherever in the zone it stands.
 pub fn Character.sweep(self, zone: Zone, z: Int) -> Cuboid {
+  claim every body: Cuboid {
+    if is_body(self, body, z) and has(zone, spot_of(body)) {
+      every cell: Point {
+        if has_cell(body, cell) { has_cell(result, cell) }
+      }
+    }
+  }
+
   Cuboid {
     x: Span { low: zone.x.first, high: zone.x.last + @width },
     y: Span { low: zone.y.first, high: zone.y.last + @depth },
@@ -94,3 +108,9 @@ spec fn is_body(character: Character, body: Cuboid, z: Int) -> Bool {
 }
 
 spec fn spot_of(body: Cuboid) -> Spot { Spot { x: body.x.low, y: body.y.low } }
+
+// The two have a column of cells in common, whatever their heights.
+pub spec fn is_over(body: Cuboid, box: Cuboid) -> Bool {
+  max(body.x.low, box.x.low) < min(body.x.high, box.x.high)
+    and max(body.y.low, box.y.low) < min(body.y.high, box.y.high)
+}

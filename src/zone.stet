@@ -4,6 +4,8 @@
 // Both ends are included. It's empty if they're the wrong way round.
 pub data Range { first: Int, last: Int }
 
+fn Range.is_empty(self) -> Bool { @first > @last }
+
 pub fn Range.meet(self, other: Range) -> Range {
   Range { first: max(@first, other.first), last: min(@last, other.last) }
 }
@@ -23,17 +25,17 @@ pub fn Range.minus(self, other: Range) -> Range {
 // The positions whose x, y and x - y are all in range. There's at least one, and each range is as
 // narrow as it can be, so two zones are equal if they have the same positions.
 pub type Zone { pub readonly x: Range, pub readonly y: Range, pub readonly xy: Range }
+  where y.first + xy.first <= x.first <= x.last <= y.last + xy.last
+    and x.first - xy.last <= y.first <= y.last <= x.last - xy.first
+    and x.first - y.last <= xy.first <= xy.last <= x.last - y.first
 
 // Returns none if no position is in all three ranges.
 pub fn Zone.of(x: Range, y: Range, xy: Range) -> Zone? {
   claim every spot: Spot { has(result, spot) == is_in_ranges(x, y, xy, spot) }
 
-  zone = Zone { x: x.meet(y.plus(xy)), y: y.meet(x.minus(xy)), xy: xy.meet(x.minus(y)) }
-  if Direction.all.any(direction => zone.along(direction).first > zone.along(direction).last) {
-    return none
-  }
-
-  zone
+  (across, down, slant) = (x.meet(y.plus(xy)), y.meet(x.minus(xy)), xy.meet(x.minus(y)))
+  if across.is_empty() or down.is_empty() or slant.is_empty() { return none }
+  Zone { x: across, y: down, xy: slant }
 }
 
 pub fn Zone.meet(self, other: Zone) -> Zone? {
@@ -44,17 +46,47 @@ pub fn Zone.meet(self, other: Zone) -> Zone? {
 
 // The smallest zone that includes both.
 pub fn Zone.join(self, other: Zone) -> Zone {
+  claim is_within(self, result) and is_within(other, result)
+  claim every outer: Zone {
+    if is_within(self, outer) and is_within(other, outer) { is_within(result, outer) }
+  }
+
   Zone { x: @x.join(other.x), y: @y.join(other.y), xy: @xy.join(other.xy) }
 }
 
-pub fn Zone.overlaps(self, other: Zone) -> Bool { @meet(other) is not none }
+pub fn Zone.overlaps(self, other: Zone) -> Bool {
+  claim result == not is_apart(self, other)
 
-pub fn Zone.includes(self, other: Zone) -> Bool { @join(other) == self }
+  prove if @meet(other) is not none { not is_apart(self, other) } by {
+    if @meet(other) is some(both) { has_its_corners(both) }
+  }
 
-pub fn Zone.is_rectangle(self) -> Bool { @xy == @x.minus(@y) }
+  @meet(other) is not none
+}
+
+pub fn Zone.includes(self, other: Zone) -> Bool {
+  claim result == is_within(other, self)
+
+  @join(other) == self
+}
+
+pub fn Zone.is_rectangle(self) -> Bool {
+  claim result == every spot: Spot {
+    has(self, spot) == (@x.first <= spot.x <= @x.last and @y.first <= spot.y <= @y.last)
+  }
+
+  // The two corners of the rectangle that a slanted side would cut off.
+  prove (@xy == @x.minus(@y))
+    == (has(self, Spot { x: @x.first, y: @y.last }) and has(self, Spot { x: @x.last, y: @y.first }))
+  @xy == @x.minus(@y)
+}
 
 // One of the zone's positions.
-pub fn Zone.corner(self) -> (Int, Int) { (@x.first, @y.first) }
+pub fn Zone.corner(self) -> (Int, Int) {
+  claim has(self, Spot { x: result.0, y: result.1 })
+
+  (@x.first, @y.first)
+}
 
 type Direction = x | y | xy
 
@@ -76,6 +108,9 @@ fn Zone.narrowed(self, direction: Direction, range: Range) -> Zone? {
 
 // The part before `at`, and the part from `at` on. Returns none if either would be empty.
 fn Zone.split(self, direction: Direction, at: Int) -> (Zone, Zone)? {
+  claim (result is not none) == (@along(direction).first < at <= @along(direction).last)
+  claim if result is some((first, second)) { are_halves(first, second, self) }
+
   range = @along(direction)
   (
     try @narrowed(direction, Range { first: range.first, last: at - 1 }),
@@ -86,7 +121,12 @@ fn Zone.split(self, direction: Direction, at: Int) -> (Zone, Zone)? {
 // Splits this zone along the middle one of the others' sides that cross it. Returns none if there's
 // no such side, and then each of the others includes either all of it or none of it.
 pub fn Zone.split_by(self, others: [Zone]) -> (Zone, Zone)? {
+  claim (result is none) == every other in others { is_all_or_nothing(self, other) }
+  claim if result is some((first, second)) { are_halves(first, second, self) }
+
   partial = others.filter(other => not other.includes(self) and other.overlaps(self))
+  prove partial.is_empty() == every other in others { is_all_or_nothing(self, other) }
+  prove every other in partial { not is_within(self, other) and not is_apart(self, other) }
   (across, down) = (@sides_crossing(partial, :x), @sides_crossing(partial, :y))
 
   // A slanted side comes last, since rectangles are easier to read.
@@ -96,6 +136,15 @@ pub fn Zone.split_by(self, others: [Zone]) -> (Zone, Zone)? {
 }
 
 fn Zone.sides_crossing(self, others: [Zone], direction: Direction) -> List<Int> {
+  claim if every other in others { not is_apart(self, other) } {
+    every side in result { @along(direction).first < side <= @along(direction).last }
+  }
+
+  claim result.is_empty() == every other in others {
+    other.along(direction).first <= @along(direction).first
+      and @along(direction).last <= other.along(direction).last
+  }
+
   own = @along(direction)
   var sides = List<Int>()
   for other in others {
@@ -108,12 +157,17 @@ fn Zone.sides_crossing(self, others: [Zone], direction: Direction) -> List<Int> 
 }
 
 fn median(take numbers: List<Int>) -> Int? {
+  claim (result is none) == (old numbers).is_empty()
+  claim if result is some(middle) { (old numbers).has(middle) }
+
   numbers.sort()
   numbers.get(numbers.size / 2)
 }
 
 // If the two zones are the halves of one, this returns it.
 pub fn Zone.merged_with(self, other: Zone) -> Zone? {
+  claim if result is some(merged) { are_halves(self, other, merged) }
+
   whole = @join(other)
   for direction in Direction.all {
     halves = whole.split(direction, max(@along(direction).first, other.along(direction).first))
@@ -133,4 +187,49 @@ pub spec fn is_in_ranges(x: Range, y: Range, xy: Range, spot: Spot) -> Bool {
 
 pub spec fn has(zone: Zone?, spot: Spot) -> Bool {
   zone is some(it) and is_in_ranges(it.x, it.y, it.xy, spot)
+}
+
+pub spec fn is_within(inner: Zone, outer: Zone) -> Bool {
+  every spot: Spot {
+    if has(inner, spot) { has(outer, spot) }
+  }
+}
+
+// The other zone has either all of this one's positions or none of them.
+pub spec fn is_all_or_nothing(zone: Zone, other: Zone) -> Bool {
+  is_within(zone, other) or is_apart(zone, other)
+}
+
+pub spec fn is_apart(zone: Zone, other: Zone) -> Bool {
+  every spot: Spot { not (has(zone, spot) and has(other, spot)) }
+}
+
+// Each position of the whole is in exactly one of the halves, and they have no others.
+pub spec fn are_halves(first: Zone, second: Zone, whole: Zone) -> Bool {
+  every spot: Spot {
+    Int(has(first, spot)) + Int(has(second, spot)) == Int(has(whole, spot))
+  }
+}
+
+// A zone has all six of its corners, so it reaches both ends of each range.
+proof fn has_its_corners(zone: Zone) {
+  claim has(zone, Spot { x: zone.x.first, y: zone.y.first })
+  claim has(zone, Spot { x: zone.y.first + zone.xy.last, y: zone.y.first })
+  claim has(zone, Spot { x: zone.x.last, y: zone.x.last - zone.xy.last })
+  claim has(zone, Spot { x: zone.x.last, y: zone.y.last })
+  claim has(zone, Spot { x: zone.y.last + zone.xy.first, y: zone.y.last })
+  claim has(zone, Spot { x: zone.x.first, y: zone.x.first - zone.xy.first })
+}
+
+proof fn ranges_decide(inner: Zone, outer: Zone) {
+  about is_within(inner, outer)
+  claim is_within(inner, outer)
+    == (outer.x.first <= inner.x.first
+      and inner.x.last <= outer.x.last
+      and outer.y.first <= inner.y.first
+      and inner.y.last <= outer.y.last
+      and outer.xy.first <= inner.xy.first
+      and inner.xy.last <= outer.xy.last)
+
+  has_its_corners(inner)
 }
