@@ -6,14 +6,16 @@ import ./dissection { Dissection, fill_exactly, is_a_face, only_cycles_are_split
 import ./geometry { Cuboid, Plane, is_back_to_front }
 import ./screen { Screen }
 
-pub data Drawing {
+pub type Drawing {
   // The pieces are in drawing order.
-  parts: Dissection,
+  pub readonly parts: Dissection,
   // The boxes of those pieces, in the same order.
-  screen: Screen,
+  pub readonly screen: Screen,
   // All the objects that take part in cycles, grouped so that cycles which meet are together.
-  knots: List<List<Int>>,
+  pub readonly knots: List<List<Int>>,
 }
+  claim @screen.boxes == @parts.pieces.map(piece => piece.box)
+  claim is_back_to_front(@screen.boxes)
 
 // The object at `uncut` stays whole, and others are cut in its place.
 pub fn arrange(objects: [Cuboid], uncut: Int? = none) -> Drawing {

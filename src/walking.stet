@@ -1,11 +1,13 @@
 // Finds the places where a character would be caught in a cycle, and the cuts that would free it.
+part proofs/walking
+
 import graph
 import ./character { Character }
 import ./collision { Collision }
 import ./dissection { Piece }
-import ./geometry { Cuboid, Plane }
+import ./geometry { Cuboid, Plane, covers }
 import ./order { Drawing }
-import ./zone { Zone }
+import ./zone { Spot, Zone, has, is_all_or_nothing, is_apart, is_within }
 
 pub data FurtherCut { piece: Piece, plane: Plane }
 
@@ -33,6 +35,12 @@ pub fn find_places(drawing: Drawing, character: Character) -> Places {
 
 // The search at one height. Pieces go by their turns in the drawing order.
 type Level { drawing: read Drawing, hides: [List<Int>], character: Character, z: Int }
+  claim @hides.size == @drawing.screen.boxes.size
+  claim every near, hidden in @hides {
+    every far: Int {
+      hidden.has(far) == hides_earlier(@drawing.screen.boxes, near, far)
+    }
+  }
 
 // The zone where the character and a piece overlap, with one of them in front.
 data Overlap { piece: Int, zone: Zone }
@@ -83,6 +91,13 @@ fn Surroundings.extent(self) -> Zone? {
 
 // Keeps what matters in a smaller zone. Returns none if the character plainly needs no cuts there.
 fn Surroundings.within(self, zone: Zone) -> Surroundings? {
+  claim if result is some(kept) { is_part(kept, self, zone) and all_matter(kept, zone) }
+  claim every trap: Trap {
+    if has(zone, trap.spot) and trap.end < trap.start and is_set(self, trap) {
+      result is some(kept) and is_set(kept, trap)
+    }
+  }
+
   if @obstacles.any(obstacle => obstacle.includes(zone)) { return none }
 
   var footholds: List<Zone>? = none
@@ -92,21 +107,67 @@ fn Surroundings.within(self, zone: Zone) -> Surroundings? {
     footholds = touching
   }
 
+  prove every spot: Spot {
+    if has(zone, spot) {
+      has_footing(footholds, spot) == has_footing(@footholds, spot)
+    }
+  }
+
   // A piece only hides earlier ones, so a cycle has to run from a later piece that's behind the
   // character to an earlier one that's in front of it.
   var behind = @behind.filter(overlap => overlap.zone.overlaps(zone))
   var in_front = @in_front.filter(overlap => overlap.zone.overlaps(zone))
+  prove every piece: Int {
+    every spot: Spot {
+      if has(zone, spot) and overlaps_at(@behind, piece, spot) { overlaps_at(behind, piece, spot) }
+    }
+  }
+
+  prove every piece: Int {
+    every spot: Spot {
+      if has(zone, spot) and overlaps_at(@in_front, piece, spot) {
+        overlaps_at(in_front, piece, spot)
+      }
+    }
+  }
+
   latest = try behind.map(overlap => overlap.piece).max()
   earliest = try in_front.map(overlap => overlap.piece).min()
+  prove every overlap in behind { overlap.piece <= latest }
+  prove every overlap in in_front { earliest <= overlap.piece }
+  prove every trap: Trap {
+    if has(zone, trap.spot) and is_set(self, trap) { trap.start <= latest and earliest <= trap.end }
+  }
+
   if latest <= earliest { return none }
 
   behind.retain(overlap => overlap.piece > earliest)
   in_front.retain(overlap => overlap.piece < latest)
   obstacles = @obstacles.filter(obstacle => obstacle.overlaps(zone))
+  prove every spot: Spot {
+    if has(zone, spot) { is_in_any(obstacles, spot) == is_in_any(@obstacles, spot) }
+  }
+
+  prove every overlap in behind { @behind.has(overlap) and not is_apart(zone, overlap.zone) }
+  prove every overlap in in_front { @in_front.has(overlap) and not is_apart(zone, overlap.zone) }
+  prove every obstacle in obstacles { not is_all_or_nothing(zone, obstacle) }
+  prove every trap: Trap {
+    if has(zone, trap.spot) and trap.end < trap.start and is_set(self, trap) {
+      overlaps_at(behind, trap.start, trap.spot) and overlaps_at(in_front, trap.end, trap.spot)
+    }
+  }
+
   Surroundings { footholds, obstacles, behind, in_front }
 }
 
 fn Surroundings.zones(self) -> List<Zone> {
+  claim every overlap in @behind { result.has(overlap.zone) }
+  claim every overlap in @in_front { result.has(overlap.zone) }
+  claim every obstacle in @obstacles { result.has(obstacle) }
+  claim if @footholds is some(footholds) {
+    every foothold in footholds { result.has(foothold) }
+  }
+
   var zones = (@behind + @in_front).map(overlap => overlap.zone) + @obstacles
   if @footholds is some(footholds) { zones.extend(footholds) }
   zones
@@ -114,18 +175,50 @@ fn Surroundings.zones(self) -> List<Zone> {
 
 // Splits the zone until all its positions are alike, and then lets one of them stand for the rest.
 fn Level.search(self, zone: Zone, around: Surroundings, edit places: Places) {
+  proved require every back in around.behind { 0 <= back.piece < @hides.size }
+  claim every spot: Spot {
+    every z: Int {
+      if is_listed(old places, spot, z) { is_listed(places, spot, z) }
+    }
+  }
+
+  // No place is missed.
+  claim every trap: Trap {
+    if has(zone, trap.spot)
+        and trap.end < trap.start
+        and is_sprung(around, trap, @drawing.screen.boxes) {
+      is_listed(places, trap.spot, @z)
+    }
+  }
+
+  // No place is made up.
+  claim every spot: Spot {
+    every z: Int {
+      if is_listed(places, spot, z) and not is_listed(old places, spot, z) {
+        z == @z and has(zone, spot) and is_trapped(around, spot, @drawing.screen.boxes)
+      }
+    }
+  }
+
   nearby = around.within(zone) else return
+  proof trapped_in_all(nearby, around, zone, @drawing.screen.boxes)
   var halves = zone.split_by(nearby.zones())
   if halves is none {
+    prove nearby.obstacles.is_empty()
+    prove every spot: Spot {
+      if has(zone, spot) { can_be_at(nearby, spot) }
+    }
+
+    prove every overlap in nearby.behind { is_within(zone, overlap.zone) }
+    prove every overlap in nearby.in_front { is_within(zone, overlap.zone) }
     caught = @pieces_in_cycles(nearby)
     if caught.is_empty() { return }
+    proof trapped_throughout(nearby, zone, @drawing.screen.boxes)
 
     // New pieces have new outlines, which may tell the zone's positions apart after all.
     (cuts, new_boxes) = @cut_around(zone, caught)
     halves = zone.split_by(new_boxes.flat_map(box => @overlap_zones(box)))
-    if halves is none {
-      add_place(edit places.get_or_insert(cuts, []), Place { z: @z, zone })
-    }
+    if halves is none { record(edit places, cuts, Place { z: @z, zone }) }
   }
 
   if halves is some((first, second)) {
@@ -134,8 +227,24 @@ fn Level.search(self, zone: Zone, around: Surroundings, edit places: Places) {
   }
 }
 
+fn record(edit places: Places, cuts: [FurtherCut], place: Place) {
+  claim every spot: Spot {
+    every z: Int {
+      is_listed(places, spot, z) == (is_listed(old places, spot, z) or is_at(place, spot, z))
+    }
+  }
+
+  add_place(edit places.get_or_insert(cuts, []), place)
+}
+
 // The search splits zones for all sorts of reasons, so this joins them up again where it can.
 fn add_place(edit places: List<Place>, place: Place) {
+  claim every spot: Spot {
+    every z: Int {
+      is_among(places, spot, z) == (is_among(old places, spot, z) or is_at(place, spot, z))
+    }
+  }
+
   for at, other in reverse places {
     if other.z == place.z and other.zone.merged_with(place.zone) is some(zone) {
       _ = places.remove(at)
@@ -152,21 +261,103 @@ fn Level.overlap_zones(self, box: Cuboid) -> List<Zone> {
 
 // The pieces that are on a chain from one that the character hides to one that hides it, in order.
 fn Level.pieces_in_cycles(self, nearby: Surroundings) -> List<Int> {
+  proved require every back in nearby.behind { 0 <= back.piece < @hides.size }
+  claim result.is_empty() == every back in nearby.behind {
+    not leads_to_any(@drawing.screen.boxes, back.piece, nearby.in_front)
+  }
+
+  spec boxes = @drawing.screen.boxes
   in_front = Set.of(nearby.in_front.map(overlap => overlap.piece))
   earliest = in_front.keys().min() else return []
-  reached = graph.reachable(
-    nearby.behind.map(overlap => overlap.piece),
-    piece => @hides[piece].filter(hidden => hidden >= earliest),
-  )
+  reached = @reached_from(nearby.behind.map(overlap => overlap.piece), earliest)
+  prove every end in nearby.in_front { in_front.has(end.piece) and earliest <= end.piece }
 
   var caught = Set<Int>()
-  for piece in reached.keys().sorted() {
+  for at, piece in reached {
+    invariant every other: Int {
+      caught.has(other)
+        == (reached[..at].has(other) and leads_to_any(boxes, other, nearby.in_front))
+    }
+
+    prove every other in reached {
+      if other < piece { reached[..at].has(other) }
+    }
+
+    proof one_step(boxes, piece, nearby.in_front)
+    prove every next: Int {
+      if hides_earlier(boxes, piece, next) and leads_to_any(boxes, next, nearby.in_front) {
+        next >= earliest and reached.has(next) and caught.has(next)
+      }
+    }
+
     if in_front.has(piece) or @hides[piece].any(hidden => caught.has(hidden)) {
+      prove leads_to_any(boxes, piece, nearby.in_front)
       _ = caught.add(piece)
+    } else {
+      prove every next: Int {
+        if hides_earlier(boxes, piece, next) { @hides[piece].has(next) and not caught.has(next) }
+      }
+
+      prove every next in 0..piece {
+        not (hides_earlier(boxes, piece, next) and leads_to_any(boxes, next, nearby.in_front))
+      }
+
+      prove not nearby.in_front.any(end => end.piece == piece)
+      prove not leads_to_any(boxes, piece, nearby.in_front)
+    }
+  }
+
+  prove every back in nearby.behind {
+    caught.has(back.piece) == leads_to_any(boxes, back.piece, nearby.in_front)
+  }
+
+  prove every piece in caught.keys() {
+    any back in nearby.behind { leads_to_any(boxes, back.piece, nearby.in_front) }
+  } by {
+    prove reached.has(piece) and leads_to_any(boxes, piece, nearby.in_front)
+    prove any back in nearby.behind { leads_to(boxes, back.piece, piece) }
+    if nearby.behind.first_where(it => leads_to(boxes, it.piece, piece)) is some(start) {
+      chains_join(boxes, start.piece, piece, nearby.in_front)
     }
   }
 
   caught.keys()
+}
+
+// The starts, and the pieces from `earliest` on that they lead to, in order.
+fn Level.reached_from(self, starts: [Int], earliest: Int) -> List<Int> {
+  proved require every start in starts { 0 <= start < @hides.size }
+  claim result.is_sorted()
+  claim every start in starts { result.has(start) }
+  claim every near in result {
+    every far in earliest..near {
+      if hides_earlier(@drawing.screen.boxes, near, far) { result.has(far) }
+    }
+  }
+
+  claim every piece in result {
+    any start in starts { leads_to(@drawing.screen.boxes, start, piece) }
+  }
+
+  spec boxes = @drawing.screen.boxes
+  reached = graph.reachable(starts, piece => @hides[piece].filter(hidden => hidden >= earliest))
+  prove every piece in reached.keys() { 0 <= piece < @hides.size }
+  prove every near in reached.keys() {
+    every far in @hides[near].filter(hidden => hidden >= earliest) { reached.has(far) }
+  }
+
+  prove every near in reached.keys() {
+    every far in earliest..near {
+      if hides_earlier(boxes, near, far) { @hides[near].has(far) and reached.has(far) }
+    }
+  }
+
+  prove every at, piece in reached.keys() {
+    starts.has(piece) or any earlier in 0..at { @hides[reached.keys()[earlier]].has(piece) }
+  }
+
+  proof found_by_search(boxes, starts, reached.keys(), reached.size)
+  reached.keys().sorted()
 }
 
 // Returns the cuts that a character at the zone's corner needs, and the boxes that they leave. A
@@ -185,4 +376,30 @@ fn Level.cut_around(self, zone: Zone, caught: [Int]) -> (List<FurtherCut>, List<
   })
 
   (cuts, local.parts.pieces.filter(piece => piece.object < pieces.size).map(piece => piece.box))
+}
+
+pub spec fn hides_earlier(boxes: [Cuboid], near: Int, far: Int) -> Bool {
+  0 <= far < near < boxes.size and covers(boxes[near], boxes[far])
+}
+
+// There's a chain of pieces from `near` to `far`, of which each hides the next.
+pub spec fn leads_to(boxes: [Cuboid], near: Int, far: Int) -> Bool {
+  decreases near
+  claim if result { far <= near }
+
+  near == far or any next in 0..near {
+    hides_earlier(boxes, near, next) and leads_to(boxes, next, far)
+  }
+}
+
+pub spec fn is_at(place: Place, spot: Spot, z: Int) -> Bool {
+  place.z == z and has(place.zone, spot)
+}
+
+pub spec fn is_among(places: [Place], spot: Spot, z: Int) -> Bool {
+  any place in places { is_at(place, spot, z) }
+}
+
+pub spec fn is_listed(places: Places, spot: Spot, z: Int) -> Bool {
+  any _, alike in places { is_among(alike, spot, z) }
 }

@@ -1,0 +1,146 @@
+// The terms and lemmas for proving that the search finds the right places.
+part of walking
+
+// A position, a piece that the character might hide there, and one that might hide it.
+spec data Trap { spot: Spot, start: Int, end: Int }
+
+spec fn is_in_any(zones: [Zone], spot: Spot) -> Bool {
+  any zone in zones { has(zone, spot) }
+}
+
+spec fn has_footing(footholds: List<Zone>?, spot: Spot) -> Bool {
+  if footholds is some(zones) { is_in_any(zones, spot) } else { true }
+}
+
+spec fn can_be_at(nearby: Surroundings, spot: Spot) -> Bool {
+  has_footing(nearby.footholds, spot) and not is_in_any(nearby.obstacles, spot)
+}
+
+spec fn overlaps_at(overlaps: [Overlap], piece: Int, spot: Spot) -> Bool {
+  any overlap in overlaps { overlap.piece == piece and has(overlap.zone, spot) }
+}
+
+// The character can stand there, and does hide the one piece and get hidden by the other.
+spec fn is_set(nearby: Surroundings, trap: Trap) -> Bool {
+  can_be_at(nearby, trap.spot)
+    and overlaps_at(nearby.behind, trap.start, trap.spot)
+    and overlaps_at(nearby.in_front, trap.end, trap.spot)
+}
+
+// A chain of pieces joins the two, so the character is caught in a cycle.
+spec fn is_sprung(nearby: Surroundings, trap: Trap, boxes: [Cuboid]) -> Bool {
+  is_set(nearby, trap) and leads_to(boxes, trap.start, trap.end)
+}
+
+spec fn is_trapped(nearby: Surroundings, spot: Spot, boxes: [Cuboid]) -> Bool {
+  any trap: Trap { trap.spot == spot and is_sprung(nearby, trap, boxes) }
+}
+
+// `kept` has no overlap that `all` lacks, and in the zone they agree on where the character can be.
+spec fn is_part(kept: Surroundings, all: Surroundings, zone: Zone) -> Bool {
+  (every overlap in kept.behind { all.behind.has(overlap) })
+    and (every overlap in kept.in_front { all.in_front.has(overlap) })
+    and every spot: Spot {
+      if has(zone, spot) { can_be_at(kept, spot) == can_be_at(all, spot) }
+    }
+}
+
+// Everything reaches into the zone, no obstacle fills it, and there's somewhere in it to stand on.
+spec fn all_matter(nearby: Surroundings, zone: Zone) -> Bool {
+  (every overlap in nearby.behind { not is_apart(zone, overlap.zone) })
+    and (every overlap in nearby.in_front { not is_apart(zone, overlap.zone) })
+    and (every obstacle in nearby.obstacles { not is_all_or_nothing(zone, obstacle) })
+    and if nearby.footholds is some(footholds) {
+      footholds.size > 0 and every foothold in footholds { not is_apart(zone, foothold) }
+    } else {
+      true
+    }
+}
+
+spec fn leads_to_any(boxes: [Cuboid], piece: Int, ends: [Overlap]) -> Bool {
+  any end in ends { leads_to(boxes, piece, end.piece) }
+}
+
+proof fn one_step(boxes: [Cuboid], piece: Int, ends: [Overlap]) {
+  claim leads_to_any(boxes, piece, ends)
+    == (ends.any(end => end.piece == piece) or any next in 0..piece {
+      hides_earlier(boxes, piece, next) and leads_to_any(boxes, next, ends)
+    })
+}
+
+proof fn is_transitive(boxes: [Cuboid], near: Int, middle: Int, far: Int) {
+  require leads_to(boxes, near, middle), leads_to(boxes, middle, far)
+  decreases near
+  claim leads_to(boxes, near, far)
+
+  prove every next in 0..near {
+    if leads_to(boxes, next, middle) { leads_to(boxes, next, far) }
+  } by {
+    is_transitive(boxes, next, middle, far)
+  }
+}
+
+proof fn chains_join(boxes: [Cuboid], near: Int, middle: Int, ends: [Overlap]) {
+  require leads_to(boxes, near, middle), leads_to_any(boxes, middle, ends)
+  claim leads_to_any(boxes, near, ends)
+
+  if ends.first_where(end => leads_to(boxes, middle, end.piece)) is some(end) {
+    is_transitive(boxes, near, middle, end.piece)
+  }
+}
+
+// Whatever a search from `starts` finds, one of them leads to.
+proof fn found_by_search(boxes: [Cuboid], starts: [Int], found: [Int], count: Int) {
+  require 0 <= count <= found.size
+  require every at, piece in found {
+    starts.has(piece) or any earlier in 0..at { hides_earlier(boxes, found[earlier], piece) }
+  }
+
+  decreases count
+  claim every at in 0..count {
+    any start in starts { leads_to(boxes, start, found[at]) }
+  }
+
+  if count == 0 { return }
+  found_by_search(boxes, starts, found, count - 1)
+  piece = found[count - 1]
+  prove leads_to(boxes, piece, piece)
+  if found[..count - 1].first_where(it => hides_earlier(boxes, it, piece)) is some(near)
+      and starts.first_where(it => leads_to(boxes, it, near)) is some(start) {
+    is_transitive(boxes, start, near, piece)
+  }
+}
+
+// Where all the positions are alike, one chain catches the character at each of them.
+proof fn trapped_throughout(nearby: Surroundings, zone: Zone, boxes: [Cuboid]) {
+  require every spot: Spot {
+    if has(zone, spot) { can_be_at(nearby, spot) }
+  }
+
+  require every overlap in nearby.behind { is_within(zone, overlap.zone) }
+  require every overlap in nearby.in_front { is_within(zone, overlap.zone) }
+  require any back in nearby.behind { leads_to_any(boxes, back.piece, nearby.in_front) }
+  claim every spot: Spot {
+    if has(zone, spot) { is_trapped(nearby, spot, boxes) }
+  }
+
+  if nearby.behind.first_where(it => leads_to_any(boxes, it.piece, nearby.in_front)) is some(back)
+      and nearby.in_front.first_where(it => leads_to(boxes, back.piece, it.piece)) is some(front) {
+    prove every spot: Spot {
+      if has(zone, spot) { is_trapped(nearby, spot, boxes) }
+    } by {
+      prove is_sprung(nearby, Trap { spot, start: back.piece, end: front.piece }, boxes)
+    }
+  }
+}
+
+proof fn trapped_in_all(kept: Surroundings, all: Surroundings, zone: Zone, boxes: [Cuboid]) {
+  require is_part(kept, all, zone)
+  claim every spot: Spot {
+    if has(zone, spot) and is_trapped(kept, spot, boxes) { is_trapped(all, spot, boxes) }
+  }
+
+  prove every trap: Trap {
+    if has(zone, trap.spot) and is_set(kept, trap) { is_set(all, trap) }
+  }
+}
