@@ -100,14 +100,15 @@ pub fn Character.sweep(self, zone: Zone, z: Int) -> Cuboid {
   }
 }
 
-spec fn is_body(character: Character, body: Cuboid, z: Int) -> Bool {
+// The box is the character, somewhere on the level where its feet are at `z`.
+pub spec fn is_body(character: Character, body: Cuboid, z: Int) -> Bool {
   body.x.high == body.x.low + character.width
     and body.y.high == body.y.low + character.depth
     and body.z.low == z
     and body.z.high == z + character.height
 }
 
-spec fn spot_of(body: Cuboid) -> Spot { Spot { x: body.x.low, y: body.y.low } }
+pub spec fn spot_of(body: Cuboid) -> Spot { Spot { x: body.x.low, y: body.y.low } }
 
 // The two have a column of cells in common, whatever their heights.
 pub spec fn is_over(body: Cuboid, box: Cuboid) -> Bool {

@@ -2,7 +2,7 @@
 part proofs/walking
 
 import graph
-import ./character { Character }
+import ./character { Character, is_body, is_over, spot_of }
 import ./collision { Collision }
 import ./dissection { Piece }
 import ./geometry { Cuboid, Plane, covers }
@@ -18,19 +18,44 @@ pub data Place { z: Int, zone: Zone }
 pub type Places = Map<List<FurtherCut>, List<Place>>
 
 pub fn find_places(drawing: Drawing, character: Character) -> Places {
+  claim every body: Cuboid {
+    if is_body(character, body, body.z.low) {
+      is_listed(result, spot_of(body), body.z.low) == needs_cuts(body, drawing.screen.boxes)
+    }
+  }
+
   boxes = drawing.screen.boxes
   hides = List.filled_by(boxes.size, id => drawing.screen.hidden_behind(id))
-  var tops = Map.of_pairs([(0, List<Zone>())])
-  for box in boxes { tops.get_or_insert(box.z.high, []).push(character.over(box)) }
-
+  tops = footholds_by_height(boxes, character)
   var places = Places()
   for z, footholds in tops {
-    level = Level { drawing, hides, character, z }
-    nearby = level.survey(footholds)
-    if nearby.extent() is some(zone) { level.search(zone, nearby, edit places) }
+    invariant every body: Cuboid {
+      if is_body(character, body, body.z.low) {
+        is_listed(places, spot_of(body), body.z.low)
+          == (tops.has(body.z.low) and not _rest.has(body.z.low) and needs_cuts(body, boxes))
+      }
+    }
+
+    Level { drawing, hides, character, z }.add_places(footholds, edit places)
   }
 
   places
+}
+
+// Where the character can stand on a box, at each height that has any, and at the ground's.
+fn footholds_by_height(boxes: [Cuboid], character: Character) -> Map<Int, List<Zone>> {
+  claim result.has(0) and every box in boxes { result.has(box.z.high) }
+  claim every z, footholds in result { are_footholds(footholds, boxes, character, z) }
+
+  var tops = Map.of_pairs([(0, List<Zone>())])
+  for at, box in boxes {
+    invariant tops.has(0) and every done in boxes[..at] { tops.has(done.z.high) }
+    invariant every z, footholds in tops { are_footholds(footholds, boxes[..at], character, z) }
+
+    tops.get_or_insert(box.z.high, []).push(character.over(box))
+  }
+
+  tops
 }
 
 // The search at one height. Pieces go by their turns in the drawing order.
@@ -56,20 +81,124 @@ data Surroundings {
   in_front: List<Overlap> = [],
 }
 
-fn Level.survey(self, footholds: [Zone]) -> Surroundings {
-  screen = @drawing.screen
-  is_ground = @z == 0
-  var pieces = Set<Int>()
-  if is_ground {
-    for piece in 0..screen.boxes.size { _ = pieces.add(piece) }
-  } else {
-    for zone in footholds {
-      pieces.extend(screen.overlapping(@character.sweep(zone, @z).outline()))
+fn Level.add_places(self, footholds: [Zone], edit places: Places) {
+  proved require are_footholds(footholds, @drawing.screen.boxes, @character, @z)
+  claim every body: Cuboid {
+    if is_body(@character, body, body.z.low) {
+      is_listed(places, spot_of(body), body.z.low)
+        == (is_listed(old places, spot_of(body), body.z.low)
+          or body.z.low == @z and needs_cuts(body, @drawing.screen.boxes))
     }
   }
 
-  var nearby = Surroundings { footholds: if is_ground { none } else { copy footholds } }
-  for piece in pieces {
+  spec boxes = @drawing.screen.boxes
+  nearby = @survey(footholds)
+  prove every body: Cuboid {
+    if is_body(@character, body, @z) {
+      is_trapped(nearby, spot_of(body), boxes) == needs_cuts(body, boxes)
+    }
+  } by {
+    traps_are_cycles(nearby, body, boxes)
+  }
+
+  prove every body: Cuboid {
+    if is_body(@character, body, @z) {
+      every trap: Trap {
+        if trap.spot == spot_of(body) and is_sprung(nearby, trap, boxes) { trap.end < trap.start }
+      }
+    }
+  } by {
+    traps_are_cycles(nearby, body, boxes)
+  }
+
+  if nearby.extent() is some(zone) { @search(zone, nearby, edit places) }
+}
+
+// The pieces that the character may overlap on screen as it stands at this height, and perhaps
+// more.
+fn Level.pieces_in_view(self, footholds: [Zone]) -> Set<Int> {
+  claim every piece in result { 0 <= piece < @drawing.screen.boxes.size }
+  claim every body: Cuboid {
+    if is_body(@character, body, @z) and (@z == 0 or is_in_any(footholds, spot_of(body))) {
+      every piece, box in @drawing.screen.boxes {
+        if covers(body, box) or covers(box, body) { result.has(piece) }
+      }
+    }
+  }
+
+  screen = @drawing.screen
+  var pieces = Set<Int>()
+  if @z == 0 {
+    for piece in 0..screen.boxes.size { _ = pieces.add(piece) }
+  } else {
+    for at, zone in footholds {
+      invariant every piece in pieces { 0 <= piece < screen.boxes.size }
+      invariant every body: Cuboid {
+        if is_body(@character, body, @z) and is_in_any(footholds[..at], spot_of(body)) {
+          every piece, box in screen.boxes {
+            if covers(body, box) or covers(box, body) { pieces.has(piece) }
+          }
+        }
+      }
+
+      pieces.extend(@pieces_around(zone))
+    }
+  }
+
+  pieces
+}
+
+fn Level.pieces_around(self, zone: Zone) -> List<Int> {
+  claim every piece in result { 0 <= piece < @drawing.screen.boxes.size }
+  claim every body: Cuboid {
+    if is_body(@character, body, @z) and has(zone, spot_of(body)) {
+      every piece, box in @drawing.screen.boxes {
+        if covers(body, box) or covers(box, body) { result.has(piece) }
+      }
+    }
+  }
+
+  @drawing.screen.overlapping(@character.sweep(zone, @z).outline())
+}
+
+fn Level.survey(self, footholds: [Zone]) -> Surroundings {
+  proved require are_footholds(footholds, @drawing.screen.boxes, @character, @z)
+  claim every back in result.behind { 0 <= back.piece < @hides.size }
+  claim every body: Cuboid {
+    if is_body(@character, body, @z) { is_true_of(result, body, @drawing.screen.boxes) }
+  }
+
+  screen = @drawing.screen
+  pieces = @pieces_in_view(footholds).keys()
+  var nearby = Surroundings { footholds: if @z == 0 { none } else { copy footholds } }
+  for at, piece in pieces {
+    invariant every back in nearby.behind { 0 <= back.piece < @hides.size }
+    invariant every body: Cuboid {
+      if is_body(@character, body, @z) {
+        every other: Int {
+          overlaps_at(nearby.behind, other, spot_of(body))
+            == (pieces[..at].has(other) and covers(body, screen.boxes[other]))
+        }
+      }
+    }
+
+    invariant every body: Cuboid {
+      if is_body(@character, body, @z) {
+        every other: Int {
+          overlaps_at(nearby.in_front, other, spot_of(body))
+            == (pieces[..at].has(other) and covers(screen.boxes[other], body))
+        }
+      }
+    }
+
+    invariant every body: Cuboid {
+      if is_body(@character, body, @z) {
+        is_in_any(nearby.obstacles, spot_of(body)) == any other in pieces[..at] {
+          covers(body, screen.boxes[other]) and covers(screen.boxes[other], body)
+        }
+      }
+    }
+
     hiding = @character.in_front_of(screen.boxes[piece], @z)
     hidden = @character.behind(screen.boxes[piece], @z)
     if hiding is some(zone) { nearby.behind.push(Overlap { piece, zone }) }
@@ -84,6 +213,8 @@ fn Level.survey(self, footholds: [Zone]) -> Surroundings {
 
 // A zone that includes every position where something hides the character.
 fn Surroundings.extent(self) -> Zone? {
+  claim every overlap in @in_front { result is some(all) and is_within(overlap.zone, all) }
+
   var extent = try @in_front.first()?.zone
   for overlap in @in_front { extent = extent.join(overlap.zone) }
   extent
@@ -376,6 +507,29 @@ fn Level.cut_around(self, zone: Zone, caught: [Int]) -> (List<FurtherCut>, List<
   })
 
   (cuts, local.parts.pieces.filter(piece => piece.object < pieces.size).map(piece => piece.box))
+}
+
+// The character is on the ground or on top of a piece, and isn't inside any.
+pub spec fn can_stand(body: Cuboid, boxes: [Cuboid]) -> Bool {
+  (body.z.low == 0 or is_on_top(body, boxes))
+    and every box in boxes { not body.shares_space_with(box) }
+}
+
+pub spec fn is_on_top(body: Cuboid, boxes: [Cuboid]) -> Bool {
+  any box in boxes { box.z.high == body.z.low and is_over(body, box) }
+}
+
+// It hides a piece that leads to one that hides it, so no turn in any order would suit it.
+pub spec fn is_caught(body: Cuboid, boxes: [Cuboid]) -> Bool {
+  any start in 0..boxes.size {
+    any end in 0..boxes.size {
+      covers(body, boxes[start]) and leads_to(boxes, start, end) and covers(boxes[end], body)
+    }
+  }
+}
+
+pub spec fn needs_cuts(body: Cuboid, boxes: [Cuboid]) -> Bool {
+  can_stand(body, boxes) and is_caught(body, boxes)
 }
 
 pub spec fn hides_earlier(boxes: [Cuboid], near: Int, far: Int) -> Bool {
