@@ -5,8 +5,8 @@ import ./dissection
 import ./geometry { Axis, Cuboid, Plane }
 import ./order { Drawing }
 import ./scene { Object }
-import ./walking { Places }
-import ./zone { Range }
+import ./walking { Places, is_among, is_at, is_listed }
+import ./zone { Range, Spot }
 
 pub data Report {
   // Back to front.
@@ -44,6 +44,12 @@ pub fn Report.new(
   places: Places,
 ) -> Report {
   claim lists(result.order, drawing.parts.pieces, objects)
+  claim every spot: Spot {
+    every z: Int {
+      is_reported(result.further_cuts, spot, z) == is_listed(places, spot, z)
+    }
+  }
+
   claim every forced in result.cuts {
     any cut in drawing.parts.cuts {
       cut.plane == Plane { axis: forced.cut.axis, at: forced.cut.at }
@@ -75,18 +81,34 @@ fn Cut.new(objects: [Object], piece: dissection.Piece, plane: Plane) -> Cut {
 }
 
 fn further_cuts(objects: [Object], places: Places) -> List<FurtherCuts> {
+  claim every spot: Spot {
+    every z: Int { is_reported(result, spot, z) == is_listed(places, spot, z) }
+  }
+
   var groups = places.map((cuts, alike) => FurtherCuts {
     cuts: cuts.map(cut => Cut(objects, cut.piece, cut.plane)),
-    places: alike.map(place => Place(place)).sorted_by(reading_order),
+    places: in_reading_order(alike),
   })
 
   groups.sort_by(group => reading_order(group.places[0]))
   groups
 }
 
+fn in_reading_order(places: [walking.Place]) -> List<Place> {
+  claim every spot: Spot {
+    every z: Int { has_position(result, spot, z) == is_among(places, spot, z) }
+  }
+
+  places.map(place => Place(place)).sorted_by(reading_order)
+}
+
 fn reading_order(place: Place) -> (Int, Int, Int) { (place.z, place.x.first, place.y.first) }
 
 fn Place.new(place: walking.Place) -> Place {
+  claim every spot: Spot {
+    every z: Int { includes(result, spot, z) == is_at(place, spot, z) }
+  }
+
   zone = place.zone
   Place {
     x: zone.x,
@@ -166,4 +188,19 @@ pub spec fn describes(bounds: Bounds, box: Cuboid) -> Bool {
     and bounds.x + bounds.width == box.x.high
     and bounds.y + bounds.depth == box.y.high
     and bounds.z + bounds.height == box.z.high
+}
+
+pub spec fn is_reported(groups: [FurtherCuts], spot: Spot, z: Int) -> Bool {
+  any group in groups { has_position(group.places, spot, z) }
+}
+
+pub spec fn has_position(places: [Place], spot: Spot, z: Int) -> Bool {
+  any place in places { includes(place, spot, z) }
+}
+
+pub spec fn includes(place: Place, spot: Spot, z: Int) -> Bool {
+  place.z == z
+    and place.x.first <= spot.x <= place.x.last
+    and place.y.first <= spot.y <= place.y.last
+    and if place.x_minus_y is some(slant) { slant.first <= spot.x - spot.y <= slant.last }
 }

@@ -1,11 +1,12 @@
 // Goes from a scene's objects to its report. The claims here are the spec's rules, for the report.
-import ./character { Character }
+import ./character { Character, is_body, spot_of }
 import ./collision { Collision, are_apart, is_first }
 import ./dissection { Dissection, fill_exactly, is_a_face, only_cycles_are_split }
 import ./geometry { Cuboid, Plane, Point, has_cell, is_back_to_front }
 import ./order
-import ./report { Bounds, Piece, Report, lists }
+import ./report { Bounds, FurtherCuts, Piece, Report, is_reported, lists }
 import ./scene { BadLine, Object, have_different_names }
+import ./standing { can_stand, has_an_order, is_caught }
 import ./walking
 
 pub fn solve(objects: [Object], character: Character) -> Report {
@@ -23,6 +24,7 @@ pub fn solve(objects: [Object], character: Character) -> Report {
         and is_back_to_front(parts.pieces.map(piece => piece.box))
         and fill_exactly(parts.pieces, boxes_of(objects))
         and only_cycles_are_split(parts.pieces, boxes_of(objects), parts.cuts)
+        and are_the_places(result.further_cuts, character, parts.pieces.map(piece => piece.box))
     }
   }
 
@@ -46,6 +48,12 @@ pub fn solve(objects: [Object], character: Character) -> Report {
   }
 
   solved = Report(objects, drawing, character, walking.find_places(drawing, character))
+  spec pieces = drawing.screen.boxes
+  prove every body: Cuboid { is_caught(body, pieces) == not has_an_order(body, pieces) } by {
+    standing.caught_is_having_no_order(body, pieces)
+  }
+
+  prove are_the_places(solved.further_cuts, character, pieces)
   prove every id, object in objects {
     every cell: Point {
       times_drawn(solved.order, object.name, cell) == Int(has_cell(object.box, cell))
@@ -58,6 +66,16 @@ pub fn solve(objects: [Object], character: Character) -> Report {
 }
 
 spec fn boxes_of(objects: [Object]) -> [Cuboid] { objects.map(object => object.box) }
+
+// A position is reported exactly when the character can stand there, and no order would look right.
+spec fn are_the_places(groups: [FurtherCuts], character: Character, pieces: [Cuboid]) -> Bool {
+  every body: Cuboid {
+    if is_body(character, body, body.z.low) {
+      is_reported(groups, spot_of(body), body.z.low)
+        == (can_stand(body, pieces) and not has_an_order(body, pieces))
+    }
+  }
+}
 
 spec fn times_drawn(lines: [Piece], name: Str, cell: Point) -> Int {
   lines.count(line => line.object == name and is_within(line.box, cell))

@@ -2,11 +2,12 @@
 part proofs/walking
 
 import graph
-import ./character { Character, is_body, is_over, spot_of }
+import ./character { Character, is_body, spot_of }
 import ./collision { Collision }
 import ./dissection { Piece }
 import ./geometry { Cuboid, Plane, covers }
 import ./order { Drawing }
+import ./standing { can_stand, hides_earlier, is_on_top, leads_to, needs_cuts }
 import ./zone { Spot, Zone, has, is_all_or_nothing, is_apart, is_within }
 
 pub data FurtherCut { piece: Piece, plane: Plane }
@@ -507,43 +508,6 @@ fn Level.cut_around(self, zone: Zone, caught: [Int]) -> (List<FurtherCut>, List<
   })
 
   (cuts, local.parts.pieces.filter(piece => piece.object < pieces.size).map(piece => piece.box))
-}
-
-// The character is on the ground or on top of a piece, and isn't inside any.
-pub spec fn can_stand(body: Cuboid, boxes: [Cuboid]) -> Bool {
-  (body.z.low == 0 or is_on_top(body, boxes))
-    and every box in boxes { not body.shares_space_with(box) }
-}
-
-pub spec fn is_on_top(body: Cuboid, boxes: [Cuboid]) -> Bool {
-  any box in boxes { box.z.high == body.z.low and is_over(body, box) }
-}
-
-// It hides a piece that leads to one that hides it, so no turn in any order would suit it.
-pub spec fn is_caught(body: Cuboid, boxes: [Cuboid]) -> Bool {
-  any start in 0..boxes.size {
-    any end in 0..boxes.size {
-      covers(body, boxes[start]) and leads_to(boxes, start, end) and covers(boxes[end], body)
-    }
-  }
-}
-
-pub spec fn needs_cuts(body: Cuboid, boxes: [Cuboid]) -> Bool {
-  can_stand(body, boxes) and is_caught(body, boxes)
-}
-
-pub spec fn hides_earlier(boxes: [Cuboid], near: Int, far: Int) -> Bool {
-  0 <= far < near < boxes.size and covers(boxes[near], boxes[far])
-}
-
-// There's a chain of pieces from `near` to `far`, of which each hides the next.
-pub spec fn leads_to(boxes: [Cuboid], near: Int, far: Int) -> Bool {
-  decreases near
-  claim if result { far <= near }
-
-  near == far or any next in 0..near {
-    hides_earlier(boxes, near, next) and leads_to(boxes, next, far)
-  }
 }
 
 pub spec fn is_at(place: Place, spot: Spot, z: Int) -> Bool {
