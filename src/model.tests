@@ -74,6 +74,17 @@ pub fn is_a_face(plane: Plane, boxes: [Cuboid]) -> Bool {
   })
 }
 
+// Whether no order suits these boxes, which is so if some are left once all that can be drawn are.
+// Unlike the rest of the model, this uses `hides`, so that it can take boxes of any size.
+pub fn has_cycle(boxes: [Cuboid]) -> Bool {
+  var left = copy boxes
+  while left.find_where(near => left.all(far => far == near or not near.hides(far))) is some(free) {
+    _ = left.remove(free)
+  }
+
+  not left.is_empty()
+}
+
 // Bars and plates, packed into a cube. Those shapes make cycles far more often than blocks do.
 pub fn jumble(seed: u64, side: Int, tries: Int) -> List<Cuboid> {
   var rng = random.new(seed), boxes = List<Cuboid>(), filled = Set<(Int, Int, Int)>()

@@ -1,4 +1,4 @@
-import ./model { pinwheel }
+import ./model { has_cycle, pinwheel }
 
 type Side = Int where 1 <= it <= 3
 
@@ -16,16 +16,6 @@ fn spots(place: Place) -> List<(Int, Int, Int)> {
 
 fn all_spots(places: Places) -> List<(Int, Int, Int)> {
   places.values().join([]).flat_map(spots).sorted()
-}
-
-// Whether no order suits these boxes, which is so if some are left once all that can be drawn are.
-fn has_cycle(boxes: [Cuboid]) -> Bool {
-  var left = copy boxes
-  while left.find_where(near => left.all(far => far == near or not near.hides(far))) is some(free) {
-    _ = left.remove(free)
-  }
-
-  not left.is_empty()
 }
 
 // Tries each position in a block around the scene.

@@ -1,0 +1,142 @@
+// Tests what the claims leave out: that there's always an answer, what the report says of its cuts,
+// and that the further cuts are enough. These use only the report, as a game would.
+import random
+import ./model
+import ./report { Cut, Place }
+
+data Sprite { name: Text, box: Cuboid }
+
+fn Bounds.cuboid(self) -> Cuboid { Cuboid(@x, @y, @z, @width, @depth, @height) }
+
+fn named(boxes: [Cuboid]) -> List<Object> {
+  List.filled_by(boxes.size, id => Object { name: "box-{id}", box: boxes[id], line_number: id + 1 })
+}
+
+fn box_of(objects: [Object], name: Str) -> Cuboid {
+  (objects.first_where(object => object.name == name) else panic("no object has that name")).box
+}
+
+// Makes the cuts in the order listed.
+fn after_cuts(take sprites: List<Sprite>, cuts: [Cut], objects: [Object]) -> List<Sprite> {
+  for cut in cuts {
+    (box, plane) = (cut.box.cuboid(), Plane { axis: cut.axis, at: cut.at })
+    expect cut.is_whole == (box == box_of(objects, cut.object))
+    expect objects.any(object => {
+      span = object.box.along(cut.axis)
+      span.low == cut.at or span.high == cut.at
+    })
+
+    at = sprites.find(Sprite { name: cut.object, box }) else panic("a cut's piece isn't there")
+    (far, near) = box.split(plane)
+    sprites[at].box = far
+    sprites.push(Sprite { name: cut.object, box: near })
+  }
+
+  sprites
+}
+
+fn has_spot(place: Place, x: Int, y: Int, z: Int) -> Bool {
+  slant = place.x_minus_y else place.x.minus(place.y)
+  place.z == z
+    and place.x.first <= x <= place.x.last
+    and place.y.first <= y <= place.y.last
+    and slant.first <= x - y <= slant.last
+}
+
+// A place may have too many positions to try, so this picks its corners and a few others.
+fn some_spots(place: Place, edit rng: random.Rng) -> List<(Int, Int)> {
+  (x, y, slant) = (place.x, place.y, place.x_minus_y else place.x.minus(place.y))
+  corners = [
+    (x.first, y.first),
+    (y.first + slant.last, y.first),
+    (x.last, x.last - slant.last),
+    (x.last, y.last),
+    (y.last + slant.first, y.last),
+    (x.first, x.first - slant.first),
+  ]
+
+  others = List.filled_by(
+    4,
+    _ => (x.first + rng.below(x.last - x.first + 1), y.first + rng.below(y.last - y.first + 1)),
+  )
+
+  Set.of(corners[..] + others.filter(spot => has_spot(place, spot.0, spot.1, place.z))).keys()
+}
+
+fn expect_sound_cuts(boxes: [Cuboid], character: Character, edit rng: random.Rng) -> Report {
+  objects = named(boxes)
+  solved = solve(objects, character)
+  drawn = solved.order.map(piece => Sprite { name: piece.object, box: piece.box.cuboid() })
+
+  // The cuts turn the objects into the pieces that are drawn, and each has a real cycle.
+  whole = objects.map(object => Sprite { name: object.name, box: object.box })
+  pieces = after_cuts(whole, solved.cuts.map(forced => forced.cut), objects)
+  expect pieces.size == drawn.size and drawn.all(sprite => pieces.has(sprite))
+  for forced in solved.cuts {
+    cycle = forced.cycle
+    expect cycle[0] == forced.cut.object
+      and solved.cycles.any(knot => cycle.all(it => knot.has(it)))
+    for at, near in cycle {
+      expect box_of(objects, near).hides(box_of(objects, cycle[(at + 1) % cycle.size]))
+    }
+  }
+
+  places = solved.further_cuts.flat_map(further => further.places)
+  for further in solved.further_cuts {
+    mended = after_cuts(drawn, further.cuts, objects).map(sprite => sprite.box)
+    for place in further.places {
+      for (x, y) in some_spots(place, edit rng) {
+        expect places.count(other => has_spot(other, x, y, place.z)) == 1
+        expect not model.has_cycle(mended + [character.at(x, y, place.z)])
+      }
+    }
+  }
+
+  solved
+}
+
+// Moves each face by its own amount on a much finer grid, so that few of them line up.
+fn roughened(boxes: [Cuboid], unit: Int, edit rng: random.Rng) -> List<Cuboid> {
+  boxes.map(box => {
+    fine = model.scaled(box, unit)
+    [x, y, z] = [fine.x, fine.y, fine.z].map(span => geometry.Span {
+      low: span.low + rng.below(unit / 2),
+      high: span.high - rng.below(unit / 2),
+    }) else panic("there are three axes")
+
+    Cuboid { x, y, z }
+  })
+}
+
+fn try_a_scene(seed: u64, unit: Int) -> Report {
+  var rng = random.new(seed)
+  jumble = model.jumble(seed, 7, 70)
+  boxes = if unit == 1 { jumble } else { roughened(jumble, unit, edit rng) }
+  character = Character {
+    width: 1 + rng.below(2 * unit),
+    depth: 1 + rng.below(2 * unit),
+    height: 1 + rng.below(4 * unit),
+  }
+
+  expect_sound_cuts(boxes, character, edit rng)
+}
+
+test "the cuts make the pieces, and further cuts are enough, on a grid of any size" (seed: u64) {
+  set_time_limit(120s)
+  for unit in [1, 8, 50_000_000_000_000] { _ = try_a_scene(seed, unit) }
+}
+
+test "those scenes do have slanted places, and pieces that are cut again" {
+  set_time_limit(120s)
+  reports = List.filled_by(40, seed => try_a_scene(u64(seed), 1000))
+  further = reports.flat_map(solved => solved.further_cuts)
+  expect reports.sum(solved => solved.cuts.size) > 10
+  expect further.any(group => group.places.any(place => place.x_minus_y is not none))
+  expect further.any(group => group.cuts.size > 1 and group.cuts.any(cut => not cut.is_whole))
+}
+
+test "the objects in cycles are listed by name, in the model's groups" (seed: u64) {
+  boxes = model.jumble(seed, 8, 60)
+  expect solve(named(boxes), Character { width: 1, depth: 1, height: 1 }).cycles
+    == model.knots(boxes.map(model.picture)).map(knot => knot.map(id => "box-{id}"))
+}
