@@ -2,6 +2,8 @@
 import random
 import tasks
 import server/scenarios { CommandResult, run_command, start_command }
+import ./model
+import ./report { Report }
 import ./scene { BadLine }
 
 const pinwheel = "beam 0 1 0 3 1 1\npost 1 0 0 1 1 3\nrail 0 0 1 1 3 1\n"
@@ -74,6 +76,57 @@ test "the picture has three faces for each piece, in order, and then marks the p
     ]
     expect run_command("-f svg", input: "").stdout.ends_with(">\n</svg>\n")
   })
+}
+
+test "the picture of a box is its top and its two near sides, with x running down to the right" {
+  svg = answer("hut 5 6 7 3 2 1", Options { file: none, format: :svg })
+  expect svg.contains(`viewBox="0 0 1020 720"`)
+  expect svg.lines().filter_map(line => line.cut_text(`points="`).1?.cut('"').0) == [
+    "10.00,210.00 410.00,10.00 1010.00,310.00 610.00,510.00",
+    "10.00,210.00 10.00,410.00 610.00,710.00 610.00,510.00",
+    "1010.00,310.00 1010.00,510.00 610.00,710.00 610.00,510.00",
+  ]
+}
+
+// The lines below a title in the text, with single spaces between their words.
+fn lines_under(title: Str, text: Str) -> List<Text> {
+  section = text.split_text("\n\n").first_where(it => it.starts_with(title))
+    else panic("every section has its title")
+  section.lines()[1..].map(line => line.words().list().join(" "))
+}
+
+test "every format has the report's pieces, in its order" (seed: u64) {
+  var input = ""
+  for id, box in model.jumble(seed, 8, 60) {
+    input.add("box-{id} {box.x.low} {box.y.low} {box.z.low} ")
+    input.add("{box.x.size()} {box.y.size()} {box.z.size()}\n")
+  }
+
+  options = Options { file: none }
+  solved = solver.solve(scene.parse(input), options.character)
+  expect json.decode<Report>(answer(input, Options { ..options, format: :json })) == solved
+
+  var rows: List<Text> = ["object x y z width depth height"], titles = List<Text>()
+  for piece in solved.order {
+    box = piece.box
+    row = "{piece.object} {box.x} {box.y} {box.z} {box.width} {box.depth} {box.height}"
+    number = "piece {piece.piece} of {piece.pieces}"
+    rows.push(if piece.pieces == 1 { row } else { "{row} {number}" })
+    titles.grow_by(3, if piece.pieces == 1 { piece.object } else { "{piece.object}, {number}" })
+  }
+
+  text = answer(input, options)
+  places = solved.further_cuts.sum(further => further.places.size)
+  expect lines_under("Drawing order", text) == rows
+  expect lines_under("Objects in cycles", text) == solved.cycles.map(names => names.join(", "))
+  expect lines_under("Cuts", text).size == solved.cuts.size
+  expect lines_under("Further cuts", text).size == solved.further_cuts.size + places
+
+  painted = answer(input, Options { ..options, format: :svg })
+    .lines()
+    .filter_map(line => line.cut_text("<title>").1?.cut('<').0)
+    .map(title => "{title}")
+  expect painted.size == titles.size + 4 * places and painted[..titles.size] == titles
 }
 
 test "an empty scene has nothing to draw" with scenarios {
