@@ -76,3 +76,47 @@ test "finer units don't change the answer" (seed: u64) {
   expect arrange(objects.map(box => model.scaled(box, factor))).parts.pieces.map(piece => piece.box)
     == arrange(objects).parts.pieces.map(piece => model.scaled(piece.box, factor))
 }
+
+// `arrange` checks its own answer, so this is mainly a search for a scene that makes it panic.
+test "crowded scenes get an answer, whichever object has to stay whole" (seed: u64, spared: u8) {
+  set_time_limit(120s)
+  objects = model.jumble(seed, 12, 500)
+  uncut = Int(spared) % objects.size
+  for cut in arrange(objects, uncut).parts.cuts {
+    expect cut.piece.object != uncut
+    expect model.is_a_face(cut.plane, objects[..uncut] + objects[uncut + 1..])
+  }
+}
+
+// This is rare even in crowded scenes. Without any one of these boxes, it doesn't happen.
+test "a cycle can come back to another piece of the object that it starts from" {
+  objects = [
+    Cuboid(0, 0, 5, 1, 10, 1),
+    Cuboid(5, 4, 1, 1, 2, 14),
+    Cuboid(4, 9, -1, 2, 1, 10),
+    Cuboid(2, 3, 4, 1, 10, 1),
+    Cuboid(8, 6, -5, 1, 1, 12),
+    Cuboid(4, 6, 3, 1, 1, 13),
+    Cuboid(-4, 8, 6, 11, 1, 1),
+    Cuboid(-6, 5, 0, 13, 1, 1),
+    Cuboid(0, -1, 6, 6, 2, 1),
+    Cuboid(8, 5, -4, 1, 1, 12),
+    Cuboid(0, 11, -3, 1, 1, 11),
+    Cuboid(0, 7, 0, 10, 1, 1),
+    Cuboid(3, -4, 10, 1, 10, 1),
+    Cuboid(6, 4, -2, 1, 1, 5),
+    Cuboid(2, -4, 7, 1, 12, 1),
+    Cuboid(-2, 8, 0, 4, 1, 1),
+    Cuboid(3, 8, 7, 11, 1, 2),
+    Cuboid(3, 9, 2, 1, 4, 2),
+    Cuboid(-2, 3, 8, 5, 1, 1),
+    Cuboid(1, 4, 7, 1, 14, 1),
+    Cuboid(2, 3, 5, 5, 1, 1),
+    Cuboid(-2, 10, 0, 7, 1, 1),
+    Cuboid(5, 8, -3, 1, 1, 9),
+    Cuboid(8, 6, 7, 7, 1, 1),
+    Cuboid(7, 2, 3, 1, 12, 1),
+  ]
+
+  expect_the_rules(objects, arrange(objects))
+}
