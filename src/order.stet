@@ -17,14 +17,11 @@ pub type Drawing {
   claim @screen.boxes == @parts.pieces.map(piece => piece.box)
   claim is_back_to_front(@screen.boxes)
 
-// The object at `uncut` stays whole, and others are cut in its place.
+// The pieces are back to front, as in any Drawing. The object at `uncut` stays whole, and others
+// are cut in its place.
 pub fn arrange(objects: [Cuboid], uncut: Int? = none) -> Drawing {
   claim succeeds == collision.are_apart(objects)
   claim if fails Collision(pair) { collision.is_first(pair, objects) }
-  claim if succeeds {
-    is_back_to_front(result.parts.pieces.map(piece => piece.box))
-  }
-
   claim if succeeds { fill_exactly(result.parts.pieces, objects) }
   claim if succeeds {
     only_cycles_are_split(result.parts.pieces, objects, result.parts.cuts)

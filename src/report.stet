@@ -138,7 +138,6 @@ fn number_pieces(objects: [Object], pieces: [dissection.Piece]) -> List<Piece> {
 
   var totals = List.filled(objects.size, 0), seen = List.filled(objects.size, 0)
   for at, piece in pieces {
-    invariant totals.size == objects.size
     invariant every object, total in totals { total == count_pieces(pieces[..at], object) }
 
     totals[piece.object] += 1
@@ -146,9 +145,7 @@ fn number_pieces(objects: [Object], pieces: [dissection.Piece]) -> List<Piece> {
 
   var order = List<Piece>()
   for at, piece in pieces {
-    invariant seen.size == objects.size and order.size == at
     invariant every object, count in seen { count == count_pieces(pieces[..at], object) }
-    invariant every turn, line in order { is_line(line, turn, pieces, objects) }
 
     seen[piece.object] += 1
     order.push(Piece {

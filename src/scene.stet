@@ -44,10 +44,8 @@ fn read_objects(input: [u8], edit objects: List<Object>) {
 
   var line_of = Map<Text, Int>(), line_number = 0
   for line in (input.strip_prefix("\u{FEFF}") else input).split('\n') {
-    invariant have_different_names(objects)
     invariant every object in objects { line_of.has(object.name) }
 
-    invariant 0 <= line_number <= lines_of(input).size
     invariant _rest.remaining() == lines_of(input)[line_number..]
     invariant are_written_in(lines_of(input)[..line_number], objects)
 

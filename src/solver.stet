@@ -53,7 +53,6 @@ pub fn solve(objects: [Object], character: Character) -> Report {
     standing.caught_is_having_no_order(body, pieces)
   }
 
-  prove are_the_places(solved.further_cuts, character, pieces)
   prove every id, object in objects {
     every cell: Point {
       times_drawn(solved.order, object.name, cell) == Int(has_cell(object.box, cell))

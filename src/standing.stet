@@ -85,20 +85,6 @@ pub proof fn caught_is_having_no_order(body: Cuboid, boxes: [Cuboid]) {
     count = boxes.size
     pieces = range_list(0, count)
       .map(piece => if must_follow(body, boxes, piece) { count + 1 + piece } else { piece })
-    prove every near in 0..count {
-      every far in 0..count {
-        if near != far and covers(boxes[near], boxes[far]) {
-          hides_earlier(boxes, near, far)
-            and if must_follow(body, boxes, far) { must_follow(body, boxes, near) }
-        }
-      }
-    }
-
-    prove every piece, box in boxes {
-      if covers(box, body) {
-        leads_to(boxes, piece, piece) and must_follow(body, boxes, piece)
-      }
-    }
 
     prove looks_right(Turns { pieces, character: count }, body, boxes)
   }

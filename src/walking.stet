@@ -102,16 +102,6 @@ fn Level.add_places(self, footholds: [Zone], edit places: Places) {
     traps_are_cycles(nearby, body, boxes)
   }
 
-  prove every body: Cuboid {
-    if is_body(@character, body, @z) {
-      every trap: Trap {
-        if trap.spot == spot_of(body) and is_sprung(nearby, trap, boxes) { trap.end < trap.start }
-      }
-    }
-  } by {
-    traps_are_cycles(nearby, body, boxes)
-  }
-
   if nearby.extent() is some(zone) { @search(zone, nearby, edit places) }
 }
 
@@ -132,18 +122,7 @@ fn Level.pieces_in_view(self, footholds: [Zone]) -> Set<Int> {
   if @z == 0 {
     for piece in 0..screen.boxes.size { _ = pieces.add(piece) }
   } else {
-    for at, zone in footholds {
-      invariant every piece in pieces { 0 <= piece < screen.boxes.size }
-      invariant every body: Cuboid {
-        if is_body(@character, body, @z) and is_in_any(footholds[..at], spot_of(body)) {
-          every piece, box in screen.boxes {
-            if covers(body, box) or covers(box, body) { pieces.has(piece) }
-          }
-        }
-      }
-
-      pieces.extend(@pieces_around(zone))
-    }
+    for zone in footholds { pieces.extend(@pieces_around(zone)) }
   }
 
   pieces
@@ -265,11 +244,6 @@ fn Surroundings.within(self, zone: Zone) -> Surroundings? {
 
   latest = try behind.map(overlap => overlap.piece).max()
   earliest = try in_front.map(overlap => overlap.piece).min()
-  prove every overlap in behind { overlap.piece <= latest }
-  prove every overlap in in_front { earliest <= overlap.piece }
-  prove every trap: Trap {
-    if has(zone, trap.spot) and is_set(self, trap) { trap.start <= latest and earliest <= trap.end }
-  }
 
   if latest <= earliest { return none }
 
@@ -282,12 +256,6 @@ fn Surroundings.within(self, zone: Zone) -> Surroundings? {
 
   prove every overlap in behind { @behind.has(overlap) and not is_apart(zone, overlap.zone) }
   prove every overlap in in_front { @in_front.has(overlap) and not is_apart(zone, overlap.zone) }
-  prove every obstacle in obstacles { not is_all_or_nothing(zone, obstacle) }
-  prove every trap: Trap {
-    if has(zone, trap.spot) and trap.end < trap.start and is_set(self, trap) {
-      overlaps_at(behind, trap.start, trap.spot) and overlaps_at(in_front, trap.end, trap.spot)
-    }
-  }
 
   Surroundings { footholds, obstacles, behind, in_front }
 }
@@ -336,13 +304,10 @@ fn Level.search(self, zone: Zone, around: Surroundings, edit places: Places) {
   proof trapped_in_all(nearby, around, zone, @drawing.screen.boxes)
   var halves = zone.split_by(nearby.zones())
   if halves is none {
-    prove nearby.obstacles.is_empty()
     prove every spot: Spot {
       if has(zone, spot) { can_be_at(nearby, spot) }
     }
 
-    prove every overlap in nearby.behind { is_within(zone, overlap.zone) }
-    prove every overlap in nearby.in_front { is_within(zone, overlap.zone) }
     caught = @pieces_in_cycles(nearby)
     if caught.is_empty() { return }
     proof trapped_throughout(nearby, zone, @drawing.screen.boxes)
@@ -402,7 +367,6 @@ fn Level.pieces_in_cycles(self, nearby: Surroundings) -> List<Int> {
   in_front = Set.of(nearby.in_front.map(overlap => overlap.piece))
   earliest = in_front.keys().min() else return []
   reached = @reached_from(nearby.behind.map(overlap => overlap.piece), earliest)
-  prove every end in nearby.in_front { in_front.has(end.piece) and earliest <= end.piece }
 
   var caught = Set<Int>()
   for at, piece in reached {
@@ -411,10 +375,7 @@ fn Level.pieces_in_cycles(self, nearby: Surroundings) -> List<Int> {
         == (reached[..at].has(other) and leads_to_any(boxes, other, nearby.in_front))
     }
 
-    prove every other in reached {
-      if other < piece { reached[..at].has(other) }
-    }
-
+    // All that this piece hides came earlier, so `caught` is already right about those.
     proof one_step(boxes, piece, nearby.in_front)
     prove every next: Int {
       if hides_earlier(boxes, piece, next) and leads_to_any(boxes, next, nearby.in_front) {
@@ -443,6 +404,7 @@ fn Level.pieces_in_cycles(self, nearby: Surroundings) -> List<Int> {
     caught.has(back.piece) == leads_to_any(boxes, back.piece, nearby.in_front)
   }
 
+  // Each caught piece was reached from one that the character hides.
   prove every piece in caught.keys() {
     any back in nearby.behind { leads_to_any(boxes, back.piece, nearby.in_front) }
   } by {
@@ -474,18 +436,11 @@ fn Level.reached_from(self, starts: [Int], earliest: Int) -> List<Int> {
   spec boxes = @drawing.screen.boxes
   reached = graph.reachable(starts, piece => @hides[piece].filter(hidden => hidden >= earliest))
   prove every piece in reached.keys() { 0 <= piece < @hides.size }
-  prove every near in reached.keys() {
-    every far in @hides[near].filter(hidden => hidden >= earliest) { reached.has(far) }
-  }
 
   prove every near in reached.keys() {
     every far in earliest..near {
       if hides_earlier(boxes, near, far) { @hides[near].has(far) and reached.has(far) }
     }
-  }
-
-  prove every at, piece in reached.keys() {
-    starts.has(piece) or any earlier in 0..at { @hides[reached.keys()[earlier]].has(piece) }
   }
 
   proof found_by_search(boxes, starts, reached.keys(), reached.size)

@@ -125,7 +125,6 @@ pub fn Zone.split_by(self, others: [Zone]) -> (Zone, Zone)? {
   claim if result is some((first, second)) { are_halves(first, second, self) }
 
   partial = others.filter(other => not other.includes(self) and other.overlaps(self))
-  prove partial.is_empty() == every other in others { is_all_or_nothing(self, other) }
   prove every other in partial { not is_within(self, other) and not is_apart(self, other) }
   (across, down) = (@sides_crossing(partial, :x), @sides_crossing(partial, :y))
 

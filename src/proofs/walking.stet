@@ -139,10 +139,6 @@ proof fn trapped_in_all(kept: Surroundings, all: Surroundings, zone: Zone, boxes
   claim every spot: Spot {
     if has(zone, spot) and is_trapped(kept, spot, boxes) { is_trapped(all, spot, boxes) }
   }
-
-  prove every trap: Trap {
-    if has(zone, trap.spot) and is_set(kept, trap) { is_set(all, trap) }
-  }
 }
 
 spec fn are_footholds(zones: [Zone], boxes: [Cuboid], character: Character, z: Int) -> Bool {
