@@ -42,20 +42,30 @@ On screen, x runs down to the right, y down to the left, and z up. A point hides
 - Only whole-number positions are tried. To cover a character that's partway through a step, give the scene and the character in finer units, such as pixels.
 - `--format json` has the same answer, under `order`, `cycles`, `cuts`, `character` and `further_cuts`. `--format svg` paints it, with split objects in color and the character's places in red.
 
-It exits with 1 for a mistake in the scene, 2 for a wrong option or a file that can't be read, and 3 if the output couldn't be written.
+It exits with 1 for a mistake in the scene, and names the first line that's wrong. It exits with 2 for a wrong option or a file that can't be read, and 3 if the output couldn't be written.
 
 Time and memory grow with the number of pairs that overlap on screen. A town of 100,000 objects takes about a second and 150 MB, and one of a million about 10 seconds and 1.6 GB.
 
 ## How sure it is
+The proofs run from the scene's lines to the report, which is the answer before it's written as text, JSON or SVG. They're about runs that finish, so they rule out a wrong answer and not a crash. The main claims are in src/solver.stet and src/scene.stet.
+
 **Proved**
 - The test for "hides" is true exactly when some line of sight meets the inside of one box and then the other.
-- The pieces of an object fill its box exactly.
+- When a scene is read, each line that isn't blank or a comment becomes one object, with the name, corner and size that it gives. No two have the same name.
+- A scene that has been read is refused exactly when two of its boxes share space. The line at fault is the first whose box shares space with one above it.
+- The report's order has the pieces that were sorted, in that order, each with its object's name, its own corner and size, and the right "piece 1 of 2".
+- The pieces under an object's name fill its box exactly.
+- Each cut that's listed under "Cuts" is along a plane where some object has a face.
+- A position is among the character's places exactly when it can stand there, on the ground or on a piece and inside none, and no order of the pieces and the character would look right.
 
 **Checked on every run,** by checks that are proved to miss nothing. If one failed, the program would stop and print no answer.
 - Wherever two pieces overlap on screen, the nearer one is drawn later.
 - An object is only split if it takes part in a cycle.
 
 **Only tested**
-- That every scene whose boxes don't share space gets an answer, and the list of objects in cycles. These are compared with a model that paints unit cubes.
-- The character's places, and that their cuts are enough. These are compared with trying every position.
-- Reading the scene, and writing the answer as text, JSON or SVG.
+- That every scene whose boxes don't share space gets an answer, with no crash or hang. The tests include crowded scenes, the largest numbers and a town of 100,000 objects.
+- Which objects are in cycles, and how they're grouped. These are compared with a model that paints unit cubes.
+- That making the listed cuts gives the pieces in the order, and that the cycle given for each is real.
+- That the further cuts for a place are enough, and are along objects' faces, and that no position is listed twice. Small scenes are tried at every position. With large numbers, each place is tried at its corners and a few other positions.
+- Which lines can be read, what the messages say, and which mistake is reported if some line can't be read or repeats a name. The choice of mistake is compared with a model that reads from the top.
+- The options, the exit codes, and writing the report as text, JSON or SVG.
