@@ -182,6 +182,15 @@ test "each failure has its message and exit code, and prints no order" with scen
   })
 }
 
+test "a scene whose lines end with CR alone isn't taken for one long comment" with scenarios {
+  with_tool(() => {
+    expect run_command("", input: "# a pinwheel\n{pinwheel}".replace("\n", "\r")) == CommandResult {
+      exit_code: 1,
+      stderr: "isosort: line 1: a line must end with LF or CR LF\n",
+    }
+  })
+}
+
 test "the first line that's wrong is reported, whatever is wrong further down" with scenarios {
   (input, message) = each(
     (
