@@ -51,3 +51,42 @@ test "any box in range reads back" (
   expect parse("a {x} {y} {z} {width} {depth} {height}")[0].box
     == Cuboid(x, y, z, width, depth, height)
 }
+
+// All that Unicode counts as the end of a line. An editor may show any of them as one.
+table LineEnd         | text: Str {
+  lf                  | "\n"
+  cr_lf               | "\r\n"
+  cr                  | "\r"
+  vertical_tab        | "\u{B}"
+  form_feed           | "\u{C}"
+  next_line           | "\u{85}"
+  line_separator      | "\u{2028}"
+  paragraph_separator | "\u{2029}"
+}
+
+data WrittenLine { has_object: Bool, has_comment: Bool, end: LineEnd }
+
+test "whatever ends the lines, every object is read or the scene is refused" (
+  lines: List<WrittenLine>,
+) {
+  var input = "", objects = List<Object>()
+  for at, line in lines {
+    if line.has_object {
+      input.add("box-{at} {at} 0 0 1 1 1")
+      objects.push(Object { name: "box-{at}", box: Cuboid(at, 0, 0, 1, 1, 1), line_number: at + 1 })
+    }
+
+    if line.has_comment or not line.has_object { input.add("# a note") }
+    input.add(line.end.text)
+  }
+
+  input.add("# the end")
+  if lines.find_where(line => line.end is not :lf | :cr_lf) is some(at) {
+    expect parse(input) fails BadLine {
+      line_number: at + 1,
+      problem: "a line must end with LF or CR LF",
+    }
+  } else {
+    expect parse(input) == objects
+  }
+}
