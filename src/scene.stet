@@ -6,6 +6,9 @@ import ./geometry { Cuboid }
 // this program can overflow.
 const max_number = 1_000_000_000_000_000
 
+// An editor may start a new line at any of these, so a comment would seem to end there.
+const other_line_breaks: List<Text> = ["\r", "\u{B}", "\u{C}", "\u{85}", "\u{2028}", "\u{2029}"]
+
 pub type Coordinate = Int where -max_number <= it <= max_number
 pub type Length = Int where 1 <= it <= max_number
 
@@ -50,6 +53,10 @@ fn read_objects(input: [u8], edit objects: List<Object>) {
     invariant are_written_in(lines_of(input)[..line_number], objects)
 
     line_number += 1
+    if other_line_breaks.any(mark => line.trim().contains(mark)) {
+      fail BadLine { line_number, problem: "a line must end with LF or CR LF" }
+    }
+
     object = parse_line(line.cut('#').0, line_number) else continue
     if line_of.get(object.name) is some(earlier) {
       fail BadLine { line_number, problem: "{object.name} is already the name on line {earlier}" }

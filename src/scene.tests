@@ -7,6 +7,9 @@ test "comments, blank lines, tabs, CR LF and a byte-order mark are allowed" {
 
 expect parse("").is_empty()
 
+// A page break on a line of its own, or a CR that was added twice, can't hide anything.
+expect parse("\u{C}\n# a town\r\r\nwell 0 0 0 1 1 1\r").map(object => object.line_number) == [3]
+
 test "a bad line is refused, with its number" {
   (line, problem) = each(
     ("b 0 0 0 1 1", "expected NAME X Y Z WIDTH DEPTH HEIGHT"),
@@ -26,6 +29,7 @@ test "a bad line is refused, with its number" {
 
 test "of several mistakes on a line, the one that's listed first in the notes is reported" {
   (line, problem) = each(
+    ("\u{1B} ?\r0 0 1 1", "a line must end with LF or CR LF"),
     ("\u{1B} ? 0 0 1 1", "expected NAME X Y Z WIDTH DEPTH HEIGHT"),
     ("\u{1B} ? 0 0 1 1 1", "the name has a character that can't be printed"),
     ("b ? ? ? ? ? ?", "x must be a whole number from -10^15 to 10^15"),
