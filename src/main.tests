@@ -78,6 +78,12 @@ test "the picture has three faces for each piece, in order, and then marks the p
   })
 }
 
+test "a character that XML forbids is replaced in the picture's titles" {
+  name = each("hut\u{FFFE}", "hut\u{FFFF}")
+  svg = answer("{name} 0 0 0 1 1 1", Options { file: none, format: :svg })
+  expect not svg.contains(name) and svg.count("<title>hut\u{FFFD}</title>") == 3
+}
+
 test "the picture of a box is its top and its two near sides, with x running down to the right" {
   svg = answer("hut 5 6 7 3 2 1", Options { file: none, format: :svg })
   expect svg.contains(`viewBox="0 0 1020 720"`)
