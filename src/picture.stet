@@ -38,7 +38,7 @@ pub fn write(report: Report) -> Text {
     }
   }
 
-  svg(shapes).text()
+  svg(shapes).xml()
 }
 
 // The top and the two sides that face the viewer, each with its lightness in percent.
