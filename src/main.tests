@@ -188,6 +188,17 @@ test "each failure has its message and exit code, and prints no order" with scen
   })
 }
 
+test "a name is taken even if it's repeated after a byte-order mark, as in two joined files"
+    with scenarios {
+  with_tool(() => {
+    expect run_command("", input: "\u{FEFF}well 0 0 0 1 1 1\n\u{FEFF}well 5 0 0 1 1 1\n")
+      == CommandResult {
+        exit_code: 1,
+        stderr: "isosort: line 2: well is already the name on line 1\n",
+      }
+  })
+}
+
 test "a scene whose lines end with CR alone isn't taken for one long comment" with scenarios {
   with_tool(() => {
     expect run_command("", input: "# a pinwheel\n{pinwheel}".replace("\n", "\r")) == CommandResult {
