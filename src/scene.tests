@@ -94,3 +94,29 @@ test "whatever ends the lines, every object is read or the scene is refused" (
     expect parse(input) == objects
   }
 }
+
+test "nothing blank sticks to a name: it's left out, or the line is refused" {
+  chars = List.filled_by(0x10000, code => Char.of(u32(code))).filter_map(char => char)
+  blanks = chars.map(char => "{char}").filter(text => text.is_blank())
+  expect blanks.size > 25
+  for blank in blanks {
+    for word in ["{blank}well", "well{blank}", "{blank}{blank}well", " {blank}well", blank] {
+      objects = parse("hut 5 0 0 1 1 1\n{word} 0 0 0 1 1 1") catch BadLine(_) { continue }
+      expect objects.map(object => object.name) == ["hut", "well"]
+    }
+  }
+}
+
+data SceneFile { has_byte_order_mark: Bool, has_heading: Bool }
+
+test "files that are joined have the objects of each" (files: List<SceneFile>) {
+  var input = ""
+  for at, file in files {
+    if file.has_byte_order_mark { input.add("\u{FEFF}") }
+    if file.has_heading { input.add("# district {at}\r\n") }
+    input.add("box-{at} {at} 0 0 1 1 1\r\n")
+  }
+
+  expect parse(input).map(object => (object.name, object.box))
+    == List.filled_by(files.size, at => ("box-{at}", Cuboid(at, 0, 0, 1, 1, 1)))
+}
