@@ -13,12 +13,12 @@
 5. A scene that can't be drawn is refused, with the line at fault. It never gets an order that's wrong.
 
 ## Other rules
-- Lines end with LF or CR LF. A scene with another kind of line break inside a line, such as CR alone or U+2028, is refused, even if that's in a comment.
-- A name is one word with no `#` and no control characters, and no two objects have the same one.
+- Lines end with LF or CR LF. A scene with another kind of line break inside a line, such as CR alone or U+2028, is refused, even if that's in a comment. A byte-order mark at the start of any line is skipped, so that files can be joined.
+- A name is one word with no `#` and no control characters, and no two objects have the same one. It can have a no-break space or a zero-width character inside it, but not at either end.
 - XML forbids U+FFFE and U+FFFF, so the picture shows them as U+FFFD in a name. The other formats keep them.
 - Sizes are at least 1, so a floor needs a thickness. No number in a scene or in the character's size is beyond 10^15 either way.
 - Only one mistake in a scene is reported: the one on the first line that's wrong, given the lines above it. So of two objects that share space or a name, the later is at fault, and the message names the earliest object that it clashes with.
-- If that line has several mistakes, the first of these is reported: another kind of line break, text that isn't UTF-8, the wrong number of words, a name that can't be printed, a bad number (from left to right), a name that's taken, and shared space.
+- If that line has several mistakes, the first of these is reported: another kind of line break, text that isn't UTF-8, the wrong number of words, a name that can't be printed, a name with an invisible end, a bad number (from left to right), a name that's taken, and shared space.
 - The ground is at z=0 and has no edge, even in a scene that has floors of its own. The character can also stand on an object if at least one cell under its feet is on it. It's never inside an object.
 - Objects whose cycles share a member are listed on one line.
 - Every cut is along a plane where some object has a face.

@@ -46,7 +46,7 @@ fn read_objects(input: [u8], edit objects: List<Object>) {
   claim if succeeds { are_written_in(lines_of(input), objects) }
 
   var line_of = Map<Text, Int>(), line_number = 0
-  for line in (input.strip_prefix("\u{FEFF}") else input).split('\n') {
+  for line in input.split('\n') {
     invariant every object in objects { line_of.has(object.name) }
 
     invariant _rest.remaining() == lines_of(input)[line_number..]
@@ -57,7 +57,9 @@ fn read_objects(input: [u8], edit objects: List<Object>) {
       fail BadLine { line_number, problem: "a line must end with LF or CR LF" }
     }
 
-    object = parse_line(line.cut('#').0, line_number) else continue
+    // Files that were joined may each begin with a byte-order mark.
+    unmarked = line.strip_prefix("\u{FEFF}") else line
+    object = parse_line(unmarked.cut('#').0, line_number) else continue
     if line_of.get(object.name) is some(earlier) {
       fail BadLine { line_number, problem: "{object.name} is already the name on line {earlier}" }
     }
@@ -79,9 +81,7 @@ fn parse_line(line: [u8], line_number: Int) -> Object? {
 
   [name, x, y, z, width, depth, height] = text.words().list()
     else fail BadLine { line_number, problem: "expected NAME X Y Z WIDTH DEPTH HEIGHT" }
-  if name.char_list().any(char => char.is_unsafe_to_print()) {
-    fail BadLine { line_number, problem: "the name has a character that can't be printed" }
-  }
+  check_name(name, line_number)
 
   box = Cuboid(
     coordinate("x", x, line_number),
@@ -93,6 +93,18 @@ fn parse_line(line: [u8], line_number: Int) -> Object? {
   )
 
   Object { name, box, line_number }
+}
+
+fn check_name(name: Str, line_number: Int) {
+  chars = name.char_list()
+  if chars.any(char => char.is_unsafe_to_print()) {
+    fail BadLine { line_number, problem: "the name has a character that can't be printed" }
+  }
+
+  // Inside a name these do no harm, and Persian words and emoji need the zero-width ones.
+  if [chars[0], chars[chars.size - 1]].any(char => "{char}".is_blank()) {
+    fail BadLine { line_number, problem: "the name begins or ends with an invisible character" }
+  }
 }
 
 fn coordinate(label: Str, word: Str, line_number: Int) -> Coordinate {
@@ -113,19 +125,20 @@ pub spec fn have_different_names(objects: [Object]) -> Bool {
   }
 }
 
-pub spec fn lines_of(input: [u8]) -> [[u8]] {
-  (input.strip_prefix("\u{FEFF}") else input).parts('\n')
-}
+pub spec fn lines_of(input: [u8]) -> [[u8]] { input.parts('\n') }
+
+// What a line says, which is all but a byte-order mark and a comment.
+spec fn content(line: [u8]) -> [u8] { (line.strip_prefix("\u{FEFF}") else line).cut('#').0 }
 
 // There's an object for each line that has more than a comment, in order, and there are no others.
 pub spec fn are_written_in(lines: [[u8]], objects: [Object]) -> Bool {
   (every at, object in objects {
     1 <= object.line_number <= lines.size
-      and spells(lines[object.line_number - 1].cut('#').0.word_list(), object)
+      and spells(content(lines[object.line_number - 1]).word_list(), object)
       and (at == 0 or objects[at - 1].line_number < object.line_number)
   })
     and every at, line in lines {
-      is_blank(line.cut('#').0) or any object in objects { object.line_number == at + 1 }
+      is_blank(content(line)) or any object in objects { object.line_number == at + 1 }
     }
 }
 

@@ -21,6 +21,7 @@ test "a bad line is refused, with its number" {
     ("b 0 0 0 1 -1 1", "the depth must be a whole number from 1 to 10^15"),
     ("b 0 0 0 1 1 1000000000000001", "the height must be a whole number from 1 to 10^15"),
     ("b\u{1B}[2J 0 0 0 1 1 1", "the name has a character that can't be printed"),
+    ("\u{A0}b 0 0 0 1 1 1", "the name begins or ends with an invisible character"),
     ("a 5 5 5 1 1 1", "a is already the name on line 1"),
   )
 
@@ -32,6 +33,8 @@ test "of several mistakes on a line, the one that's listed first in the notes is
     ("\u{1B} ?\r0 0 1 1", "a line must end with LF or CR LF"),
     ("\u{1B} ? 0 0 1 1", "expected NAME X Y Z WIDTH DEPTH HEIGHT"),
     ("\u{1B} ? 0 0 1 1 1", "the name has a character that can't be printed"),
+    ("\u{A0}\u{1B} ? 0 0 1 1 1", "the name has a character that can't be printed"),
+    ("\u{A0}b ? 0 0 1 1 1", "the name begins or ends with an invisible character"),
     ("b ? ? ? ? ? ?", "x must be a whole number from -10^15 to 10^15"),
     ("b 0 ? ? ? ? ?", "y must be a whole number from -10^15 to 10^15"),
     ("b 0 0 ? ? ? ?", "z must be a whole number from -10^15 to 10^15"),
@@ -105,6 +108,11 @@ test "nothing blank sticks to a name: it's left out, or the line is refused" {
       expect objects.map(object => object.name) == ["hut", "well"]
     }
   }
+}
+
+test "a name can have a no-break space or a joiner inside it" {
+  name = each("old\u{A0}well", "👩\u{200D}🌾", "کتاب\u{200C}خانه")
+  expect parse("{name} 0 0 0 1 1 1")[0].name == name
 }
 
 data SceneFile { has_byte_order_mark: Bool, has_heading: Bool }
