@@ -3,7 +3,11 @@
 ## Open questions
 - **Who selects the objects to cut?** SPEC.md says "selected objects". Here the program selects them, from those in a cycle. An artist can't mark an object as one to keep whole.
 - **What if two boxes share space?** Neither is then the nearer one, and no cut would help, so the scene is refused. Boxes may touch.
-- **Where can a character walk?** SPEC.md doesn't say. Here it's a box that stands at whole-number positions, on the ground or on top of an object. Positions partway through a step aren't tried, and a place counts even if no path leads to it.
+- **Where can a character walk?** SPEC.md doesn't say. Here it's a box that stands on the ground or on top of an object. A place counts even if no path leads to it, or if it's at z=0 above a sunken floor. The alternative is to have a ground only where the scene has floors.
+- **Does the character glide between cells?** Here it's only tried at whole-number positions. So `rail 1 0 2 1 4 1` and `post 2 0 0 1 1 5` get no further cuts, though no order looks right partway from x=1 y=1 to x=2 y=1. The alternative is to list such places too, as fractions of a cell.
+- **Should an object be kept whole if later cuts make its own needless?** Here a cut is never undone. The alternative is a last pass that joins such pieces again.
+- **How large a scene has to be quick?** SPEC.md gives no size. README.md has the kinds of scene that are slow.
+- **Are two names the same if they look the same?** Here they're compared byte by byte, as a game would look them up, so the two ways that Unicode can spell `café` are different names.
 
 ## Rules that must always hold
 1. Wherever two pieces overlap on screen, the nearer one is drawn later.

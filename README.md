@@ -39,12 +39,18 @@ On screen, x runs down to the right, y down to the left, and z up. A point hides
 - Each cut is made for a cycle that's still there, but they aren't always the fewest possible.
 - The character is a box, 1x1x2 unless `--character` says otherwise, and is never cut. A place gives the position of its lowest corner. A range such as `x=4..7` includes both ends, and `where x-y=2..5` narrows a place that has a slanted side.
 - Further cuts are only listed, and aren't made in the drawing order. Anywhere else that the character can stand, some order of the same pieces suits it, though a game may have to sort them again.
-- Only whole-number positions are tried. To cover a character that's partway through a step, give the scene and the character in finer units, such as pixels.
+- Only whole-number positions are tried. A character can need a cut partway through a step even if no place is listed. To cover that, give the scene and the character in units that are at least three times finer, such as pixels.
 - `--format json` has the same answer, under `order`, `cycles`, `cuts`, `character` and `further_cuts`. `--format svg` paints it, with split objects in color and the character's places in red.
 
-It exits with 1 for a mistake in the scene, and names the first line that's wrong. It exits with 2 for a wrong option or a file that can't be read, and 3 if the output couldn't be written.
+It exits with 1 for a mistake in the scene, and names the first line that's wrong. It exits with 2 for a wrong option or a file that can't be read, 3 if the answer couldn't be written, and 141 if a pipe's reader went away.
 
-Time and memory grow with the number of pairs that overlap on screen. A town of 100,000 objects takes about a second and 150 MB, and one of a million about 10 seconds and 1.6 GB.
+In an ordinary town, time and memory grow with the number of pairs that overlap on screen. One of 100,000 objects takes about a second and 150 MB, and one of a million about 10 seconds and 1.6 GB. Time grows faster than that where very many objects are tangled together:
+
+| Scene | Objects | Time |
+|-|-|-|
+| One beam that's in 50,000 cycles | 100,000 | 30 s |
+| A scaffold of 25 by 25 bars along each axis | 1,875 | 35 s |
+| A deck that's covered in crates, with 250 cycles along its edge | a million | 70 s |
 
 ## How sure it is
 The proofs run from the scene's lines to the report, which is the answer before it's written as text, JSON or SVG. They're about runs that finish, so they rule out a wrong answer and not a crash. The main claims are in src/solver.stet and src/scene.stet.
@@ -68,4 +74,4 @@ The proofs run from the scene's lines to the report, which is the answer before 
 - That making the listed cuts gives the pieces in the order, and that the cycle given for each is real.
 - That the further cuts for a place are enough, and are along objects' faces, and that no position is listed twice. Small scenes are tried at every position. With large numbers, each place is tried at its corners and a few other positions.
 - Which lines can be read, what the messages say, and which mistake is reported if some line can't be read or repeats a name. The choice of mistake is compared with a model that reads from the top.
-- The options, the exit codes, and writing the report as text, JSON or SVG.
+- The options, the exit codes, handing the scene and the character to the proved code, and writing the report as text, JSON or SVG.
