@@ -53,7 +53,8 @@ test "JSON has the same answer" with scenarios {
     `"character":"1x1x2","further_cuts":[{"cuts":[`,
     `{"object":"rail","box":{"x":0,"y":0,"z":1,"width":1,"depth":3,"height":1},`,
     `"is_whole":true,"axis":"y","at":1}],`,
-    `"places":[{"x":{"first":2,"last":2},"y":{"first":0,"last":0},"z":0}]}]}`,
+    `"places":[{"x":{"first":2,"last":2,"includes_first":true,"includes_last":true},`,
+    `"y":{"first":0,"last":0,"includes_first":true,"includes_last":true},"z":0}]}]}`,
     "\n",
   ].join("")
 
@@ -149,7 +150,7 @@ test "the character's size can be set, and a place can have a slanted side" with
       .ends_with("""
         Further cuts for a 2x2x8 character:
           rail at y=4
-            when it stands at x=4..7 y=-1..2 z=0, where x-y=2..5
+            when it stands at 4<=x<=7 -1<=y<=2 z=0, where 2<=x-y<=5
 
         """)
     expect run_command("pinwheel --character 1x0x2").exit_code == 2

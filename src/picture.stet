@@ -64,10 +64,14 @@ fn marker(place: Place, character: Character, title: Str) -> List<Shape> {
 
 // The ground that the character covers as it moves around a place.
 fn footprints(place: Place, character: Character) -> List<Point> {
-  slant = place.x_minus_y else place.x.minus(place.y)
   (x, x_end) = (place.x.first, place.x.last + character.width)
   (y, y_end) = (place.y.first, place.y.last + character.depth)
-  (least, most) = (slant.first - character.depth, slant.last + character.width)
+  (least, most) = if place.x_minus_y is some(slant) {
+    (slant.first - character.depth, slant.last + character.width)
+  } else {
+    (x - y_end, x_end - y)
+  }
+
   [
     (x, y),
     (y + most, y),

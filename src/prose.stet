@@ -1,7 +1,6 @@
 // Writes a report for a person to read.
 import unicode
-import ./report { Bounds, Cut, ForcedCut, FurtherCuts, Piece, Place, Report }
-import ./zone { Range }
+import ./report { Bounds, Cut, ForcedCut, FurtherCuts, Interval, Piece, Place, Report }
 
 pub fn write(report: Report) -> Text {
   [
@@ -58,10 +57,17 @@ fn further_lines(further: FurtherCuts) -> List<Text> {
 }
 
 fn place_text(place: Place) -> Text {
-  slant = if place.x_minus_y is some(range) { ", where x-y={range_text(range)}" } else { "" }
-  "x={range_text(place.x)} y={range_text(place.y)} z={place.z}{slant}"
+  position = "{interval_text("x", place.x)} {interval_text("y", place.y)} z={place.z}"
+  slant = place.x_minus_y else return position
+  "{position}, where {interval_text("x-y", slant)}"
 }
 
-fn range_text(range: Range) -> Text {
-  if range.first == range.last { "{range.first}" } else { "{range.first}..{range.last}" }
+fn interval_text(name: Str, interval: Interval) -> Text {
+  Interval { first, last, includes_first, includes_last } = interval
+  if first == last { return "{name}={first}" }
+  "{first}{less_than(includes_first)}{name}{less_than(includes_last)}{last}"
+}
+
+fn less_than(or_equal: Bool) -> Str {
+  if or_equal { "<=" } else { "<" }
 }

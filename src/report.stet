@@ -34,8 +34,11 @@ pub data ForcedCut { cut: Cut, cycle: List<Text> }
 // The cuts to make when the character stands in any of the places.
 pub data FurtherCuts { cuts: List<Cut>, places: List<Place> }
 
+// The numbers between `first` and `last`, and each of those two if it's included.
+pub data Interval { first: Int, last: Int, includes_first: Bool, includes_last: Bool }
+
 // The positions whose x and y are in range, and x - y too if the place has a slanted side.
-pub data Place { x: Range, y: Range, x_minus_y: Range?, z: Int }
+pub data Place { x: Interval, y: Interval, x_minus_y: Interval?, z: Int }
 
 pub fn Report.new(
   objects: [Object],
@@ -111,11 +114,15 @@ fn Place.new(place: walking.Place) -> Place {
 
   zone = place.zone
   Place {
-    x: zone.x,
-    y: zone.y,
-    x_minus_y: if zone.is_rectangle() { none } else { zone.xy },
+    x: Interval(zone.x),
+    y: Interval(zone.y),
+    x_minus_y: if zone.is_rectangle() { none } else { Interval(zone.xy) },
     z: place.z,
   }
+}
+
+fn Interval.new(range: Range) -> Interval {
+  Interval { first: range.first, last: range.last, includes_first: true, includes_last: true }
 }
 
 pub fn Bounds.new(box: Cuboid) -> Bounds {

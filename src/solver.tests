@@ -2,7 +2,7 @@
 // and that the further cuts are enough. These use only the report, as a game would.
 import random
 import ./model
-import ./report { Cut, Place }
+import ./report { Cut, Interval, Place }
 
 data Sprite { name: Text, box: Cuboid }
 
@@ -35,8 +35,18 @@ fn after_cuts(take sprites: List<Sprite>, cuts: [Cut], objects: [Object]) -> Lis
   sprites
 }
 
+// The range of x - y, whether or not the place gives it.
+fn slant_of(place: Place) -> Interval {
+  place.x_minus_y else Interval {
+    first: place.x.first - place.y.last,
+    last: place.x.last - place.y.first,
+    includes_first: place.x.includes_first and place.y.includes_last,
+    includes_last: place.x.includes_last and place.y.includes_first,
+  }
+}
+
 fn has_spot(place: Place, x: Int, y: Int, z: Int) -> Bool {
-  slant = place.x_minus_y else place.x.minus(place.y)
+  slant = slant_of(place)
   place.z == z
     and place.x.first <= x <= place.x.last
     and place.y.first <= y <= place.y.last
@@ -45,7 +55,7 @@ fn has_spot(place: Place, x: Int, y: Int, z: Int) -> Bool {
 
 // A place may have too many positions to try, so this picks its corners and a few others.
 fn some_spots(place: Place, edit rng: random.Rng) -> List<(Int, Int)> {
-  (x, y, slant) = (place.x, place.y, place.x_minus_y else place.x.minus(place.y))
+  (x, y, slant) = (place.x, place.y, slant_of(place))
   corners = [
     (x.first, y.first),
     (y.first + slant.last, y.first),
