@@ -1,6 +1,6 @@
 // The walking character, and the positions where it meets a box in some way. A position is that of
 // the character's lowest corner, and each zone is for the level where its feet are at `z`.
-import ./geometry { Cuboid, Point, Span, covers, has_cell }
+import ./geometry { Cuboid, Span, covers }
 import ./scene { Length }
 import ./zone { Range, Spot, Zone, has }
 
@@ -24,48 +24,60 @@ pub Character is FromText {
 }
 
 pub fn Character.at(self, x: Int, y: Int, z: Int) -> Cuboid {
-  claim is_body(self, result, z) and spot_of(result) == Spot { x, y }
+  claim is_sized(self, result) and result.x.low == x and result.y.low == y and result.z.low == z
 
   Cuboid(x, y, z, @width, @depth, @height)
 }
 
-// The positions where at least one cell under the character's feet is directly over the box.
+// The character's box in units that are three times finer, in which x and y are given but z isn't.
+pub fn Character.at_thirds(self, x: Int, y: Int, z: Int) -> Cuboid {
+  Cuboid(x, y, 3 * z, 3 * @width, 3 * @depth, 3 * @height)
+}
+
+// The positions where some area under the character's feet is directly over the box.
 pub fn Character.over(self, box: Cuboid) -> Zone {
-  claim every body: Cuboid {
-    if is_body(self, body, body.z.low) { has(result, spot_of(body)) == is_over(body, box) }
+  claim every body: Body {
+    if is_body(self, body, body.box.z.low) { has(result, spot_of(body)) == is_over(body, box) }
   }
 
-  origin = @at(0, 0, 0)
-  (x, y) = (overlapping_shifts(origin.x, box.x), overlapping_shifts(origin.y, box.y))
+  (x, y) = @ranges_over(box)
   Zone.of(x, y, x.minus(y)) else panic("it's over the box at the box's own corner")
 }
 
 pub fn Character.in_front_of(self, box: Cuboid, z: Int) -> Zone? {
-  claim every body: Cuboid {
-    if is_body(self, body, z) { has(result, spot_of(body)) == covers(body, box) }
+  claim every body: Body {
+    if is_body(self, body, z) { has(result, spot_of(body)) == is_in_front(body, box) }
   }
 
   if z + @height <= box.z.low { return none }
   (x, y, xy) = @overlapping(box, z)
+  (over_x, over_y) = @ranges_over(box)
   Zone.of(
-    Range { ..x, first: max(x.first, box.x.low - @width + 1) },
-    Range { ..y, first: max(y.first, box.y.low - @depth + 1) },
+    Range { ..x, first: max(x.first, over_x.first) },
+    Range { ..y, first: max(y.first, over_y.first) },
     xy,
   )
 }
 
 pub fn Character.behind(self, box: Cuboid, z: Int) -> Zone? {
-  claim every body: Cuboid {
-    if is_body(self, body, z) { has(result, spot_of(body)) == covers(box, body) }
+  claim every body: Body {
+    if is_body(self, body, z) { has(result, spot_of(body)) == is_behind(body, box) }
   }
 
   if box.z.high <= z { return none }
   (x, y, xy) = @overlapping(box, z)
+  (over_x, over_y) = @ranges_over(box)
   Zone.of(
-    Range { ..x, last: min(x.last, box.x.high - 1) },
-    Range { ..y, last: min(y.last, box.y.high - 1) },
+    Range { ..x, last: min(x.last, over_x.last) },
+    Range { ..y, last: min(y.last, over_y.last) },
     xy,
   )
+}
+
+// The ranges of x and y where the two overlap, as seen from straight above.
+fn Character.ranges_over(self, box: Cuboid) -> (Range, Range) {
+  origin = @at(0, 0, 0)
+  (overlapping_shifts(origin.x, box.x), overlapping_shifts(origin.y, box.y))
 }
 
 // The ranges of x, y and x - y where the two outlines overlap.
@@ -80,38 +92,83 @@ fn Character.overlapping(self, box: Cuboid, z: Int) -> (Range, Range, Range) {
 
 // How far one span can be moved so that it overlaps the other.
 fn overlapping_shifts(moving: Span, fixed: Span) -> Range {
-  Range { first: fixed.low - moving.high + 1, last: fixed.high - moving.low - 1 }
+  Range.between(fixed.low - moving.high, fixed.high - moving.low)
 }
 
 // A box that includes the character wherever in the zone it stands.
 pub fn Character.sweep(self, zone: Zone, z: Int) -> Cuboid {
-  claim every body: Cuboid {
+  claim every body: Body {
     if is_body(self, body, z) and has(zone, spot_of(body)) {
-      every cell: Point {
-        if has_cell(body, cell) { has_cell(result, cell) }
+      every box: Cuboid {
+        (if is_in_front(body, box) { covers(result, box) })
+          and if is_behind(body, box) { covers(box, result) }
       }
     }
   }
 
   Cuboid {
-    x: Span { low: zone.x.first, high: zone.x.last + @width },
-    y: Span { low: zone.y.first, high: zone.y.last + @depth },
+    x: Span { low: zone.x.low(), high: zone.x.high() + @width },
+    y: Span { low: zone.y.low(), high: zone.y.high() + @depth },
     z: Span { low: z, high: z + @height },
   }
 }
 
-// The box is the character, somewhere on the level where its feet are at `z`.
-pub spec fn is_body(character: Character, body: Cuboid, z: Int) -> Bool {
-  body.x.high == body.x.low + character.width
-    and body.y.high == body.y.low + character.depth
-    and body.z.low == z
-    and body.z.high == z + character.height
+// The character at any position: a box on the grid, moved on by a fraction of a unit along x and y.
+pub spec data Body { box: Cuboid, x_part: Int, y_part: Int, scale: Int }
+  where 0 <= x_part < scale and 0 <= y_part < scale
+
+spec fn is_sized(character: Character, box: Cuboid) -> Bool {
+  box.x.high == box.x.low + character.width
+    and box.y.high == box.y.low + character.depth
+    and box.z.high == box.z.low + character.height
 }
 
-pub spec fn spot_of(body: Cuboid) -> Spot { Spot { x: body.x.low, y: body.y.low } }
+// The body is the character, somewhere on the level where its feet are at `z`.
+pub spec fn is_body(character: Character, body: Body, z: Int) -> Bool {
+  is_sized(character, body.box) and body.box.z.low == z
+}
 
-// The two have a column of cells in common, whatever their heights.
-pub spec fn is_over(body: Cuboid, box: Cuboid) -> Bool {
-  max(body.x.low, box.x.low) < min(body.x.high, box.x.high)
-    and max(body.y.low, box.y.low) < min(body.y.high, box.y.high)
+pub spec fn spot_of(body: Body) -> Spot {
+  (x, y) = (body.box.x.low, body.box.y.low)
+  Spot {
+    x: 2 * x + Int(body.x_part > 0),
+    y: 2 * y + Int(body.y_part > 0),
+    xy: 2 * (x - y) + Int(body.x_part > body.y_part) - Int(body.x_part < body.y_part),
+  }
+}
+
+// The two have some area in common as seen from straight above, whatever their heights.
+pub spec fn is_over(body: Body, box: Cuboid) -> Bool {
+  (own, scale) = (body.box, body.scale)
+  own.x.low * scale + body.x_part < box.x.high * scale
+    and box.x.low * scale < own.x.high * scale + body.x_part
+    and own.y.low * scale + body.y_part < box.y.high * scale
+    and box.y.low * scale < own.y.high * scale + body.y_part
+}
+
+pub spec fn shares_space(body: Body, box: Cuboid) -> Bool {
+  is_over(body, box) and body.box.z.overlaps(box.z)
+}
+
+pub spec fn is_in_front(body: Body, box: Cuboid) -> Bool {
+  covers_if_moved(body.box, box, body.x_part, body.y_part, body.scale)
+}
+
+pub spec fn is_behind(body: Body, box: Cuboid) -> Bool {
+  covers_if_moved(box, body.box, -body.x_part, -body.y_part, body.scale)
+}
+
+// This is `covers` in units of 1 / `scale`, once `near` is moved by x and y of those units.
+spec fn covers_if_moved(near: Cuboid, far: Cuboid, x: Int, y: Int, scale: Int) -> Bool {
+  reached = max(
+    max((near.x.low - far.x.high) * scale + x, (near.y.low - far.y.high) * scale + y),
+    (near.z.low - far.z.high) * scale,
+  )
+
+  passed = min(
+    min((near.x.high - far.x.low) * scale + x, (near.y.high - far.y.low) * scale + y),
+    (near.z.high - far.z.low) * scale,
+  )
+
+  max(reached, 0) < passed
 }

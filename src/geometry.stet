@@ -26,6 +26,14 @@ fn Span.minus(self, other: Span) -> Span {
   Span { low: @low - other.high, high: @high - other.low }
 }
 
+fn Span.scaled(self, factor: Int) -> Span { Span { low: @low * factor, high: @high * factor } }
+
+fn Span.unscaled(self, factor: Int) -> Span {
+  require factor > 0, @low % factor == 0, @high % factor == 0
+
+  Span { low: @low / factor, high: @high / factor }
+}
+
 pub data Cuboid { x: Span, y: Span, z: Span }
 
 pub fn Cuboid.new(x: Int, y: Int, z: Int, width: Int, depth: Int, height: Int) -> Cuboid {
@@ -46,6 +54,16 @@ pub fn Cuboid.along(self, axis: Axis) -> Span {
     :y => @y
     :z => @z
   }
+}
+
+// The same box, in units that are `factor` times finer.
+pub fn Cuboid.scaled(self, factor: Int) -> Cuboid {
+  Cuboid { x: @x.scaled(factor), y: @y.scaled(factor), z: @z.scaled(factor) }
+}
+
+// The reverse of `scaled`.
+pub fn Cuboid.unscaled(self, factor: Int) -> Cuboid {
+  Cuboid { x: @x.unscaled(factor), y: @y.unscaled(factor), z: @z.unscaled(factor) }
 }
 
 // A box's six-sided outline on screen. The differences x - y, x - z and y - z don't change along a

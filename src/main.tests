@@ -29,7 +29,7 @@ test "a cycle is found and cut, from a file or from standard input" with scenari
 
     Further cuts for a 1x1x2 character:
       rail at y=1
-        when it stands at x=2 y=0 z=0
+        when it stands at 2<=x<3 -1<y<=0 z=0, where 2<=x-y<3
 
     """
 
@@ -53,8 +53,9 @@ test "JSON has the same answer" with scenarios {
     `"character":"1x1x2","further_cuts":[{"cuts":[`,
     `{"object":"rail","box":{"x":0,"y":0,"z":1,"width":1,"depth":3,"height":1},`,
     `"is_whole":true,"axis":"y","at":1}],`,
-    `"places":[{"x":{"first":2,"last":2,"includes_first":true,"includes_last":true},`,
-    `"y":{"first":0,"last":0,"includes_first":true,"includes_last":true},"z":0}]}]}`,
+    `"places":[{"x":{"first":2,"last":3,"includes_first":true,"includes_last":false},`,
+    `"y":{"first":-1,"last":0,"includes_first":false,"includes_last":true},`,
+    `"x_minus_y":{"first":2,"last":3,"includes_first":true,"includes_last":false},"z":0}]}]}`,
     "\n",
   ].join("")
 
@@ -150,11 +151,79 @@ test "the character's size can be set, and a place can have a slanted side" with
       .ends_with("""
         Further cuts for a 2x2x8 character:
           rail at y=4
-            when it stands at 4<=x<=7 -1<=y<=2 z=0, where 2<=x-y<=5
+            when it stands at 4<=x<8 -2<y<=2 z=0, where 2<=x-y<6
 
         """)
     expect run_command("pinwheel --character 1x0x2").exit_code == 2
   })
+}
+
+const rail_and_post = "rail 1 0 2 1 4 1\npost 2 0 0 1 1 5\n"
+
+test "a place that's wholly between cells is listed" with scenarios {
+  expected = """
+    Drawing order, back to front:
+      object  x  y  z  width  depth  height
+      rail    1  0  2      1      4       1
+      post    2  0  0      1      1       5
+
+    Objects in cycles: none
+
+    Cuts: none
+
+    Further cuts for a 1x1x2 character:
+      rail at y=1
+        when it stands at 1<x<2 1<=y<2 z=0, where 0<x-y<1
+
+    """
+
+  expected_json = [
+    `{"order":[`,
+    `{"object":"rail","box":{"x":1,"y":0,"z":2,"width":1,"depth":4,"height":1},"piece":1,"pieces":1},`,
+    `{"object":"post","box":{"x":2,"y":0,"z":0,"width":1,"depth":1,"height":5},"piece":1,"pieces":1}],`,
+    `"cycles":[],"cuts":[],"character":"1x1x2","further_cuts":[{"cuts":[`,
+    `{"object":"rail","box":{"x":1,"y":0,"z":2,"width":1,"depth":4,"height":1},`,
+    `"is_whole":true,"axis":"y","at":1}],`,
+    `"places":[{"x":{"first":1,"last":2,"includes_first":false,"includes_last":false},`,
+    `"y":{"first":1,"last":2,"includes_first":true,"includes_last":false},`,
+    `"x_minus_y":{"first":0,"last":1,"includes_first":false,"includes_last":false},"z":0}]}]}`,
+    "\n",
+  ].join("")
+
+  with_tool(() => {
+    expect run_command("", input: rail_and_post) == CommandResult { stdout: expected }
+    expect run_command("-f json", input: rail_and_post) == CommandResult { stdout: expected_json }
+    expect run_command("-c 1x1x3", input: rail_and_post).stdout
+      .ends_with("Cuts: none\n\nFurther cuts for a 1x1x3 character: none\n")
+  })
+}
+
+test "a place has just the ends and the sides that the scene gives it" {
+  (input, cut, place) = each(
+    // The character may touch the crate, but not share space with it.
+    (rail_and_post + "crate 2 2 0 1 1 1", "rail at y=1", "1<x<2 y=1 z=0"),
+    // It can stand on a sliver of the ledge, but not on its edge alone.
+    (
+      "rail 1 0 12 1 4 1\npost 2 0 10 1 1 5\nledge 2 2 9 1 1 1",
+      "rail at y=1",
+      "1<x<2 1<y<2 z=10, where 0<x-y<1",
+    ),
+    ("fence 8 9 0 5 1 1\nhandrail 8 7 1 1 4 1", "fence at x=9", "9<=x<10 7<y<=8 z=0"),
+    (
+      "rail -1000000000000000 999999999999996 2 1 4 1\npost -999999999999999 999999999999996 0 1 1 5",
+      "rail at y=999999999999997",
+      "-1000000000000000<x<-999999999999999 999999999999997<=y<999999999999998 z=0, "
+        + "where -1999999999999997<x-y<-1999999999999996",
+    ),
+  )
+
+  expect lines_under("Further cuts", answer(input, Options { file: none }))
+    == [cut, "when it stands at {place}"]
+}
+
+test "the picture marks a place between cells" {
+  svg = answer(rail_and_post, Options { file: none, format: :svg })
+  expect svg.count("<title>a character here needs cuts: rail at y=1</title>") == 4
 }
 
 test "places are listed by position, whatever the order of the scene's lines" with scenarios {
@@ -163,9 +232,9 @@ test "places are listed by position, whatever the order of the scene's lines" wi
   with_tool(() => {
     expect run_command("", input: input).stdout.ends_with("""
         west at y=1
-          when it stands at x=1 y=0 z=0
+          when it stands at 1<=x<2 -1<y<=0 z=0, where 1<=x-y<2
         east at y=1
-          when it stands at x=5 y=0 z=0
+          when it stands at 5<=x<6 -1<y<=0 z=0, where 5<=x-y<6
 
       """)
   })

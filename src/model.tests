@@ -1,6 +1,8 @@
 // A slow model of the view for tests, which works on unit cubes and knows nothing about outlines.
 import random
+import ./character { Character }
 import ./geometry { Cuboid, Plane }
+import ./zone { Range, Zone }
 
 pub fn cells(box: Cuboid) -> List<(Int, Int, Int)> {
   var found = List<(Int, Int, Int)>()
@@ -115,4 +117,32 @@ pub fn scaled(box: Cuboid, factor: Int) -> Cuboid {
 
 pub fn moved(box: Cuboid, x: Int, y: Int, z: Int) -> Cuboid {
   Cuboid(box.x.low + x, box.y.low + y, box.z.low + z, box.x.size(), box.y.size(), box.z.size())
+}
+
+// The tests give positions in quarters of a unit, since the program itself uses thirds. This is the
+// character at one, in a scene that's scaled by 4. Only z is in whole units.
+pub fn body_in_quarters(character: Character, x: Int, y: Int, z: Int) -> Cuboid {
+  Cuboid(x, y, 4 * z, 4 * character.width, 4 * character.depth, 4 * character.height)
+}
+
+pub fn mark_of(quarters: Int) -> Int { quarters.floor_div(4) + quarters.ceil_div(4) }
+
+pub fn is_in_zone(area: Zone, x: Int, y: Int) -> Bool {
+  is_in_range(area.x, x) and is_in_range(area.y, y) and is_in_range(area.xy, x - y)
+}
+
+fn is_in_range(range: Range, quarters: Int) -> Bool {
+  range.first <= mark_of(quarters) <= range.last
+}
+
+// All the zone's positions that are on the grid of quarters, in order.
+pub fn quarters_in(area: Zone) -> List<(Int, Int)> {
+  var found = List<(Int, Int)>()
+  for x in 2 * area.x.first - 4..=2 * area.x.last + 4 {
+    for y in 2 * area.y.first - 4..=2 * area.y.last + 4 {
+      if is_in_zone(area, x, y) { found.push((x, y)) }
+    }
+  }
+
+  found
 }

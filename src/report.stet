@@ -1,12 +1,12 @@
 // The answer for a scene, in the terms that its author used: names, corners and sizes.
 import json { Json }
-import ./character { Character }
+import ./character { Body, Character, spot_of }
 import ./dissection
 import ./geometry { Axis, Cuboid, Plane }
 import ./order { Drawing }
 import ./scene { Object }
 import ./walking { Places, is_among, is_at, is_listed }
-import ./zone { Range, Spot }
+import ./zone { Range }
 
 pub data Report {
   // Back to front.
@@ -47,10 +47,8 @@ pub fn Report.new(
   places: Places,
 ) -> Report {
   claim lists(result.order, drawing.parts.pieces, objects)
-  claim every spot: Spot {
-    every z: Int {
-      is_reported(result.further_cuts, spot, z) == is_listed(places, spot, z)
-    }
+  claim every body: Body {
+    is_reported(result.further_cuts, body) == is_listed(places, spot_of(body), body.box.z.low)
   }
 
   claim every forced in result.cuts {
@@ -84,8 +82,8 @@ fn Cut.new(objects: [Object], piece: dissection.Piece, plane: Plane) -> Cut {
 }
 
 fn further_cuts(objects: [Object], places: Places) -> List<FurtherCuts> {
-  claim every spot: Spot {
-    every z: Int { is_reported(result, spot, z) == is_listed(places, spot, z) }
+  claim every body: Body {
+    is_reported(result, body) == is_listed(places, spot_of(body), body.box.z.low)
   }
 
   var groups = places.map((cuts, alike) => FurtherCuts {
@@ -98,31 +96,37 @@ fn further_cuts(objects: [Object], places: Places) -> List<FurtherCuts> {
 }
 
 fn in_reading_order(places: [walking.Place]) -> List<Place> {
-  claim every spot: Spot {
-    every z: Int { has_position(result, spot, z) == is_among(places, spot, z) }
+  claim every body: Body {
+    has_position(result, body) == is_among(places, spot_of(body), body.box.z.low)
   }
 
   places.map(place => Place(place)).sorted_by(reading_order)
 }
 
-fn reading_order(place: Place) -> (Int, Int, Int) { (place.z, place.x.first, place.y.first) }
+fn reading_order(place: Place) -> (Int, Int, Bool, Int, Bool) {
+  (place.z, place.x.first, not place.x.includes_first, place.y.first, not place.y.includes_first)
+}
 
 fn Place.new(place: walking.Place) -> Place {
-  claim every spot: Spot {
-    every z: Int { includes(result, spot, z) == is_at(place, spot, z) }
+  claim every body: Body {
+    includes(result, body) == is_at(place, spot_of(body), body.box.z.low)
   }
 
-  zone = place.zone
   Place {
-    x: Interval(zone.x),
-    y: Interval(zone.y),
-    x_minus_y: if zone.is_rectangle() { none } else { Interval(zone.xy) },
+    x: Interval(place.zone.x),
+    y: Interval(place.zone.y),
+    x_minus_y: if place.zone.is_rectangle() { none } else { Interval(place.zone.xy) },
     z: place.z,
   }
 }
 
 fn Interval.new(range: Range) -> Interval {
-  Interval { first: range.first, last: range.last, includes_first: true, includes_last: true }
+  Interval {
+    first: range.low(),
+    last: range.high(),
+    includes_first: zone.is_whole(range.first),
+    includes_last: zone.is_whole(range.last),
+  }
 }
 
 pub fn Bounds.new(box: Cuboid) -> Bounds {
@@ -194,17 +198,27 @@ pub spec fn describes(bounds: Bounds, box: Cuboid) -> Bool {
     and bounds.z + bounds.height == box.z.high
 }
 
-pub spec fn is_reported(groups: [FurtherCuts], spot: Spot, z: Int) -> Bool {
-  any group in groups { has_position(group.places, spot, z) }
+pub spec fn is_reported(groups: [FurtherCuts], body: Body) -> Bool {
+  any group in groups { has_position(group.places, body) }
 }
 
-pub spec fn has_position(places: [Place], spot: Spot, z: Int) -> Bool {
-  any place in places { includes(place, spot, z) }
+pub spec fn has_position(places: [Place], body: Body) -> Bool {
+  any place in places { includes(place, body) }
 }
 
-pub spec fn includes(place: Place, spot: Spot, z: Int) -> Bool {
-  place.z == z
-    and place.x.first <= spot.x <= place.x.last
-    and place.y.first <= spot.y <= place.y.last
-    and if place.x_minus_y is some(slant) { slant.first <= spot.x - spot.y <= slant.last }
+// The body's lowest corner is in the place.
+pub spec fn includes(place: Place, body: Body) -> Bool {
+  scale = body.scale
+  (x, y) = (body.box.x.low * scale + body.x_part, body.box.y.low * scale + body.y_part)
+  place.z == body.box.z.low
+    and has_fraction(place.x, x, scale)
+    and has_fraction(place.y, y, scale)
+    and if place.x_minus_y is some(slant) { has_fraction(slant, x - y, scale) }
+}
+
+// Whether `number` / `scale` is in the interval.
+spec fn has_fraction(interval: Interval, number: Int, scale: Int) -> Bool {
+  (first, last) = (interval.first * scale, interval.last * scale)
+  (first < number or first == number and interval.includes_first)
+    and (number < last or number == last and interval.includes_last)
 }

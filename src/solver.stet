@@ -1,5 +1,5 @@
 // Goes from a scene's objects to its report. The claims here are the spec's rules, for the report.
-import ./character { Character, is_body, spot_of }
+import ./character { Body, Character, is_body }
 import ./collision { Collision, are_apart, is_first }
 import ./dissection { Dissection, fill_exactly, is_a_face, only_cycles_are_split }
 import ./geometry { Cuboid, Plane, Point, has_cell, is_back_to_front }
@@ -49,7 +49,7 @@ pub fn solve(objects: [Object], character: Character) -> Report {
 
   solved = Report(objects, drawing, character, walking.find_places(drawing, character))
   spec pieces = drawing.screen.boxes
-  prove every body: Cuboid { is_caught(body, pieces) == not has_an_order(body, pieces) } by {
+  prove every body: Body { is_caught(body, pieces) == not has_an_order(body, pieces) } by {
     standing.caught_is_having_no_order(body, pieces)
   }
 
@@ -68,10 +68,9 @@ spec fn boxes_of(objects: [Object]) -> [Cuboid] { objects.map(object => object.b
 
 // A position is reported exactly when the character can stand there, and no order would look right.
 spec fn are_the_places(groups: [FurtherCuts], character: Character, pieces: [Cuboid]) -> Bool {
-  every body: Cuboid {
-    if is_body(character, body, body.z.low) {
-      is_reported(groups, spot_of(body), body.z.low)
-        == (can_stand(body, pieces) and not has_an_order(body, pieces))
+  every body: Body {
+    if is_body(character, body, body.box.z.low) {
+      is_reported(groups, body) == (can_stand(body, pieces) and not has_an_order(body, pieces))
     }
   }
 }

@@ -45,15 +45,17 @@ fn slant_of(place: Place) -> Interval {
   }
 }
 
-fn has_spot(place: Place, x: Int, y: Int, z: Int) -> Bool {
-  slant = slant_of(place)
-  place.z == z
-    and place.x.first <= x <= place.x.last
-    and place.y.first <= y <= place.y.last
-    and slant.first <= x - y <= slant.last
+fn Interval.has(self, quarters: Int) -> Bool {
+  4 * @first + Int(not @includes_first) <= quarters <= 4 * @last - Int(not @includes_last)
 }
 
-// A place may have too many positions to try, so this picks its corners and a few others.
+// Here x and y are in quarters of a unit, and z is in whole units.
+fn has_spot(place: Place, x: Int, y: Int, z: Int) -> Bool {
+  place.z == z and place.x.has(x) and place.y.has(y) and slant_of(place).has(x - y)
+}
+
+// A place may have too many positions to try, so this picks those at or beside its corners, and a
+// few others.
 fn some_spots(place: Place, edit rng: random.Rng) -> List<(Int, Int)> {
   (x, y, slant) = (place.x, place.y, slant_of(place))
   corners = [
@@ -65,12 +67,39 @@ fn some_spots(place: Place, edit rng: random.Rng) -> List<(Int, Int)> {
     (x.first, x.first - slant.first),
   ]
 
-  others = List.filled_by(
-    4,
-    _ => (x.first + rng.below(x.last - x.first + 1), y.first + rng.below(y.last - y.first + 1)),
-  )
+  // These reach a corner, the six lines that meet there, and the six triangles between those.
+  steps = [(0, 0), (1, 0), (2, 1), (1, 1), (1, 2), (0, 1), (-1, 1)]
+  var spots = List<(Int, Int)>()
+  for (across, down) in corners {
+    for (x_step, y_step) in steps {
+      spots.push((4 * across + x_step, 4 * down + y_step))
+      spots.push((4 * across - x_step, 4 * down - y_step))
+    }
+  }
 
-  Set.of(corners[..] + others.filter(spot => has_spot(place, spot.0, spot.1, place.z))).keys()
+  for _ in 0..4 { spots.push((pick(x, edit rng), pick(y, edit rng))) }
+
+  Set.of(spots.filter(spot => has_spot(place, spot.0, spot.1, place.z))).keys()
+}
+
+fn pick(interval: Interval, edit rng: random.Rng) -> Int {
+  4 * interval.first + rng.below(4 * (interval.last - interval.first) + 1)
+}
+
+// There's a position in the place, and at each end of each range or within a unit of it.
+fn expect_the_narrowest_ranges(place: Place, spots: [(Int, Int)]) {
+  for (interval, values) in [
+    (place.x, spots.map(spot => spot.0)),
+    (place.y, spots.map(spot => spot.1)),
+    (slant_of(place), spots.map(spot => spot.0 - spot.1)),
+  ] {
+    expect values.min()?.floor_div(4) == interval.first
+    expect values.max()?.ceil_div(4) == interval.last
+    expect values.has(4 * interval.first) == interval.includes_first
+    expect values.has(4 * interval.last) == interval.includes_last
+  }
+
+  expect place.x_minus_y != slant_of(Place { ..place, x_minus_y: none })
 }
 
 fn expect_sound_cuts(boxes: [Cuboid], character: Character, edit rng: random.Rng) -> Report {
@@ -93,11 +122,13 @@ fn expect_sound_cuts(boxes: [Cuboid], character: Character, edit rng: random.Rng
 
   places = solved.further_cuts.flat_map(further => further.places)
   for further in solved.further_cuts {
-    mended = after_cuts(drawn, further.cuts, objects).map(sprite => sprite.box)
+    mended = after_cuts(drawn, further.cuts, objects).map(sprite => model.scaled(sprite.box, 4))
     for place in further.places {
-      for (x, y) in some_spots(place, edit rng) {
+      spots = some_spots(place, edit rng)
+      expect_the_narrowest_ranges(place, spots)
+      for (x, y) in spots {
         expect places.count(other => has_spot(other, x, y, place.z)) == 1
-        expect not model.has_cycle(mended + [character.at(x, y, place.z)])
+        expect not model.has_cycle(mended + [model.body_in_quarters(character, x, y, place.z)])
       }
     }
   }

@@ -1,28 +1,30 @@
-// What it means for the character to need further cuts. `body` is the character's box, and `boxes`
-// are the pieces, in drawing order. Nothing here runs.
-import ./character { is_over }
+// What it means for the character to need further cuts. `body` is the character at some position,
+// and `boxes` are the pieces, in drawing order. Nothing here runs.
+import ./character { Body, is_behind, is_in_front, is_over, shares_space }
 import ./geometry { Cuboid, covers, is_back_to_front }
 
 // The character is on the ground or on top of a piece, and isn't inside any.
-pub spec fn can_stand(body: Cuboid, boxes: [Cuboid]) -> Bool {
-  (body.z.low == 0 or is_on_top(body, boxes))
-    and every box in boxes { not body.shares_space_with(box) }
+pub spec fn can_stand(body: Body, boxes: [Cuboid]) -> Bool {
+  (body.box.z.low == 0 or is_on_top(body, boxes))
+    and every box in boxes { not shares_space(body, box) }
 }
 
-pub spec fn is_on_top(body: Cuboid, boxes: [Cuboid]) -> Bool {
-  any box in boxes { box.z.high == body.z.low and is_over(body, box) }
+pub spec fn is_on_top(body: Body, boxes: [Cuboid]) -> Bool {
+  any box in boxes { box.z.high == body.box.z.low and is_over(body, box) }
 }
 
 // It hides a piece that leads to one that hides it, so no turn in any order would suit it.
-pub spec fn is_caught(body: Cuboid, boxes: [Cuboid]) -> Bool {
+pub spec fn is_caught(body: Body, boxes: [Cuboid]) -> Bool {
   any start in 0..boxes.size {
     any end in 0..boxes.size {
-      covers(body, boxes[start]) and leads_to(boxes, start, end) and covers(boxes[end], body)
+      is_in_front(body, boxes[start])
+        and leads_to(boxes, start, end)
+        and is_behind(body, boxes[end])
     }
   }
 }
 
-pub spec fn needs_cuts(body: Cuboid, boxes: [Cuboid]) -> Bool {
+pub spec fn needs_cuts(body: Body, boxes: [Cuboid]) -> Bool {
   can_stand(body, boxes) and is_caught(body, boxes)
 }
 
@@ -44,7 +46,7 @@ pub spec fn leads_to(boxes: [Cuboid], near: Int, far: Int) -> Bool {
 pub spec data Turns { pieces: List<Int>, character: Int }
 
 // Whatever hides something else is drawn after it.
-pub spec fn looks_right(turns: Turns, body: Cuboid, boxes: [Cuboid]) -> Bool {
+pub spec fn looks_right(turns: Turns, body: Body, boxes: [Cuboid]) -> Bool {
   turns.pieces.size == boxes.size
     and (every near in 0..boxes.size {
       every far in 0..boxes.size {
@@ -54,17 +56,17 @@ pub spec fn looks_right(turns: Turns, body: Cuboid, boxes: [Cuboid]) -> Bool {
       }
     })
     and every piece, box in boxes {
-      (if covers(body, box) { turns.pieces[piece] < turns.character })
-        and if covers(box, body) { turns.character < turns.pieces[piece] }
+      (if is_in_front(body, box) { turns.pieces[piece] < turns.character })
+        and if is_behind(body, box) { turns.character < turns.pieces[piece] }
     }
 }
 
-pub spec fn has_an_order(body: Cuboid, boxes: [Cuboid]) -> Bool {
+pub spec fn has_an_order(body: Body, boxes: [Cuboid]) -> Bool {
   any turns: Turns { looks_right(turns, body, boxes) }
 }
 
 // Being caught is the same as having no order that looks right.
-pub proof fn caught_is_having_no_order(body: Cuboid, boxes: [Cuboid]) {
+pub proof fn caught_is_having_no_order(body: Body, boxes: [Cuboid]) {
   require is_back_to_front(boxes)
   claim is_caught(body, boxes) == not has_an_order(body, boxes)
 
@@ -90,11 +92,11 @@ pub proof fn caught_is_having_no_order(body: Cuboid, boxes: [Cuboid]) {
   }
 }
 
-spec fn must_follow(body: Cuboid, boxes: [Cuboid], piece: Int) -> Bool {
-  any end in 0..boxes.size { leads_to(boxes, piece, end) and covers(boxes[end], body) }
+spec fn must_follow(body: Body, boxes: [Cuboid], piece: Int) -> Bool {
+  any end in 0..boxes.size { leads_to(boxes, piece, end) and is_behind(body, boxes[end]) }
 }
 
-proof fn turns_follow_chains(turns: Turns, body: Cuboid, boxes: [Cuboid], start: Int) {
+proof fn turns_follow_chains(turns: Turns, body: Body, boxes: [Cuboid], start: Int) {
   require looks_right(turns, body, boxes), 0 <= start < boxes.size
   decreases start
   claim every end in 0..boxes.size {

@@ -2,10 +2,10 @@
 part proofs/walking
 
 import graph
-import ./character { Character, is_body, spot_of }
+import ./character { Body, Character, is_behind, is_body, is_in_front, spot_of }
 import ./collision { Collision }
 import ./dissection { Piece }
-import ./geometry { Cuboid, Plane, covers }
+import ./geometry { Cuboid, Plane }
 import ./order { Drawing }
 import ./standing { can_stand, hides_earlier, is_on_top, leads_to, needs_cuts }
 import ./zone { Spot, Zone, has, is_all_or_nothing, is_apart, is_within }
@@ -19,9 +19,9 @@ pub data Place { z: Int, zone: Zone }
 pub type Places = Map<List<FurtherCut>, List<Place>>
 
 pub fn find_places(drawing: Drawing, character: Character) -> Places {
-  claim every body: Cuboid {
-    if is_body(character, body, body.z.low) {
-      is_listed(result, spot_of(body), body.z.low) == needs_cuts(body, drawing.screen.boxes)
+  claim every body: Body {
+    if is_body(character, body, body.box.z.low) {
+      is_listed(result, spot_of(body), body.box.z.low) == needs_cuts(body, drawing.screen.boxes)
     }
   }
 
@@ -30,10 +30,12 @@ pub fn find_places(drawing: Drawing, character: Character) -> Places {
   tops = footholds_by_height(boxes, character)
   var places = Places()
   for z, footholds in tops {
-    invariant every body: Cuboid {
-      if is_body(character, body, body.z.low) {
-        is_listed(places, spot_of(body), body.z.low)
-          == (tops.has(body.z.low) and not _rest.has(body.z.low) and needs_cuts(body, boxes))
+    invariant every body: Body {
+      if is_body(character, body, body.box.z.low) {
+        is_listed(places, spot_of(body), body.box.z.low)
+          == (tops.has(body.box.z.low)
+            and not _rest.has(body.box.z.low)
+            and needs_cuts(body, boxes))
       }
     }
 
@@ -84,17 +86,17 @@ data Surroundings {
 
 fn Level.add_places(self, footholds: [Zone], edit places: Places) {
   proved require are_footholds(footholds, @drawing.screen.boxes, @character, @z)
-  claim every body: Cuboid {
-    if is_body(@character, body, body.z.low) {
-      is_listed(places, spot_of(body), body.z.low)
-        == (is_listed(old places, spot_of(body), body.z.low)
-          or body.z.low == @z and needs_cuts(body, @drawing.screen.boxes))
+  claim every body: Body {
+    if is_body(@character, body, body.box.z.low) {
+      is_listed(places, spot_of(body), body.box.z.low)
+        == (is_listed(old places, spot_of(body), body.box.z.low)
+          or body.box.z.low == @z and needs_cuts(body, @drawing.screen.boxes))
     }
   }
 
   spec boxes = @drawing.screen.boxes
   nearby = @survey(footholds)
-  prove every body: Cuboid {
+  prove every body: Body {
     if is_body(@character, body, @z) {
       is_trapped(nearby, spot_of(body), boxes) == needs_cuts(body, boxes)
     }
@@ -109,10 +111,10 @@ fn Level.add_places(self, footholds: [Zone], edit places: Places) {
 // more.
 fn Level.pieces_in_view(self, footholds: [Zone]) -> Set<Int> {
   claim every piece in result { 0 <= piece < @drawing.screen.boxes.size }
-  claim every body: Cuboid {
+  claim every body: Body {
     if is_body(@character, body, @z) and (@z == 0 or is_in_any(footholds, spot_of(body))) {
       every piece, box in @drawing.screen.boxes {
-        if covers(body, box) or covers(box, body) { result.has(piece) }
+        if is_in_front(body, box) or is_behind(body, box) { result.has(piece) }
       }
     }
   }
@@ -130,10 +132,10 @@ fn Level.pieces_in_view(self, footholds: [Zone]) -> Set<Int> {
 
 fn Level.pieces_around(self, zone: Zone) -> List<Int> {
   claim every piece in result { 0 <= piece < @drawing.screen.boxes.size }
-  claim every body: Cuboid {
+  claim every body: Body {
     if is_body(@character, body, @z) and has(zone, spot_of(body)) {
       every piece, box in @drawing.screen.boxes {
-        if covers(body, box) or covers(box, body) { result.has(piece) }
+        if is_in_front(body, box) or is_behind(body, box) { result.has(piece) }
       }
     }
   }
@@ -144,7 +146,7 @@ fn Level.pieces_around(self, zone: Zone) -> List<Int> {
 fn Level.survey(self, footholds: [Zone]) -> Surroundings {
   proved require are_footholds(footholds, @drawing.screen.boxes, @character, @z)
   claim every back in result.behind { 0 <= back.piece < @hides.size }
-  claim every body: Cuboid {
+  claim every body: Body {
     if is_body(@character, body, @z) { is_true_of(result, body, @drawing.screen.boxes) }
   }
 
@@ -153,28 +155,28 @@ fn Level.survey(self, footholds: [Zone]) -> Surroundings {
   var nearby = Surroundings { footholds: if @z == 0 { none } else { copy footholds } }
   for at, piece in pieces {
     invariant every back in nearby.behind { 0 <= back.piece < @hides.size }
-    invariant every body: Cuboid {
+    invariant every body: Body {
       if is_body(@character, body, @z) {
         every other: Int {
           overlaps_at(nearby.behind, other, spot_of(body))
-            == (pieces[..at].has(other) and covers(body, screen.boxes[other]))
+            == (pieces[..at].has(other) and is_in_front(body, screen.boxes[other]))
         }
       }
     }
 
-    invariant every body: Cuboid {
+    invariant every body: Body {
       if is_body(@character, body, @z) {
         every other: Int {
           overlaps_at(nearby.in_front, other, spot_of(body))
-            == (pieces[..at].has(other) and covers(screen.boxes[other], body))
+            == (pieces[..at].has(other) and is_behind(body, screen.boxes[other]))
         }
       }
     }
 
-    invariant every body: Cuboid {
+    invariant every body: Body {
       if is_body(@character, body, @z) {
         is_in_any(nearby.obstacles, spot_of(body)) == any other in pieces[..at] {
-          covers(body, screen.boxes[other]) and covers(screen.boxes[other], body)
+          is_in_front(body, screen.boxes[other]) and is_behind(body, screen.boxes[other])
         }
       }
     }
@@ -451,18 +453,22 @@ fn Level.reached_from(self, starts: [Int], earliest: Int) -> List<Int> {
 // cut can't bring a piece into a cycle, so the rest of the scene needn't be looked at.
 fn Level.cut_around(self, zone: Zone, caught: [Int]) -> (List<FurtherCut>, List<Cuboid>) {
   pieces = caught.map(piece => @drawing.parts.pieces[piece])
-  (x, y) = zone.corner()
-  boxes = pieces.map(piece => piece.box) + [@character.at(x, y, @z)]
+
+  // The corner may not be whole, so this works in thirds. No cut is along one of the character's
+  // faces, so all that comes back is whole again.
+  (x, y) = zone.corner_in_thirds()
+  boxes = pieces.map(piece => piece.box.scaled(3)) + [@character.at_thirds(x, y, @z)]
   local = order.arrange(boxes, uncut: pieces.size) catch Collision(_) {
     panic("no place is inside a piece")
   }
 
   cuts = local.parts.cuts.sorted_by(cut => cut.piece.object).map(cut => FurtherCut {
-    piece: Piece { object: pieces[cut.piece.object].object, box: cut.piece.box },
-    plane: cut.plane,
+    piece: Piece { object: pieces[cut.piece.object].object, box: cut.piece.box.unscaled(3) },
+    plane: Plane { ..cut.plane, at: cut.plane.at / 3 },
   })
 
-  (cuts, local.parts.pieces.filter(piece => piece.object < pieces.size).map(piece => piece.box))
+  left = local.parts.pieces.filter(piece => piece.object < pieces.size)
+  (cuts, left.map(piece => piece.box.unscaled(3)))
 }
 
 pub spec fn is_at(place: Place, spot: Spot, z: Int) -> Bool {

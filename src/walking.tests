@@ -2,32 +2,35 @@ import ./model { has_cycle, pinwheel }
 
 type Side = Int where 1 <= it <= 3
 
+// Here x and y are in quarters of a unit, and z is in whole units.
 fn spots(place: Place) -> List<(Int, Int, Int)> {
-  zone = place.zone
-  var found = List<(Int, Int, Int)>()
-  for x in zone.x.first..=zone.x.last {
-    for y in zone.y.first..=zone.y.last {
-      if zone.xy.first <= x - y <= zone.xy.last { found.push((x, y, place.z)) }
-    }
-  }
-
-  found
+  model.quarters_in(place.zone).map(((x, y)) => (x, y, place.z))
 }
 
 fn all_spots(places: Places) -> List<(Int, Int, Int)> {
   places.values().join([]).flat_map(spots).sorted()
 }
 
-// Tries each position in a block around the scene.
-fn expected_spots(boxes: [Cuboid], character: Character) -> List<(Int, Int, Int)> {
-  model.cells(Cuboid(-16, -16, -6, 30, 30, 20)).filter(((x, y, z)) => {
-    body = character.at(x, y, z)
-    soles = Cuboid(x, y, z - 1, character.width, character.depth, 1)
-    (z == 0 or boxes.any(box => box.shares_space_with(soles)))
-      and not boxes.any(box => box.shares_space_with(body))
-      and boxes.any(box => box.hides(body))
-      and has_cycle(boxes + [body])
-  })
+// Tries each position in a square around the scene, on the ground and level with each top.
+fn expected_spots(pieces: [Cuboid], character: Character) -> List<(Int, Int, Int)> {
+  boxes = pieces.map(piece => model.scaled(piece, 4))
+  var found = List<(Int, Int, Int)>()
+  for z in Set.of([0] + pieces.map(piece => piece.z.high)) {
+    floors = boxes.filter(box => box.z.high == 4 * z)
+    for x in -64..56 {
+      for y in -64..56 {
+        body = model.body_in_quarters(character, x, y, z)
+        if (z == 0 or floors.any(box => box.x.overlaps(body.x) and box.y.overlaps(body.y)))
+            and not boxes.any(box => box.shares_space_with(body))
+            and boxes.any(box => box.hides(body))
+            and has_cycle(boxes + [body]) {
+          found.push((x, y, z))
+        }
+      }
+    }
+  }
+
+  found.sorted()
 }
 
 fn after_cuts(drawing: Drawing, cuts: [FurtherCut]) -> List<Cuboid> {
@@ -50,8 +53,10 @@ fn expect_the_right_places(objects: [Cuboid], character: Character) -> Int {
   expect listed == expected_spots(drawing.screen.boxes, character)
   for cuts, alike in places {
     for cut in cuts { expect model.is_a_face(cut.plane, objects) }
-    boxes = after_cuts(drawing, cuts)
-    for (x, y, z) in alike.flat_map(spots) { expect not has_cycle(boxes + [character.at(x, y, z)]) }
+    boxes = after_cuts(drawing, cuts).map(box => model.scaled(box, 4))
+    for (x, y, z) in alike.flat_map(spots) {
+      expect not has_cycle(boxes + [model.body_in_quarters(character, x, y, z)])
+    }
   }
 
   listed.size
@@ -59,8 +64,10 @@ fn expect_the_right_places(objects: [Cuboid], character: Character) -> Int {
 
 test "a character in place of a pinwheel's post needs one of the bars cut" {
   drawing = order.arrange([pinwheel[0], pinwheel[2]])
-  places = find_places(drawing, Character { width: 1, depth: 1, height: 2 })
-  expect all_spots(places) == [(1, 0, 0)]
+  character = Character { width: 1, depth: 1, height: 2 }
+  places = find_places(drawing, character)
+  expect all_spots(places).filter(((x, y, _)) => x % 4 == 0 and y % 4 == 0) == [(4, 0, 0)]
+  expect all_spots(places) == expected_spots(drawing.screen.boxes, character)
   expect places.keys()[0].size == 1
   expect find_places(drawing, Character { width: 1, depth: 1, height: 1 }).is_empty()
 }
@@ -86,7 +93,7 @@ test "so they are on a finer grid, where a zone has many positions" {
     )
   })
 
-  expect counts.sum() > 50
+  expect counts.sum() > 50 * 16
 }
 
 test "a huge scene takes no more places than a small one" {

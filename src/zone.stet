@@ -1,33 +1,57 @@
-// Sets of whole-number positions on one level. The positions where a character overlaps a box on
-// screen make a hexagon, so working with hexagons costs the same however fine the grid is.
+// Sets of positions on one level. The positions where a character overlaps a box on screen make a
+// hexagon, so working with hexagons costs the same however fine the grid is.
+//
+// Positions needn't be whole, but a hexagon's sides are where x, y or x - y is. So all that matters
+// about each of those numbers is its mark, which is 2n if it's the whole number n, and 2n + 1 if
+// it's anywhere between n and n + 1.
 
-// Both ends are included. It's empty if they're the wrong way round.
+pub fn is_whole(mark: Int) -> Bool { mark.floor_mod(2) == 0 }
+
+// How far the mark of a sum or a difference can be from the sum or the difference of the marks.
+fn leeway(a: Int, b: Int) -> Int { Int(not is_whole(a) and not is_whole(b)) }
+
+// The numbers whose marks are from `first` to `last`. It's empty if they're the wrong way round.
 pub data Range { first: Int, last: Int }
+
+// The numbers that are above `low` and below `high`.
+pub fn Range.between(low: Int, high: Int) -> Range {
+  Range { first: 2 * low + 1, last: 2 * high - 1 }
+}
+
+// The whole numbers at the range's ends, which it may or may not include.
+pub fn Range.low(self) -> Int { @first.floor_div(2) }
+pub fn Range.high(self) -> Int { @last.ceil_div(2) }
 
 fn Range.is_empty(self) -> Bool { @first > @last }
 
-pub fn Range.meet(self, other: Range) -> Range {
+fn Range.meet(self, other: Range) -> Range {
   Range { first: max(@first, other.first), last: min(@last, other.last) }
 }
+
+fn Range.fits_in(self, other: Range) -> Bool { other.first <= @first <= @last <= other.last }
 
 fn Range.join(self, other: Range) -> Range {
   Range { first: min(@first, other.first), last: max(@last, other.last) }
 }
 
 fn Range.plus(self, other: Range) -> Range {
-  Range { first: @first + other.first, last: @last + other.last }
+  Range {
+    first: @first + other.first - leeway(@first, other.first),
+    last: @last + other.last + leeway(@last, other.last),
+  }
 }
 
 pub fn Range.minus(self, other: Range) -> Range {
-  Range { first: @first - other.last, last: @last - other.first }
+  Range {
+    first: @first - other.last - leeway(@first, other.last),
+    last: @last - other.first + leeway(@last, other.first),
+  }
 }
 
 // The positions whose x, y and x - y are all in range. There's at least one, and each range is as
 // narrow as it can be, so two zones are equal if they have the same positions.
 pub type Zone { pub readonly x: Range, pub readonly y: Range, pub readonly xy: Range }
-  where y.first + xy.first <= x.first <= x.last <= y.last + xy.last
-    and x.first - xy.last <= y.first <= y.last <= x.last - xy.first
-    and x.first - y.last <= xy.first <= xy.last <= x.last - y.first
+  where x.fits_in(y.plus(xy)) and y.fits_in(x.minus(xy)) and xy.fits_in(x.minus(y))
 
 // Returns none if no position is in all three ranges.
 pub fn Zone.of(x: Range, y: Range, xy: Range) -> Zone? {
@@ -58,7 +82,7 @@ pub fn Zone.overlaps(self, other: Zone) -> Bool {
   claim result == not is_apart(self, other)
 
   prove if @meet(other) is not none { not is_apart(self, other) } by {
-    if @meet(other) is some(both) { has_its_corners(both) }
+    if @meet(other) is some(both) { reaches_its_ends(both) }
   }
 
   @meet(other) is not none
@@ -75,17 +99,18 @@ pub fn Zone.is_rectangle(self) -> Bool {
     has(self, spot) == (@x.first <= spot.x <= @x.last and @y.first <= spot.y <= @y.last)
   }
 
-  // The two corners of the rectangle that a slanted side would cut off.
-  prove (@xy == @x.minus(@y))
-    == (has(self, Spot { x: @x.first, y: @y.last }) and has(self, Spot { x: @x.last, y: @y.first }))
   @xy == @x.minus(@y)
 }
 
-// One of the zone's positions.
-pub fn Zone.corner(self) -> (Int, Int) {
-  claim has(self, Spot { x: result.0, y: result.1 })
+// One of the zone's positions, in thirds of a unit. Halves wouldn't do, since a zone may be just
+// the inside of a triangle that's half of a cell.
+pub fn Zone.corner_in_thirds(self) -> (Int, Int) {
+  claim has(self, spot_in_thirds(result.0, result.1))
 
-  (@x.first, @y.first)
+  diagonal = @x.first - @y.first
+  x_part = if is_whole(@x.first) { 0 } else if @xy.first > diagonal { 2 } else { 1 }
+  y_part = if is_whole(@y.first) { 0 } else if @xy.last < diagonal { 2 } else { 1 }
+  (3 * @x.low() + x_part, 3 * @y.low() + y_part)
 }
 
 type Direction = x | y | xy
@@ -176,12 +201,18 @@ pub fn Zone.merged_with(self, other: Zone) -> Zone? {
   none
 }
 
-pub spec data Spot { x: Int, y: Int }
+// The marks of a position's x, y and x - y.
+pub spec data Spot { x: Int, y: Int, xy: Int }
+  where if x % 2 == 0 or y % 2 == 0 { xy == x - y } else { x - y - 1 <= xy <= x - y + 1 }
+
+spec fn spot_in_thirds(x: Int, y: Int) -> Spot {
+  Spot { x: mark_of_thirds(x), y: mark_of_thirds(y), xy: mark_of_thirds(x - y) }
+}
+
+spec fn mark_of_thirds(thirds: Int) -> Int { thirds.floor_div(3) + thirds.ceil_div(3) }
 
 pub spec fn is_in_ranges(x: Range, y: Range, xy: Range, spot: Spot) -> Bool {
-  x.first <= spot.x <= x.last
-    and y.first <= spot.y <= y.last
-    and xy.first <= spot.x - spot.y <= xy.last
+  x.first <= spot.x <= x.last and y.first <= spot.y <= y.last and xy.first <= spot.xy <= xy.last
 }
 
 pub spec fn has(zone: Zone?, spot: Spot) -> Bool {
@@ -210,14 +241,18 @@ pub spec fn are_halves(first: Zone, second: Zone, whole: Zone) -> Bool {
   }
 }
 
-// A zone has all six of its corners, so it reaches both ends of each range.
-proof fn has_its_corners(zone: Zone) {
-  claim has(zone, Spot { x: zone.x.first, y: zone.y.first })
-  claim has(zone, Spot { x: zone.y.first + zone.xy.last, y: zone.y.first })
-  claim has(zone, Spot { x: zone.x.last, y: zone.x.last - zone.xy.last })
-  claim has(zone, Spot { x: zone.x.last, y: zone.y.last })
-  claim has(zone, Spot { x: zone.y.last + zone.xy.first, y: zone.y.last })
-  claim has(zone, Spot { x: zone.x.first, y: zone.x.first - zone.xy.first })
+// A zone reaches both ends of each range.
+proof fn reaches_its_ends(zone: Zone) {
+  claim any spot: Spot {
+    has(zone, spot) and spot.x == zone.x.first and spot.y == zone.y.first
+  }
+
+  claim any spot: Spot {
+    has(zone, spot) and spot.x == zone.x.last and spot.y == zone.y.last
+  }
+
+  claim any spot: Spot { has(zone, spot) and spot.xy == zone.xy.first }
+  claim any spot: Spot { has(zone, spot) and spot.xy == zone.xy.last }
 }
 
 proof fn ranges_decide(inner: Zone, outer: Zone) {
@@ -230,5 +265,5 @@ proof fn ranges_decide(inner: Zone, outer: Zone) {
       and outer.xy.first <= inner.xy.first
       and inner.xy.last <= outer.xy.last)
 
-  has_its_corners(inner)
+  reaches_its_ends(inner)
 }

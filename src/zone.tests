@@ -1,3 +1,6 @@
+import ./geometry { Cuboid }
+import ./model
+
 type Small = Int where 0 <= it <= 5
 
 // The ends of three ranges, on a grid so small that zones often meet.
@@ -7,28 +10,30 @@ fn range(ends: (Small, Small), offset: Int) -> Range {
   Range { first: min(ends.0, ends.1) + offset, last: max(ends.0, ends.1) + offset }
 }
 
-fn Sketch.zone(self) -> Zone? { Zone.of(range(@x, 0), range(@y, 0), range(@xy, -2)) }
+fn Sketch.zone(self) -> Zone? { Zone.of(range(@x, -2), range(@y, -3), range(@xy, -2)) }
 
-fn spots(zone: Zone) -> List<(Int, Int)> {
-  var found = List<(Int, Int)>()
-  for x in zone.x.first..=zone.x.last {
-    for y in zone.y.first..=zone.y.last {
-      if zone.xy.first <= x - y <= zone.xy.last { found.push((x, y)) }
-    }
+fn spots(zone: Zone) -> List<(Int, Int)> { model.quarters_in(zone) }
+
+test "a zone has just the positions that are in all three ranges" (sketch: Sketch) {
+  ranges = [range(sketch.x, -2), range(sketch.y, -3), range(sketch.xy, -2)]
+  for (x, y, _) in model.cells(Cuboid(-8, -8, 0, 17, 17, 1)) {
+    marks = [x, y, x - y].map(model.mark_of)
+    expect (sketch.zone() is some(zone) and model.is_in_zone(zone, x, y))
+      == [0, 1, 2].all(at => ranges[at].first <= marks[at] <= ranges[at].last)
   }
-
-  found
 }
 
 test "a zone has its corner, and reaches both ends of each range" (sketch: Sketch) {
   zone = sketch.zone() else return
-  expect spots(zone).has(zone.corner())
-  for (range, values) in [
-    (zone.x, spots(zone).map(spot => spot.0)),
-    (zone.y, spots(zone).map(spot => spot.1)),
-    (zone.xy, spots(zone).map(spot => spot.0 - spot.1)),
+  (x, y) = zone.corner_in_thirds()
+  for (range, corner, values) in [
+    (zone.x, x, spots(zone).map(spot => spot.0)),
+    (zone.y, y, spots(zone).map(spot => spot.1)),
+    (zone.xy, x - y, spots(zone).map(spot => spot.0 - spot.1)),
   ] {
-    expect values.min() == range.first and values.max() == range.last
+    expect range.first <= corner.floor_div(3) + corner.ceil_div(3) <= range.last
+    marks = values.map(model.mark_of)
+    expect marks.min() == range.first and marks.max() == range.last
   }
 }
 

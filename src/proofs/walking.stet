@@ -142,28 +142,28 @@ proof fn trapped_in_all(kept: Surroundings, all: Surroundings, zone: Zone, boxes
 }
 
 spec fn are_footholds(zones: [Zone], boxes: [Cuboid], character: Character, z: Int) -> Bool {
-  every body: Cuboid {
+  every body: Body {
     if is_body(character, body, z) { is_in_any(zones, spot_of(body)) == is_on_top(body, boxes) }
   }
 }
 
 // The survey is right about whether the character can stand here, and if so, about what it
 // overlaps.
-spec fn is_true_of(nearby: Surroundings, body: Cuboid, boxes: [Cuboid]) -> Bool {
+spec fn is_true_of(nearby: Surroundings, body: Body, boxes: [Cuboid]) -> Bool {
   spot = spot_of(body)
   if not can_stand(body, boxes) { return not can_be_at(nearby, spot) }
   can_be_at(nearby, spot)
     and (every piece: Int {
       overlaps_at(nearby.behind, piece, spot)
-        == (0 <= piece < boxes.size and covers(body, boxes[piece]))
+        == (0 <= piece < boxes.size and is_in_front(body, boxes[piece]))
     })
     and every piece: Int {
       overlaps_at(nearby.in_front, piece, spot)
-        == (0 <= piece < boxes.size and covers(boxes[piece], body))
+        == (0 <= piece < boxes.size and is_behind(body, boxes[piece]))
     }
 }
 
-proof fn traps_are_cycles(nearby: Surroundings, body: Cuboid, boxes: List<Cuboid>) {
+proof fn traps_are_cycles(nearby: Surroundings, body: Body, boxes: List<Cuboid>) {
   require is_true_of(nearby, body, boxes)
   claim is_trapped(nearby, spot_of(body), boxes) == needs_cuts(body, boxes)
   claim every trap: Trap {
@@ -174,9 +174,9 @@ proof fn traps_are_cycles(nearby: Surroundings, body: Cuboid, boxes: List<Cuboid
     every end in 0..boxes.size {
       is_sprung(nearby, Trap { spot: spot_of(body), start, end }, boxes)
         == (can_stand(body, boxes)
-          and covers(body, boxes[start])
+          and is_in_front(body, boxes[start])
           and leads_to(boxes, start, end)
-          and covers(boxes[end], body))
+          and is_behind(body, boxes[end]))
     }
   }
 }
