@@ -28,6 +28,8 @@ fn Range.meet(self, other: Range) -> Range {
   Range { first: max(@first, other.first), last: min(@last, other.last) }
 }
 
+fn Range.overlaps(self, other: Range) -> Bool { @first <= other.last and other.first <= @last }
+
 fn Range.fits_in(self, other: Range) -> Bool { other.first <= @first <= @last <= other.last }
 
 fn Range.join(self, other: Range) -> Range {
@@ -81,17 +83,15 @@ pub fn Zone.join(self, other: Zone) -> Zone {
 pub fn Zone.overlaps(self, other: Zone) -> Bool {
   claim result == not is_apart(self, other)
 
-  prove if @meet(other) is not none { not is_apart(self, other) } by {
-    if @meet(other) is some(both) { reaches_its_ends(both) }
-  }
-
-  @meet(other) is not none
+  // Both have their ranges as narrow as they can be, so there's no need to work out where they
+  // meet.
+  @x.overlaps(other.x) and @y.overlaps(other.y) and @xy.overlaps(other.xy)
 }
 
 pub fn Zone.includes(self, other: Zone) -> Bool {
   claim result == is_within(other, self)
 
-  @join(other) == self
+  other.x.fits_in(@x) and other.y.fits_in(@y) and other.xy.fits_in(@xy)
 }
 
 pub fn Zone.is_rectangle(self) -> Bool {
