@@ -106,11 +106,24 @@ pub fn Character.sweep(self, zone: Zone, z: Int) -> Cuboid {
     }
   }
 
-  Cuboid {
+  swept = Cuboid {
     x: Span { low: zone.x.low(), high: zone.x.high() + @width },
     y: Span { low: zone.y.low(), high: zone.y.high() + @depth },
     z: Span { low: z, high: z + @height },
   }
+
+  prove every body: Body {
+    every box: Cuboid {
+      if encloses(swept, body) {
+        (if is_in_front(body, box) { covers(swept, box) })
+          and if is_behind(body, box) { covers(box, swept) }
+      }
+    }
+  } by {
+    enclosing_box_overlaps(swept, body, box)
+  }
+
+  swept
 }
 
 // The character at any position: a box on the grid, moved on by a fraction of a unit along x and y.
@@ -171,4 +184,42 @@ spec fn covers_if_moved(near: Cuboid, far: Cuboid, x: Int, y: Int, scale: Int) -
   )
 
   max(reached, 0) < passed
+}
+
+// The box includes all of the body.
+spec fn encloses(outer: Cuboid, body: Body) -> Bool {
+  own = body.box
+  outer.x.low <= own.x.low
+    and outer.y.low <= own.y.low
+    and own.x.high + Int(body.x_part > 0) <= outer.x.high
+    and own.y.high + Int(body.y_part > 0) <= outer.y.high
+    and outer.z == own.z
+}
+
+proof fn enclosing_box_overlaps(outer: Cuboid, body: Body, box: Cuboid) {
+  require encloses(outer, body)
+  claim if is_in_front(body, box) { covers(outer, box) }
+  claim if is_behind(body, box) { covers(box, outer) }
+}
+
+// The terms above mean just what those for whole boxes do, once the units are fine enough for the
+// body to be one. At a whole position, with a scale of 1, they're the same.
+pub proof fn same_in_finer_units(body: Body, box: Cuboid, fine_body: Cuboid, fine_box: Cuboid) {
+  require is_scaled(fine_body, body.box, body.scale, body.x_part, body.y_part)
+  require is_scaled(fine_box, box, body.scale, 0, 0)
+  claim is_in_front(body, box) == covers(fine_body, fine_box)
+  claim is_behind(body, box) == covers(fine_box, fine_body)
+  claim shares_space(body, box) == fine_body.shares_space_with(fine_box)
+  claim is_over(body, box)
+    == (fine_body.x.overlaps(fine_box.x) and fine_body.y.overlaps(fine_box.y))
+}
+
+// `fine` is the box in units of 1 / `scale`, moved by x and y of those units.
+spec fn is_scaled(fine: Cuboid, box: Cuboid, scale: Int, x: Int, y: Int) -> Bool {
+  fine.x.low == box.x.low * scale + x
+    and fine.x.high == box.x.high * scale + x
+    and fine.y.low == box.y.low * scale + y
+    and fine.y.high == box.y.high * scale + y
+    and fine.z.low == box.z.low * scale
+    and fine.z.high == box.z.high * scale
 }

@@ -83,6 +83,12 @@ pub fn Zone.join(self, other: Zone) -> Zone {
 pub fn Zone.overlaps(self, other: Zone) -> Bool {
   claim result == not is_apart(self, other)
 
+  prove if @x.overlaps(other.x) and @y.overlaps(other.y) and @xy.overlaps(other.xy) {
+    not is_apart(self, other)
+  } by {
+    ranges_decide_overlap(self, other)
+  }
+
   // Both have their ranges as narrow as they can be, so there's no need to work out where they
   // meet.
   @x.overlaps(other.x) and @y.overlaps(other.y) and @xy.overlaps(other.xy)
@@ -99,6 +105,10 @@ pub fn Zone.is_rectangle(self) -> Bool {
     has(self, spot) == (@x.first <= spot.x <= @x.last and @y.first <= spot.y <= @y.last)
   }
 
+  // The two corners of the rectangle that a slanted side would cut off.
+  prove (@xy == @x.minus(@y))
+    == (has(self, spot_near(@x.first, @y.last, @x.first - @y.last - 1))
+      and has(self, spot_near(@x.last, @y.first, @x.last - @y.first + 1)))
   @xy == @x.minus(@y)
 }
 
@@ -241,18 +251,35 @@ pub spec fn are_halves(first: Zone, second: Zone, whole: Zone) -> Bool {
   }
 }
 
-// A zone reaches both ends of each range.
+// The spot with these two marks, whose x - y is as near to `xy` as it can be.
+spec fn spot_near(x: Int, y: Int, xy: Int) -> Spot {
+  if x % 2 == 0 or y % 2 == 0 { return Spot { x, y, xy: x - y } }
+  Spot { x, y, xy: max(x - y - 1, min(xy, x - y + 1)) }
+}
+
+// The spot with these marks for y and x - y, whose x is as near to `x` as it can be.
+spec fn spot_along(x: Int, y: Int, xy: Int) -> Spot {
+  if y % 2 == 0 or xy % 2 == 0 { return Spot { x: y + xy, y, xy } }
+  Spot { x: max(y + xy - 1, min(x, y + xy + 1)), y, xy }
+}
+
+// A zone has a spot at these four corners, so it reaches both ends of each range.
 proof fn reaches_its_ends(zone: Zone) {
-  claim any spot: Spot {
-    has(zone, spot) and spot.x == zone.x.first and spot.y == zone.y.first
-  }
+  claim has(zone, spot_near(zone.x.first, zone.y.first, zone.xy.first))
+  claim has(zone, spot_near(zone.x.last, zone.y.last, zone.xy.first))
+  claim has(zone, spot_along(zone.x.first, zone.y.first, zone.xy.last))
+  claim has(zone, spot_along(zone.x.first, zone.y.last, zone.xy.first))
+}
 
-  claim any spot: Spot {
-    has(zone, spot) and spot.x == zone.x.last and spot.y == zone.y.last
-  }
+proof fn ranges_decide_overlap(a: Zone, b: Zone) {
+  require a.x.overlaps(b.x), a.y.overlaps(b.y), a.xy.overlaps(b.xy)
+  claim not is_apart(a, b)
 
-  claim any spot: Spot { has(zone, spot) and spot.xy == zone.xy.first }
-  claim any spot: Spot { has(zone, spot) and spot.xy == zone.xy.last }
+  // This is the far corner of what they have in common.
+  (low, high) = (max(a.xy.first, b.xy.first), min(a.xy.last, b.xy.last))
+  (x, y) = (max(a.x.first, b.x.first), max(a.y.first, b.y.first))
+  spot = spot_near(max(x, y + low - leeway(y, low)), max(y, x - high - leeway(x, high)), low)
+  prove has(a, spot) and has(b, spot)
 }
 
 proof fn ranges_decide(inner: Zone, outer: Zone) {
