@@ -5,7 +5,7 @@ import ./dissection
 import ./geometry { Axis, Cuboid, Plane }
 import ./order { Drawing }
 import ./scene { Object }
-import ./walking { Places, is_among, is_at, is_listed }
+import ./walking { Places, is_among, is_at, is_listed, times_among, times_listed }
 import ./zone { Range }
 
 pub data Report {
@@ -51,6 +51,10 @@ pub fn Report.new(
     is_reported(result.further_cuts, body) == is_listed(places, spot_of(body), body.box.z.low)
   }
 
+  claim every body: Body {
+    times_reported(result.further_cuts, body) == times_listed(places, spot_of(body), body.box.z.low)
+  }
+
   claim every forced in result.cuts {
     any cut in drawing.parts.cuts {
       cut.plane == Plane { axis: forced.cut.axis, at: forced.cut.at }
@@ -86,6 +90,10 @@ fn further_cuts(objects: [Object], places: Places) -> List<FurtherCuts> {
     is_reported(result, body) == is_listed(places, spot_of(body), body.box.z.low)
   }
 
+  claim every body: Body {
+    times_reported(result, body) == times_listed(places, spot_of(body), body.box.z.low)
+  }
+
   var groups = places.map((cuts, alike) => FurtherCuts {
     cuts: cuts.map(cut => Cut(objects, cut.piece, cut.plane)),
     places: in_reading_order(alike),
@@ -98,6 +106,10 @@ fn further_cuts(objects: [Object], places: Places) -> List<FurtherCuts> {
 fn in_reading_order(places: [walking.Place]) -> List<Place> {
   claim every body: Body {
     has_position(result, body) == is_among(places, spot_of(body), body.box.z.low)
+  }
+
+  claim every body: Body {
+    times_included(result, body) == times_among(places, spot_of(body), body.box.z.low)
   }
 
   places.map(place => Place(place)).sorted_by(reading_order)
@@ -204,6 +216,14 @@ pub spec fn is_reported(groups: [FurtherCuts], body: Body) -> Bool {
 
 pub spec fn has_position(places: [Place], body: Body) -> Bool {
   any place in places { includes(place, body) }
+}
+
+pub spec fn times_reported(groups: [FurtherCuts], body: Body) -> Int {
+  groups.sum(group => times_included(group.places, body))
+}
+
+pub spec fn times_included(places: [Place], body: Body) -> Int {
+  places.count(place => includes(place, body))
 }
 
 // The body's lowest corner is in the place.

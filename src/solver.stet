@@ -4,7 +4,7 @@ import ./collision { Collision, are_apart, is_first }
 import ./dissection { Dissection, fill_exactly, is_a_face, only_cycles_are_split }
 import ./geometry { Cuboid, Plane, Point, has_cell, is_back_to_front }
 import ./order
-import ./report { Bounds, FurtherCuts, Piece, Report, is_reported, lists }
+import ./report { Bounds, FurtherCuts, Piece, Report, is_reported, lists, times_reported }
 import ./scene { BadLine, Object, have_different_names }
 import ./standing { can_stand, has_an_order, is_caught }
 import ./walking
@@ -26,6 +26,11 @@ pub fn solve(objects: [Object], character: Character) -> Report {
         and only_cycles_are_split(parts.pieces, boxes_of(objects), parts.cuts)
         and are_the_places(result.further_cuts, character, parts.pieces.map(piece => piece.box))
     }
+  }
+
+  // A position is never in two places, so a game never has two sets of cuts to choose from.
+  claim if succeeds {
+    every body: Body { times_reported(result.further_cuts, body) <= 1 }
   }
 
   // A game that only has the names draws each cell of an object once, and nothing else as it.

@@ -25,6 +25,10 @@ pub fn find_places(drawing: Drawing, character: Character) -> Places {
     }
   }
 
+  claim every spot: Spot {
+    every z: Int { times_listed(result, spot, z) <= 1 }
+  }
+
   boxes = drawing.screen.boxes
   hides = List.filled_by(boxes.size, id => drawing.screen.hidden_behind(id))
   tops = footholds_by_height(boxes, character)
@@ -36,6 +40,12 @@ pub fn find_places(drawing: Drawing, character: Character) -> Places {
           == (tops.has(body.box.z.low)
             and not _rest.has(body.box.z.low)
             and needs_cuts(body, boxes))
+      }
+    }
+
+    invariant every spot: Spot {
+      every height: Int {
+        times_listed(places, spot, height) <= Int(tops.has(height) and not _rest.has(height))
       }
     }
 
@@ -91,6 +101,12 @@ fn Level.add_places(self, footholds: [Zone], edit places: Places) {
       is_listed(places, spot_of(body), body.box.z.low)
         == (is_listed(old places, spot_of(body), body.box.z.low)
           or body.box.z.low == @z and needs_cuts(body, @drawing.screen.boxes))
+    }
+  }
+
+  claim every spot: Spot {
+    every z: Int {
+      times_listed(places, spot, z) <= times_listed(old places, spot, z) + Int(z == @z)
     }
   }
 
@@ -302,6 +318,14 @@ fn Level.search(self, zone: Zone, around: Surroundings, edit places: Places) {
     }
   }
 
+  // No position is listed twice.
+  claim every spot: Spot {
+    every z: Int {
+      times_listed(places, spot, z)
+        <= times_listed(old places, spot, z) + Int(z == @z and has(zone, spot))
+    }
+  }
+
   nearby = around.within(zone) else return
   proof trapped_in_all(nearby, around, zone, @drawing.screen.boxes)
   var halves = zone.split_by(nearby.zones())
@@ -333,6 +357,13 @@ fn record(edit places: Places, cuts: [FurtherCut], place: Place) {
     }
   }
 
+  claim every spot: Spot {
+    every z: Int {
+      times_listed(places, spot, z)
+        == times_listed(old places, spot, z) + Int(is_at(place, spot, z))
+    }
+  }
+
   add_place(edit places.get_or_insert(cuts, []), place)
 }
 
@@ -341,6 +372,12 @@ fn add_place(edit places: List<Place>, place: Place) {
   claim every spot: Spot {
     every z: Int {
       is_among(places, spot, z) == (is_among(old places, spot, z) or is_at(place, spot, z))
+    }
+  }
+
+  claim every spot: Spot {
+    every z: Int {
+      times_among(places, spot, z) == times_among(old places, spot, z) + Int(is_at(place, spot, z))
     }
   }
 
@@ -481,4 +518,12 @@ pub spec fn is_among(places: [Place], spot: Spot, z: Int) -> Bool {
 
 pub spec fn is_listed(places: Places, spot: Spot, z: Int) -> Bool {
   any _, alike in places { is_among(alike, spot, z) }
+}
+
+pub spec fn times_among(places: [Place], spot: Spot, z: Int) -> Int {
+  places.count(place => is_at(place, spot, z))
+}
+
+pub spec fn times_listed(places: Places, spot: Spot, z: Int) -> Int {
+  places.values().sum(alike => times_among(alike, spot, z))
 }
