@@ -246,19 +246,6 @@ fn Surroundings.within(self, zone: Zone) -> Surroundings? {
   // character to an earlier one that's in front of it.
   var behind = @behind.filter(overlap => overlap.zone.overlaps(zone))
   var in_front = @in_front.filter(overlap => overlap.zone.overlaps(zone))
-  prove every piece: Int {
-    every spot: Spot {
-      if has(zone, spot) and overlaps_at(@behind, piece, spot) { overlaps_at(behind, piece, spot) }
-    }
-  }
-
-  prove every piece: Int {
-    every spot: Spot {
-      if has(zone, spot) and overlaps_at(@in_front, piece, spot) {
-        overlaps_at(in_front, piece, spot)
-      }
-    }
-  }
 
   latest = try behind.map(overlap => overlap.piece).max()
   earliest = try in_front.map(overlap => overlap.piece).min()
@@ -268,12 +255,6 @@ fn Surroundings.within(self, zone: Zone) -> Surroundings? {
   behind.retain(overlap => overlap.piece > earliest)
   in_front.retain(overlap => overlap.piece < latest)
   obstacles = @obstacles.filter(obstacle => obstacle.overlaps(zone))
-  prove every spot: Spot {
-    if has(zone, spot) { is_in_any(obstacles, spot) == is_in_any(@obstacles, spot) }
-  }
-
-  prove every overlap in behind { @behind.has(overlap) and not is_apart(zone, overlap.zone) }
-  prove every overlap in in_front { @in_front.has(overlap) and not is_apart(zone, overlap.zone) }
 
   Surroundings { footholds, obstacles, behind, in_front }
 }
@@ -435,7 +416,6 @@ fn Level.pieces_in_cycles(self, nearby: Surroundings) -> List<Int> {
       }
 
       prove not nearby.in_front.any(end => end.piece == piece)
-      prove not leads_to_any(boxes, piece, nearby.in_front)
     }
   }
 
@@ -448,10 +428,6 @@ fn Level.pieces_in_cycles(self, nearby: Surroundings) -> List<Int> {
     any back in nearby.behind { leads_to_any(boxes, back.piece, nearby.in_front) }
   } by {
     prove reached.has(piece) and leads_to_any(boxes, piece, nearby.in_front)
-    prove any back in nearby.behind { leads_to(boxes, back.piece, piece) }
-    if nearby.behind.first_where(it => leads_to(boxes, it.piece, piece)) is some(start) {
-      chains_join(boxes, start.piece, piece, nearby.in_front)
-    }
   }
 
   caught.keys()

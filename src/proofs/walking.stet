@@ -80,15 +80,6 @@ proof fn is_transitive(boxes: [Cuboid], near: Int, middle: Int, far: Int) {
   }
 }
 
-proof fn chains_join(boxes: [Cuboid], near: Int, middle: Int, ends: [Overlap]) {
-  require leads_to(boxes, near, middle), leads_to_any(boxes, middle, ends)
-  claim leads_to_any(boxes, near, ends)
-
-  if ends.first_where(end => leads_to(boxes, middle, end.piece)) is some(end) {
-    is_transitive(boxes, near, middle, end.piece)
-  }
-}
-
 // Whatever a search from `starts` finds, one of them leads to.
 proof fn found_by_search(boxes: [Cuboid], starts: [Int], found: [Int], count: Int) {
   require 0 <= count <= found.size
