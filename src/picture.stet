@@ -54,7 +54,8 @@ fn faces(box: Bounds) -> List<(List<Point>, Int)> {
 }
 
 // A place is often behind something, so a mark on the ground alone would seem to be on top of that.
-// A ghost of the character, standing at the place's far corner, shows where it really is.
+// A ghost of the character, standing at the place's far corner, shows where it really is. The
+// marks are the same whether or not the ends of the place's ranges are included.
 fn marker(place: Place, character: Character, title: Str) -> List<Shape> {
   ghost = Bounds(character.at(place.x.first, place.y.first, place.z))
   ground = Shape { title, corners: footprints(place, character), fill: "#e0202080", stroke: "#b00" }

@@ -10,5 +10,18 @@ test "a place's mark is the ground that the character covers" {
     )
 }
 
+test "the mark of a place with no slanted side is a rectangle, with the ghost at its far corner" {
+  x = Interval { first: 1, last: 2, includes_first: false, includes_last: false }
+  y = Interval { first: 4, last: 4, includes_first: true, includes_last: true }
+  place = Place { x, y, x_minus_y: none, z: 5 }
+  shapes = marker(place, Character { width: 2, depth: 1, height: 9 }, "")
+  expect shapes[0].corners == [(1, 4), (4, 4), (4, 4), (4, 5), (1, 5), (1, 5)].map(
+    ((across, down)) => project(across, down, 5)
+  )
+
+  ghost = Bounds { x: 1, y: 4, z: 5, width: 2, depth: 1, height: 9 }
+  expect shapes[1..].map(shape => shape.corners) == faces(ghost).map(face => face.0)
+}
+
 // Everything on a line of sight is painted at one point.
 expect project(3, 1, 2) == project(10, 8, 9)

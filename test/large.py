@@ -64,6 +64,16 @@ def check_town():
     assert len(ElementTree.fromstring(run(boxes, "--format", "svg"))) > 3 * len(answer["order"])
 
 
+def check_places_between_cells():
+    """Each rail and post catches the character, but never at a whole position."""
+    corners = [(8 * x, 8 * y) for x in range(SIDE // 2) for y in range(SIDE // 2)]
+    boxes = [box for x, y in corners for box in ((x + 1, y, 2, 1, 4, 1), (x + 2, y, 0, 1, 1, 5))]
+    expected = "".join(
+        f"  {2 * number} at y={y + 1}\n    when it stands at {x + 1}<x<{x + 2} {y + 1}<=y<{y + 2} z=0,"
+        f" where {x - y}<x-y<{x - y + 1}\n" for number, (x, y) in enumerate(corners))
+    assert run(boxes).endswith("Further cuts for a 1x1x2 character:\n" + expected)
+
+
 def check_largest_numbers():
     most = 10**15
     third = most // 3
@@ -88,5 +98,6 @@ def check_pile():
 
 
 check_town()
+check_places_between_cells()
 check_pile()
 check_largest_numbers()
