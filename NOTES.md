@@ -6,10 +6,12 @@ None.
 ## Rules that must always hold
 1. Wherever two pieces overlap on screen, the nearer one is drawn later.
 2. The pieces of a split object fill its original box exactly.
-3. Objects that take part in no cycle are never split.
-4. A position, whole or not, is listed exactly when the character can stand there and no drawing order would look right. It's listed once.
+3. An object is split only if it takes part in a cycle among the objects alone or, with `--walkable`, in one with a character that's standing somewhere.
+4. Without `--walkable`, a position, whole or not, is listed exactly when the character can stand there and no drawing order would look right. It's listed once.
 5. The cuts listed with a place are enough at every position in it.
 6. A scene that can't be drawn is refused, with the line at fault. It never gets an order that's wrong.
+7. With `--walkable`, wherever any of the characters can stand, the same pieces have an order that looks right, and `--at` gives one.
+8. No character's cut is needless: if both its halves are in the order, joining them would leave some character, somewhere, with no order that looks right.
 
 ## Other rules
 - Lines end with LF or CR LF. A scene with another kind of line break inside a line, such as CR alone or U+2028, is refused, even if that's in a comment. A byte-order mark at the start of any line is skipped, so that files can be joined.
@@ -21,9 +23,13 @@ None.
 - The ground is at z=0 and has no edge, even in a scene that has floors of its own. The character can also stand on a piece if some area under its feet, however thin, is on it. An edge alone isn't enough. It may touch a piece, but not share space with it.
 - A place counts even if no path leads to it, or if it's at z=0 above a sunken floor.
 - No place is empty, and each of its ranges is the narrowest that holds its positions. The range of x-y is given only if it rules out a position that those of x and y allow.
-- The program selects the objects to cut, from those in a cycle. An artist can't mark one to keep whole, and a cut is never undone, even if later ones make it needless.
+- The program selects the objects to cut, from those in a cycle. An artist can't mark one to keep whole, and one of the scene's own cuts is never undone, even if later ones make it needless.
 - Objects whose cycles share a member are listed on one line.
 - Every cut is along a plane where some object has a face.
 - The further cuts for a place are worked out for that place alone. They apply to the pieces of the drawing order, in the order listed, and may split an object that's only in a cycle when the character is there.
+- Without `--walkable`, only the last `--character` counts.
+- A character's cut names the character that it was made for, even if it's only kept because a later one needs it.
+- In `--at`, a number may have a sign. A decimal point needs a digit on each side, and a fourth decimal place is refused even if it's 0. Z has no point, and nothing has an exponent or a space.
+- If the character at `--at` both shares space and has nothing to stand on, the message is about the shared space.
 - The same scene and options always give the same answer.
-- Ordinary towns must be quick. The tangled scenes in README.md may be slow.
+- Ordinary towns must be quick. With `--walkable`, one takes at most about three times as long as a run without it for each character, added together. The tangled scenes in README.md may be slow.
