@@ -28,6 +28,8 @@ fn Span.minus(self, other: Span) -> Span {
 
 fn Span.scaled(self, factor: Int) -> Span { Span { low: @low * factor, high: @high * factor } }
 
+fn Span.moved(self, shift: Int) -> Span { Span { low: @low + shift, high: @high + shift } }
+
 fn Span.unscaled(self, factor: Int) -> Span {
   require factor > 0, @low % factor == 0, @high % factor == 0
 
@@ -59,6 +61,10 @@ pub fn Cuboid.along(self, axis: Axis) -> Span {
 // The same box, in units that are `factor` times finer.
 pub fn Cuboid.scaled(self, factor: Int) -> Cuboid {
   Cuboid { x: @x.scaled(factor), y: @y.scaled(factor), z: @z.scaled(factor) }
+}
+
+pub fn Cuboid.moved(self, x: Int, y: Int) -> Cuboid {
+  Cuboid { ..self, x: @x.moved(x), y: @y.moved(y) }
 }
 
 // The reverse of `scaled`.

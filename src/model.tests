@@ -125,6 +125,13 @@ pub fn body_in_quarters(character: Character, x: Int, y: Int, z: Int) -> Cuboid 
   Cuboid(x, y, 4 * z, 4 * character.width, 4 * character.depth, 4 * character.height)
 }
 
+// Whether a body is on the ground or on top of one of the boxes, and isn't inside any.
+pub fn can_stand(body: Cuboid, boxes: [Cuboid]) -> Bool {
+  lowered = moved(body, 0, 0, -1)
+  (body.z.low == 0 or boxes.any(box => box.shares_space_with(lowered)))
+    and not boxes.any(box => box.shares_space_with(body))
+}
+
 pub fn mark_of(quarters: Int) -> Int { quarters.floor_div(4) + quarters.ceil_div(4) }
 
 pub fn is_in_zone(area: Zone, x: Int, y: Int) -> Bool {
