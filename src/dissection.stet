@@ -1,6 +1,8 @@
 // The pieces that objects have been cut into. Every cut goes through here, so this is where the
 // rules about splitting are kept.
-import ./geometry { Cuboid, Plane, Point, covers, has_cell, has_face }
+import ./character { Character, is_behind, is_in_front }
+import ./figure { Figure, body_of }
+import ./geometry { Axis, Cuboid, Plane, Point, covers, has_cell, has_face }
 
 // `object` is a position in the list of boxes that were given.
 pub data Piece { object: Int, box: Cuboid }
@@ -9,14 +11,26 @@ pub data Piece { object: Int, box: Cuboid }
 // hides the next, and the last hides the first.
 pub data Cut { piece: Piece, plane: Plane, cycle: List<Int> }
 
+// The reason for this cut is a cycle with the character, where it stands as `figure`. It hides the
+// first object of `chain`, each of those hides the next, and the last hides it.
+pub data CharacterCut {
+  piece: Piece,
+  plane: Plane,
+  character: Character,
+  figure: Figure,
+  chain: List<Int>,
+}
+
 pub type Dissection {
   pub readonly objects: List<Cuboid>,
   pub readonly pieces: List<Piece>,
   pub readonly cuts: List<Cut>,
+  pub readonly character_cuts: List<CharacterCut> = [],
 }
   claim fill_exactly(@pieces, @objects)
-  claim only_cycles_are_split(@pieces, @objects, @cuts)
+  claim only_cycles_are_split(@pieces, @objects, @cuts, @character_cuts)
   claim every cut in @cuts { is_a_face(cut.plane, @objects) }
+  claim every cut in @character_cuts { is_a_face(cut.plane, @objects) }
   claim every piece in @pieces {
     every plane: Plane {
       if has_face(piece.box, plane) { is_a_face(plane, @objects) }
@@ -46,6 +60,37 @@ pub fn Dissection.cut(edit self, id: Int, plane: Plane, cycle: [Int]) {
   @cuts.push(Cut { piece, plane, cycle: copy cycle })
 }
 
+// Makes the cuts in turn. Each is of a piece that's there by then.
+pub fn Dissection.cut_for_characters(edit self, cuts: [CharacterCut]) {
+  faces = faces_of(@objects)
+  var id_of = Map<Piece, Int>()
+  for id, piece in @pieces { id_of[piece] = id }
+
+  for cut in cuts {
+    id = id_of[cut.piece]
+    if not faces.has(cut.plane) { panic("a cut isn't along any object's face") }
+    if not has_a_cycle(cut, @objects) { panic("an object was cut that's in no cycle") }
+
+    (far, near) = cut.piece.box.split(cut.plane)
+    @pieces[id] = Piece { ..cut.piece, box: far }
+    @pieces.push(Piece { ..cut.piece, box: near })
+    @character_cuts.push(cut)
+    for half in [id, @pieces.size - 1] { id_of[@pieces[half]] = half }
+  }
+}
+
+fn faces_of(objects: [Cuboid]) -> Set<Plane> {
+  var faces = Set<Plane>()
+  for object in objects {
+    for axis in Axis.all {
+      _ = faces.add(Plane { axis, at: object.along(axis).low })
+      _ = faces.add(Plane { axis, at: object.along(axis).high })
+    }
+  }
+
+  faces
+}
+
 // Puts the pieces in order, given the turn of each.
 pub fn Dissection.arrange(edit self, turns: [Int]) {
   require turns.size == @pieces.size
@@ -68,6 +113,17 @@ fn is_cycle(cycle: [Int], objects: [Cuboid]) -> Bool {
   true
 }
 
+fn has_a_cycle(cut: CharacterCut, objects: [Cuboid]) -> Bool {
+  chain = cut.chain
+  if not chain.has(cut.piece.object) { return false }
+  for at in 1..chain.size {
+    (near, far) = (chain[at - 1], chain[at])
+    if near == far or not objects[near].hides(objects[far]) { return false }
+  }
+
+  cut.figure.hides(objects[chain[0]]) and cut.figure.is_hidden_by(objects[chain[chain.size - 1]])
+}
+
 // Each cell of an object is in exactly one of its pieces, and they have no other cells.
 pub spec fn fill_exactly(pieces: [Piece], objects: [Cuboid]) -> Bool {
   every object: Int {
@@ -79,14 +135,32 @@ pub spec fn fill_exactly(pieces: [Piece], objects: [Cuboid]) -> Bool {
 }
 
 // Each piece is a whole object, or else its object takes part in a cycle, which a cut records.
-pub spec fn only_cycles_are_split(pieces: [Piece], objects: [Cuboid], cuts: [Cut]) -> Bool {
+pub spec fn only_cycles_are_split(
+  pieces: [Piece],
+  objects: [Cuboid],
+  cuts: [Cut],
+  character_cuts: [CharacterCut],
+) -> Bool {
   (every cut in cuts {
     each_hides_the_next(cut.cycle, objects) and cut.cycle[0] == cut.piece.object
   })
+    and (every cut in character_cuts { is_in_a_cycle_with_the_character(cut, objects) })
     and every piece in pieces {
       0 <= piece.object < objects.size and piece.box == objects[piece.object]
-        or any cut in cuts { cut.piece.object == piece.object }
+        or (any cut in cuts { cut.piece.object == piece.object })
+        or any cut in character_cuts { cut.piece.object == piece.object }
     }
+}
+
+spec fn is_in_a_cycle_with_the_character(cut: CharacterCut, objects: [Cuboid]) -> Bool {
+  chain = cut.chain
+  chain.has(cut.piece.object)
+    and (every object in chain { 0 <= object < objects.size })
+    and is_in_front(body_of(cut.figure), objects[chain[0]])
+    and (every at in 1..chain.size {
+      chain[at - 1] != chain[at] and covers(objects[chain[at - 1]], objects[chain[at]])
+    })
+    and is_behind(body_of(cut.figure), objects[chain[chain.size - 1]])
 }
 
 pub spec fn each_hides_the_next(cycle: [Int], objects: [Cuboid]) -> Bool {

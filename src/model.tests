@@ -48,6 +48,10 @@ pub fn share_a_cell(a: Cuboid, b: Cuboid) -> Bool { Set.of(cells(a)).has_any(Set
 // Three bars, each along one axis. Each hides the next, and the last hides the first.
 pub const pinwheel = [Cuboid(0, 1, 0, 3, 1, 1), Cuboid(1, 0, 0, 1, 1, 3), Cuboid(0, 0, 1, 1, 3, 1)]
 
+// These two have no cycle, but a 1x1x2 character at x=1.5 y=1.25 hides the post, which hides the
+// rail, which hides the character.
+pub const rail_and_post = [Cuboid(1, 0, 2, 1, 4, 1), Cuboid(2, 0, 0, 1, 1, 5)]
+
 // The pictures that are on cycles, grouped with those that they lead to and that lead back to them.
 pub fn knots(pictures: [Picture]) -> List<List<Int>> {
   var leads_to = pictures.map(near => pictures.map(far => is_in_front(near, far)))

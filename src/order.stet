@@ -2,7 +2,7 @@
 import graph
 import ./collision { Collision }
 import ./cycles
-import ./dissection { Dissection, fill_exactly, is_a_face, only_cycles_are_split }
+import ./dissection { CharacterCut, Dissection, fill_exactly, is_a_face, only_cycles_are_split }
 import ./geometry { Cuboid, Plane, is_back_to_front }
 import ./screen { Screen }
 
@@ -24,7 +24,7 @@ pub fn arrange(objects: [Cuboid], uncut: Int? = none) -> Drawing {
   claim if fails Collision(pair) { collision.is_first(pair, objects) }
   claim if succeeds { fill_exactly(result.parts.pieces, objects) }
   claim if succeeds {
-    only_cycles_are_split(result.parts.pieces, objects, result.parts.cuts)
+    only_cycles_are_split(result.parts.pieces, objects, result.parts.cuts, [])
   }
 
   claim if succeeds {
@@ -38,10 +38,28 @@ pub fn arrange(objects: [Cuboid], uncut: Int? = none) -> Drawing {
     sorter.break_cycle(edit parts, cycle, uncut)
   }
 
-  parts.arrange(sorter.turns())
+  Drawing(parts, sorter.turns(), group_knots(knot_of))
+}
+
+// Makes the cuts, and sorts the pieces again. With no cuts, the order stays as it is.
+pub fn Drawing.with_cuts(take self, cuts: [CharacterCut]) -> Drawing {
+  if cuts.is_empty() { return self }
+
+  Drawing { parts: uncut, knots, .. } = take self
+  var parts = uncut
+  parts.cut_for_characters(cuts)
+  boxes = parts.pieces.map(piece => piece.box)
+  hides = who_hides_whom(boxes) catch Collision(_) { panic("pieces don't share space") }
+  var sorter = Sorter(boxes, hides, List.filled(boxes.size, none))
+  if sorter.draw_until_stuck(parts) is not none { panic("a cut can't make a cycle") }
+  Drawing(parts, sorter.turns(), knots)
+}
+
+fn Drawing.new(take parts: Dissection, turns: [Int], take knots: List<List<Int>>) -> Drawing {
+  parts.arrange(turns)
   screen = Screen(parts.pieces.map(piece => piece.box))
   if not screen.is_back_to_front() { panic("a piece was drawn before one that it hides") }
-  Drawing { parts, screen, knots: group_knots(knot_of) }
+  Drawing { parts, screen, knots }
 }
 
 // This stops as soon as it meets a collision, since a pile of boxes in one place would all hide

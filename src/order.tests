@@ -1,4 +1,7 @@
-import ./model { pinwheel }
+import ./character { Character }
+import ./dissection { Piece }
+import ./figure { Figure }
+import ./model { pinwheel, rail_and_post }
 
 // Checks the spec's three rules, the groups and the planes of the cuts against the model.
 fn expect_the_rules(objects: [Cuboid], drawing: Drawing) {
@@ -47,6 +50,22 @@ test "two cycles are one knot if they share a member, and not if one only hides 
   in_line = pinwheel.flat_map(box => [box, model.moved(box, 9, 9, 9)])
   expect in_line[1].hides(in_line[0])
   expect arrange(in_line).knots == [[0, 2, 4], [1, 3, 5]]
+}
+
+test "a character's cuts divide the pieces, which are sorted again" {
+  character = Character { width: 1, depth: 1, height: 2 }
+  cut = CharacterCut {
+    piece: Piece { object: 0, box: rail_and_post[0] },
+    plane: Plane { axis: :y, at: 1 },
+    character,
+    figure: Figure(character, 6, 5, 0, 4),
+    chain: [1, 0],
+  }
+
+  drawing = arrange(rail_and_post).with_cuts([cut])
+  expect drawing.screen.boxes
+    == [Cuboid(1, 0, 2, 1, 1, 1), rail_and_post[1], Cuboid(1, 1, 2, 1, 3, 1)]
+  expect drawing.parts.character_cuts == [cut] and drawing.parts.cuts.is_empty()
 }
 
 test "objects that share space are refused" {

@@ -23,7 +23,7 @@ pub fn solve(objects: [Object], character: Character) -> Report {
       lists(result.order, parts.pieces, objects)
         and is_back_to_front(parts.pieces.map(piece => piece.box))
         and fill_exactly(parts.pieces, boxes_of(objects))
-        and only_cycles_are_split(parts.pieces, boxes_of(objects), parts.cuts)
+        and only_cycles_are_split(parts.pieces, boxes_of(objects), parts.cuts, [])
         and are_the_places(result.further_cuts, character, parts.pieces.map(piece => piece.box))
     }
   }
