@@ -29,11 +29,6 @@ pub fn Character.at(self, x: Int, y: Int, z: Int) -> Cuboid {
   Cuboid(x, y, z, @width, @depth, @height)
 }
 
-// The character's box in units that are three times finer, in which x and y are given but z isn't.
-pub fn Character.at_thirds(self, x: Int, y: Int, z: Int) -> Cuboid {
-  Cuboid(x, y, 3 * z, 3 * @width, 3 * @depth, 3 * @height)
-}
-
 // The positions where some area under the character's feet is directly over the box.
 pub fn Character.over(self, box: Cuboid) -> Zone {
   claim every body: Body {
@@ -72,6 +67,11 @@ pub fn Character.behind(self, box: Cuboid, z: Int) -> Zone? {
     Range { ..y, last: min(y.last, over_y.last) },
     xy,
   )
+}
+
+// The zones where it hides the box, and where the box hides it.
+pub fn Character.overlap_zones(self, box: Cuboid, z: Int) -> List<Zone> {
+  [@in_front_of(box, z), @behind(box, z)].filter_map(zone => zone)
 }
 
 // The ranges of x and y where the two overlap, as seen from straight above.

@@ -4,9 +4,11 @@ part proofs/walking
 import graph
 import ./character { Body, Character, is_behind, is_body, is_in_front, spot_of }
 import ./collision { Collision }
-import ./dissection { Piece }
+import ./dissection { Cut, Dissection, Piece }
+import ./figure { Figure }
 import ./geometry { Cuboid, Plane }
 import ./order { Drawing }
+import ./screen { Screen }
 import ./standing { can_stand, hides_earlier, is_on_top, leads_to, needs_cuts }
 import ./zone { Spot, Zone, has, is_all_or_nothing, is_apart, is_within }
 
@@ -30,7 +32,7 @@ pub fn find_places(drawing: Drawing, character: Character) -> Places {
   }
 
   boxes = drawing.screen.boxes
-  hides = List.filled_by(boxes.size, id => drawing.screen.hidden_behind(id))
+  hides = hidden_by_each(drawing.screen)
   tops = footholds_by_height(boxes, character)
   var places = Places()
   for z, footholds in tops {
@@ -55,6 +57,17 @@ pub fn find_places(drawing: Drawing, character: Character) -> Places {
   places
 }
 
+// The earlier boxes that each box hides, which in a drawing order are all that it hides.
+pub fn hidden_by_each(screen: Screen) -> List<List<Int>> {
+  claim are_the_hidden(result, screen.boxes)
+
+  List.filled_by(screen.boxes.size, near => {
+    var hidden = screen.hidden_behind(near)
+    hidden.retain(far => far < near)
+    hidden
+  })
+}
+
 // Where the character can stand on a box, at each height that has any, and at the ground's.
 fn footholds_by_height(boxes: [Cuboid], character: Character) -> Map<Int, List<Zone>> {
   claim result.has(0) and every box in boxes { result.has(box.z.high) }
@@ -73,12 +86,7 @@ fn footholds_by_height(boxes: [Cuboid], character: Character) -> Map<Int, List<Z
 
 // The search at one height. Pieces go by their turns in the drawing order.
 type Level { drawing: read Drawing, hides: [List<Int>], character: Character, z: Int }
-  claim @hides.size == @drawing.screen.boxes.size
-  claim every near, hidden in @hides {
-    every far: Int {
-      hidden.has(far) == hides_earlier(@drawing.screen.boxes, near, far)
-    }
-  }
+  claim are_the_hidden(@hides, @drawing.screen.boxes)
 
 // The zone where the character and a piece overlap, with one of them in front.
 data Overlap { piece: Int, zone: Zone }
@@ -315,13 +323,13 @@ fn Level.search(self, zone: Zone, around: Surroundings, edit places: Places) {
       if has(zone, spot) { can_be_at(nearby, spot) }
     }
 
-    caught = @pieces_in_cycles(nearby)
+    caught = pieces_in_cycles(@drawing.screen.boxes, @hides, nearby)
     if caught.is_empty() { return }
     proof trapped_throughout(nearby, zone, @drawing.screen.boxes)
 
     // New pieces have new outlines, which may tell the zone's positions apart after all.
     (cuts, new_boxes) = @cut_around(zone, caught)
-    halves = zone.split_by(new_boxes.flat_map(box => @overlap_zones(box)))
+    halves = zone.split_by(new_boxes.flat_map(box => @character.overlap_zones(box, @z)))
     if halves is none { record(edit places, cuts, Place { z: @z, zone }) }
   }
 
@@ -372,21 +380,41 @@ fn add_place(edit places: List<Place>, place: Place) {
   places.push(place)
 }
 
-fn Level.overlap_zones(self, box: Cuboid) -> List<Zone> {
-  [@character.in_front_of(box, @z), @character.behind(box, @z)].filter_map(zone => zone)
+// The pieces that are in a cycle with the character somewhere in the place, in order. There may be
+// others too, unless all the place's positions are alike.
+pub fn pieces_that_may_catch(
+  screen: Screen,
+  hides: [List<Int>],
+  character: Character,
+  place: Place,
+) -> List<Int> {
+  proved require are_the_hidden(hides, screen.boxes)
+
+  var nearby = Surroundings { footholds: none }
+  for piece in screen.overlapping(character.sweep(place.zone, place.z).outline()) {
+    box = screen.boxes[piece]
+    if character.in_front_of(box, place.z) is some(zone) and zone.overlaps(place.zone) {
+      nearby.behind.push(Overlap { piece, zone })
+    }
+
+    if character.behind(box, place.z) is some(zone) and zone.overlaps(place.zone) {
+      nearby.in_front.push(Overlap { piece, zone })
+    }
+  }
+
+  pieces_in_cycles(screen.boxes, hides, nearby)
 }
 
 // The pieces that are on a chain from one that the character hides to one that hides it, in order.
-fn Level.pieces_in_cycles(self, nearby: Surroundings) -> List<Int> {
-  proved require every back in nearby.behind { 0 <= back.piece < @hides.size }
-  claim result.is_empty() == every back in nearby.behind {
-    not leads_to_any(@drawing.screen.boxes, back.piece, nearby.in_front)
-  }
+fn pieces_in_cycles(boxes: [Cuboid], hides: [List<Int>], nearby: Surroundings) -> List<Int> {
+  proved require are_the_hidden(hides, boxes)
+  proved require every back in nearby.behind { 0 <= back.piece < hides.size }
+  claim result.is_empty()
+    == every back in nearby.behind { not leads_to_any(boxes, back.piece, nearby.in_front) }
 
-  spec boxes = @drawing.screen.boxes
   in_front = Set.of(nearby.in_front.map(overlap => overlap.piece))
   earliest = in_front.keys().min() else return []
-  reached = @reached_from(nearby.behind.map(overlap => overlap.piece), earliest)
+  reached = reached_from(boxes, hides, nearby.behind.map(overlap => overlap.piece), earliest)
 
   var caught = Set<Int>()
   for at, piece in reached {
@@ -403,12 +431,12 @@ fn Level.pieces_in_cycles(self, nearby: Surroundings) -> List<Int> {
       }
     }
 
-    if in_front.has(piece) or @hides[piece].any(hidden => caught.has(hidden)) {
+    if in_front.has(piece) or hides[piece].any(hidden => caught.has(hidden)) {
       prove leads_to_any(boxes, piece, nearby.in_front)
       _ = caught.add(piece)
     } else {
       prove every next: Int {
-        if hides_earlier(boxes, piece, next) { @hides[piece].has(next) and not caught.has(next) }
+        if hides_earlier(boxes, piece, next) { hides[piece].has(next) and not caught.has(next) }
       }
 
       prove every next in 0..piece {
@@ -434,27 +462,27 @@ fn Level.pieces_in_cycles(self, nearby: Surroundings) -> List<Int> {
 }
 
 // The starts, and the pieces from `earliest` on that they lead to, in order.
-fn Level.reached_from(self, starts: [Int], earliest: Int) -> List<Int> {
-  proved require every start in starts { 0 <= start < @hides.size }
+fn reached_from(boxes: [Cuboid], hides: [List<Int>], starts: [Int], earliest: Int) -> List<Int> {
+  proved require are_the_hidden(hides, boxes)
+  proved require every start in starts { 0 <= start < hides.size }
   claim result.is_sorted()
   claim every start in starts { result.has(start) }
   claim every near in result {
     every far in earliest..near {
-      if hides_earlier(@drawing.screen.boxes, near, far) { result.has(far) }
+      if hides_earlier(boxes, near, far) { result.has(far) }
     }
   }
 
   claim every piece in result {
-    any start in starts { leads_to(@drawing.screen.boxes, start, piece) }
+    any start in starts { leads_to(boxes, start, piece) }
   }
 
-  spec boxes = @drawing.screen.boxes
-  reached = graph.reachable(starts, piece => @hides[piece].filter(hidden => hidden >= earliest))
-  prove every piece in reached.keys() { 0 <= piece < @hides.size }
+  reached = graph.reachable(starts, piece => hides[piece].filter(hidden => hidden >= earliest))
+  prove every piece in reached.keys() { 0 <= piece < hides.size }
 
   prove every near in reached.keys() {
     every far in earliest..near {
-      if hides_earlier(boxes, near, far) { @hides[near].has(far) and reached.has(far) }
+      if hides_earlier(boxes, near, far) { hides[near].has(far) and reached.has(far) }
     }
   }
 
@@ -466,22 +494,42 @@ fn Level.reached_from(self, starts: [Int], earliest: Int) -> List<Int> {
 // cut can't bring a piece into a cycle, so the rest of the scene needn't be looked at.
 fn Level.cut_around(self, zone: Zone, caught: [Int]) -> (List<FurtherCut>, List<Cuboid>) {
   pieces = caught.map(piece => @drawing.parts.pieces[piece])
+  local = arrange_around(pieces, corner_figure(@character, Place { z: @z, zone }))
+  cuts = local.cuts.sorted_by(cut => cut.piece.object).map(cut => FurtherCut(pieces, cut))
+  left = local.pieces.filter(piece => piece.object < pieces.size)
+  (cuts, left.map(piece => piece.box.unscaled(3)))
+}
 
-  // The corner may not be whole, so this works in thirds. No cut is along one of the character's
-  // faces, so all that comes back is whole again.
-  (x, y) = zone.corner_in_thirds()
-  boxes = pieces.map(piece => piece.box.scaled(3)) + [@character.at_thirds(x, y, @z)]
+// A place's corner may not be whole, so the figure is in thirds.
+pub fn corner_figure(character: Character, place: Place) -> Figure {
+  (x, y) = place.zone.corner_in_thirds()
+  Figure(character, x, y, place.z, 3)
+}
+
+// Cuts the pieces until they have an order with a corner figure. The result is in thirds, and its
+// objects are the pieces and then the figure.
+pub fn arrange_around(pieces: [Piece], figure: Figure) -> Dissection {
+  boxes = pieces.map(piece => piece.box.scaled(3)) + [figure.fine_box()]
   local = order.arrange(boxes, uncut: pieces.size) catch Collision(_) {
     panic("no place is inside a piece")
   }
 
-  cuts = local.parts.cuts.sorted_by(cut => cut.piece.object).map(cut => FurtherCut {
+  local.parts
+}
+
+// Takes a cut from `arrange_around`. None is along one of the figure's faces, so it's whole again.
+pub fn FurtherCut.new(pieces: [Piece], cut: Cut) -> FurtherCut {
+  FurtherCut {
     piece: Piece { object: pieces[cut.piece.object].object, box: cut.piece.box.unscaled(3) },
     plane: Plane { ..cut.plane, at: cut.plane.at / 3 },
-  })
+  }
+}
 
-  left = local.parts.pieces.filter(piece => piece.object < pieces.size)
-  (cuts, left.map(piece => piece.box.unscaled(3)))
+// `hides` lists the earlier boxes that each box hides.
+pub spec fn are_the_hidden(hides: [List<Int>], boxes: [Cuboid]) -> Bool {
+  hides.size == boxes.size and every near, hidden in hides {
+    every far: Int { hidden.has(far) == hides_earlier(boxes, near, far) }
+  }
 }
 
 pub spec fn is_at(place: Place, spot: Spot, z: Int) -> Bool {
