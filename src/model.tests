@@ -136,6 +136,29 @@ pub fn can_stand(body: Cuboid, boxes: [Cuboid]) -> Bool {
     and not boxes.any(box => box.shares_space_with(body))
 }
 
+// The positions where the character can stand but has no order, with x and y in quarters. This
+// tries each one in a square around the scene, on the ground and level with each top.
+pub fn caught_spots(pieces: [Cuboid], character: Character) -> List<(Int, Int, Int)> {
+  boxes = pieces.map(piece => scaled(piece, 4))
+  var found = List<(Int, Int, Int)>()
+  for z in Set.of([0] + pieces.map(piece => piece.z.high)) {
+    floors = boxes.filter(box => box.z.high == 4 * z)
+    for x in -64..56 {
+      for y in -64..56 {
+        body = body_in_quarters(character, x, y, z)
+        if (z == 0 or floors.any(box => box.x.overlaps(body.x) and box.y.overlaps(body.y)))
+            and not boxes.any(box => box.shares_space_with(body))
+            and boxes.any(box => box.hides(body))
+            and has_cycle(boxes + [body]) {
+          found.push((x, y, z))
+        }
+      }
+    }
+  }
+
+  found.sorted()
+}
+
 pub fn mark_of(quarters: Int) -> Int { quarters.floor_div(4) + quarters.ceil_div(4) }
 
 pub fn is_in_zone(area: Zone, x: Int, y: Int) -> Bool {

@@ -11,28 +11,6 @@ fn all_spots(places: Places) -> List<(Int, Int, Int)> {
   places.values().join([]).flat_map(spots).sorted()
 }
 
-// Tries each position in a square around the scene, on the ground and level with each top.
-fn expected_spots(pieces: [Cuboid], character: Character) -> List<(Int, Int, Int)> {
-  boxes = pieces.map(piece => model.scaled(piece, 4))
-  var found = List<(Int, Int, Int)>()
-  for z in Set.of([0] + pieces.map(piece => piece.z.high)) {
-    floors = boxes.filter(box => box.z.high == 4 * z)
-    for x in -64..56 {
-      for y in -64..56 {
-        body = model.body_in_quarters(character, x, y, z)
-        if (z == 0 or floors.any(box => box.x.overlaps(body.x) and box.y.overlaps(body.y)))
-            and not boxes.any(box => box.shares_space_with(body))
-            and boxes.any(box => box.hides(body))
-            and has_cycle(boxes + [body]) {
-          found.push((x, y, z))
-        }
-      }
-    }
-  }
-
-  found.sorted()
-}
-
 fn after_cuts(drawing: Drawing, cuts: [FurtherCut]) -> List<Cuboid> {
   var pieces = copy drawing.parts.pieces
   for cut in cuts {
@@ -50,7 +28,7 @@ fn expect_the_right_places(objects: [Cuboid], character: Character) -> Int {
   drawing = order.arrange(objects)
   places = find_places(drawing, character)
   listed = all_spots(places)
-  expect listed == expected_spots(drawing.screen.boxes, character)
+  expect listed == model.caught_spots(drawing.screen.boxes, character)
   for cuts, alike in places {
     for cut in cuts { expect model.is_a_face(cut.plane, objects) }
     boxes = after_cuts(drawing, cuts).map(box => model.scaled(box, 4))
@@ -67,7 +45,7 @@ test "a character in place of a pinwheel's post needs one of the bars cut" {
   character = Character { width: 1, depth: 1, height: 2 }
   places = find_places(drawing, character)
   expect all_spots(places).filter(((x, y, _)) => x % 4 == 0 and y % 4 == 0) == [(4, 0, 0)]
-  expect all_spots(places) == expected_spots(drawing.screen.boxes, character)
+  expect all_spots(places) == model.caught_spots(drawing.screen.boxes, character)
   expect places.keys()[0].size == 1
   expect find_places(drawing, Character { width: 1, depth: 1, height: 1 }).is_empty()
 }

@@ -1,0 +1,108 @@
+// Cuts a drawing's pieces so that they suit some characters, wherever those stand.
+//
+// Cutting a piece never makes a new cycle. So a character can only be caught at the places that it
+// has in the uncut drawing, and only by parts of the pieces that catch it there. Those are found
+// once, and all the rest of the work is on a few pieces at a time.
+import ./character { Character }
+import ./dissection { CharacterCut, Piece }
+import ./order { Drawing }
+import ./screen { Screen }
+import ./walking { FurtherCut, Place }
+
+pub fn cut_for(take drawing: Drawing, characters: [Character]) -> Drawing {
+  cuts = choose_cuts(drawing, characters)
+  walkable = drawing.with_cuts(cuts)
+  for character in characters {
+    if not walking.find_places(walkable, character).is_empty() {
+      panic("a character is still caught in a cycle")
+    }
+  }
+
+  walkable
+}
+
+// A place where a character is caught in the uncut drawing, and the turns of the pieces that may
+// catch it there.
+data Snag { character: Character, place: Place, turns: List<Int> }
+
+// A place where all the positions are alike, and the pieces that catch the character there.
+data Tangle { place: Place, pieces: List<Piece> }
+
+type Cutter {
+  uncut: [Piece],
+  snags: [Snag],
+  // By the piece that's cut, in the order made.
+  cuts: Map<Piece, CharacterCut> = Map(),
+}
+
+fn choose_cuts(drawing: Drawing, characters: [Character]) -> List<CharacterCut> {
+  hides = walking.hidden_by_each(drawing.screen)
+  snags = characters.flat_map(character => find_snags(drawing, hides, character))
+  var cutter = Cutter { uncut: drawing.parts.pieces, snags }
+  for id, snag in snags {
+    while cutter.find_tangle(id) is some(tangle) { cutter.cut(snag.character, tangle) }
+  }
+
+  cutter.cuts.values()
+}
+
+fn find_snags(drawing: Drawing, hides: [List<Int>], character: Character) -> List<Snag> {
+  proved require walking.are_the_hidden(hides, drawing.screen.boxes)
+
+  walking.find_places(drawing, character).values().join([]).map(place => Snag {
+    character,
+    place,
+    turns: walking.pieces_that_may_catch(drawing.screen, hides, character, place),
+  })
+}
+
+// Returns none if the cuts so far are enough everywhere in the snag.
+fn Cutter.find_tangle(self, id: Int) -> Tangle? {
+  snag = @snags[id]
+  @search(id, snag.place, snag.turns.map(turn => @uncut[turn]))
+}
+
+// The pieces are back to front, and include all that catch the character in the place. This only
+// follows their cuts for as long as the halves may still catch it.
+fn Cutter.search(self, id: Int, place: Place, take pieces: List<Piece>) -> Tangle? {
+  character = @snags[id].character
+  while pieces.any(piece => @cuts.has(piece)) {
+    pieces = still_catching(pieces.flat_map(piece => @halves_or_whole(piece)), character, place)
+  }
+
+  if pieces.is_empty() { return none }
+
+  sides = pieces.flat_map(piece => character.overlap_zones(piece.box, place.z))
+  (first, second) = place.zone.split_by(sides) else return Tangle { place, pieces }
+  for zone in [first, second] {
+    part = Place { ..place, zone }
+    if @search(id, part, still_catching(pieces, character, part)) is some(tangle) { return tangle }
+  }
+
+  none
+}
+
+fn Cutter.halves_or_whole(self, piece: Piece) -> List<Piece> {
+  cut = @cuts.get(piece) else return [piece]
+  (far, near) = piece.box.split(cut.plane)
+  [Piece { ..piece, box: far }, Piece { ..piece, box: near }]
+}
+
+fn still_catching(pieces: [Piece], character: Character, place: Place) -> List<Piece> {
+  screen = Screen(pieces.map(piece => piece.box))
+  walking.pieces_that_may_catch(screen, walking.hidden_by_each(screen), character, place)
+    .map(at => pieces[at])
+}
+
+// Makes the cuts that the character needs at the corner of the tangle's place.
+fn Cutter.cut(edit self, character: Character, tangle: Tangle) {
+  pieces = tangle.pieces
+  figure = walking.corner_figure(character, tangle.place)
+  for local in walking.arrange_around(pieces, figure).cuts {
+    FurtherCut { piece, plane } = FurtherCut(pieces, local)
+    at = local.cycle.find(pieces.size) else panic("the pieces have no cycle without the character")
+    var chain = (local.cycle[at + 1..] + local.cycle[..at]).map(each => pieces[each].object)
+    chain.dedup()
+    @cuts[piece] = CharacterCut { piece, plane, character, figure, chain }
+  }
+}
