@@ -31,8 +31,10 @@ data Tangle { place: Place, pieces: List<Piece> }
 type Cutter {
   uncut: [Piece],
   snags: [Snag],
-  // By the piece that's cut, in the order made.
+  // By the piece that's cut. They're in the order made, until one is undone.
   cuts: Map<Piece, CharacterCut> = Map(),
+  // The snags whose searches have followed each piece's cut. No other snag can need it.
+  relied_on_by: Map<Piece, Set<Int>> = Map(),
 }
 
 fn choose_cuts(drawing: Drawing, characters: [Character]) -> List<CharacterCut> {
@@ -43,7 +45,12 @@ fn choose_cuts(drawing: Drawing, characters: [Character]) -> List<CharacterCut> 
     while cutter.find_tangle(id) is some(tangle) { cutter.cut(snag.character, tangle) }
   }
 
-  cutter.cuts.values()
+  // A half is cut later than its whole, so going backward meets it first. Once is enough, since a
+  // cut that's needed is still needed after others are undone.
+  made = cutter.cuts.values()
+  for cut in made.reversed() { cutter.undo_if_needless(cut) }
+
+  made.filter(cut => cutter.cuts.has(cut.piece))
 }
 
 fn find_snags(drawing: Drawing, hides: [List<Int>], character: Character) -> List<Snag> {
@@ -57,17 +64,17 @@ fn find_snags(drawing: Drawing, hides: [List<Int>], character: Character) -> Lis
 }
 
 // Returns none if the cuts so far are enough everywhere in the snag.
-fn Cutter.find_tangle(self, id: Int) -> Tangle? {
+fn Cutter.find_tangle(edit self, id: Int) -> Tangle? {
   snag = @snags[id]
   @search(id, snag.place, snag.turns.map(turn => @uncut[turn]))
 }
 
 // The pieces are back to front, and include all that catch the character in the place. This only
 // follows their cuts for as long as the halves may still catch it.
-fn Cutter.search(self, id: Int, place: Place, take pieces: List<Piece>) -> Tangle? {
+fn Cutter.search(edit self, id: Int, place: Place, take pieces: List<Piece>) -> Tangle? {
   character = @snags[id].character
   while pieces.any(piece => @cuts.has(piece)) {
-    pieces = still_catching(pieces.flat_map(piece => @halves_or_whole(piece)), character, place)
+    pieces = still_catching(pieces.flat_map(piece => @follow_cut(id, piece)), character, place)
   }
 
   if pieces.is_empty() { return none }
@@ -82,10 +89,16 @@ fn Cutter.search(self, id: Int, place: Place, take pieces: List<Piece>) -> Tangl
   none
 }
 
-fn Cutter.halves_or_whole(self, piece: Piece) -> List<Piece> {
+// Returns the piece's halves, or the piece itself if it isn't cut.
+fn Cutter.follow_cut(edit self, id: Int, piece: Piece) -> List<Piece> {
   cut = @cuts.get(piece) else return [piece]
-  (far, near) = piece.box.split(cut.plane)
-  [Piece { ..piece, box: far }, Piece { ..piece, box: near }]
+  _ = @relied_on_by.get_or_insert(piece, Set()).add(id)
+  halves(cut)
+}
+
+fn halves(cut: CharacterCut) -> List<Piece> {
+  (far, near) = cut.piece.box.split(cut.plane)
+  [Piece { ..cut.piece, box: far }, Piece { ..cut.piece, box: near }]
 }
 
 fn still_catching(pieces: [Piece], character: Character, place: Place) -> List<Piece> {
@@ -105,4 +118,12 @@ fn Cutter.cut(edit self, character: Character, tangle: Tangle) {
     chain.dedup()
     @cuts[piece] = CharacterCut { piece, plane, character, figure, chain }
   }
+}
+
+fn Cutter.undo_if_needless(edit self, cut: CharacterCut) {
+  if halves(cut).any(half => @cuts.has(half)) { return }
+
+  @cuts.swap_remove(cut.piece)
+  snags = @relied_on_by.get(cut.piece)?.keys() else []
+  if snags.any(id => @find_tangle(id) is not none) { @cuts[cut.piece] = cut }
 }

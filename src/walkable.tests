@@ -17,8 +17,15 @@ fn cuts_of(drawing: Drawing) -> List<(Int, Axis, Int, Character)> {
   )
 }
 
-// Tries the characters at every quarter of a unit. Returns the number of cuts.
-fn expect_walkable(objects: [Cuboid], characters: [Character]) -> Int {
+// The boxes with a cut undone, or none if one of its halves was cut again.
+fn joined(drawing: Drawing, cut: CharacterCut) -> List<Cuboid>? {
+  (far, near) = cut.piece.box.split(cut.plane)
+  others = drawing.screen.boxes.filter(box => box != far and box != near)
+  if others.size == drawing.screen.boxes.size - 2 { others + [cut.piece.box] } else { none }
+}
+
+// Tries the characters at every quarter of a unit.
+fn expect_walkable(objects: [Cuboid], characters: [Character]) {
   uncut = order.arrange(objects)
   drawing = cut_for(uncut, characters)
   expect drawing.parts.cuts == uncut.parts.cuts and drawing.knots == uncut.knots
@@ -26,9 +33,12 @@ fn expect_walkable(objects: [Cuboid], characters: [Character]) -> Int {
     expect model.caught_spots(drawing.screen.boxes, character).is_empty()
   }
 
-  for cut in drawing.parts.character_cuts { expect model.is_a_face(cut.plane, objects) }
-
-  drawing.parts.character_cuts.size
+  for cut in drawing.parts.character_cuts {
+    expect model.is_a_face(cut.plane, objects)
+    if joined(drawing, cut) is some(boxes) {
+      expect characters.any(character => not model.caught_spots(boxes, character).is_empty())
+    }
+  }
 }
 
 test "a rail is cut for a character that it would catch, and not for one that's too tall" {
@@ -45,13 +55,39 @@ test "a cut that was made for one character serves the next" {
   expect cuts_of(cut_for(drawing, [wide, person])) == [(1, :z, 2, wide)]
 }
 
+test "a cut is undone if one for a later character makes it needless" {
+  drawing = order.arrange([
+    Cuboid(3, 2, -1, 1, 2, 6),
+    Cuboid(2, -2, 0, 1, 6, 1),
+    Cuboid(-1, 0, 1, 6, 1, 1),
+    Cuboid(-1, 1, -1, 2, 1, 6),
+  ])
+
+  wide = Character { ..person, width: 2 }
+  expect cuts_of(cut_for(drawing, [person])) == [(2, :x, 2, person)]
+  expect cuts_of(cut_for(drawing, [person, wide])) == [(1, :y, 1, wide)]
+}
+
 expect cut_for(order.arrange([]), [person]).parts.pieces.is_empty()
 
-test "the same pieces suit every character at every position" (
+test "the same pieces suit every character at every position, and no cut is needless" (
   seed: u64,
   first: Build,
   second: Build,
 ) {
   set_time_limit(120s)
-  _ = expect_walkable(model.jumble(seed, 7, 25), [first.character(), second.character()])
+  expect_walkable(model.jumble(seed, 7, 25), [first.character(), second.character()])
+}
+
+// The model is too slow for these, so they go by the places, which are proved to be right.
+test "no cut is needless in a crowded scene" (seed: u64, builds: [Build; 3]) {
+  set_time_limit(120s)
+  characters = builds.map(build => build.character())
+  drawing = cut_for(order.arrange(model.jumble(seed, 9, 120)), characters)
+  for cut in drawing.parts.character_cuts {
+    boxes = joined(drawing, cut) else continue
+    coarser = order.arrange(boxes)
+    expect coarser.parts.cuts.is_empty()
+    expect characters.any(character => not walking.find_places(coarser, character).is_empty())
+  }
 }
