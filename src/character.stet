@@ -11,8 +11,6 @@ pub Character is Shown {
 }
 
 pub Character is FromText {
-  misfit = "must be WIDTHxDEPTHxHEIGHT, such as 1x1x2, each from 1 to 10^15"
-
   fn read(text: Str) -> Character? {
     [width, depth, height] = text.split('x').list() else return none
     Character {

@@ -12,15 +12,30 @@ import ./solver
 // The scene has a line for each object: NAME X Y Z WIDTH DEPTH HEIGHT.
 data Options {
   file: cli.FileOrDash?,  // the scene, which is otherwise read from standard input
-  // the walking character's size
-  character: Character = Character { width: 1, depth: 1, height: 2 },
+  // the walking character's size (1x1x2 by default), or with --walkable, each character's
+  sizes: List<Text> = [],
+  walkable: Bool = false,  // make the characters' cuts in the drawing order
   format: Format = :text,  // what to print
 }
+  where characters_given(sizes, walkable) is not none,
+    "--character must be WIDTHxDEPTHxHEIGHT, such as 1x1x2, each from 1 to 10^15"
 
 type Format = text | json | svg
 
 Options is cli.Cli {
-  file as "FILE", character as "-c --character WxDxH", format as "-f --format"
+  file as "FILE", sizes as "-c --character WxDxH", format as "-f --format"
+}
+
+// Without --walkable, a later size replaces an earlier one, which isn't even read.
+fn characters_given(sizes: [Text], is_walkable: Bool) -> List<Character>? {
+  if sizes.is_empty() { return [Character { width: 1, depth: 1, height: 2 }] }
+
+  var characters = List<Character>()
+  for size in if is_walkable { sizes } else { sizes.last_items(1) } {
+    characters.push(try Character.read(size))
+  }
+
+  characters
 }
 
 table Failure  | exit_code: u8 {
@@ -31,11 +46,21 @@ table Failure  | exit_code: u8 {
 
 // With no ports, this can't read a clock or a random number, so its answer is always the same.
 fn answer(input: [u8], options: Options) -> Text uses nothing {
-  result = solver.solve(scene.parse(input), options.character)
-  match options.format {
-    :text => prose.write(result)
-    :json => json.encode(result) + "\n"
-    :svg => picture.write(result)
+  characters = characters_given(options.sizes, options.walkable) else panic("Options checks them")
+  if options.walkable {
+    result = solver.solve_walkable(scene.parse(input), characters)
+    match options.format {
+      :text => prose.write_walkable(result)
+      :json => json.encode(result) + "\n"
+      :svg => picture.write_walkable(result)
+    }
+  } else {
+    result = solver.solve(scene.parse(input), characters[0])
+    match options.format {
+      :text => prose.write(result)
+      :json => json.encode(result) + "\n"
+      :svg => picture.write(result)
+    }
   }
 }
 

@@ -111,7 +111,7 @@ test "every format has the report's pieces, in its order" (seed: u64) {
   }
 
   options = Options { file: none }
-  solved = solver.solve(scene.parse(input), options.character)
+  solved = solver.solve(scene.parse(input), Character { width: 1, depth: 1, height: 2 })
   expect json.decode<Report>(answer(input, Options { ..options, format: :json })) == solved
 
   var rows: List<Text> = ["object x y z width depth height"], titles = List<Text>()
@@ -130,10 +130,7 @@ test "every format has the report's pieces, in its order" (seed: u64) {
   expect lines_under("Cuts", text).size == solved.cuts.size
   expect lines_under("Further cuts", text).size == solved.further_cuts.size + places
 
-  painted = answer(input, Options { ..options, format: :svg })
-    .lines()
-    .filter_map(line => line.cut_text("<title>").1?.cut('<').0)
-    .map(title => "{title}")
+  painted = titles_in(answer(input, Options { ..options, format: :svg }))
   expect painted.size == titles.size + 4 * places and painted[..titles.size] == titles
 }
 
@@ -238,6 +235,94 @@ test "places are listed by position, whatever the order of the scene's lines" wi
 
       """)
   })
+}
+
+const rail_in_two = """
+  Drawing order, back to front:
+    object  x  y  z  width  depth  height
+    rail    1  0  2      1      1       1  piece 1 of 2
+    post    2  0  0      1      1       5
+    rail    1  1  2      1      3       1  piece 2 of 2
+
+  Objects in cycles: none
+
+  Cuts: none
+
+  Cuts for characters:
+    rail at y=1, for a 1x1x2 character
+
+  """
+
+test "--walkable makes the character's cuts in the drawing order" with scenarios {
+  with_tool(() => {
+    expect run_command("--walkable", input: rail_and_post) == CommandResult { stdout: rail_in_two }
+    expect run_command("--walkable -c 1x1x2 -c 2x1x2 -c 01x1x2 -f json", input: rail_and_post)
+      == CommandResult { stdout: rail_in_two_json + "}\n" }
+  })
+}
+
+// All but the closing brace.
+const rail_in_two_json = [
+  `{"order":[`,
+  `{"object":"rail","box":{"x":1,"y":0,"z":2,"width":1,"depth":1,"height":1},"piece":1,"pieces":2},`,
+  `{"object":"post","box":{"x":2,"y":0,"z":0,"width":1,"depth":1,"height":5},"piece":1,"pieces":1},`,
+  `{"object":"rail","box":{"x":1,"y":1,"z":2,"width":1,"depth":3,"height":1},"piece":2,"pieces":2}],`,
+  `"cycles":[],"cuts":[],"characters":["1x1x2","2x1x2"],"character_cuts":[{"cut":`,
+  `{"object":"rail","box":{"x":1,"y":0,"z":2,"width":1,"depth":4,"height":1},`,
+  `"is_whole":true,"axis":"y","at":1},"character":"1x1x2"}]`,
+].join("")
+
+test "characters are taken in the order given, and their cuts are listed by object" with scenarios {
+  input = rail_and_post + "fence 8 9 0 5 1 1\nhandrail 8 7 1 1 4 1\n"
+  expected = """
+    Drawing order, back to front:
+      object    x  y  z  width  depth  height
+      rail      1  0  2      1      1       1  piece 1 of 2
+      post      2  0  0      1      1       5
+      rail      1  1  2      1      3       1  piece 2 of 2
+      handrail  8  7  1      1      2       1  piece 1 of 2
+      fence     8  9  0      5      1       1
+      handrail  8  9  1      1      2       1  piece 2 of 2
+
+    Objects in cycles: none
+
+    Cuts: none
+
+    Cuts for characters:
+      rail at y=1, for a 1x1x2 character
+      handrail at y=9, for a 2x2x3 character
+
+    """
+
+  with_tool(() => {
+    expect run_command("--walkable -c 2x2x3 -c 1x1x2 -c 2x2x3", input: input)
+      == CommandResult { stdout: expected }
+  })
+}
+
+test "every size counts with --walkable, and only the last without it" with scenarios {
+  refused = CommandResult {
+    exit_code: 2,
+    stderr: "isosort: --character must be WIDTHxDEPTHxHEIGHT, such as 1x1x2, each from 1 to 10^15"
+      + " (see --help)\n",
+  }
+
+  with_tool(() => {
+    expect run_command("pinwheel -c 2x2x3 -c tall -c 1x1x3") == run_command("pinwheel -c 1x1x3")
+    expect run_command("pinwheel -c 1x1x3 -c tall") == refused
+    expect run_command("pinwheel --walkable -c tall -c 1x1x3") == refused
+  })
+}
+
+fn titles_in(svg: Str) -> List<Text> {
+  svg.lines().filter_map(line => line.cut_text("<title>").1?.cut('<').0).map(title => "{title}")
+}
+
+test "the picture of a walkable scene colors what's cut for a character, and marks no places" {
+  svg = answer(rail_and_post, Options { file: none, walkable: true, format: :svg })
+  expect titles_in(svg)
+    == ["rail, piece 1 of 2", "post", "rail, piece 2 of 2"].flat_map(it => List.filled(3, "{it}"))
+  expect svg.count("hsl(40,65%") == 6 and svg.count("hsl(35,10%") == 3
 }
 
 test "each failure has its message and exit code, and prints no order" with scenarios {

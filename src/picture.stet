@@ -2,7 +2,7 @@
 // color, and the places that need further cuts are marked in red on top of everything.
 import markup
 import ./character { Character }
-import ./report { Bounds, Place, Report }
+import ./report { Bounds, Piece, Place, Report, WalkableReport }
 
 // The picture's longer side, and the space around it, in pixels.
 const extent = 1000.0
@@ -17,8 +17,22 @@ fn project(x: Int, y: Int, z: Int) -> Point { Point { across: 2 * (x - y), down:
 data Shape { title: Text, corners: List<Point>, fill: Text, stroke: Text }
 
 pub fn write(report: Report) -> Text {
+  var shapes = paint(report.order)
+  for further in report.further_cuts {
+    cuts = further.cuts.map(cut => "{cut.object} at {cut.axis.name}={cut.at}").join(", and ")
+    for place in further.places {
+      shapes.append(marker(place, report.character, "a character here needs cuts: {cuts}"))
+    }
+  }
+
+  svg(shapes).xml()
+}
+
+pub fn write_walkable(report: WalkableReport) -> Text { svg(paint(report.order)).xml() }
+
+fn paint(order: [Piece]) -> List<Shape> {
   var shapes = List<Shape>(), hues = Map<Text, Int>()
-  for piece in report.order {
+  for piece in order {
     var title = piece.object, tint = "35,10%"
     if piece.pieces > 1 {
       next_hue = 40 + hues.size * 107 % 260  // This keeps away from red.
@@ -31,14 +45,7 @@ pub fn write(report: Report) -> Text {
     }
   }
 
-  for further in report.further_cuts {
-    cuts = further.cuts.map(cut => "{cut.object} at {cut.axis.name}={cut.at}").join(", and ")
-    for place in further.places {
-      shapes.append(marker(place, report.character, "a character here needs cuts: {cuts}"))
-    }
-  }
-
-  svg(shapes).xml()
+  shapes
 }
 
 // The top and the two sides that face the viewer, each with its lightness in percent.

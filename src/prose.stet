@@ -1,17 +1,39 @@
 // Writes a report for a person to read.
 import unicode
-import ./report { Bounds, Cut, ForcedCut, FurtherCuts, Interval, Piece, Place, Report }
+import ./report {
+  Bounds, Cut, ForcedCut, FurtherCuts, Interval, Piece, Place, Report, WalkableReport,
+}
 
 pub fn write(report: Report) -> Text {
-  [
-    order_table(report.order),
-    section("Objects in cycles", report.cycles.map(names => names.join(", "))),
-    section("Cuts", report.cuts.map(forced_text)),
+  var sections = scene_sections(report.order, report.cycles, report.cuts)
+  sections.push(
     section(
       "Further cuts for a {report.character} character",
       report.further_cuts.flat_map(further_lines),
-    ),
-  ].join("\n")
+    )
+  )
+
+  sections.join("\n")
+}
+
+pub fn write_walkable(report: WalkableReport) -> Text {
+  var sections = scene_sections(report.order, report.cycles, report.cuts)
+  sections.push(
+    section(
+      "Cuts for characters",
+      report.character_cuts.map(it => "{cut_text(it.cut)}, for a {it.character} character"),
+    )
+  )
+
+  sections.join("\n")
+}
+
+fn scene_sections(order: [Piece], cycles: [List<Text>], cuts: [ForcedCut]) -> List<Text> {
+  [
+    order_table(order),
+    section("Objects in cycles", cycles.map(names => names.join(", "))),
+    section("Cuts", cuts.map(forced_text)),
+  ]
 }
 
 fn section(title: Str, lines: [Text]) -> Text {

@@ -20,6 +20,17 @@ pub data Report {
 
 pub Report is Json
 
+// The answer for a scene that's cut for its characters.
+pub data WalkableReport {
+  order: List<Piece>,
+  cycles: List<List<Text>>,
+  cuts: List<ForcedCut>,
+  characters: List<Character>,
+  character_cuts: List<CharacterCut>,
+}
+
+pub WalkableReport is Json
+
 pub data Bounds { x: Int, y: Int, z: Int, width: Int, depth: Int, height: Int }
 
 // An object's pieces are numbered from 1, in drawing order.
@@ -30,6 +41,9 @@ pub data Cut { object: Text, box: Bounds, is_whole: Bool, axis: Axis, at: Int }
 
 // Each object in the cycle hides the next, and the last hides the first.
 pub data ForcedCut { cut: Cut, cycle: List<Text> }
+
+// `character` is the one that the cut was made for.
+pub data CharacterCut { cut: Cut, character: Character }
 
 // The cuts to make when the character stands in any of the places.
 pub data FurtherCuts { cuts: List<Cut>, places: List<Place> }
@@ -61,17 +75,38 @@ pub fn Report.new(
     }
   }
 
-  cuts = drawing.parts.cuts.sorted_by(cut => cut.piece.object)
   Report {
     order: number_pieces(objects, drawing.parts.pieces),
     cycles: drawing.knots.map(knot => names(objects, knot)),
-    cuts: cuts.map(cut => ForcedCut {
-      cut: Cut(objects, cut.piece, cut.plane),
-      cycle: names(objects, cut.cycle),
-    }),
+    cuts: forced_cuts(objects, drawing),
     character,
     further_cuts: further_cuts(objects, places),
   }
+}
+
+pub fn WalkableReport.new(
+  objects: [Object],
+  drawing: Drawing,
+  characters: [Character],
+) -> WalkableReport {
+  cuts = drawing.parts.character_cuts.sorted_by(cut => cut.piece.object)
+  WalkableReport {
+    order: number_pieces(objects, drawing.parts.pieces),
+    cycles: drawing.knots.map(knot => names(objects, knot)),
+    cuts: forced_cuts(objects, drawing),
+    characters: copy characters,
+    character_cuts: cuts.map(cut => CharacterCut {
+      cut: Cut(objects, cut.piece, cut.plane),
+      character: cut.character,
+    }),
+  }
+}
+
+fn forced_cuts(objects: [Object], drawing: Drawing) -> List<ForcedCut> {
+  drawing.parts.cuts.sorted_by(cut => cut.piece.object).map(cut => ForcedCut {
+    cut: Cut(objects, cut.piece, cut.plane),
+    cycle: names(objects, cut.cycle),
+  })
 }
 
 fn Cut.new(objects: [Object], piece: dissection.Piece, plane: Plane) -> Cut {

@@ -3,10 +3,13 @@ import ./character { Body, Character, is_body }
 import ./collision { Collision, are_apart, is_first }
 import ./dissection { Dissection, fill_exactly, is_a_face, only_cycles_are_split }
 import ./geometry { Cuboid, Plane, Point, has_cell, is_back_to_front }
-import ./order
-import ./report { Bounds, FurtherCuts, Piece, Report, is_reported, lists, times_reported }
+import ./order { Drawing }
+import ./report {
+  Bounds, FurtherCuts, Piece, Report, WalkableReport, is_reported, lists, times_reported,
+}
 import ./scene { BadLine, Object, have_different_names }
 import ./standing { can_stand, has_an_order, is_caught }
+import ./walkable
 import ./walking
 
 pub fn solve(objects: [Object], character: Character) -> Report {
@@ -48,10 +51,7 @@ pub fn solve(objects: [Object], character: Character) -> Report {
     }
   }
 
-  drawing = order.arrange(objects.map(object => object.box)) catch pair {
-    fail scene.shared_space(objects, pair)
-  }
-
+  drawing = arrange(objects)
   solved = Report(objects, drawing, character, walking.find_places(drawing, character))
   spec pieces = drawing.screen.boxes
   prove every body: Body { is_caught(body, pieces) == not has_an_order(body, pieces) } by {
@@ -67,6 +67,18 @@ pub fn solve(objects: [Object], character: Character) -> Report {
   }
 
   solved
+}
+
+// A size that's repeated counts once.
+pub fn solve_walkable(objects: [Object], sizes: [Character]) -> WalkableReport {
+  characters = Set.of(sizes).keys()
+  WalkableReport(objects, walkable.cut_for(arrange(objects), characters), characters)
+}
+
+fn arrange(objects: [Object]) -> Drawing {
+  order.arrange(objects.map(object => object.box)) catch pair {
+    fail scene.shared_space(objects, pair)
+  }
 }
 
 spec fn boxes_of(objects: [Object]) -> [Cuboid] { objects.map(object => object.box) }

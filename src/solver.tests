@@ -12,6 +12,10 @@ fn named(boxes: [Cuboid]) -> List<Object> {
   List.filled_by(boxes.size, id => Object { name: "box-{id}", box: boxes[id], line_number: id + 1 })
 }
 
+fn sprites_of(lines: [Piece]) -> List<Sprite> {
+  lines.map(piece => Sprite { name: piece.object, box: piece.box.cuboid() })
+}
+
 fn box_of(objects: [Object], name: Str) -> Cuboid {
   (objects.first_where(object => object.name == name) else panic("no object has that name")).box
 }
@@ -105,7 +109,7 @@ fn expect_the_narrowest_ranges(place: Place, spots: [(Int, Int)]) {
 fn expect_sound_cuts(boxes: [Cuboid], character: Character, edit rng: random.Rng) -> Report {
   objects = named(boxes)
   solved = solve(objects, character)
-  drawn = solved.order.map(piece => Sprite { name: piece.object, box: piece.box.cuboid() })
+  drawn = sprites_of(solved.order)
 
   // The cuts turn the objects into the pieces that are drawn, and each has a real cycle.
   whole = objects.map(object => Sprite { name: object.name, box: object.box })
@@ -149,16 +153,23 @@ fn roughened(boxes: [Cuboid], unit: Int, edit rng: random.Rng) -> List<Cuboid> {
   })
 }
 
-fn try_a_scene(seed: u64, unit: Int) -> Report {
-  var rng = random.new(seed)
+fn random_scene(seed: u64, unit: Int, edit rng: random.Rng) -> List<Cuboid> {
   jumble = model.jumble(seed, 7, 70)
-  boxes = if unit == 1 { jumble } else { roughened(jumble, unit, edit rng) }
-  character = Character {
+  if unit == 1 { jumble } else { roughened(jumble, unit, edit rng) }
+}
+
+fn random_character(unit: Int, edit rng: random.Rng) -> Character {
+  Character {
     width: 1 + rng.below(2 * unit),
     depth: 1 + rng.below(2 * unit),
     height: 1 + rng.below(4 * unit),
   }
+}
 
+fn try_a_scene(seed: u64, unit: Int) -> Report {
+  var rng = random.new(seed)
+  boxes = random_scene(seed, unit, edit rng)
+  character = random_character(unit, edit rng)
   expect_sound_cuts(boxes, character, edit rng)
 }
 
@@ -180,4 +191,22 @@ test "the objects in cycles are listed by name, in the model's groups" (seed: u6
   boxes = model.jumble(seed, 8, 60)
   expect solve(named(boxes), Character { width: 1, depth: 1, height: 1 }).cycles
     == model.knots(boxes.map(model.picture)).map(knot => knot.map(id => "box-{id}"))
+}
+
+test "a walkable scene keeps its own cuts, and both sections' cuts make its pieces" (seed: u64) {
+  set_time_limit(120s)
+  var rng = random.new(seed)
+  for unit in [1, 8, 50_000_000_000_000] {
+    objects = named(random_scene(seed, unit, edit rng))
+    characters = List.filled_by(3, _ => random_character(unit, edit rng))
+    (solved, plain) = (solve_walkable(objects, characters), solve(objects, characters[0]))
+    expect solved.cycles == plain.cycles and solved.cuts == plain.cuts
+    expect solved.order == plain.order or not solved.character_cuts.is_empty()
+
+    cuts = solved.character_cuts.map(made => made.cut)
+    expect cuts.map(cut => objects.find_where(it => it.name == cut.object) else -1).is_sorted()
+    pieces = after_cuts(sprites_of(plain.order), cuts, objects)
+    drawn = sprites_of(solved.order)
+    expect pieces.size == drawn.size and drawn.all(sprite => pieces.has(sprite))
+  }
 }
