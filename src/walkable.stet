@@ -3,6 +3,7 @@
 // Cutting a piece never makes a new cycle. So a character can only be caught at the places that it
 // has in the uncut drawing, and only by parts of the pieces that catch it there. Those are found
 // once, and all the rest of the work is on a few pieces at a time.
+import random
 import ./character { Character }
 import ./dissection { CharacterCut, Piece }
 import ./order { Drawing }
@@ -56,11 +57,19 @@ fn choose_cuts(drawing: Drawing, characters: [Character]) -> List<CharacterCut> 
 fn find_snags(drawing: Drawing, hides: [List<Int>], character: Character) -> List<Snag> {
   proved require walking.are_the_hidden(hides, drawing.screen.boxes)
 
-  walking.find_places(drawing, character).values().join([]).map(place => Snag {
+  walking.find_places(drawing, character).values().join([]).sorted_by(scattered).map(place => Snag {
     character,
     place,
     turns: walking.pieces_that_may_catch(drawing.screen, hides, character, place),
   })
+}
+
+// Working along a wall from one end would put each cut inside the half that the last one left, and
+// a search would have to follow them all. This order jumps about, and goes only by the position, so
+// that an edit to one part of a town doesn't change the order in the rest.
+fn scattered(place: Place) -> Int {
+  var rng = random.new(i128(place.zone.x.first) * 1_000_003 + place.zone.y.first)
+  rng.below(Int.max_value())
 }
 
 // Returns none if the cuts so far are enough everywhere in the snag.
