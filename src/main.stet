@@ -4,9 +4,10 @@ import json
 import system
 import ./character { Character }
 import ./picture
+import ./position { Position }
 import ./prose
-import ./scene
-import ./solver
+import ./scene { BadLine }
+import ./solver { BadPosition }
 
 // Prints an order to draw an isometric scene in, and cuts the objects that no order would suit.
 // The scene has a line for each object: NAME X Y Z WIDTH DEPTH HEIGHT.
@@ -15,15 +16,17 @@ data Options {
   // the walking character's size (1x1x2 by default), or with --walkable, each character's
   sizes: List<Text> = [],
   walkable: Bool = false,  // make the characters' cuts in the drawing order
+  at: Position? = none,    // with --walkable, say how to draw the first character there
   format: Format = :text,  // what to print
 }
   where characters_given(sizes, walkable) is not none,
-    "--character must be WIDTHxDEPTHxHEIGHT, such as 1x1x2, each from 1 to 10^15"
+    "--character must be WIDTHxDEPTHxHEIGHT, such as 1x1x2, each from 1 to 10^15",
+    walkable or at is none, "--at needs --walkable"
 
 type Format = text | json | svg
 
 Options is cli.Cli {
-  file as "FILE", sizes as "-c --character WxDxH", format as "-f --format"
+  file as "FILE", sizes as "-c --character WxDxH", at as "--at X,Y,Z", format as "-f --format"
 }
 
 // Without --walkable, a later size replaces an earlier one, which isn't even read.
@@ -41,6 +44,7 @@ fn characters_given(sizes: [Text], is_walkable: Bool) -> List<Character>? {
 table Failure  | exit_code: u8 {
   bad_scene    | 1
   read_failed  | 2
+  bad_position | 2
   write_failed | 3
 }
 
@@ -48,7 +52,7 @@ table Failure  | exit_code: u8 {
 fn answer(input: [u8], options: Options) -> Text uses nothing {
   characters = characters_given(options.sizes, options.walkable) else panic("Options checks them")
   if options.walkable {
-    result = solver.solve_walkable(scene.parse(input), characters)
+    result = solver.solve_walkable(scene.parse(input), characters, options.at)
     match options.format {
       :text => prose.write_walkable(result)
       :json => json.encode(result) + "\n"
@@ -74,8 +78,14 @@ fn main() -> u8 {
     return report_failure(:read_failed, "{e}")
   }
 
-  output = answer(input, options) catch bad {
-    return report_failure(:bad_scene, "line {bad.line_number}: {bad.problem}")
+  output = answer(input, options) catch e {
+    return match e {
+      BadLine(bad) => report_failure(:bad_scene, "line {bad.line_number}: {bad.problem}")
+      BadPosition(:inside(name)) =>
+        report_failure(:bad_position, "the character shares space with {name}")
+      BadPosition(:unsupported) =>
+        report_failure(:bad_position, "the character has nothing to stand on")
+    }
   }
 
   io.with_stdout(add => add(output)) catch e {

@@ -314,6 +314,164 @@ test "every size counts with --walkable, and only the last without it" with scen
   })
 }
 
+test "--at names the last piece that the character hides" with scenarios {
+  input = """
+    counter 2 7 0 4 1 1
+    flagpole 3 6 0 1 1 4
+    awning 2 5 1 1 4 1
+    fence 8 9 0 5 1 1
+    handrail 8 7 1 1 4 1
+    """
+
+  expected = """
+    Drawing order, back to front:
+      object    x  y  z  width  depth  height
+      counter   2  7  0      1      1       1  piece 1 of 2
+      awning    2  5  1      1      4       1
+      flagpole  3  6  0      1      1       4
+      counter   3  7  0      3      1       1  piece 2 of 2
+      fence     8  9  0      1      1       1  piece 1 of 2
+      handrail  8  7  1      1      4       1
+      fence     9  9  0      4      1       1  piece 2 of 2
+
+    Objects in cycles:
+      counter, flagpole, awning
+
+    Cuts:
+      counter at x=3, because counter hides flagpole hides awning hides counter
+
+    Cuts for characters:
+      fence at x=9, for a 1x1x2 character
+
+    For a 1x1x2 character at x=9.5 y=10 z=0:
+      last piece that it hides: fence (piece 2 of 2)
+      pieces to move after it: none
+
+    """
+
+  with_tool(() => {
+    expect run_command("--walkable --at 9.5,10,0", input: input)
+      == CommandResult { stdout: expected }
+  })
+}
+
+test "--at lists the pieces that have to move after the character" with scenarios {
+  input = """
+    shed 0 0 0 2 2 2
+    fence 0 4 0 9 1 1
+    sign 1 5 0 1 1 2
+    barrel 6 1 0 1 1 1
+    well 9 6 0 1 1 1
+    """
+
+  expected = """
+    Drawing order, back to front:
+      object  x  y  z  width  depth  height
+      shed    0  0  0      2      2       2
+      fence   0  4  0      9      1       1
+      sign    1  5  0      1      1       2
+      barrel  6  1  0      1      1       1
+      well    9  6  0      1      1       1
+
+    Objects in cycles: none
+
+    Cuts: none
+
+    Cuts for characters: none
+
+    For a 1x1x2 character at x=6.5 y=2.5 z=0:
+      last piece that it hides: barrel
+      pieces to move after it: fence, sign
+
+    """
+
+  with_tool(() => {
+    expect run_command("--walkable --at 6.50,2.5,0", input: input)
+      == CommandResult { stdout: expected }
+  })
+}
+
+test "the character can stand on a thousandth of a unit" with scenarios {
+  input = """
+    crate 0 0 0 1 1 1
+    """
+
+  expected = """
+    Drawing order, back to front:
+      object  x  y  z  width  depth  height
+      crate   0  0  0      1      1       1
+
+    Objects in cycles: none
+
+    Cuts: none
+
+    Cuts for characters: none
+
+    For a 1x1x2 character at x=-0.999 y=0 z=1:
+      last piece that it hides: crate
+      pieces to move after it: none
+
+    """
+
+  with_tool(() => {
+    expect run_command("--walkable --at -0.999,0,1", input: input)
+      == CommandResult { stdout: expected }
+  })
+}
+
+test "--at only adds a last section, or a last field" with scenarios {
+  with_tool(() => {
+    expect run_command("--walkable -c 1x1x2 -c 2x1x2 --at 1.5,1.25,0 -f json", input: rail_and_post)
+      == CommandResult {
+        stdout: rail_in_two_json + `,"character_at":{"slot":2,"moved":[]}}` + "\n",
+      }
+
+    expect run_command("--walkable --at -0,20.100,0", input: rail_and_post).stdout
+      == rail_in_two + """
+
+        For a 1x1x2 character at x=0 y=20.1 z=0:
+          last piece that it hides: none
+          pieces to move after it: none
+
+        """
+  })
+}
+
+test "a position where the character can't stand gets no answer" with scenarios {
+  (input, position, problem) = each(
+    ("crate 0 0 0 1 1 1\n", "-1,0,1", "has nothing to stand on"),
+    ("", "0,0,-1", "has nothing to stand on"),
+    (rail_and_post, "1.001,0,0", "shares space with post"),
+    // It's in the air, and inside both.
+    (rail_and_post, "1.5,0,1", "shares space with rail"),
+    // The top of the post's lower piece is nothing to stand on.
+    (pinwheel, "1,0,1", "shares space with post"),
+  )
+
+  with_tool(() => {
+    expect run_command("--walkable --at {position} -f {each("text", "json", "svg")}", input: input)
+      == CommandResult { exit_code: 2, stderr: "isosort: the character {problem}\n" }
+  })
+}
+
+test "a wrong option comes before a mistake in the scene, and that before the position"
+    with scenarios {
+  input = "a 0 0 0 1 1 1\nb 0 0 0 1 1 1\n"
+  with_tool(() => {
+    expect run_command("--walkable --at 0,0,0", input: input) == CommandResult {
+      exit_code: 1,
+      stderr: "isosort: line 2: b shares space with a on line 1\n",
+    }
+
+    expect run_command("--at 0,0,0", input: input)
+      == CommandResult { exit_code: 2, stderr: "isosort: --at needs --walkable (see --help)\n" }
+
+    malformed = run_command("--walkable --at 0,0,0.5", input: input)
+    expect malformed.exit_code == 2 and malformed.stdout == ""
+    expect malformed.stderr.starts_with("isosort: --at must be X,Y,Z")
+  })
+}
+
 fn titles_in(svg: Str) -> List<Text> {
   svg.lines().filter_map(line => line.cut_text("<title>").1?.cut('<').0).map(title => "{title}")
 }
@@ -431,7 +589,7 @@ test "a scene is refused just when it has a mistake, and for the first from the 
     .join("\n")
 
   if first_mistake(lines) is some(mistake) {
-    expect answer(input, Options { file: none }) fails mistake
+    expect answer(input, Options { file: none }) fails BadLine(bad) and bad == mistake
   } else {
     expect answer(input, Options { file: none }) succeeds
   }

@@ -1,5 +1,7 @@
 // Writes a report for a person to read.
 import unicode
+import ./frame { Frame }
+import ./position { fine_text }
 import ./report {
   Bounds, Cut, ForcedCut, FurtherCuts, Interval, Piece, Place, Report, WalkableReport,
 }
@@ -24,6 +26,15 @@ pub fn write_walkable(report: WalkableReport) -> Text {
       report.character_cuts.map(it => "{cut_text(it.cut)}, for a {it.character} character"),
     )
   )
+
+  if report.position is some(at) and report.character_at is some(frame) {
+    sections.push(
+      section(
+        "For a {report.characters[0]} character at x={fine_text(at.x)} y={fine_text(at.y)} z={at.z}",
+        frame_lines(frame, report.order),
+      )
+    )
+  }
 
   sections.join("\n")
 }
@@ -71,6 +82,20 @@ fn cut_text(cut: Cut) -> Text {
 
 fn forced_text(forced: ForcedCut) -> Text {
   "{cut_text(forced.cut)}, because {forced.cycle.join(" hides ")} hides {forced.cycle[0]}"
+}
+
+fn frame_lines(frame: Frame, order: [Piece]) -> List<Text> {
+  last = if frame.slot == 0 { "none" } else { piece_text(order[frame.slot - 1]) }
+  moved = frame.moved.map(turn => piece_text(order[turn]))
+  [
+    "last piece that it hides: {last}",
+    "pieces to move after it: {if moved.is_empty() { "none" } else { moved.join(", ") }}",
+  ]
+}
+
+fn piece_text(piece: Piece) -> Text {
+  if piece.pieces == 1 { return piece.object }
+  "{piece.object} (piece {piece.piece} of {piece.pieces})"
 }
 
 fn further_lines(further: FurtherCuts) -> List<Text> {

@@ -28,3 +28,12 @@ test "each end of a range is included or left out" {
   expect interval_text("x-y", Interval { first: -1, last: 2, includes_first, includes_last })
     == text
 }
+
+test "a piece that moves keeps its number" {
+  box = Bounds { x: 0, y: 0, z: 0, width: 1, depth: 1, height: 1 }
+  order = [("wall", 1, 2), ("sign", 1, 1), ("wall", 2, 2), ("well", 1, 1)].map(
+    ((object, piece, pieces)) => Piece { object, box, piece, pieces }
+  )
+  expect frame_lines(Frame { slot: 4, moved: [1, 2] }, order[..])
+    == ["last piece that it hides: well", "pieces to move after it: sign, wall (piece 2 of 2)"]
+}

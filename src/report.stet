@@ -2,8 +2,10 @@
 import json { Json }
 import ./character { Body, Character, spot_of }
 import ./dissection
+import ./frame { Frame }
 import ./geometry { Axis, Cuboid, Plane }
 import ./order { Drawing }
+import ./position { Position }
 import ./scene { Object }
 import ./walking { Places, is_among, is_at, is_listed, times_among, times_listed }
 import ./zone { Range }
@@ -27,9 +29,12 @@ pub data WalkableReport {
   cuts: List<ForcedCut>,
   characters: List<Character>,
   character_cuts: List<CharacterCut>,
+  // How to draw the first character, if a position was given.
+  character_at: Frame? = none,
+  position: Position? = none,
 }
 
-pub WalkableReport is Json
+pub WalkableReport is Json { skip position }
 
 pub data Bounds { x: Int, y: Int, z: Int, width: Int, depth: Int, height: Int }
 

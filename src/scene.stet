@@ -4,7 +4,7 @@ import ./geometry { Cuboid }
 
 // A box's far corner is then exact even in a game that keeps its numbers as doubles, and no sum in
 // this program can overflow.
-const max_number = 1_000_000_000_000_000
+pub const max_number = 1_000_000_000_000_000
 
 // An editor may start a new line at any of these, so a comment would seem to end there.
 const other_line_breaks: List<Text> = ["\r", "\u{B}", "\u{C}", "\u{85}", "\u{2028}", "\u{2029}"]

@@ -2,8 +2,10 @@
 import ./character { Body, Character, is_body }
 import ./collision { Collision, are_apart, is_first }
 import ./dissection { Dissection, fill_exactly, is_a_face, only_cycles_are_split }
+import ./frame
 import ./geometry { Cuboid, Plane, Point, has_cell, is_back_to_front }
 import ./order { Drawing }
+import ./position { Position }
 import ./report {
   Bounds, FurtherCuts, Piece, Report, WalkableReport, is_reported, lists, times_reported,
 }
@@ -69,10 +71,31 @@ pub fn solve(objects: [Object], character: Character) -> Report {
   solved
 }
 
-// A size that's repeated counts once.
-pub fn solve_walkable(objects: [Object], sizes: [Character]) -> WalkableReport {
+// Why the character can't stand at the position that was given.
+pub type BadPosition = inside(name: Text) | unsupported
+
+// A size that's repeated counts once. `position` is for the first.
+pub fn solve_walkable(
+  objects: [Object],
+  sizes: [Character],
+  position: Position? = none,
+) -> WalkableReport {
+  require sizes.size > 0
+
   characters = Set.of(sizes).keys()
-  WalkableReport(objects, walkable.cut_for(arrange(objects), characters), characters)
+  drawing = walkable.cut_for(arrange(objects), characters)
+  var solved = WalkableReport(objects, drawing, characters)
+  if position is some(at) {
+    solved.position = at
+    solved.character_at = frame.compose(drawing, at.figure(characters[0])) catch misstep {
+      fail match misstep {
+        :inside(object) => BadPosition.inside(objects[object].name)
+        :unsupported => BadPosition.unsupported
+      }
+    }
+  }
+
+  solved
 }
 
 fn arrange(objects: [Object]) -> Drawing {
