@@ -483,6 +483,33 @@ test "the picture of a walkable scene colors what's cut for a character, and mar
   expect svg.count("hsl(40,65%") == 6 and svg.count("hsl(35,10%") == 3
 }
 
+fn picture_at(input: Str, position: Str) -> Text {
+  answer(input, Options { file: none, walkable: true, at: Position.read(position), format: :svg })
+}
+
+test "the picture of a frame has the character in red, and then the pieces that move" {
+  input =
+    "shed 0 0 0 2 2 2\nfence 0 4 0 9 1 1\nsign 1 5 0 1 1 2\nbarrel 6 1 0 1 1 1\nwell 9 6 0 1 1 1"
+  svg = picture_at(input, "6.5,2.5,0")
+  expect titles_in(svg).chunks_by(title => title).map(run => "{run.size} {run[0]}")
+    == ["3 shed", "3 barrel", "3 a 1x1x2 character", "3 fence", "3 sign", "3 well"]
+  expect svg.lines().all(line => line.contains("hsl(0,") == line.contains("character"))
+}
+
+test "the character is painted between cells, however far out it is" {
+  (input, position) = each(
+    ("crate 0 0 0 1 1 1", "0.5,-0.25,1"),
+    ("crate 999999999999999 -999999999999999 0 1 1 1", "999999999999999.5,-999999999999999.25,1"),
+  )
+
+  // The picture is 5.5 steps wide and 7.75 high. These are the tops of the crate and the character.
+  svg = picture_at(input, position)
+  points = svg.lines().filter_map(line => line.cut_text(`points="`).1?.cut('"').0)
+  expect svg.contains(`viewBox="0 0 730 1020"`)
+  expect points[0] == "10.00,622.90 268.06,493.87 526.13,622.90 268.06,751.94"
+  expect points[3] == "203.55,139.03 461.61,10.00 719.68,139.03 461.61,268.06"
+}
+
 test "each failure has its message and exit code, and prints no order" with scenarios {
   with_tool(() => {
     expect run_command("", input: "\nwell 1 2 3\n") == CommandResult {

@@ -1,12 +1,17 @@
 // Paints a report's pieces in their order, as SVG. Whole objects are gray, each split object has a
-// color, and the places that need further cuts are marked in red on top of everything.
+// color, and the places that need further cuts are marked in red on top of everything. A walkable
+// scene has no such places, but may have the character in red, in its turn.
 import markup
 import ./character { Character }
+import ./figure { Figure }
+import ./frame { Frame }
 import ./report { Bounds, Piece, Place, Report, WalkableReport }
 
 // The picture's longer side, and the space around it, in pixels.
 const extent = 1000.0
 const margin = 10.0
+
+const faces_per_box = 3
 
 // A point on screen, in steps of half a floor tile's height. Tiles are twice as wide as they're
 // high.
@@ -14,7 +19,15 @@ data Point { across: Int, down: Int }
 
 fn project(x: Int, y: Int, z: Int) -> Point { Point { across: 2 * (x - y), down: x + y - 2 * z } }
 
-data Shape { title: Text, corners: List<Point>, fill: Text, stroke: Text }
+// `nudge` moves every corner, in thousandths of a step. The corners themselves are too large for
+// such units.
+data Shape {
+  title: Text,
+  corners: List<Point>,
+  fill: Text,
+  stroke: Text,
+  nudge: Point = Point { across: 0, down: 0 },
+}
 
 pub fn write(report: Report) -> Text {
   var shapes = paint(report.order)
@@ -28,7 +41,33 @@ pub fn write(report: Report) -> Text {
   svg(shapes).xml()
 }
 
-pub fn write_walkable(report: WalkableReport) -> Text { svg(paint(report.order)).xml() }
+pub fn write_walkable(report: WalkableReport) -> Text {
+  var shapes = paint(report.order)
+  if report.position is some(at) and report.character_at is some(frame) {
+    character = report.characters[0]
+    shapes = in_frame(shapes, frame, paint_figure(at.figure(character), "a {character} character"))
+  }
+
+  svg(shapes).xml()
+}
+
+fn in_frame(take pieces: List<Shape>, frame: Frame, take figure: List<Shape>) -> List<Shape> {
+  moved = Set.of(frame.moved)
+  var before = List<Shape>(), after = figure
+  for at, shape in take pieces {
+    turn = at / faces_per_box
+    if turn < frame.slot and not moved.has(turn) { before.push(shape) } else { after.push(shape) }
+  }
+
+  before + after
+}
+
+fn paint_figure(figure: Figure, title: Str) -> List<Shape> {
+  nudge = project(1000 * figure.x_part / figure.scale, 1000 * figure.y_part / figure.scale, 0)
+  faces(Bounds(figure.box)).map(((corners, lightness)) => {
+    Shape { title, corners, fill: "hsl(0,85%,{lightness - 20}%)", stroke: "#b00", nudge }
+  })
+}
 
 fn paint(order: [Piece]) -> List<Shape> {
   var shapes = List<Shape>(), hues = Map<Text, Int>()
@@ -91,10 +130,8 @@ fn footprints(place: Place, character: Character) -> List<Point> {
 }
 
 fn svg(shapes: [Shape]) -> Html {
-  corners = shapes.flat_map(shape => shape.corners)
-  (left, width) = start_and_size(corners.map(corner => corner.across))
-  (top, height) = start_and_size(corners.map(corner => corner.down))
-  scale = extent / F64(max(width, height))
+  (across, down) = (Side(shapes, point => point.across), Side(shapes, point => point.down))
+  scale = extent / max(across.size, down.size)
 
   // In a large scene, lines of the usual width would cover the faces.
   line_width = min(1.0, 60.0 / F64(shapes.size).sqrt())
@@ -102,7 +139,11 @@ fn svg(shapes: [Shape]) -> Html {
   var polygons = List<Html>()
   for shape in shapes {
     points = shape.corners
-      .map(corner => "{pixels(corner.across - left, scale)},{pixels(corner.down - top, scale)}")
+      .map(corner => {
+        x = across.pixels(corner.across, shape.nudge.across, scale)
+        y = down.pixels(corner.down, shape.nudge.down, scale)
+        "{x},{y}"
+      })
       .join(" ")
     polygons.push("""
       <polygon points="{points}" fill="{shape.fill}" stroke="{shape.stroke}"><title>{shape.title}</title></polygon>
@@ -110,7 +151,7 @@ fn svg(shapes: [Shape]) -> Html {
       """)
   }
 
-  size = [width, height].map(side => (F64(side) * scale + 2.0 * margin).to_fixed(0))
+  size = [across, down].map(side => (side.size * scale + 2.0 * margin).to_fixed(0))
   """
     <svg xmlns="http://www.w3.org/2000/svg" viewBox="0 0 {size[0]} {size[1]}" stroke-width="{line_width.to_fixed(2)}" stroke-linejoin="round">
     {polygons}</svg>
@@ -118,13 +159,29 @@ fn svg(shapes: [Shape]) -> Html {
     """
 }
 
+// The picture's width or height, in steps. It begins `start` steps after `origin`, which is kept
+// whole so that a scene far from zero loses nothing to rounding.
+data Side { origin: Int, start: F64, size: F64 }
+
 // An empty picture is one step each way.
-fn start_and_size(values: [Int]) -> (Int, Int) {
-  if values.min() is some(least) and values.max() is some(most) {
-    (least, most - least)
-  } else {
-    (0, 1)
+fn Side.new(shapes: [Shape], along: fn(Point) -> Int) -> Side {
+  origin = shapes.flat_map(shape => shape.corners.map(along)).min()
+    else return Side { origin: 0, start: 0.0, size: 1.0 }
+
+  var least = F64.infinity(), most = -F64.infinity()
+  for shape in shapes {
+    for corner in shape.corners {
+      offset = steps(along(corner) - origin, along(shape.nudge))
+      least = min(least, offset)
+      most = max(most, offset)
+    }
   }
+
+  Side { origin, start: least, size: most - least }
 }
 
-fn pixels(steps: Int, scale: F64) -> Text { (margin + F64(steps) * scale).to_fixed(2) }
+fn Side.pixels(self, at: Int, nudge: Int, scale: F64) -> Text {
+  (margin + (steps(at - @origin, nudge) - @start) * scale).to_fixed(2)
+}
+
+fn steps(whole: Int, thousandths: Int) -> F64 { F64(whole) + F64(thousandths) / 1000.0 }
