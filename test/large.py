@@ -42,26 +42,52 @@ def make_town():
     return boxes, owner
 
 
-def check_town():
-    boxes, owner = make_town()
+def check_painting(order, owner):
+    unpainted, painted = dict(owner), {}
+    for piece in order:
+        for x, y, z in cells(*(piece["box"][field] for field in FIELDS)):
+            assert unpainted.pop((x, y, z)) == int(piece["object"]), piece
+            for across, down, half in TRIANGLES:
+                triangle = (x - z + across, y - z + down, half)
+                assert painted.get(triangle, x + y + z) <= x + y + z, piece
+                painted[triangle] = x + y + z
+    assert not unpainted
+
+
+def check_town(boxes, owner):
     answer = json.loads(run(boxes, "--format", "json"))
     assert len(answer["cuts"]) > 50 and len(answer["further_cuts"]) > 50
     assert len(answer["order"]) == len(boxes) + len(answer["cuts"])
 
     in_cycles = {name for group in answer["cycles"] for name in group}
-    painted = {}
     for piece in answer["order"]:
         assert piece["pieces"] == 1 or piece["object"] in in_cycles, piece
-        for x, y, z in cells(*(piece["box"][field] for field in FIELDS)):
-            assert owner.pop((x, y, z)) == int(piece["object"]), piece
-            for across, down, half in TRIANGLES:
-                triangle = (x - z + across, y - z + down, half)
-                assert painted.get(triangle, x + y + z) <= x + y + z, piece
-                painted[triangle] = x + y + z
-    assert not owner
+    check_painting(answer["order"], owner)
 
     assert run(boxes).count(", because ") == len(answer["cuts"])
     assert len(ElementTree.fromstring(run(boxes, "--format", "svg"))) > 3 * len(answer["order"])
+
+
+def check_walkable_town(boxes, owner):
+    """Taken as a scene of their own, the pieces need no cuts for any of the characters."""
+    sizes = ["1x1x2", "2x2x3", "2x1x2"]
+    answer = json.loads(run(boxes, "--walkable", "--format", "json", *(f"-c{size}" for size in sizes)))
+    assert {made["character"] for made in answer["character_cuts"]} == set(sizes)
+    assert len(answer["order"]) == len(boxes) + len(answer["cuts"]) + len(answer["character_cuts"])
+    check_painting(answer["order"], owner)
+
+    pieces = [[piece["box"][field] for field in FIELDS] for piece in answer["order"]]
+    for size in sizes:
+        assert run(pieces, "-c", size).endswith(f"Cuts: none\n\nFurther cuts for a {size} character: none\n")
+
+
+def check_lattice():
+    """Long beams need a cut wherever they cross, so each is cut many times."""
+    count = 150
+    boxes = [(0, 6 * at, 0, 6 * count, 1, 1) for at in range(count)]
+    boxes += [(6 * at, 0, 1, 1, 6 * count, 1) for at in range(count)]
+    answer = json.loads(run(boxes, "--walkable", "--format", "json"))
+    assert len(answer["character_cuts"]) == count * (count - 1)
 
 
 def check_places_between_cells():
@@ -85,6 +111,12 @@ def check_largest_numbers():
         assert answer["cycles"] == [["8", "9", "10"]] and len(answer["cuts"]) == 1
         ElementTree.fromstring(run(boxes, "--format", "svg", "--character", character))
 
+        walkable = ["--walkable", "-c", character, "-c", f"{third}x{third}x{2 * third}"]
+        for position in (f"-{most},{most - 1}.999,0", f"{most},-{most - 1}.001,0"):
+            answer = json.loads(run(boxes, *walkable, "--at", position, "--format", "json"))
+            assert len(answer["cuts"]) == 1 and answer["character_cuts"] and "character_at" in answer
+            ElementTree.fromstring(run(boxes, *walkable, "--at", position, "--format", "svg"))
+
 
 def check_pile():
     """Every box of the pile shares space with every tile, so comparing them all would take minutes."""
@@ -97,7 +129,10 @@ def check_pile():
         assert (ended.returncode, ended.stdout, ended.stderr) == (1, "", expected), ended.stderr
 
 
-check_town()
+town = make_town()
+check_town(*town)
+check_walkable_town(*town)
+check_lattice()
 check_places_between_cells()
 check_pile()
 check_largest_numbers()
