@@ -39,7 +39,7 @@ pub type Dissection {
 
 // At first, each object is one piece.
 pub fn Dissection.new(objects: [Cuboid]) -> Dissection {
-  claim result.objects == objects
+  claim result.objects == objects and result.character_cuts.is_empty()
 
   var pieces = List<Piece>()
   for object, box in objects { pieces.push(Piece { object, box }) }
@@ -62,6 +62,8 @@ pub fn Dissection.cut(edit self, id: Int, plane: Plane, cycle: [Int]) {
 
 // Makes the cuts in turn. Each is of a piece that's there by then.
 pub fn Dissection.cut_for_characters(edit self, cuts: [CharacterCut]) {
+  claim @objects == old @objects and @cuts == old @cuts
+
   faces = faces_of(@objects)
   var id_of = Map<Piece, Int>()
   for id, piece in @pieces { id_of[piece] = id }
@@ -69,17 +71,25 @@ pub fn Dissection.cut_for_characters(edit self, cuts: [CharacterCut]) {
   for cut in cuts {
     id = id_of[cut.piece]
     if not faces.has(cut.plane) { panic("a cut isn't along any object's face") }
-    if not has_a_cycle(cut, @objects) { panic("an object was cut that's in no cycle") }
-
-    (far, near) = cut.piece.box.split(cut.plane)
-    @pieces[id] = Piece { ..cut.piece, box: far }
-    @pieces.push(Piece { ..cut.piece, box: near })
-    @character_cuts.push(cut)
+    @cut_for_character(id, cut)
     for half in [id, @pieces.size - 1] { id_of[@pieces[half]] = half }
   }
 }
 
+fn Dissection.cut_for_character(edit self, id: Int, cut: CharacterCut) {
+  require @pieces[id] == cut.piece, has_a_cycle(cut, @objects)
+  proved require is_a_face(cut.plane, @objects)
+  claim @objects == old @objects and @cuts == old @cuts
+
+  (far, near) = cut.piece.box.split(cut.plane)
+  @pieces[id] = Piece { ..cut.piece, box: far }
+  @pieces.push(Piece { ..cut.piece, box: near })
+  @character_cuts.push(cut)
+}
+
 fn faces_of(objects: [Cuboid]) -> Set<Plane> {
+  claim every plane in result { is_a_face(plane, objects) }
+
   var faces = Set<Plane>()
   for object in objects {
     for axis in Axis.all {
@@ -114,6 +124,8 @@ fn is_cycle(cycle: [Int], objects: [Cuboid]) -> Bool {
 }
 
 fn has_a_cycle(cut: CharacterCut, objects: [Cuboid]) -> Bool {
+  claim if result { is_in_a_cycle_with_the_character(cut, objects) }
+
   chain = cut.chain
   if not chain.has(cut.piece.object) { return false }
   for at in 1..chain.size {

@@ -22,6 +22,7 @@ pub type Drawing {
 pub fn arrange(objects: [Cuboid], uncut: Int? = none) -> Drawing {
   claim succeeds == collision.are_apart(objects)
   claim if fails Collision(pair) { collision.is_first(pair, objects) }
+  claim if succeeds { result.parts.objects == objects }
   claim if succeeds { fill_exactly(result.parts.pieces, objects) }
   claim if succeeds {
     only_cycles_are_split(result.parts.pieces, objects, result.parts.cuts, [])
@@ -43,6 +44,9 @@ pub fn arrange(objects: [Cuboid], uncut: Int? = none) -> Drawing {
 
 // Makes the cuts, and sorts the pieces again. With no cuts, the order stays as it is.
 pub fn Drawing.with_cuts(take self, cuts: [CharacterCut]) -> Drawing {
+  claim result.parts.objects == (old self).parts.objects
+    and result.parts.cuts == (old self).parts.cuts
+
   if cuts.is_empty() { return self }
 
   Drawing { parts: uncut, knots, .. } = take self

@@ -4,18 +4,36 @@
 // has in the uncut drawing, and only by parts of the pieces that catch it there. Those are found
 // once, and all the rest of the work is on a few pieces at a time.
 import random
-import ./character { Character }
+import ./character { Body, Character, is_body }
 import ./dissection { CharacterCut, Piece }
+import ./figure { body_of }
+import ./geometry { Cuboid }
 import ./order { Drawing }
 import ./screen { Screen }
+import ./standing { can_stand, needs_cuts }
 import ./walking { FurtherCut, Place }
 
 pub fn cut_for(take drawing: Drawing, characters: [Character]) -> Drawing {
+  claim result.parts.objects == (old drawing).parts.objects
+  claim result.parts.cuts == (old drawing).parts.cuts
+  claim every character in characters { suits(result.screen.boxes, character) }
+  claim every cut in result.parts.character_cuts {
+    is_for_one_that_stands(cut, characters, result.screen.boxes)
+  }
+
   cuts = choose_cuts(drawing, characters)
   walkable = drawing.with_cuts(cuts)
   for character in characters {
     if not walking.find_places(walkable, character).is_empty() {
       panic("a character is still caught in a cycle")
+    }
+  }
+
+  for cut in walkable.parts.character_cuts {
+    if not (characters.has(cut.character)
+        and cut.figure.is_of(cut.character)
+        and cut.figure.can_stand(walkable.screen)) {
+      panic("a cut was made for a position where none of the characters can stand")
     }
   }
 
@@ -135,4 +153,22 @@ fn Cutter.undo_if_needless(edit self, cut: CharacterCut) {
   @cuts.swap_remove(cut.piece)
   snags = @relied_on_by.get(cut.piece)?.keys() else []
   if snags.any(id => @find_tangle(id) is not none) { @cuts[cut.piece] = cut }
+}
+
+// Nowhere that the character can stand is it caught in a cycle.
+pub spec fn suits(pieces: [Cuboid], character: Character) -> Bool {
+  every body: Body {
+    if is_body(character, body, body.box.z.low) { not needs_cuts(body, pieces) }
+  }
+}
+
+// The figure in the cut's cycle is one of the characters, at a position where it can stand.
+pub spec fn is_for_one_that_stands(
+  cut: CharacterCut,
+  characters: [Character],
+  pieces: [Cuboid],
+) -> Bool {
+  characters.has(cut.character)
+    and is_body(cut.character, body_of(cut.figure), cut.figure.box.z.low)
+    and can_stand(body_of(cut.figure), pieces)
 }

@@ -1,4 +1,4 @@
-import ./geometry { Axis, Cuboid, Plane }
+import ./geometry { Axis }
 import ./model { pinwheel, rail_and_post }
 
 type Side = Int where 1 <= it <= 3
