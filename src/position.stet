@@ -1,6 +1,6 @@
 // A position that the user gives for the character's lowest corner.
-import ./character { Character }
-import ./figure { Figure }
+import ./character { Body, Character, is_body }
+import ./figure { Figure, body_of }
 import ./scene { Coordinate, max_number }
 
 type Thousandths = Decimal(3)
@@ -22,6 +22,8 @@ pub Position is FromText {
 }
 
 pub fn Position.figure(self, character: Character) -> Figure {
+  claim is_at(body_of(result), character, self)
+
   Figure(character, @x.units, @y.units, @z, 1000)
 }
 
@@ -33,4 +35,12 @@ fn parse_fine(word: Str) -> FineCoordinate? {
   if whole.to_int() is none { return none }
   if places is some(digits) and (digits.size > 3 or digits.parse_digits(10) is none) { return none }
   FineCoordinate.of(try Thousandths.read(word))
+}
+
+// The body is the character, with its lowest corner at the position.
+pub spec fn is_at(body: Body, character: Character, position: Position) -> Bool {
+  is_body(character, body, position.z)
+    and body.scale == 1000
+    and 1000 * body.box.x.low + body.x_part == position.x.units
+    and 1000 * body.box.y.low + body.y_part == position.y.units
 }

@@ -75,9 +75,7 @@ pub fn Report.new(
   }
 
   claim every forced in result.cuts {
-    any cut in drawing.parts.cuts {
-      cut.plane == Plane { axis: forced.cut.axis, at: forced.cut.at }
-    }
+    any cut in drawing.parts.cuts { cut.plane == plane_of(forced.cut) }
   }
 
   Report {
@@ -94,6 +92,16 @@ pub fn WalkableReport.new(
   drawing: Drawing,
   characters: [Character],
 ) -> WalkableReport {
+  claim lists(result.order, drawing.parts.pieces, objects)
+  claim result.character_at is none
+  claim every forced in result.cuts {
+    any cut in drawing.parts.cuts { cut.plane == plane_of(forced.cut) }
+  }
+
+  claim every made in result.character_cuts {
+    any cut in drawing.parts.character_cuts { cut.plane == plane_of(made.cut) }
+  }
+
   cuts = drawing.parts.character_cuts.sorted_by(cut => cut.piece.object)
   WalkableReport {
     order: number_pieces(objects, drawing.parts.pieces),
@@ -221,6 +229,8 @@ fn number_pieces(objects: [Object], pieces: [dissection.Piece]) -> List<Piece> {
 
   order
 }
+
+pub spec fn plane_of(cut: Cut) -> Plane { Plane { axis: cut.axis, at: cut.at } }
 
 // The order has a line for each piece, in turn, and no others.
 pub spec fn lists(order: [Piece], pieces: [dissection.Piece], objects: [Object]) -> Bool {

@@ -2,26 +2,23 @@
 import ./character { Body, Character, is_body }
 import ./collision { Collision, are_apart, is_first }
 import ./dissection { Dissection, fill_exactly, is_a_face, only_cycles_are_split }
-import ./frame
-import ./geometry { Cuboid, Plane, Point, has_cell, is_back_to_front }
+import ./figure { body_of }
+import ./frame { Frame, follows_the_rule, is_the_reason, turns_in }
+import ./geometry { Cuboid, Point, has_cell, is_back_to_front }
 import ./order { Drawing }
-import ./position { Position }
+import ./position { Position, is_at }
 import ./report {
-  Bounds, FurtherCuts, Piece, Report, WalkableReport, is_reported, lists, times_reported,
+  Bounds, FurtherCuts, Piece, Report, WalkableReport, is_reported, lists, plane_of, times_reported,
 }
 import ./scene { BadLine, Object, have_different_names }
-import ./standing { can_stand, has_an_order, is_caught }
-import ./walkable
+import ./standing { can_stand, has_an_order, is_caught, looks_right }
+import ./walkable { is_for_one_that_stands }
 import ./walking
 
 pub fn solve(objects: [Object], character: Character) -> Report {
   proved require have_different_names(objects)
   claim succeeds == are_apart(boxes_of(objects))
-  claim if fails BadLine(bad) {
-    any pair: Collision {
-      is_first(pair, boxes_of(objects)) and bad.line_number == objects[pair.second].line_number
-    }
-  }
+  claim if fails BadLine(bad) { is_the_first_collision(bad, objects) }
 
   claim if succeeds {
     any parts: Dissection {
@@ -38,19 +35,9 @@ pub fn solve(objects: [Object], character: Character) -> Report {
     every body: Body { times_reported(result.further_cuts, body) <= 1 }
   }
 
-  // A game that only has the names draws each cell of an object once, and nothing else as it.
+  claim if succeeds { draws_each_cell_once(result.order, objects) }
   claim if succeeds {
-    every object in objects {
-      every cell: Point {
-        times_drawn(result.order, object.name, cell) == Int(has_cell(object.box, cell))
-      }
-    }
-  }
-
-  claim if succeeds {
-    every forced in result.cuts {
-      is_a_face(Plane { axis: forced.cut.axis, at: forced.cut.at }, boxes_of(objects))
-    }
+    every forced in result.cuts { is_a_face(plane_of(forced.cut), boxes_of(objects)) }
   }
 
   drawing = arrange(objects)
@@ -60,14 +47,7 @@ pub fn solve(objects: [Object], character: Character) -> Report {
     standing.caught_is_having_no_order(body, pieces)
   }
 
-  prove every id, object in objects {
-    every cell: Point {
-      times_drawn(solved.order, object.name, cell) == Int(has_cell(object.box, cell))
-    }
-  } by {
-    names_stand_for_objects(solved.order, drawing.parts.pieces, objects, id)
-  }
-
+  proof each_cell_is_drawn_once(solved.order, drawing.parts.pieces, objects)
   solved
 }
 
@@ -81,19 +61,69 @@ pub fn solve_walkable(
   position: Position? = none,
 ) -> WalkableReport {
   require sizes.size > 0
+  proved require have_different_names(objects)
+  claim (fails BadLine(_)) == not are_apart(boxes_of(objects))
+  claim if fails BadLine(bad) { is_the_first_collision(bad, objects) }
+  claim if fails BadPosition(bad) {
+    position is some(at) and any parts: Dissection {
+      fill_exactly(parts.pieces, boxes_of(objects)) and any body: Body {
+        is_at(body, sizes[0], at) and is_refused_for(bad, body, parts.pieces, objects)
+      }
+    }
+  }
+
+  claim if succeeds {
+    any parts: Dissection {
+      lists(result.order, parts.pieces, objects)
+        and is_back_to_front(parts.pieces.map(piece => piece.box))
+        and fill_exactly(parts.pieces, boxes_of(objects))
+        and only_cycles_are_split(parts.pieces, boxes_of(objects), parts.cuts, parts.character_cuts)
+        and (every cut in parts.character_cuts {
+          is_for_one_that_stands(cut, sizes, parts.pieces.map(piece => piece.box))
+        })
+        and always_have_an_order(sizes, parts.pieces.map(piece => piece.box))
+        and is_the_frame(
+          result.character_at,
+          position,
+          sizes[0],
+          parts.pieces.map(piece => piece.box),
+        )
+    }
+  }
+
+  claim if succeeds { draws_each_cell_once(result.order, objects) }
+  claim if succeeds {
+    (every forced in result.cuts { is_a_face(plane_of(forced.cut), boxes_of(objects)) })
+      and every made in result.character_cuts { is_a_face(plane_of(made.cut), boxes_of(objects)) }
+  }
 
   characters = Set.of(sizes).keys()
   drawing = walkable.cut_for(arrange(objects), characters)
   var solved = WalkableReport(objects, drawing, characters)
+  spec pieces = drawing.screen.boxes
+  prove every body: Body { is_caught(body, pieces) == not has_an_order(body, pieces) } by {
+    standing.caught_is_having_no_order(body, pieces)
+  }
+
+  proof each_cell_is_drawn_once(solved.order, drawing.parts.pieces, objects)
   if position is some(at) {
+    figure = at.figure(characters[0])
     solved.position = at
-    solved.character_at = frame.compose(drawing, at.figure(characters[0])) catch misstep {
+    composed = frame.compose(drawing, figure) catch misstep {
       fail match misstep {
         :inside(object) => BadPosition.inside(objects[object].name)
         :unsupported => BadPosition.unsupported
       }
     }
+
+    proof frame.the_rule_looks_right(composed, body_of(figure), pieces)
+    solved.character_at = composed
+    prove is_at(body_of(figure), sizes[0], at)
   }
+
+  prove is_the_frame(solved.character_at, position, sizes[0], pieces)
+  prove always_have_an_order(sizes, pieces)
+  prove every cut in drawing.parts.character_cuts { is_for_one_that_stands(cut, sizes, pieces) }
 
   solved
 }
@@ -115,6 +145,62 @@ spec fn are_the_places(groups: [FurtherCuts], character: Character, pieces: [Cub
   }
 }
 
+spec fn is_the_first_collision(bad: BadLine, objects: [Object]) -> Bool {
+  any pair: Collision {
+    is_first(pair, boxes_of(objects)) and bad.line_number == objects[pair.second].line_number
+  }
+}
+
+// Wherever any of the characters can stand, some order looks right.
+spec fn always_have_an_order(characters: [Character], pieces: [Cuboid]) -> Bool {
+  every character in characters {
+    every body: Body {
+      if is_body(character, body, body.box.z.low) and can_stand(body, pieces) {
+        has_an_order(body, pieces)
+      }
+    }
+  }
+}
+
+// There's a frame just if there's a position. The character can stand there, and it looks right.
+spec fn is_the_frame(
+  given: Frame?,
+  position: Position?,
+  character: Character,
+  pieces: [Cuboid],
+) -> Bool {
+  at = position else return given is none
+  given is some(it) and any body: Body {
+    is_at(body, character, at)
+      and can_stand(body, pieces)
+      and follows_the_rule(it, body, pieces)
+      and looks_right(turns_in(it, pieces.size), body, pieces)
+  }
+}
+
+spec fn is_refused_for(
+  bad: BadPosition,
+  body: Body,
+  pieces: [dissection.Piece],
+  objects: [Object],
+) -> Bool {
+  not can_stand(body, pieces.map(piece => piece.box)) and match bad {
+    :inside(name) => any id, object in objects {
+      object.name == name and is_the_reason(:inside(id), body, pieces)
+    }
+    :unsupported => is_the_reason(:unsupported, body, pieces)
+  }
+}
+
+// A game that only has the names draws each cell of an object once, and nothing else as it.
+spec fn draws_each_cell_once(lines: [Piece], objects: [Object]) -> Bool {
+  every object in objects {
+    every cell: Point {
+      times_drawn(lines, object.name, cell) == Int(has_cell(object.box, cell))
+    }
+  }
+}
+
 spec fn times_drawn(lines: [Piece], name: Str, cell: Point) -> Int {
   lines.count(line => line.object == name and is_within(line.box, cell))
 }
@@ -123,6 +209,20 @@ spec fn is_within(bounds: Bounds, cell: Point) -> Bool {
   0 <= cell.x - bounds.x < bounds.width
     and 0 <= cell.y - bounds.y < bounds.depth
     and 0 <= cell.z - bounds.z < bounds.height
+}
+
+proof fn each_cell_is_drawn_once(lines: [Piece], pieces: [dissection.Piece], objects: [Object]) {
+  require lists(lines, pieces, objects), have_different_names(objects)
+  require fill_exactly(pieces, boxes_of(objects))
+  claim draws_each_cell_once(lines, objects)
+
+  prove every id, object in objects {
+    every cell: Point {
+      times_drawn(lines, object.name, cell) == Int(has_cell(object.box, cell))
+    }
+  } by {
+    names_stand_for_objects(lines, pieces, objects, id)
+  }
 }
 
 proof fn names_stand_for_objects(

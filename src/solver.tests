@@ -1,6 +1,7 @@
 // Tests what the claims leave out: that there's always an answer, what the report says of its cuts,
 // and that the further cuts are enough. These use only the report, as a game would.
 import random
+import ./geometry { Plane }
 import ./model
 import ./report { Cut, Interval, Place }
 

@@ -92,7 +92,7 @@ pub proof fn caught_is_having_no_order(body: Body, boxes: [Cuboid]) {
   }
 }
 
-spec fn must_follow(body: Body, boxes: [Cuboid], piece: Int) -> Bool {
+pub spec fn must_follow(body: Body, boxes: [Cuboid], piece: Int) -> Bool {
   any end in 0..boxes.size { leads_to(boxes, piece, end) and is_behind(body, boxes[end]) }
 }
 

@@ -479,7 +479,8 @@ fn reached_from(boxes: [Cuboid], hides: [List<Int>], starts: [Int], earliest: In
 
   reached = graph.reachable(starts, piece => hides[piece].filter(hidden => hidden >= earliest))
   prove every at, piece in reached.keys() {
-    starts.has(piece) or any earlier in 0..at { hides_earlier(boxes, reached.keys()[earlier], piece) }
+    starts.has(piece)
+      or any earlier in 0..at { hides_earlier(boxes, reached.keys()[earlier], piece) }
   }
 
   prove every piece in reached.keys() { 0 <= piece < hides.size }
