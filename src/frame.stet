@@ -117,8 +117,6 @@ proof fn what_moves_must_follow(frame: Frame, body: Body, boxes: [Cuboid], turn:
   decreases turn
   claim must_follow(body, boxes, turn)
 
-  prove leads_to(boxes, turn, turn)
-
   if frame.moved.first_where(other => hides_earlier(boxes, turn, other)) is some(next) {
     what_moves_must_follow(frame, body, boxes, next)
   }

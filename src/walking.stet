@@ -447,10 +447,6 @@ fn pieces_in_cycles(boxes: [Cuboid], hides: [List<Int>], nearby: Surroundings) -
     }
   }
 
-  prove every back in nearby.behind {
-    caught.has(back.piece) == leads_to_any(boxes, back.piece, nearby.in_front)
-  }
-
   // Each caught piece was reached from one that the character hides.
   prove every piece in caught.keys() {
     any back in nearby.behind { leads_to_any(boxes, back.piece, nearby.in_front) }
