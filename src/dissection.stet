@@ -71,6 +71,8 @@ pub fn Dissection.cut_for_characters(edit self, cuts: [CharacterCut]) {
   for cut in cuts {
     id = id_of[cut.piece]
     if not faces.has(cut.plane) { panic("a cut isn't along any object's face") }
+
+    // allow(slow-guard): it walks one short chain, and no object is split without that check.
     @cut_for_character(id, cut)
     for half in [id, @pieces.size - 1] { id_of[@pieces[half]] = half }
   }

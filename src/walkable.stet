@@ -23,6 +23,8 @@ pub fn cut_for(take drawing: Drawing, characters: [Character]) -> Drawing {
 
   cuts = choose_cuts(drawing, characters)
   walkable = drawing.with_cuts(cuts)
+
+  // The choice of cuts isn't proved, so the claims rest on these two checks.
   for character in characters {
     if not walking.find_places(walkable, character).is_empty() {
       panic("a character is still caught in a cycle")

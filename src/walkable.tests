@@ -1,5 +1,5 @@
 import ./geometry { Axis }
-import ./model { pinwheel, rail_and_post }
+import ./model { rail_and_post }
 
 type Side = Int where 1 <= it <= 3
 
