@@ -1,11 +1,12 @@
 # isosort
 
-Works out the order to draw an isometric scene in. Sometimes objects each cover the next, and no order looks right. isosort finds those cycles and cuts some of their objects along grid planes. It also lists the places where a walking character would need further cuts.
+Works out the order to draw an isometric scene in. Sometimes objects each cover the next, and no order looks right. isosort finds those cycles and cuts some of their objects along grid planes. It also lists the places where a walking character would need further cuts, or with `--walkable`, makes those cuts for all of a game's characters.
 
     stet build -o isosort
     ./isosort examples/market.txt
     ./isosort examples/market.txt --format svg > market.svg
     ./isosort examples/market.txt --format json --character 3x2x3
+    ./isosort examples/market.txt --walkable -c 1x1x2 -c 2x2x3 --at 9.5,7.5,0
 
 ## A scene
 Each line has an object's name, its lowest corner and its size, in whole numbers. `#` starts a comment. With no file, or with `-`, the scene is read from standard input.
@@ -39,12 +40,67 @@ On screen, x runs down to the right, y down to the left, and z up. A point hides
 - Each cut is made for a cycle that's still there, but they aren't always the fewest possible.
 - The character is a box, 1x1x2 unless `--character` says otherwise, and is never cut. It glides, so it can be at any x and y, whole or not.
 - A place gives the positions of the character's lowest corner. Its bounds are whole numbers, and each is included (`<=`) or left out (`<`). So `2<=x<3` has 2 and 2.99 but not 3, and `x=2` is that one value. `where 2<=x-y<3` narrows a place that has a slanted side.
-- Further cuts are only listed, and aren't made in the drawing order. Anywhere else that the character can stand, some order of the same pieces suits it, though a game may have to sort them again.
+- Without `--walkable`, further cuts are only listed, and aren't made in the drawing order. Anywhere else that the character can stand, some order of the same pieces suits it, though a game may have to sort them again.
 - `--format json` has the same answer, under `order`, `cycles`, `cuts`, `character` and `further_cuts`. A place has `x`, `y`, `z`, and `x_minus_y` if it has a slanted side. `2<=x<3` is `{"first":2,"last":3,"includes_first":true,"includes_last":false}`, and a single value includes both ends.
 - `--format svg` paints it, with split objects in color and the character's places in red. The marks don't show which ends are left out.
 
-It exits with 1 for a mistake in the scene, and names the first line that's wrong. It exits with 2 for a wrong option or a file that can't be read, 3 if the answer couldn't be written, and 141 if a pipe's reader went away.
+It exits with 1 for a mistake in the scene, and names the first line that's wrong. It exits with 2 for a wrong option, a file that can't be read or an `--at` where the character can't stand, 3 if the answer couldn't be written, and 141 if a pipe's reader went away.
 
+## One set of pieces for all the characters
+`--walkable` makes the characters' cuts in the drawing order. Then wherever any of them can stand, the same pieces have an order that looks right. Give `--character` once for each size. They're taken in that order, each alone in the scene, and a repeated size counts once.
+
+`--at X,Y,Z` adds how to draw the first character with its lowest corner there. X and Y may have up to three decimal places, and Z is whole. For `rail 1 0 2 1 4 1` and `post 2 0 0 1 1 5`, `--walkable --at 1.5,1.25,0` prints:
+
+    Drawing order, back to front:
+      object  x  y  z  width  depth  height
+      rail    1  0  2      1      1       1  piece 1 of 2
+      post    2  0  0      1      1       5
+      rail    1  1  2      1      3       1  piece 2 of 2
+
+    Objects in cycles: none
+
+    Cuts: none
+
+    Cuts for characters:
+      rail at y=1, for a 1x1x2 character
+
+    For a 1x1x2 character at x=1.5 y=1.25 z=0:
+      last piece that it hides: post
+      pieces to move after it: none
+
+- The scene's own cycles and cuts stay as they are, and the characters' cuts divide those pieces further. They're listed by object, and each object's in the order made.
+- If both halves of a character's cut are in the order, joining them would leave some character, somewhere, with no order that looks right. The cuts still aren't always the fewest possible.
+- The character is drawn just after the last piece that it hides, or first if there's none. The pieces to move are drawn just after the character, in their order.
+- In JSON, `characters` and `character_cuts` replace `character` and `further_cuts`. `--at` adds `character_at`, whose `slot` counts the pieces up to and including the last one hidden, and whose `moved` has positions in `order`, from 0.
+- The picture marks no places. With `--at`, it paints that frame, with the character in red.
+
+### Placing a character in a game
+A game ships the order from `--walkable`, and works out each frame as `--at` does. Here a box is `(x, y, z, width, depth, height)`, and `order` is the pieces' boxes.
+
+```python
+def hides(near, far):
+    # Slide `far` toward the viewer. Does it reach `near` on every axis before it has passed it on any?
+    reached = max(near[axis] - (far[axis] + far[axis + 3]) for axis in range(3))
+    passed = min((near[axis] + near[axis + 3]) - far[axis] for axis in range(3))
+    return max(reached, 0) < passed
+
+def place(character, order):
+    slot = max((turn + 1 for turn, piece in enumerate(order) if hides(character, piece)), default=0)
+    moved = []
+    for turn, piece in enumerate(order[:slot]):
+        if hides(piece, character) or any(hides(piece, order[other]) for other in moved):
+            moved.append(turn)
+    return slot, moved
+
+def back_to_front(character, order):
+    slot, moved = place(character, order)
+    staying = [piece for turn, piece in enumerate(order[:slot]) if turn not in moved]
+    return staying + [character] + [order[turn] for turn in moved] + order[slot:]
+```
+
+Boxes whose outlines only touch don't hide each other, and rounding can change that. So to agree with `--at` exactly, keep every number as a whole count of thousandths. This places one character at a time, and only where it can stand.
+
+## Speed
 In an ordinary town, time and memory grow with the number of pairs that overlap on screen. One of 100,000 objects takes about a second and 150 MB, and one of a million about 10 seconds and 1.6 GB. Time grows faster than that where very many objects are tangled together:
 
 | Scene | Objects | Time |
@@ -52,6 +108,8 @@ In an ordinary town, time and memory grow with the number of pairs that overlap 
 | One beam that's in 50,000 cycles | 100,000 | 30 s |
 | A scaffold of 25 by 25 bars along each axis | 1,875 | 35 s or more, at some spacings |
 | A deck that's covered in crates, with 250 cycles along its edge | a million | 70 s or more, in some layouts |
+
+With `--walkable`, an ordinary town takes about twice as long as a run without it for each character, added together. A tangled scene can take longer: about 5 times for a lattice of 200 long beams, or a deck of crates with posts along its edges.
 
 ## How sure it is
 The proofs run from the scene's lines to the report, which is the answer before it's written as text, JSON or SVG. They're about runs that finish, so they rule out a wrong answer and not a crash. The main claims are in src/solver.stet and src/scene.stet.
@@ -63,18 +121,25 @@ The proofs run from the scene's lines to the report, which is the answer before 
 - The report's order has the pieces that were sorted, in that order, each with its object's name, its own corner and size, and the right "piece 1 of 2".
 - The pieces under an object's name fill its box exactly.
 - Each cut that's listed under "Cuts" is along a plane where some object has a face.
-- A position, whole or at any fraction of a unit, is among the character's places exactly when it can stand there, on the ground or on a piece and inside none, and no order of the pieces and the character would look right.
+- Without `--walkable`, a position, whole or at any fraction of a unit, is among the character's places exactly when it can stand there, on the ground or on a piece and inside none, and no order of the pieces and the character would look right.
 - No position is in two places.
+- `--at` is answered exactly when the character can stand there, on the ground or on a piece and inside none. Otherwise the reason is the first object in the scene that has a piece which shares space with it, or if there's none, that it has nothing to stand on.
+- The slot and the pieces to move are those that the rule above gives. If any order would look right, that one does.
 
 **Checked on every run,** by checks that are proved to miss nothing. If one failed, the program would stop and print no answer.
 - Wherever two pieces overlap on screen, the nearer one is drawn later.
-- An object is only split if it takes part in a cycle.
+- An object is only split if it takes part in a cycle, among the objects alone or, with `--walkable`, with one of the characters at a position where it can stand.
+- With `--walkable`, wherever any of the characters can stand, at any fraction of a unit, the pieces have an order that looks right.
+- Each cut that's listed under "Cuts for characters" is along a plane where some object has a face.
 
 **Only tested**
 - That every scene whose boxes don't share space gets an answer, with no crash or hang. The tests include crowded scenes, the largest numbers and a town of 100,000 objects.
 - Which objects are in cycles, and how they're grouped. These are compared with a model that paints unit cubes.
 - That making the listed cuts gives the pieces in the order, and that the cycle given for each is real.
 - That the further cuts for a place are enough, and are along objects' faces. Small scenes are tried at every quarter of a unit. With large numbers, each place is tried at and beside its corners, and at a few other positions.
+- That no character's cut is needless. Each one whose halves are both in the order is joined again, and small scenes are then tried at every quarter of a unit.
+- That `--walkable` keeps the scene's own cycles and cuts, which character a cut names, and the order that the cuts are listed in.
+- The code above for a game, which is run from this page and compared with `--at`.
 - That no place is empty, that its ranges are the narrowest that hold it, and that x-y is only given where it rules something out.
 - Which lines can be read, what the messages say, and which mistake is reported if some line can't be read or repeats a name. The choice of mistake is compared with a model that reads from the top.
-- The options, the exit codes, handing the scene and the character to the proved code, and writing the report as text, JSON or SVG.
+- The options, the exit codes, reading a position, handing the scene and the characters to the proved code, and writing the report as text, JSON or SVG.
