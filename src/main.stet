@@ -10,7 +10,8 @@ import ./scene { BadLine }
 import ./solver { BadPosition }
 
 // Prints an order to draw an isometric scene in, and cuts the objects that no order would suit.
-// The scene has a line for each object: NAME X Y Z WIDTH DEPTH HEIGHT.
+// The scene has a line for each object: NAME X Y Z WIDTH DEPTH HEIGHT, then "whole" to keep it
+// uncut.
 data Options {
   file: cli.FileOrDash?,  // the scene, which is otherwise read from standard input
   // the walking character's size (1x1x2 by default), or with --walkable, each character's

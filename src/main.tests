@@ -514,7 +514,7 @@ test "each failure has its message and exit code, and prints no order" with scen
   with_tool(() => {
     expect run_command("", input: "\nwell 1 2 3\n") == CommandResult {
       exit_code: 1,
-      stderr: "isosort: line 2: expected NAME X Y Z WIDTH DEPTH HEIGHT\n",
+      stderr: "isosort: line 2: expected NAME X Y Z WIDTH DEPTH HEIGHT [whole]\n",
     }
 
     expect run_command("", input: "{pinwheel}\nbird 1 0 2 1 1 1") == CommandResult {
@@ -556,7 +556,10 @@ test "the first line that's wrong is reported, whatever is wrong further down" w
     ),
     ("a 0 0 0 1 1 1\nb 0 0 0 1 1 1\nc 1 2", "line 2: b shares space with a on line 1"),
     ("a 0 0 0 1 1 1\nb 0 0 0 1 1 1\na 5 5 5 1 1 1", "line 2: b shares space with a on line 1"),
-    ("a 0 0 0 1 1 1\nc 1 2\nb 0 0 0 1 1 1", "line 2: expected NAME X Y Z WIDTH DEPTH HEIGHT"),
+    (
+      "a 0 0 0 1 1 1\nc 1 2\nb 0 0 0 1 1 1",
+      "line 2: expected NAME X Y Z WIDTH DEPTH HEIGHT [whole]",
+    ),
     ("a 0 0 0 1 1 1\na 0 0 0 1 1 1", "line 2: a is already the name on line 1"),
     ("a 0 0 0 1 1 1\na 0 ? 0 0 1 1", "line 2: y must be a whole number from -10^15 to 10^15"),
     ("a 1 0 0 1 1 1\nb 0 0 0 1 1 1\nc 0 0 0 2 1 1", "line 3: c shares space with a on line 1"),
@@ -584,7 +587,7 @@ fn first_mistake(lines: [Line]) -> BadLine? {
   for at, line in lines {
     line_number = at + 1
     if line is :unreadable {
-      return BadLine { line_number, problem: "expected NAME X Y Z WIDTH DEPTH HEIGHT" }
+      return BadLine { line_number, problem: "expected NAME X Y Z WIDTH DEPTH HEIGHT [whole]" }
     }
 
     :object(name, x, width) = line else continue

@@ -12,7 +12,8 @@ const other_line_breaks: List<Text> = ["\r", "\u{B}", "\u{C}", "\u{85}", "\u{202
 pub type Coordinate = Int where -max_number <= it <= max_number
 pub type Length = Int where 1 <= it <= max_number
 
-pub data Object { name: Text, box: Cuboid, line_number: Int }
+// An object is marked if its line ends with `whole`, and then it mustn't be cut.
+pub data Object { name: Text, box: Cuboid, line_number: Int, is_marked: Bool = false }
 
 pub data BadLine { line_number: Int, problem: Text }
 
@@ -79,8 +80,10 @@ fn parse_line(line: [u8], line_number: Int) -> Object? {
   text = line.utf8() else fail BadLine { line_number, problem: "this isn't UTF-8 text" }
   if text.is_blank() { return none }
 
-  [name, x, y, z, width, depth, height] = text.words().list()
-    else fail BadLine { line_number, problem: "expected NAME X Y Z WIDTH DEPTH HEIGHT" }
+  words = text.words().list()
+  is_marked = words.size == 8 and words[7] == "whole"
+  [name, x, y, z, width, depth, height] = words[..words.size - Int(is_marked)]
+    else fail BadLine { line_number, problem: "expected NAME X Y Z WIDTH DEPTH HEIGHT [whole]" }
   check_name(name, line_number)
 
   box = Cuboid(
@@ -92,7 +95,7 @@ fn parse_line(line: [u8], line_number: Int) -> Object? {
     length("the height", height, line_number),
   )
 
-  Object { name, box, line_number }
+  Object { name, box, line_number, is_marked }
 }
 
 fn check_name(name: Str, line_number: Int) {
@@ -146,10 +149,10 @@ spec fn is_blank(line: [u8]) -> Bool {
   every char in utf8_chars(line) { is_blank_char(char) }
 }
 
-// The words are the object's name, its lowest corner and its size.
+// The words are the object's name, its lowest corner, its size and its mark, if it has one.
 spec fn spells(words: [[u8]], object: Object) -> Bool {
   box = object.box
-  words.size == 7
+  (if object.is_marked { words.size == 8 and words[7] == "whole".bytes } else { words.size == 7 })
     and words[0] == object.name.bytes
     and parsed_int(words[1]) == box.x.low
     and parsed_int(words[2]) == box.y.low

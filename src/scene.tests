@@ -10,10 +10,26 @@ expect parse("").is_empty()
 // A page break on a line of its own, or a CR that was added twice, can't hide anything.
 expect parse("\u{C}\n# a town\r\r\nwell 0 0 0 1 1 1\r").map(object => object.line_number) == [3]
 
+test "only an eighth word of `whole` marks an object" {
+  (line, name, is_marked) = each(
+    ("rail 0 0 4  1 3 1  whole  # it swings", "rail", true),
+    ("rail 0 0 4 1 3 1\twhole#\r\n", "rail", true),
+    ("rail 0 0 4 1 3 1  # whole", "rail", false),
+    ("whole 0 0 4 1 3 1", "whole", false),
+    ("whole 0 0 4 1 3 1 whole", "whole", true),
+  )
+
+  expect parse(line) == [Object { name, box: Cuboid(0, 0, 4, 1, 3, 1), line_number: 1, is_marked }]
+}
+
 test "a bad line is refused, with its number" {
   (line, problem) = each(
-    ("b 0 0 0 1 1", "expected NAME X Y Z WIDTH DEPTH HEIGHT"),
-    ("b 0 0 0 1 1 1 1", "expected NAME X Y Z WIDTH DEPTH HEIGHT"),
+    ("b 0 0 0 1 1", "expected NAME X Y Z WIDTH DEPTH HEIGHT [whole]"),
+    ("b 0 0 0 1 1 1 1", "expected NAME X Y Z WIDTH DEPTH HEIGHT [whole]"),
+    ("b 0 0 0 1 1 1 Whole", "expected NAME X Y Z WIDTH DEPTH HEIGHT [whole]"),
+    ("b 0 0 0 1 1 1 whole whole", "expected NAME X Y Z WIDTH DEPTH HEIGHT [whole]"),
+    ("b 0 0 0 1 1 1 1 whole", "expected NAME X Y Z WIDTH DEPTH HEIGHT [whole]"),
+    ("b 0 0 0 1 1 whole", "the height must be a whole number from 1 to 10^15"),
     ("b 0.5 0 0 1 1 1", "x must be a whole number from -10^15 to 10^15"),
     ("b 0 -1000000000000001 0 1 1 1", "y must be a whole number from -10^15 to 10^15"),
     ("b 0 0 99999999999999999999 1 1 1", "z must be a whole number from -10^15 to 10^15"),
@@ -31,7 +47,7 @@ test "a bad line is refused, with its number" {
 test "of several mistakes on a line, the one that's listed first in the notes is reported" {
   (line, problem) = each(
     ("\u{1B} ?\r0 0 1 1", "a line must end with LF or CR LF"),
-    ("\u{1B} ? 0 0 1 1", "expected NAME X Y Z WIDTH DEPTH HEIGHT"),
+    ("\u{1B} ? 0 0 1 1", "expected NAME X Y Z WIDTH DEPTH HEIGHT [whole]"),
     ("\u{1B} ? 0 0 1 1 1", "the name has a character that can't be printed"),
     ("\u{A0}\u{1B} ? 0 0 1 1 1", "the name has a character that can't be printed"),
     ("\u{A0}b ? 0 0 1 1 1", "the name begins or ends with an invisible character"),
