@@ -1,8 +1,9 @@
 // The pieces that objects have been cut into. Every cut goes through here, so this is where the
 // rules about splitting are kept.
 import ./character { Character, is_behind, is_in_front }
+import ./faces { faces_of, is_a_face }
 import ./figure { Figure, body_of }
-import ./geometry { Axis, Cuboid, Plane, Point, covers, has_cell, has_face }
+import ./geometry { Cuboid, Plane, Point, covers, has_cell, has_face }
 
 // `object` is a position in the list of boxes that were given.
 pub data Piece { object: Int, box: Cuboid }
@@ -89,20 +90,6 @@ fn Dissection.cut_for_character(edit self, id: Int, cut: CharacterCut) {
   @character_cuts.push(cut)
 }
 
-fn faces_of(objects: [Cuboid]) -> Set<Plane> {
-  claim every plane in result { is_a_face(plane, objects) }
-
-  var faces = Set<Plane>()
-  for object in objects {
-    for axis in Axis.all {
-      _ = faces.add(Plane { axis, at: object.along(axis).low })
-      _ = faces.add(Plane { axis, at: object.along(axis).high })
-    }
-  }
-
-  faces
-}
-
 // Puts the pieces in order, given the turn of each.
 pub fn Dissection.arrange(edit self, turns: [Int]) {
   require turns.size == @pieces.size
@@ -185,8 +172,4 @@ pub spec fn each_hides_the_next(cycle: [Int], objects: [Cuboid]) -> Bool {
       and near != far
       and covers(objects[near], objects[far])
   }
-}
-
-pub spec fn is_a_face(plane: Plane, objects: [Cuboid]) -> Bool {
-  any object in objects { has_face(object, plane) }
 }

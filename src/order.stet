@@ -2,7 +2,8 @@
 import graph
 import ./collision { Collision }
 import ./cycles
-import ./dissection { CharacterCut, Dissection, fill_exactly, is_a_face, only_cycles_are_split }
+import ./dissection { CharacterCut, Dissection, fill_exactly, only_cycles_are_split }
+import ./faces { is_a_face }
 import ./geometry { Cuboid, Plane, is_back_to_front }
 import ./screen { Screen }
 

@@ -1,7 +1,8 @@
 // Goes from a scene's objects to its report. The claims here are the spec's rules, for the report.
 import ./character { Body, Character, is_body }
 import ./collision { Collision, are_apart, is_first }
-import ./dissection { Dissection, fill_exactly, is_a_face, only_cycles_are_split }
+import ./dissection { Dissection, fill_exactly, only_cycles_are_split }
+import ./faces { is_a_face }
 import ./figure { body_of }
 import ./frame { Frame, follows_the_rule, is_the_reason, turns_in }
 import ./geometry { Cuboid, Point, has_cell, is_back_to_front }
