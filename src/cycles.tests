@@ -4,14 +4,32 @@ fn cut_at(position: Int, axis: Axis, at: Int) -> Candidate {
   Candidate { position, plane: Plane { axis, at } }
 }
 
-test "any bar of a pinwheel can be cut across its length" {
-  expect candidates(pinwheel, none) == [cut_at(1, :z, 1), cut_at(2, :y, 1), cut_at(0, :x, 1)]
+// With no marks, and perhaps a figure.
+fn offered(cycle: [Cuboid], figure: Int?) -> List<Candidate> {
+  roles = List.filled_by(cycle.size, at => if at == figure { Role.figure } else { Role.plain })
+  candidates(cycle, roles, Faces([]))
 }
 
-test "a box that has to stay whole is neither cut nor cut along" {
+test "any bar of a pinwheel can be cut across its length" {
+  expect offered(pinwheel, none) == [cut_at(1, :z, 1), cut_at(2, :y, 1), cut_at(0, :x, 1)]
+}
+
+test "a figure is neither cut nor cut along" {
   spread = [Cuboid(0, 4, 0, 9, 2, 2), Cuboid(4, 0, 0, 2, 2, 9), Cuboid(0, 0, 4, 2, 9, 2)]
-  expect candidates(spread, none).size == 6
-  expect candidates(spread, 0) == [cut_at(1, :z, 4), cut_at(2, :y, 2)]
+  expect offered(spread, none).size == 6
+  expect offered(spread, 0) == [cut_at(1, :z, 4), cut_at(2, :y, 2)]
+}
+
+test "a marked box is cut along, but isn't cut" {
+  expect candidates(pinwheel, [:marked(0), :plain, :marked(2)], Faces(pinwheel))
+    == [cut_at(1, :z, 1)]
+}
+
+test "if all the boxes are marked, the one that's furthest down the scene is cut" {
+  expect candidates(pinwheel, [:marked(4), :marked(9), :marked(7)], Faces(pinwheel))
+    == [cut_at(1, :z, 1)]
+  expect candidates(pinwheel, [:marked(4), :figure, :marked(2)], Faces(pinwheel))
+    == [cut_at(0, :x, 1)]
 }
 
 test "a box that the cycle doesn't need is left out" {
@@ -39,7 +57,7 @@ test "where no single box crosses back over a plane, a longer run is cut" {
   ]
 
   for at, box in ring { expect box.hides(ring[(at + 1) % 6]) }
-  expect candidates(ring, none) == [
+  expect offered(ring, none) == [
     cut_at(2, :x, 1),
     cut_at(2, :x, 5),
     cut_at(4, :z, 3),

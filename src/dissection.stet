@@ -1,7 +1,7 @@
 // The pieces that objects have been cut into. Every cut goes through here, so this is where the
 // rules about splitting are kept.
 import ./character { Character, is_behind, is_in_front }
-import ./faces { faces_of, is_a_face }
+import ./faces { Faces, faces_of, is_a_face, is_among }
 import ./figure { Figure, body_of }
 import ./geometry { Cuboid, Plane, Point, covers, has_cell, has_face }
 
@@ -24,35 +24,39 @@ pub data CharacterCut {
 
 pub type Dissection {
   pub readonly objects: List<Cuboid>,
+  // More planes that a cut may follow. The objects may be just a few of a scene that has these.
+  pub readonly faces: Faces,
   pub readonly pieces: List<Piece>,
   pub readonly cuts: List<Cut>,
   pub readonly character_cuts: List<CharacterCut> = [],
 }
   claim fill_exactly(@pieces, @objects)
   claim only_cycles_are_split(@pieces, @objects, @cuts, @character_cuts)
-  claim every cut in @cuts { is_a_face(cut.plane, @objects) }
+  claim every cut in @cuts {
+    is_a_face(cut.plane, @objects) or is_among(cut.plane, @faces)
+  }
   claim every cut in @character_cuts { is_a_face(cut.plane, @objects) }
   claim every piece in @pieces {
     every plane: Plane {
-      if has_face(piece.box, plane) { is_a_face(plane, @objects) }
+      if has_face(piece.box, plane) { is_a_face(plane, @objects) or is_among(plane, @faces) }
     }
   }
 
 // At first, each object is one piece.
-pub fn Dissection.new(objects: [Cuboid]) -> Dissection {
-  claim result.objects == objects and result.character_cuts.is_empty()
+pub fn Dissection.new(objects: [Cuboid], faces: Faces) -> Dissection {
+  claim result.objects == objects and result.faces == faces and result.character_cuts.is_empty()
 
   var pieces = List<Piece>()
   for object, box in objects { pieces.push(Piece { object, box }) }
 
-  Dissection { objects: copy objects, pieces, cuts: [] }
+  Dissection { objects: copy objects, faces, pieces, cuts: [] }
 }
 
 // The far half takes the piece's place, and the near half is added at the end.
 pub fn Dissection.cut(edit self, id: Int, plane: Plane, cycle: [Int]) {
   require is_cycle(cycle, @objects), cycle[0] == @pieces[id].object
-  proved require any piece in @pieces { has_face(piece.box, plane) }
-  claim @objects == old @objects
+  proved require is_among(plane, @faces) or any piece in @pieces { has_face(piece.box, plane) }
+  claim @objects == old @objects and @faces == old @faces
 
   piece = @pieces[id]
   (far, near) = piece.box.split(plane)

@@ -1,7 +1,7 @@
 import ./model { pinwheel, rail_and_post }
 
 test "a cut replaces a piece with its halves, and is recorded" {
-  var parts = Dissection(pinwheel)
+  var parts = Dissection(pinwheel, Faces([]))
   plane = Plane { axis: :x, at: 1 }
   parts.cut(0, plane, [0, 1, 2])
   parts.arrange([0, 2, 1, 3])

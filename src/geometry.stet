@@ -118,6 +118,21 @@ pub data Plane { axis: Axis, at: Int }
 
 pub fn Cuboid.straddles(self, plane: Plane) -> Bool { @along(plane.axis).straddles(plane.at) }
 
+// Of a box that this one hides, it hides nothing on the viewer's side of this plane. It would if
+// the plane were any farther away.
+pub fn Cuboid.edge_of_shadow(self, hidden: Cuboid, axis: Axis) -> Plane {
+  claim result.axis == axis
+  claim every at: Int {
+    plane = Plane { axis, at }
+    if covers(self, hidden) and hidden.straddles(plane) {
+      covers(self, hidden.split(plane).1) == (at < result.at)
+    }
+  }
+
+  gap = max(@x.low - hidden.x.high, max(@y.low - hidden.y.high, @z.low - hidden.z.high))
+  Plane { axis, at: @along(axis).high - max(gap, 0) }
+}
+
 // Returns the part that's beyond the plane, and then the part on the viewer's side of it.
 pub fn Cuboid.split(self, plane: Plane) -> (Cuboid, Cuboid) {
   require @straddles(plane)

@@ -27,3 +27,18 @@ test "hiding agrees with the model, for every small box near another" {
 
 expect Cuboid(0, 1, 2, 3, 4, 5).split(Plane { axis: :y, at: 2 })
   == (Cuboid(0, 1, 2, 3, 1, 5), Cuboid(0, 2, 2, 3, 3, 5))
+
+test "a box hides the near part of another just if the cut is short of its shadow's edge" {
+  near = Cuboid(0, 0, 0, 2, 1, 3)
+  for (x, y, z) in model.cells(Cuboid(-6, -6, -6, 8, 8, 8)) {
+    far = Cuboid(x, y, z, 3, 3, 3)
+    if near.shares_space_with(far) or not near.hides(far) { continue }
+    for axis in Axis.all {
+      for at in far.along(axis).low + 1..far.along(axis).high {
+        part = far.split(Plane { axis, at }).1
+        expect model.is_in_front(model.picture(near), model.picture(part))
+          == (at < near.edge_of_shadow(far, axis).at)
+      }
+    }
+  }
+}

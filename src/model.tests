@@ -1,7 +1,7 @@
 // A slow model of the view for tests, which works on unit cubes and knows nothing about outlines.
 import random
 import ./character { Character }
-import ./geometry { Cuboid, Plane }
+import ./geometry { Axis, Cuboid, Plane }
 import ./zone { Range, Zone }
 
 pub fn cells(box: Cuboid) -> List<(Int, Int, Int)> {
@@ -52,6 +52,15 @@ pub const pinwheel = [Cuboid(0, 1, 0, 3, 1, 1), Cuboid(1, 0, 0, 1, 1, 3), Cuboid
 // rail, which hides the character.
 pub const rail_and_post = [Cuboid(1, 0, 2, 1, 4, 1), Cuboid(2, 0, 0, 1, 1, 5)]
 
+// A beam hides a crate, which hides a post, which hides a rail, which hides the beam. The crate is
+// one cube, so it can't be cut, but without it there's no cycle.
+pub const ring_with_a_crate = [
+  Cuboid(-4, 6, 5, 9, 1, 2),
+  Cuboid(3, 4, 7, 1, 4, 1),
+  Cuboid(4, 4, 2, 1, 1, 6),
+  Cuboid(4, 5, 4, 1, 1, 1),
+]
+
 // The pictures that are on cycles, grouped with those that they lead to and that lead back to them.
 pub fn knots(pictures: [Picture]) -> List<List<Int>> {
   var leads_to = pictures.map(near => pictures.map(far => is_in_front(near, far)))
@@ -89,6 +98,37 @@ pub fn has_cycle(boxes: [Cuboid]) -> Bool {
   }
 
   not left.is_empty()
+}
+
+// Cuts all but the marked boxes along every face in the scene. A cut never makes a cycle, so if
+// these pieces have one, then so do any others that keep the marks.
+pub fn finest_pieces(boxes: [Cuboid], marked: [Int]) -> List<Cuboid> {
+  var pieces = List<Cuboid>()
+  for id, box in boxes {
+    if not marked.has(id) { pieces.push(box) }
+  }
+
+  for box in boxes {
+    for axis in Axis.all {
+      for at in [box.along(axis).low, box.along(axis).high] {
+        pieces = pieces.flat_map(piece => cut_if_crossed(piece, Plane { axis, at }))
+      }
+    }
+  }
+
+  pieces + marked.map(id => boxes[id])
+}
+
+fn cut_if_crossed(box: Cuboid, plane: Plane) -> List<Cuboid> {
+  if not box.straddles(plane) { return [box] }
+  (far, near) = box.split(plane)
+  [far, near]
+}
+
+// About that share of the numbers below `count`, in order.
+pub fn some_of(count: Int, percent: Int, seed: u64) -> List<Int> {
+  var rng = random.new(i128(seed) + percent)
+  List.filled_by(count, id => id).filter(_ => rng.below(100) < percent)
 }
 
 // Bars and plates, packed into a cube. Those shapes make cycles far more often than blocks do.

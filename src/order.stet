@@ -3,8 +3,9 @@ import graph
 import ./collision { Collision }
 import ./cycles
 import ./dissection { CharacterCut, Dissection, fill_exactly, only_cycles_are_split }
-import ./faces { is_a_face }
+import ./faces { is_a_face, is_among }
 import ./geometry { Cuboid, Plane, is_back_to_front }
+import ./marks { Marks }
 import ./screen { Screen }
 
 pub type Drawing {
@@ -18,9 +19,9 @@ pub type Drawing {
   claim @screen.boxes == @parts.pieces.map(piece => piece.box)
   claim is_back_to_front(@screen.boxes)
 
-// The pieces are back to front, as in any Drawing. The object at `uncut` stays whole, and others
-// are cut in its place.
-pub fn arrange(objects: [Cuboid], uncut: Int? = none) -> Drawing {
+// The pieces are back to front, as in any Drawing. Plain objects are cut in place of the others,
+// wherever that's enough.
+pub fn arrange(objects: [Cuboid], marks: Marks = Marks {}) -> Drawing {
   claim succeeds == collision.are_apart(objects)
   claim if fails Collision(pair) { collision.is_first(pair, objects) }
   claim if succeeds { result.parts.objects == objects }
@@ -30,14 +31,16 @@ pub fn arrange(objects: [Cuboid], uncut: Int? = none) -> Drawing {
   }
 
   claim if succeeds {
-    every cut in result.parts.cuts { is_a_face(cut.plane, objects) }
+    every cut in result.parts.cuts {
+      is_a_face(cut.plane, objects) or is_among(cut.plane, marks.faces)
+    }
   }
 
   hides = who_hides_whom(objects)
   knot_of = graph.Graph.of_lists(hides).cycles()
-  var parts = Dissection(objects), sorter = Sorter(objects, hides, knot_of)
+  var parts = Dissection(objects, marks.faces), sorter = Sorter(objects, hides, knot_of)
   while sorter.draw_until_stuck(parts) is some(cycle) {
-    sorter.break_cycle(edit parts, cycle, uncut)
+    sorter.break_cycle(edit parts, cycle, marks)
   }
 
   Drawing(parts, sorter.turns(), group_knots(knot_of))
@@ -171,11 +174,12 @@ fn Sorter.enter(edit self, parts: Dissection, id: Int) -> List<Int>? {
 }
 
 // Makes one cut. If that isn't enough, the search will meet what's left of the cycle.
-fn Sorter.break_cycle(edit self, edit parts: Dissection, found: [Int], uncut: Int?) {
-  claim parts.objects == old parts.objects
+fn Sorter.break_cycle(edit self, edit parts: Dissection, found: [Int], marks: Marks) {
+  claim parts.objects == old parts.objects and parts.faces == old parts.faces
 
   cycle = cycles.shorten(boxes_of(parts, found)).map(position => found[position])
-  candidates = cycles.candidates(boxes_of(parts, cycle), cycle.find_where(id => id == uncut))
+  roles = cycle.map(id => marks.role_of(parts.pieces[id].object))
+  candidates = cycles.candidates(boxes_of(parts, cycle), roles, parts.faces)
   best = candidates.max_by(it => @routes_severed(parts, cycle[it.position], it.plane))
     else panic("every cycle has a candidate")
 

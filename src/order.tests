@@ -73,10 +73,15 @@ test "objects that share space are refused" {
   expect arrange([pinwheel[0], pinwheel[0]]) fails Collision { first: 0, second: 1 }
 }
 
+fn with_figure(figure: Int?) -> Marks {
+  id = figure else return Marks {}
+  Marks { roles: Map.of_pairs([(id, marks.Role.figure)]) }
+}
+
 test "jumbles follow the rules, whichever object has to stay whole" (seed: u64, spared: u8?) {
   objects = model.jumble(seed, 8, 100)
   uncut = spared.map(number => Int(number) % objects.size)
-  drawing = arrange(objects, uncut)
+  drawing = arrange(objects, with_figure(uncut))
   expect_the_rules(objects, drawing)
   expect drawing.parts.cuts.all(cut => cut.piece.object != uncut)
 }
@@ -101,7 +106,7 @@ test "crowded scenes get an answer, whichever object has to stay whole" (seed: u
   set_time_limit(120s)
   objects = model.jumble(seed, 12, 500)
   uncut = Int(spared) % objects.size
-  for cut in arrange(objects, uncut).parts.cuts {
+  for cut in arrange(objects, with_figure(uncut)).parts.cuts {
     expect cut.piece.object != uncut
     expect model.is_a_face(cut.plane, objects[..uncut] + objects[uncut + 1..])
   }
@@ -138,4 +143,42 @@ test "a cycle can come back to another piece of the object that it starts from" 
   ]
 
   expect_the_rules(objects, arrange(objects))
+}
+
+// Returns the first marked object that had to be cut.
+fn expect_marks_to_be_kept(objects: [Cuboid], marked: [Int]) -> Int? {
+  drawing = arrange(objects, Marks(objects, marked))
+  expect_the_rules(objects, drawing)
+  broken = drawing.parts.cuts.map(cut => cut.piece.object).filter(id => marked.has(id)).min()
+  if broken is some(first) {
+    expect model.has_cycle(model.finest_pieces(objects, marked.filter(id => id <= first)))
+  }
+
+  broken
+}
+
+test "the first mark that's broken can't be kept with those above it, by any cuts" (seed: u64) {
+  set_time_limit(120s)
+  objects = model.jumble(seed, 8, 100)
+  for percent in [30, 60, 100] {
+    _ = expect_marks_to_be_kept(objects, model.some_of(objects.size, percent, seed))
+  }
+}
+
+test "a plain object in a cycle is no help if no cut of it would break the cycle" {
+  expect expect_marks_to_be_kept(model.ring_with_a_crate, [0, 1, 2]) == 2
+  expect expect_marks_to_be_kept(model.ring_with_a_crate, [0, 1, 3]) is none
+}
+
+test "it may take the face of an object that's far away to spare the marked ones" {
+  ring = [
+    Cuboid(0, 3, 8, 11, 1, 1),
+    Cuboid(10, 2, 2, 2, 1, 13),
+    Cuboid(1, -4, 10, 2, 12, 1),
+    Cuboid(6, 0, 5, 2, 1, 11),
+  ]
+
+  tower = Cuboid(90, 0, 0, 1, 1, 13)
+  expect expect_marks_to_be_kept(ring, [0, 1, 2]) == 2
+  expect expect_marks_to_be_kept(ring[..] + [tower], each([0, 1, 2], [0, 1, 2, 4])) is none
 }

@@ -6,6 +6,7 @@ import ./faces { is_a_face }
 import ./figure { body_of }
 import ./frame { Frame, follows_the_rule, is_the_reason, turns_in }
 import ./geometry { Cuboid, Point, has_cell, is_back_to_front }
+import ./marks { Marks }
 import ./order { Drawing }
 import ./position { Position, is_at }
 import ./report {
@@ -130,9 +131,9 @@ pub fn solve_walkable(
 }
 
 fn arrange(objects: [Object]) -> Drawing {
-  order.arrange(objects.map(object => object.box)) catch pair {
-    fail scene.shared_space(objects, pair)
-  }
+  boxes = objects.map(object => object.box)
+  marked = List.filled_by(objects.size, id => id).filter(id => objects[id].is_marked)
+  order.arrange(boxes, Marks(boxes, marked)) catch pair { fail scene.shared_space(objects, pair) }
 }
 
 spec fn boxes_of(objects: [Object]) -> [Cuboid] { objects.map(object => object.box) }

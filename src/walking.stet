@@ -7,6 +7,7 @@ import ./collision { Collision }
 import ./dissection { Cut, Dissection, Piece }
 import ./figure { Figure }
 import ./geometry { Cuboid, Plane }
+import ./marks { Marks, Role }
 import ./order { Drawing }
 import ./screen { Screen }
 import ./standing { can_stand, hides_earlier, is_on_top, leads_to, needs_cuts }
@@ -511,9 +512,8 @@ pub fn corner_figure(character: Character, place: Place) -> Figure {
 // objects are the pieces and then the figure.
 pub fn arrange_around(pieces: [Piece], figure: Figure) -> Dissection {
   boxes = pieces.map(piece => piece.box.scaled(3)) + [figure.fine_box()]
-  local = order.arrange(boxes, uncut: pieces.size) catch Collision(_) {
-    panic("no place is inside a piece")
-  }
+  marks = Marks { roles: Map.of_pairs([(pieces.size, Role.figure)]) }
+  local = order.arrange(boxes, marks) catch Collision(_) { panic("no place is inside a piece") }
 
   local.parts
 }
