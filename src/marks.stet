@@ -28,3 +28,14 @@ pub fn Marks.new(objects: [Cuboid], marked: [Int]) -> Marks {
 }
 
 pub fn Marks.role_of(self, id: Int) -> Role { @roles.get(id) else :plain }
+
+// The marks for a few pieces and then a figure, in units that are `scale` times finer. `objects`
+// has the object of each piece.
+pub fn Marks.around(self, objects: [Int], scale: Int) -> Marks {
+  var roles = Map.of_pairs([(objects.size, Role.figure)])
+  for id, object in objects {
+    if @roles.get(object) is some(role) { roles[id] = role }
+  }
+
+  Marks { roles, faces: @faces.scaled(scale) }
+}

@@ -15,6 +15,8 @@ pub type Drawing {
   pub readonly screen: Screen,
   // All the objects that take part in cycles, grouped so that cycles which meet are together.
   pub readonly knots: List<List<Int>>,
+  // Cuts for a character have to keep these too.
+  pub readonly marks: Marks,
 }
   claim @screen.boxes == @parts.pieces.map(piece => piece.box)
   claim is_back_to_front(@screen.boxes)
@@ -43,7 +45,7 @@ pub fn arrange(objects: [Cuboid], marks: Marks = Marks {}) -> Drawing {
     sorter.break_cycle(edit parts, cycle, marks)
   }
 
-  Drawing(parts, sorter.turns(), group_knots(knot_of))
+  Drawing(parts, sorter.turns(), group_knots(knot_of), marks)
 }
 
 // Makes the cuts, and sorts the pieces again. With no cuts, the order stays as it is.
@@ -53,21 +55,26 @@ pub fn Drawing.with_cuts(take self, cuts: [CharacterCut]) -> Drawing {
 
   if cuts.is_empty() { return self }
 
-  Drawing { parts: uncut, knots, .. } = take self
+  Drawing { parts: uncut, knots, marks, .. } = take self
   var parts = uncut
   parts.cut_for_characters(cuts)
   boxes = parts.pieces.map(piece => piece.box)
   hides = who_hides_whom(boxes) catch Collision(_) { panic("pieces don't share space") }
   var sorter = Sorter(boxes, hides, List.filled(boxes.size, none))
   if sorter.draw_until_stuck(parts) is not none { panic("a cut can't make a cycle") }
-  Drawing(parts, sorter.turns(), knots)
+  Drawing(parts, sorter.turns(), knots, marks)
 }
 
-fn Drawing.new(take parts: Dissection, turns: [Int], take knots: List<List<Int>>) -> Drawing {
+fn Drawing.new(
+  take parts: Dissection,
+  turns: [Int],
+  take knots: List<List<Int>>,
+  take marks: Marks,
+) -> Drawing {
   parts.arrange(turns)
   screen = Screen(parts.pieces.map(piece => piece.box))
   if not screen.is_back_to_front() { panic("a piece was drawn before one that it hides") }
-  Drawing { parts, screen, knots }
+  Drawing { parts, screen, knots, marks }
 }
 
 // This stops as soon as it meets a collision, since a pile of boxes in one place would all hide

@@ -8,6 +8,7 @@ import ./character { Body, Character, is_body }
 import ./dissection { CharacterCut, Piece }
 import ./figure { body_of }
 import ./geometry { Cuboid }
+import ./marks { Marks }
 import ./order { Drawing }
 import ./screen { Screen }
 import ./standing { can_stand, needs_cuts }
@@ -51,6 +52,7 @@ data Tangle { place: Place, pieces: List<Piece> }
 
 type Cutter {
   uncut: [Piece],
+  marks: read Marks,
   snags: [Snag],
   // By the piece that's cut. They're in the order made, until one is undone.
   cuts: Map<Piece, CharacterCut> = Map(),
@@ -61,7 +63,7 @@ type Cutter {
 fn choose_cuts(drawing: Drawing, characters: [Character]) -> List<CharacterCut> {
   hides = walking.hidden_by_each(drawing.screen)
   snags = characters.flat_map(character => find_snags(drawing, hides, character))
-  var cutter = Cutter { uncut: drawing.parts.pieces, snags }
+  var cutter = Cutter { uncut: drawing.parts.pieces, marks: drawing.marks, snags }
   for id, snag in snags {
     while cutter.find_tangle(id) is some(tangle) { cutter.cut(snag.character, tangle) }
   }
@@ -140,7 +142,7 @@ fn still_catching(pieces: [Piece], character: Character, place: Place) -> List<P
 fn Cutter.cut(edit self, character: Character, tangle: Tangle) {
   pieces = tangle.pieces
   figure = walking.corner_figure(character, tangle.place)
-  for local in walking.arrange_around(pieces, figure).cuts {
+  for local in walking.arrange_around(pieces, figure, @marks).cuts {
     FurtherCut { piece, plane } = FurtherCut(pieces, local)
     at = local.cycle.find(pieces.size) else panic("the pieces have no cycle without the character")
     var chain = (local.cycle[at + 1..] + local.cycle[..at]).map(each => pieces[each].object)

@@ -25,8 +25,8 @@ fn joined(drawing: Drawing, cut: CharacterCut) -> List<Cuboid>? {
 }
 
 // Tries the characters at every quarter of a unit.
-fn expect_walkable(objects: [Cuboid], characters: [Character]) {
-  uncut = order.arrange(objects)
+fn expect_walkable(objects: [Cuboid], characters: [Character], marked: [Int] = []) {
+  uncut = order.arrange(objects, Marks(objects, marked))
   drawing = cut_for(uncut, characters)
   expect drawing.parts.cuts == uncut.parts.cuts and drawing.knots == uncut.knots
   for character in characters {
@@ -46,6 +46,11 @@ test "a rail is cut for a character that it would catch, and not for one that's 
   tall = Character { ..person, height: 3 }
   expect cuts_of(cut_for(drawing, [tall, person])) == [(0, :y, 1, person)]
   expect cut_for(drawing, [tall]).parts.pieces == drawing.parts.pieces
+}
+
+test "the post is cut in place of a marked rail" {
+  drawing = order.arrange(rail_and_post, Marks(rail_and_post, [0]))
+  expect cuts_of(cut_for(drawing, [person])) == [(1, :z, 2, person)]
 }
 
 test "a cut that was made for one character serves the next" {
@@ -77,6 +82,13 @@ test "the same pieces suit every character at every position, and no cut is need
 ) {
   set_time_limit(120s)
   expect_walkable(model.jumble(seed, 7, 25), [first.character(), second.character()])
+}
+
+test "that's so with marks too" (seed: u64, first: Build, second: Build) {
+  set_time_limit(120s)
+  objects = model.jumble(seed, 7, 25)
+  marked = model.some_of(objects.size, 50, seed)
+  expect_walkable(objects, [first.character(), second.character()], marked)
 }
 
 // The model is too slow for these, so they go by the places, which are proved to be right.

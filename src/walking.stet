@@ -7,7 +7,7 @@ import ./collision { Collision }
 import ./dissection { Cut, Dissection, Piece }
 import ./figure { Figure }
 import ./geometry { Cuboid, Plane }
-import ./marks { Marks, Role }
+import ./marks { Marks }
 import ./order { Drawing }
 import ./screen { Screen }
 import ./standing { can_stand, hides_earlier, is_on_top, leads_to, needs_cuts }
@@ -496,7 +496,7 @@ fn reached_from(boxes: [Cuboid], hides: [List<Int>], starts: [Int], earliest: In
 // cut can't bring a piece into a cycle, so the rest of the scene needn't be looked at.
 fn Level.cut_around(self, zone: Zone, caught: [Int]) -> (List<FurtherCut>, List<Cuboid>) {
   pieces = caught.map(piece => @drawing.parts.pieces[piece])
-  local = arrange_around(pieces, corner_figure(@character, Place { z: @z, zone }))
+  local = arrange_around(pieces, corner_figure(@character, Place { z: @z, zone }), @drawing.marks)
   cuts = local.cuts.sorted_by(cut => cut.piece.object).map(cut => FurtherCut(pieces, cut))
   left = local.pieces.filter(piece => piece.object < pieces.size)
   (cuts, left.map(piece => piece.box.unscaled(3)))
@@ -510,10 +510,14 @@ pub fn corner_figure(character: Character, place: Place) -> Figure {
 
 // Cuts the pieces until they have an order with a corner figure. The result is in thirds, and its
 // objects are the pieces and then the figure.
-pub fn arrange_around(pieces: [Piece], figure: Figure) -> Dissection {
+pub fn arrange_around(pieces: [Piece], figure: Figure, marks: Marks) -> Dissection {
   boxes = pieces.map(piece => piece.box.scaled(3)) + [figure.fine_box()]
-  marks = Marks { roles: Map.of_pairs([(pieces.size, Role.figure)]) }
-  local = order.arrange(boxes, marks) catch Collision(_) { panic("no place is inside a piece") }
+  local = order.arrange(
+    boxes,
+    marks.around(pieces.map(piece => piece.object), 3),
+  ) catch Collision(_) {
+    panic("no place is inside a piece")
+  }
 
   local.parts
 }

@@ -1,4 +1,4 @@
-import ./model { has_cycle, pinwheel }
+import ./model { has_cycle, pinwheel, rail_and_post }
 
 type Side = Int where 1 <= it <= 3
 
@@ -24,8 +24,8 @@ fn after_cuts(drawing: Drawing, cuts: [FurtherCut]) -> List<Cuboid> {
 }
 
 // Returns the number of positions that need cuts.
-fn expect_the_right_places(objects: [Cuboid], character: Character) -> Int {
-  drawing = order.arrange(objects)
+fn expect_the_right_places(objects: [Cuboid], character: Character, marked: [Int] = []) -> Int {
+  drawing = order.arrange(objects, Marks(objects, marked))
   places = find_places(drawing, character)
   listed = all_spots(places)
   expect listed == model.caught_spots(drawing.screen.boxes, character)
@@ -60,6 +60,21 @@ test "the places are those that trying every position finds, and their cuts are 
 ) {
   set_time_limit(120s)
   _ = expect_the_right_places(model.jumble(seed, 7, 20), Character { width, depth, height })
+}
+
+test "so they are with marks" (seed: u64, width: Side, depth: Side, height: Side) {
+  set_time_limit(120s)
+  objects = model.jumble(seed, 7, 20)
+  marked = model.some_of(objects.size, 50, seed)
+  _ = expect_the_right_places(objects, Character { width, depth, height }, marked)
+}
+
+test "the further cut is of whichever of a rail and a post isn't marked" {
+  (marked, object, plane) =
+    each((0, 1, Plane { axis: :z, at: 2 }), (1, 0, Plane { axis: :y, at: 1 }))
+  drawing = order.arrange(rail_and_post, Marks(rail_and_post, [marked]))
+  expect find_places(drawing, Character { width: 1, depth: 1, height: 2 }).keys()
+    == [[FurtherCut { piece: Piece { object, box: rail_and_post[object] }, plane }]]
 }
 
 test "so they are on a finer grid, where a zone has many positions" {
