@@ -571,6 +571,178 @@ test "the first line that's wrong is reported, whatever is wrong further down" w
   })
 }
 
+test "a cycle's one plain object is cut in place of its marked ones" with scenarios {
+  input = "beam 0 1 3 3 1 1 whole\npost 1 0 0 1 1 6\nrail 0 0 4 1 3 1 whole\n"
+  expected = """
+    Drawing order, back to front:
+      object  x  y  z  width  depth  height
+      post    1  0  0      1      1       4  piece 1 of 2
+      beam    0  1  3      3      1       1
+      rail    0  0  4      1      3       1
+      post    1  0  4      1      1       2  piece 2 of 2
+
+    Objects in cycles:
+      beam, post, rail
+
+    Cuts:
+      post at z=4, because post hides rail hides beam hides post
+
+    Further cuts for a 1x1x2 character: none
+
+    """
+
+  with_tool(() => {
+    expect run_command("", input: input) == CommandResult { stdout: expected }
+  })
+}
+
+test "JSON doesn't show the marks, and `is_whole` is still about the box that's cut"
+    with scenarios {
+  input = "beam 0 1 0 3 1 1\npost 1 0 0 1 1 3 whole  # it has a flag\nrail 0 0 1 1 3 1 whole\n"
+  expected = [
+    `{"order":[`,
+    `{"object":"beam","box":{"x":0,"y":1,"z":0,"width":1,"depth":1,"height":1},"piece":1,"pieces":2},`,
+    `{"object":"rail","box":{"x":0,"y":0,"z":1,"width":1,"depth":3,"height":1},"piece":1,"pieces":1},`,
+    `{"object":"post","box":{"x":1,"y":0,"z":0,"width":1,"depth":1,"height":3},"piece":1,"pieces":1},`,
+    `{"object":"beam","box":{"x":1,"y":1,"z":0,"width":2,"depth":1,"height":1},"piece":2,"pieces":2}],`,
+    `"cycles":[["beam","post","rail"]],`,
+    `"cuts":[{"cut":{"object":"beam","box":{"x":0,"y":1,"z":0,"width":3,"depth":1,"height":1},`,
+    `"is_whole":true,"axis":"x","at":1},"cycle":["beam","post","rail"]}],`,
+    `"character":"1x1x2","further_cuts":[]}`,
+    "\n",
+  ].join("")
+
+  with_tool(() => {
+    expect run_command("-f json", input: input) == CommandResult { stdout: expected }
+  })
+}
+
+const marked_rail_and_post = "rail 1 0 2 1 4 1 whole\npost 2 0 0 1 1 5\n"
+
+test "a further cut spares a marked object" with scenarios {
+  expected = """
+    Drawing order, back to front:
+      object  x  y  z  width  depth  height
+      rail    1  0  2      1      4       1
+      post    2  0  0      1      1       5
+
+    Objects in cycles: none
+
+    Cuts: none
+
+    Further cuts for a 1x1x2 character:
+      post at z=2
+        when it stands at 1<x<2 1<=y<2 z=0, where 0<x-y<1
+
+    """
+
+  with_tool(() => {
+    expect run_command("", input: marked_rail_and_post) == CommandResult { stdout: expected }
+  })
+}
+
+test "--walkable spares a marked object, and --at goes by the other's pieces" with scenarios {
+  expected = """
+    Drawing order, back to front:
+      object  x  y  z  width  depth  height
+      post    2  0  0      1      1       2  piece 1 of 2
+      rail    1  0  2      1      4       1
+      post    2  0  2      1      1       3  piece 2 of 2
+
+    Objects in cycles: none
+
+    Cuts: none
+
+    Cuts for characters:
+      post at z=2, for a 1x1x2 character
+
+    For a 1x1x2 character at x=1.5 y=1.25 z=0:
+      last piece that it hides: post (piece 1 of 2)
+      pieces to move after it: none
+
+    """
+
+  with_tool(() => {
+    expect run_command("--walkable --at 1.5,1.25,0", input: marked_rail_and_post)
+      == CommandResult { stdout: expected }
+  })
+}
+
+test "--walkable cuts a handrail along the face of a marked fence" with scenarios {
+  expected = """
+    Drawing order, back to front:
+      object    x  y  z  width  depth  height
+      handrail  8  7  1      1      2       1  piece 1 of 2
+      fence     8  9  0      5      1       1
+      handrail  8  9  1      1      2       1  piece 2 of 2
+
+    Objects in cycles: none
+
+    Cuts: none
+
+    Cuts for characters:
+      handrail at y=9, for a 1x1x2 character
+
+    """
+
+  with_tool(() => {
+    expect run_command("--walkable", input: "fence 8 9 0 5 1 1 whole\nhandrail 8 7 1 1 4 1\n")
+      == CommandResult { stdout: expected }
+  })
+}
+
+test "an object that's named `whole` isn't marked by that, nor by a comment" with scenarios {
+  input = """
+    whole 2 7 0 4 1 1  # whole
+    flagpole 3 6 0 1 1 4 whole
+    awning 2 5 1 1 4 1 whole
+    well 30 20 0 2 2 1 whole
+    """
+
+  expected = """
+    Drawing order, back to front:
+      object     x   y  z  width  depth  height
+      whole      2   7  0      1      1       1  piece 1 of 2
+      awning     2   5  1      1      4       1
+      flagpole   3   6  0      1      1       4
+      whole      3   7  0      3      1       1  piece 2 of 2
+      well      30  20  0      2      2       1
+
+    Objects in cycles:
+      whole, flagpole, awning
+
+    Cuts:
+      whole at x=3, because whole hides flagpole hides awning hides whole
+
+    Further cuts for a 1x1x2 character: none
+
+    """
+
+  with_tool(() => {
+    expect run_command("", input: input) == CommandResult { stdout: expected }
+  })
+}
+
+test "any other eighth word, or a ninth, is the wrong number of words" with scenarios {
+  (input, line_number) = each(
+    ("well 0 0 0 2 2 1 whole\nmill 5 0 0 3 3 6 Whole\n", 2),
+    ("well 0 0 0 2 2 1 whole whole\n", 1),
+  )
+
+  with_tool(() => {
+    expect run_command("", input: input) == CommandResult {
+      exit_code: 1,
+      stderr: "isosort: line {line_number}: expected NAME X Y Z WIDTH DEPTH HEIGHT [whole]\n",
+    }
+  })
+}
+
+test "a mark that spares nothing changes nothing, in any format" {
+  options = Options { file: none, walkable: each(false, true), format: each(Format.all) }
+  expect answer(pinwheel + "well 30 20 0 2 2 1 whole", options)
+    == answer(pinwheel + "well 30 20 0 2 2 1", options)
+}
+
 // A line of a scene whose objects are all in one row of cells.
 type Line = blank | unreadable | object(name: Int, x: Int, width: Int)
 
