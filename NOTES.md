@@ -23,7 +23,7 @@
 - Sizes are at least 1, so a floor needs a thickness. No number in a scene or in the character's size is beyond 10^15 either way.
 - Only one mistake in a scene is reported: the one on the first line that's wrong, given the lines above it. So of two objects that share space or a name, the later is at fault, and the message names the earliest object that it clashes with.
 - If that line has several mistakes, the first of these is reported: another kind of line break, text that isn't UTF-8, the wrong number of words, a name that can't be printed, a name with an invisible end, a bad number (from left to right), a name that's taken, and shared space.
-- Marks are judged last, in a scene with no other mistake, since a line further down can give a face to cut along or keep the character out. The line at fault has the first mark that can't be kept along with the marks above it. That comes before any complaint about where `--at` is.
+- Marks are judged last, in a scene with no other mistake, since a line further down can give a face to cut along or keep the character out. They're judged for the scene alone, and if that can be drawn, with the characters. The line at fault has the first mark that can't be kept along with the marks above it. That comes before any complaint about where `--at` is.
 - The ground is at z=0 and has no edge, even in a scene that has floors of its own. The character can also stand on a piece if some area under its feet, however thin, is on it. An edge alone isn't enough. It may touch a piece, but not share space with it.
 - A place counts even if no path leads to it, or if it's at z=0 above a sunken floor.
 - No place is empty, and each of its ranges is the narrowest that holds its positions. The range of x-y is given only if it rules out a position that those of x and y allow.

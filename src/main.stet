@@ -2,6 +2,7 @@ import cli
 import io
 import json
 import system
+import ./broken_marks { BrokenMark }
 import ./character { Character }
 import ./picture
 import ./position { Position }
@@ -82,6 +83,8 @@ fn main() -> u8 {
   output = answer(input, options) catch e {
     return match e {
       BadLine(bad) => report_failure(:bad_scene, "line {bad.line_number}: {bad.problem}")
+      BrokenMark(broken) =>
+        report_failure(:bad_scene, "line {broken.line_number}: {prose.write_refusal(broken)}")
       BadPosition(:inside(name)) =>
         report_failure(:bad_position, "the character shares space with {name}")
       BadPosition(:unsupported) =>

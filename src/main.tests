@@ -743,6 +743,56 @@ test "a mark that spares nothing changes nothing, in any format" {
     == answer(pinwheel + "well 30 20 0 2 2 1", options)
 }
 
+fn all_marked(input: Str) -> Text { input.replace("\n", " whole\n") }
+
+test "a cycle of marked objects is refused, at the last of them" with scenarios {
+  options = each("", "-f json", "-f svg", "--walkable", "--walkable --at 1,0,0")
+  with_tool(() => {
+    expect run_command(options, input: all_marked(pinwheel)) == CommandResult {
+      exit_code: 1,
+      stderr: "isosort: line 3: rail can't be kept whole, because rail hides beam hides post hides rail\n",
+    }
+  })
+}
+
+test "marked objects that catch the character between them are refused" with scenarios {
+  (options, why) = each(
+    ("", "needs it cut when it stands at 1<x<2 1<=y<2 z=0, where 0<x-y<1"),
+    ("--walkable -c 1x1x3 -c 1x1x2", "hides post hides rail hides the character"),
+  )
+
+  input = all_marked(rail_and_post)
+  with_tool(() => {
+    expect run_command(options, input: input) == CommandResult {
+      exit_code: 1,
+      stderr: "isosort: line 2: post can't be kept whole, because a 1x1x2 character {why}\n",
+    }
+
+    expect run_command("-c 1x1x3", input: input) == run_command("-c 1x1x3", input: rail_and_post)
+  })
+}
+
+test "marks are judged last, for the scene alone and then for the character" with scenarios {
+  far_rail_and_post = all_marked("bar 21 0 2 1 4 1\npole 22 0 0 1 1 5\n")
+  (input, start) = each(
+    (all_marked(pinwheel) + "nonsense", "line 4: expected"),
+    (all_marked(pinwheel) + "bird 1 0 2 1 1 1", "line 4: bird shares space"),
+    (far_rail_and_post + all_marked(pinwheel), "line 5: rail can't"),
+    (far_rail_and_post + all_marked(rail_and_post), "line 2: pole can't"),
+    (all_marked(rail_and_post) + far_rail_and_post, "line 2: post can't"),
+  )
+
+  with_tool(() => {
+    refused = run_command(each("", "--walkable"), input: input)
+    expect refused.exit_code == 1 and refused.stderr.starts_with("isosort: {start}")
+  })
+}
+
+test "a line further down can save the marks, by keeping the character out" {
+  input = all_marked(rail_and_post) + "crate 1 1 0 1 1 1"
+  expect answer(input, Options { file: none, walkable: each(false, true) }) succeeds
+}
+
 // A line of a scene whose objects are all in one row of cells.
 type Line = blank | unreadable | object(name: Int, x: Int, width: Int)
 

@@ -1,5 +1,6 @@
 // Writes a report for a person to read.
 import unicode
+import ./broken_marks { BrokenMark }
 import ./frame { Frame }
 import ./position { fine_text }
 import ./report {
@@ -37,6 +38,18 @@ pub fn write_walkable(report: WalkableReport) -> Text {
   }
 
   sections.join("\n")
+}
+
+pub fn write_refusal(broken: BrokenMark) -> Text {
+  why = match broken.reason {
+    :cycle(names) => cycle_text(names)
+    :chain(character, names) =>
+      "a {character} character hides {names.join(" hides ")} hides the character"
+    :place(character, place) =>
+      "a {character} character needs it cut when it stands at {place_text(place)}"
+  }
+
+  "{broken.name} can't be kept whole, because {why}"
 }
 
 fn scene_sections(order: [Piece], cycles: [List<Text>], cuts: [ForcedCut]) -> List<Text> {
@@ -81,8 +94,10 @@ fn cut_text(cut: Cut) -> Text {
 }
 
 fn forced_text(forced: ForcedCut) -> Text {
-  "{cut_text(forced.cut)}, because {forced.cycle.join(" hides ")} hides {forced.cycle[0]}"
+  "{cut_text(forced.cut)}, because {cycle_text(forced.cycle)}"
 }
+
+fn cycle_text(names: [Text]) -> Text { "{names.join(" hides ")} hides {names[0]}" }
 
 fn frame_lines(frame: Frame, order: [Piece]) -> List<Text> {
   last = if frame.slot == 0 { "none" } else { piece_text(order[frame.slot - 1]) }

@@ -167,7 +167,7 @@ fn reading_order(place: Place) -> (Int, Int, Bool, Int, Bool) {
   (place.z, place.x.first, not place.x.includes_first, place.y.first, not place.y.includes_first)
 }
 
-fn Place.new(place: walking.Place) -> Place {
+pub fn Place.new(place: walking.Place) -> Place {
   claim every body: Body {
     includes(result, body) == is_at(place, spot_of(body), body.box.z.low)
   }
@@ -202,7 +202,7 @@ pub fn Bounds.new(box: Cuboid) -> Bounds {
   }
 }
 
-fn names(objects: [Object], ids: [Int]) -> List<Text> { ids.map(id => objects[id].name) }
+pub fn names(objects: [Object], ids: [Int]) -> List<Text> { ids.map(id => objects[id].name) }
 
 fn number_pieces(objects: [Object], pieces: [dissection.Piece]) -> List<Piece> {
   claim lists(result, pieces, objects)

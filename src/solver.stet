@@ -1,4 +1,5 @@
 // Goes from a scene's objects to its report. The claims here are the spec's rules, for the report.
+import ./broken_marks { BrokenMark, is_about_a_mark }
 import ./character { Body, Character, is_body }
 import ./collision { Collision, are_apart, is_first }
 import ./dissection { Dissection, fill_exactly, only_cycles_are_split }
@@ -19,8 +20,10 @@ import ./walking
 
 pub fn solve(objects: [Object], character: Character) -> Report {
   proved require have_different_names(objects)
-  claim succeeds == are_apart(boxes_of(objects))
+  claim (fails BadLine(_)) == not are_apart(boxes_of(objects))
   claim if fails BadLine(bad) { is_the_first_collision(bad, objects) }
+  claim succeeds or fails BadLine(_) or fails BrokenMark(_)
+  claim if fails BrokenMark(broken) { is_about_a_mark(broken, objects) }
 
   claim if succeeds {
     any parts: Dissection {
@@ -43,7 +46,9 @@ pub fn solve(objects: [Object], character: Character) -> Report {
   }
 
   drawing = arrange(objects)
-  solved = Report(objects, drawing, character, walking.find_places(drawing, character))
+  places = walking.find_places(drawing, character)
+  broken_marks.check_further_cuts(objects, character, places)
+  solved = Report(objects, drawing, character, places)
   spec pieces = drawing.screen.boxes
   prove every body: Body { is_caught(body, pieces) == not has_an_order(body, pieces) } by {
     standing.caught_is_having_no_order(body, pieces)
@@ -66,6 +71,7 @@ pub fn solve_walkable(
   proved require have_different_names(objects)
   claim (fails BadLine(_)) == not are_apart(boxes_of(objects))
   claim if fails BadLine(bad) { is_the_first_collision(bad, objects) }
+  claim if fails BrokenMark(broken) { is_about_a_mark(broken, objects) }
   claim if fails BadPosition(bad) {
     position is some(at) and any parts: Dissection {
       fill_exactly(parts.pieces, boxes_of(objects)) and any body: Body {
@@ -101,6 +107,7 @@ pub fn solve_walkable(
 
   characters = Set.of(sizes).keys()
   drawing = walkable.cut_for(arrange(objects), characters)
+  broken_marks.check_character_cuts(objects, drawing.parts.character_cuts)
   var solved = WalkableReport(objects, drawing, characters)
   spec pieces = drawing.screen.boxes
   prove every body: Body { is_caught(body, pieces) == not has_an_order(body, pieces) } by {
@@ -133,7 +140,12 @@ pub fn solve_walkable(
 fn arrange(objects: [Object]) -> Drawing {
   boxes = objects.map(object => object.box)
   marked = List.filled_by(objects.size, id => id).filter(id => objects[id].is_marked)
-  order.arrange(boxes, Marks(boxes, marked)) catch pair { fail scene.shared_space(objects, pair) }
+  drawing = order.arrange(boxes, Marks(boxes, marked)) catch pair {
+    fail scene.shared_space(objects, pair)
+  }
+
+  broken_marks.check_cuts(objects, drawing.parts.cuts)
+  drawing
 }
 
 spec fn boxes_of(objects: [Object]) -> [Cuboid] { objects.map(object => object.box) }

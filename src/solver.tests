@@ -9,8 +9,13 @@ data Sprite { name: Text, box: Cuboid }
 
 fn Bounds.cuboid(self) -> Cuboid { Cuboid(@x, @y, @z, @width, @depth, @height) }
 
-fn named(boxes: [Cuboid]) -> List<Object> {
-  List.filled_by(boxes.size, id => Object { name: "box-{id}", box: boxes[id], line_number: id + 1 })
+fn named(boxes: [Cuboid], marked: [Int] = []) -> List<Object> {
+  List.filled_by(boxes.size, id => Object {
+    name: "box-{id}",
+    box: boxes[id],
+    line_number: id + 1,
+    is_marked: marked.has(id),
+  })
 }
 
 fn sprites_of(lines: [Piece]) -> List<Sprite> {
@@ -25,6 +30,7 @@ fn box_of(objects: [Object], name: Str) -> Cuboid {
 fn after_cuts(take sprites: List<Sprite>, cuts: [Cut], objects: [Object]) -> List<Sprite> {
   for cut in cuts {
     (box, plane) = (cut.box.cuboid(), Plane { axis: cut.axis, at: cut.at })
+    expect not objects.any(object => object.name == cut.object and object.is_marked)
     expect cut.is_whole == (box == box_of(objects, cut.object))
     expect objects.any(object => {
       span = object.box.along(cut.axis)
@@ -107,8 +113,7 @@ fn expect_the_narrowest_ranges(place: Place, spots: [(Int, Int)]) {
   expect place.x_minus_y != slant_of(Place { ..place, x_minus_y: none })
 }
 
-fn expect_sound_cuts(boxes: [Cuboid], character: Character, edit rng: random.Rng) -> Report {
-  objects = named(boxes)
+fn expect_sound_cuts(objects: [Object], character: Character, edit rng: random.Rng) -> Report {
   solved = solve(objects, character)
   drawn = sprites_of(solved.order)
 
@@ -171,7 +176,7 @@ fn try_a_scene(seed: u64, unit: Int) -> Report {
   var rng = random.new(seed)
   boxes = random_scene(seed, unit, edit rng)
   character = random_character(unit, edit rng)
-  expect_sound_cuts(boxes, character, edit rng)
+  expect_sound_cuts(named(boxes), character, edit rng)
 }
 
 test "the cuts make the pieces, and further cuts are enough, on a grid of any size" (seed: u64) {
@@ -210,4 +215,96 @@ test "a walkable scene keeps its own cuts, and both sections' cuts make its piec
     drawn = sprites_of(solved.order)
     expect pieces.size == drawn.size and drawn.all(sprite => pieces.has(sprite))
   }
+}
+
+// Whether any cuts at all would keep the marks. Finding the places is proved to be right.
+fn can_keep(boxes: [Cuboid], marked: [Int], characters: [Character]) -> Bool {
+  pieces = model.finest_pieces(boxes, marked)
+  if model.has_cycle(pieces) { return false }
+
+  drawing = order.arrange(pieces)
+  characters.all(character => walking.find_places(drawing, character).is_empty())
+}
+
+// With several characters, this is a run with --walkable.
+fn refused_mark(boxes: [Cuboid], marked: [Int], characters: [Character]) -> Int? {
+  objects = named(boxes, marked)
+  {
+    if characters.size == 1 {
+      _ = solve(objects, characters[0])
+    } else {
+      _ = solve_walkable(objects, characters)
+    }
+  } catch BrokenMark(broken) {
+    return broken.line_number - 1
+  }
+
+  none
+}
+
+test "the mark that's refused is the first that no cuts could keep with those above it" (
+  seed: u64,
+) {
+  set_time_limit(120s)
+  var rng = random.new(seed)
+  boxes = model.jumble(seed, 7, 40)
+  for count in [1, 2] {
+    characters = List.filled_by(count, _ => random_character(1, edit rng))
+    marked = model.some_of(boxes.size, 30 + rng.below(60), seed)
+    first = refused_mark(boxes, marked, characters) else boxes.size
+    above = marked.filter(id => id < first)
+
+    // The characters only count once the scene can be drawn without them.
+    counted = characters.filter(_ => can_keep(boxes, marked, []))
+    expect can_keep(boxes, above, counted)
+    expect first == boxes.size or not can_keep(boxes, above + [first], counted)
+  }
+}
+
+// Marks most of the boxes, and then takes off each mark that's refused, as an artist would.
+fn marks_that_can_be_kept(boxes: [Cuboid], characters: [Character], seed: u64) -> List<Int> {
+  var marked = model.some_of(boxes.size, 70, seed)
+  while refused_mark(boxes, marked, characters) is some(refused) {
+    expect marked.has(refused)
+    marked.retain(id => id != refused)
+  }
+
+  marked
+}
+
+test "with marks, the cuts are as sound and none is of a marked object, on any grid" (seed: u64) {
+  set_time_limit(120s)
+  var rng = random.new(seed)
+  for unit in [1, 8, 50_000_000_000_000] {
+    boxes = random_scene(seed, unit, edit rng)
+    characters = List.filled_by(2, _ => random_character(unit, edit rng))
+    objects = named(boxes, marks_that_can_be_kept(boxes, characters, seed))
+    plain = expect_sound_cuts(objects, characters[0], edit rng)
+    solved = solve_walkable(objects, characters)
+    cuts = solved.character_cuts.map(made => made.cut)
+    pieces = after_cuts(sprites_of(plain.order), cuts, objects)
+    drawn = sprites_of(solved.order)
+    expect pieces.size == drawn.size and drawn.all(sprite => pieces.has(sprite))
+  }
+}
+
+test "marks on objects that are in no cycle, alone or with the character, change nothing" (
+  seed: u64,
+) {
+  set_time_limit(120s)
+  var rng = random.new(seed)
+  boxes = model.jumble(seed, 8, 50)
+  character = random_character(1, edit rng)
+  drawing = order.arrange(boxes)
+  hides = walking.hidden_by_each(drawing.screen)
+  var in_cycles = Set.of(drawing.knots.join([]))
+  for place in walking.find_places(drawing, character).values().join([]) {
+    for turn in walking.pieces_that_may_catch(drawing.screen, hides, character, place) {
+      _ = in_cycles.add(drawing.parts.pieces[turn].object)
+    }
+  }
+
+  marked = named(boxes, List.filled_by(boxes.size, id => id).filter(id => not in_cycles.has(id)))
+  expect solve(marked, character) == solve(named(boxes), character)
+  expect solve_walkable(marked, [character]) == solve_walkable(named(boxes), [character])
 }
