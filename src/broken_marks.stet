@@ -17,7 +17,7 @@ pub type Reason =
   | place(Character, Place)
 
 pub fn check_cuts(objects: [Object], cuts: [Cut]) {
-  claim succeeds == every cut in cuts { not objects[cut.piece.object].is_marked }
+  claim succeeds == every cut in cuts { is_plain(cut.piece.object, objects) }
   claim if fails BrokenMark(broken) { is_about_a_mark(broken, objects) }
 
   cut = first_marked(objects, cuts, it => it.piece.object) else return
@@ -25,7 +25,7 @@ pub fn check_cuts(objects: [Object], cuts: [Cut]) {
 }
 
 pub fn check_character_cuts(objects: [Object], cuts: [CharacterCut]) {
-  claim succeeds == every cut in cuts { not objects[cut.piece.object].is_marked }
+  claim succeeds == every cut in cuts { is_plain(cut.piece.object, objects) }
   claim if fails BrokenMark(broken) { is_about_a_mark(broken, objects) }
 
   cut = first_marked(objects, cuts, it => it.piece.object) else return
@@ -37,17 +37,19 @@ pub fn check_character_cuts(objects: [Object], cuts: [CharacterCut]) {
 
 pub fn check_further_cuts(objects: [Object], character: Character, places: Places) {
   claim succeeds == every cuts, _ in places {
-    every cut in cuts { not objects[cut.piece.object].is_marked }
+    every cut in cuts { is_plain(cut.piece.object, objects) }
   }
 
   claim if fails BrokenMark(broken) { is_about_a_mark(broken, objects) }
 
   var needs = List<(Int, walking.Place)>()
   for cuts, alike in places {
-    for cut in cuts { needs.push((cut.piece.object, alike[0])) }
+    if first_marked(objects, cuts, it => it.piece.object) is some(cut) {
+      needs.push((cut.piece.object, alike[0]))
+    }
   }
 
-  (object, place) = first_marked(objects, needs, it => it.0) else return
+  (object, place) = needs.min_by(it => it.0) else return
   fail BrokenMark(objects[object], :place(character, Place(place)))
 }
 
@@ -64,4 +66,8 @@ pub spec fn is_about_a_mark(broken: BrokenMark, objects: [Object]) -> Bool {
   any object in objects {
     object.is_marked and object.line_number == broken.line_number and object.name == broken.name
   }
+}
+
+spec fn is_plain(object: Int, objects: [Object]) -> Bool {
+  0 <= object < objects.size and not objects[object].is_marked
 }

@@ -26,6 +26,7 @@ pub fn shorten(cycle: [Cuboid]) -> List<Int> {
 // that are marked further down the scene. So the first mark that's ever broken can't be kept along
 // with those above it, and they can all be kept without it.
 pub fn candidates(cycle: [Cuboid], roles: [Role], faces: Faces) -> List<Candidate> {
+  require roles.size == cycle.size
   claim every candidate in result {
     is_among(candidate.plane, faces) or any position, box in cycle {
       roles[position] is not :figure and has_face(box, candidate.plane)
@@ -57,6 +58,7 @@ fn marked_object(role: Role) -> Int {
 // and the one that it hides have a plane between them, which the rest of the cycle crosses back
 // over.
 fn crossings(cycle: [Cuboid], roles: [Role]) -> List<Candidate> {
+  require roles.size == cycle.size
   claim every candidate in result {
     any position, box in cycle {
       roles[position] is not :figure and has_face(box, candidate.plane)

@@ -75,8 +75,12 @@ pub fn Report.new(
   }
 
   claim every forced in result.cuts {
-    any cut in drawing.parts.cuts { cut.plane == plane_of(forced.cut) }
+    any cut in drawing.parts.cuts {
+      cut.plane == plane_of(forced.cut) and is_of(forced.cut, cut.piece, objects)
+    }
   }
+
+  claim every group in result.further_cuts { is_from(group, places, objects) }
 
   Report {
     order: number_pieces(objects, drawing.parts.pieces),
@@ -95,11 +99,15 @@ pub fn WalkableReport.new(
   claim lists(result.order, drawing.parts.pieces, objects)
   claim result.character_at is none
   claim every forced in result.cuts {
-    any cut in drawing.parts.cuts { cut.plane == plane_of(forced.cut) }
+    any cut in drawing.parts.cuts {
+      cut.plane == plane_of(forced.cut) and is_of(forced.cut, cut.piece, objects)
+    }
   }
 
   claim every made in result.character_cuts {
-    any cut in drawing.parts.character_cuts { cut.plane == plane_of(made.cut) }
+    any cut in drawing.parts.character_cuts {
+      cut.plane == plane_of(made.cut) and is_of(made.cut, cut.piece, objects)
+    }
   }
 
   cuts = drawing.parts.character_cuts.sorted_by(cut => cut.piece.object)
@@ -141,6 +149,8 @@ fn further_cuts(objects: [Object], places: Places) -> List<FurtherCuts> {
   claim every body: Body {
     times_reported(result, body) == times_listed(places, spot_of(body), body.box.z.low)
   }
+
+  claim every group in result { is_from(group, places, objects) }
 
   var groups = places.map((cuts, alike) => FurtherCuts {
     cuts: cuts.map(cut => Cut(objects, cut.piece, cut.plane)),
@@ -231,6 +241,19 @@ fn number_pieces(objects: [Object], pieces: [dissection.Piece]) -> List<Piece> {
 }
 
 pub spec fn plane_of(cut: Cut) -> Plane { Plane { axis: cut.axis, at: cut.at } }
+
+// The cut has the name of the piece's object.
+pub spec fn is_of(cut: Cut, piece: dissection.Piece, objects: [Object]) -> Bool {
+  0 <= piece.object < objects.size and cut.object == objects[piece.object].name
+}
+
+// The group only has cuts of objects that the search cut for one of its places.
+pub spec fn is_from(group: FurtherCuts, places: Places, objects: [Object]) -> Bool {
+  any cuts, _ in places {
+    cuts.size == group.cuts.size
+      and every at, cut in cuts { is_of(group.cuts[at], cut.piece, objects) }
+  }
+}
 
 // The order has a line for each piece, in turn, and no others.
 pub spec fn lists(order: [Piece], pieces: [dissection.Piece], objects: [Object]) -> Bool {

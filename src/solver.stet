@@ -11,7 +11,8 @@ import ./marks { Marks }
 import ./order { Drawing }
 import ./position { Position, is_at }
 import ./report {
-  Bounds, FurtherCuts, Piece, Report, WalkableReport, is_reported, lists, plane_of, times_reported,
+  Bounds, Cut, FurtherCuts, Piece, Report, WalkableReport, describes, is_reported, lists, plane_of,
+  times_reported,
 }
 import ./scene { BadLine, Object, have_different_names }
 import ./standing { can_stand, has_an_order, is_caught, looks_right }
@@ -22,7 +23,7 @@ pub fn solve(objects: [Object], character: Character) -> Report {
   proved require have_different_names(objects)
   claim (fails BadLine(_)) == not are_apart(boxes_of(objects))
   claim if fails BadLine(bad) { is_the_first_collision(bad, objects) }
-  claim succeeds or fails BadLine(_) or fails BrokenMark(_)
+  claim if objects.all(object => not object.is_marked) { succeeds == are_apart(boxes_of(objects)) }
   claim if fails BrokenMark(broken) { is_about_a_mark(broken, objects) }
 
   claim if succeeds {
@@ -43,6 +44,14 @@ pub fn solve(objects: [Object], character: Character) -> Report {
   claim if succeeds { draws_each_cell_once(result.order, objects) }
   claim if succeeds {
     every forced in result.cuts { is_a_face(plane_of(forced.cut), boxes_of(objects)) }
+  }
+
+  claim if succeeds { draws_marked_objects_whole(result.order, objects) }
+  claim if succeeds {
+    (every forced in result.cuts { spares_the_marked(forced.cut, objects) })
+      and every group in result.further_cuts {
+        every cut in group.cuts { spares_the_marked(cut, objects) }
+      }
   }
 
   drawing = arrange(objects)
@@ -103,6 +112,12 @@ pub fn solve_walkable(
   claim if succeeds {
     (every forced in result.cuts { is_a_face(plane_of(forced.cut), boxes_of(objects)) })
       and every made in result.character_cuts { is_a_face(plane_of(made.cut), boxes_of(objects)) }
+  }
+
+  claim if succeeds { draws_marked_objects_whole(result.order, objects) }
+  claim if succeeds {
+    (every forced in result.cuts { spares_the_marked(forced.cut, objects) })
+      and every made in result.character_cuts { spares_the_marked(made.cut, objects) }
   }
 
   characters = Set.of(sizes).keys()
@@ -204,6 +219,18 @@ spec fn is_refused_for(
     }
     :unsupported => is_the_reason(:unsupported, body, pieces)
   }
+}
+
+spec fn draws_marked_objects_whole(lines: [Piece], objects: [Object]) -> Bool {
+  every object in objects {
+    every line in lines {
+      if object.is_marked and line.object == object.name { describes(line.box, object.box) }
+    }
+  }
+}
+
+spec fn spares_the_marked(cut: Cut, objects: [Object]) -> Bool {
+  every object in objects { not (object.is_marked and object.name == cut.object) }
 }
 
 // A game that only has the names draws each cell of an object once, and nothing else as it.
