@@ -14,8 +14,13 @@ FIELDS = ("x", "y", "z", "width", "depth", "height")
 TRIANGLES = [(0, 0, 0), (0, 0, 1), (-1, -1, 0), (-1, -1, 1), (-1, 0, 1), (0, -1, 0)]
 
 
-def run(boxes, *options):
-    scene = "".join(f"{name} {' '.join(map(str, box))}\n" for name, box in enumerate(boxes))
+def write_scene(boxes, marked):
+    return "".join(f"{name} {' '.join(map(str, box))}{' whole' * (name in marked)}\n"
+                   for name, box in enumerate(boxes))
+
+
+def run(boxes, *options, marked=()):
+    scene = write_scene(boxes, marked)
     command = [os.environ["PROGRAM"], *options]
     return subprocess.run(command, input=scene, text=True, stdout=subprocess.PIPE, check=True).stdout
 
@@ -81,6 +86,36 @@ def check_walkable_town(boxes, owner):
         assert run(pieces, "-c", size).endswith(f"Cuts: none\n\nFurther cuts for a {size} character: none\n")
 
 
+def objects_cut(answer):
+    cuts = [made["cut"] for made in answer["cuts"] + answer.get("character_cuts", [])]
+    cuts += [cut for group in answer.get("further_cuts", []) for cut in group["cuts"]]
+    return {int(cut["object"]) for cut in cuts}
+
+
+def refusal(boxes, marked):
+    ended = subprocess.run([os.environ["PROGRAM"]], input=write_scene(boxes, marked), text=True, capture_output=True)
+    assert (ended.returncode, ended.stdout) == (1, "") and "can't be kept whole" in ended.stderr
+    return ended.stderr
+
+
+def check_marked_town(boxes, owner):
+    """The tiles and the posts can all stay whole, but not the whole town."""
+    marked = {name for name, box in enumerate(boxes) if box[3:5] == (1, 1)}
+    for options in (["--format", "json"], ["--format", "json", "--walkable"]):
+        assert objects_cut(json.loads(run(boxes, *options))) & marked
+        answer = json.loads(run(boxes, *options, marked=marked))
+        assert not objects_cut(answer) & marked
+        assert all(piece["pieces"] == 1 for piece in answer["order"] if int(piece["object"]) in marked)
+        check_painting(answer["order"], owner)
+
+    # The marks below the line at fault make no difference, and those above it only stop a character.
+    message = refusal(boxes, range(len(boxes)))
+    line_number = int(message.split()[2].rstrip(":"))
+    assert "character" not in message
+    assert refusal(boxes, range(line_number)).startswith(f"isosort: line {line_number}: ")
+    assert "character" in refusal(boxes, range(line_number - 1))
+
+
 def check_lattice():
     """Long beams need a cut wherever they cross, so each is cut many times."""
     count = 150
@@ -111,6 +146,9 @@ def check_largest_numbers():
         assert answer["cycles"] == [["8", "9", "10"]] and len(answer["cuts"]) == 1
         ElementTree.fromstring(run(boxes, "--format", "svg", "--character", character))
 
+        answer = json.loads(run(boxes, "--format", "json", "--character", character, marked={8}))
+        assert len(answer["cuts"]) == 1 and 8 not in objects_cut(answer)
+
         walkable = ["--walkable", "-c", character, "-c", f"{third}x{third}x{2 * third}"]
         for position in (f"-{most},{most - 1}.999,0", f"{most},-{most - 1}.001,0"):
             answer = json.loads(run(boxes, *walkable, "--at", position, "--format", "json"))
@@ -132,6 +170,7 @@ def check_pile():
 town = make_town()
 check_town(*town)
 check_walkable_town(*town)
+check_marked_town(*town)
 check_lattice()
 check_places_between_cells()
 check_pile()
