@@ -18,6 +18,19 @@ Each line has an object's name, its lowest corner and its size, in whole numbers
 
 On screen, x runs down to the right, y down to the left, and z up. A point hides another if it's further along all three by the same amount. So a unit of height is as tall on screen as a floor tile's diamond, whatever shape the diamond is. Boxes may touch, but not share space.
 
+### Keeping an object whole
+A line may end with the word `whole`, in lower case, after the height and before any comment:
+
+    rail 0 0 4  1 3 1  whole  # it swings
+
+That object is never cut, whether for the scene or for a character, and others in its cycles are cut in its place. It's still listed under "Objects in cycles" and named in the reason for a cut. The answer doesn't show the marks, and `is_whole` in JSON only says that a cut is of an object that hadn't been cut before.
+
+Sometimes no cuts of the unmarked objects, along objects' faces, would be enough. The scene is then refused, with the first mark that can't be kept along with those above it. Take that mark off, or move something. With all three objects of the scene above marked, it says:
+
+    isosort: line 4: rail can't be kept whole, because rail hides beam hides post hides rail
+
+It's also refused if marked objects would leave the character with no order somewhere that it can stand, with or without `--walkable`. The message then names the character.
+
 ## The answer
 
     Drawing order, back to front:
@@ -44,7 +57,7 @@ On screen, x runs down to the right, y down to the left, and z up. A point hides
 - `--format json` has the same answer, under `order`, `cycles`, `cuts`, `character` and `further_cuts`. A place has `x`, `y`, `z`, and `x_minus_y` if it has a slanted side. `2<=x<3` is `{"first":2,"last":3,"includes_first":true,"includes_last":false}`, and a single value includes both ends.
 - `--format svg` paints it, with split objects in color and the character's places in red. The marks don't show which ends are left out.
 
-It exits with 1 for a mistake in the scene, and names the first line that's wrong. It exits with 2 for a wrong option, a file that can't be read or an `--at` where the character can't stand, 3 if the answer couldn't be written, and 141 if a pipe's reader went away.
+It exits with 1 for a mistake in the scene, and names the first line that's wrong. Marks that can't be kept count as one, if there's no other. It exits with 2 for a wrong option, a file that can't be read or an `--at` where the character can't stand, 3 if the answer couldn't be written, and 141 if a pipe's reader went away.
 
 ## One set of pieces for all the characters
 `--walkable` makes the characters' cuts in the drawing order. Then wherever any of them can stand, the same pieces have an order that looks right. Give `--character` once for each size. They're taken in that order, each alone in the scene, and a repeated size counts once.
@@ -108,6 +121,7 @@ In an ordinary town, time and memory grow with the number of pairs that overlap 
 | One beam that's in 50,000 cycles | 100,000 | 30 s |
 | A scaffold of 25 by 25 bars along each axis | 1,875 | 35 s or more, at some spacings |
 | A deck that's covered in crates, with 250 cycles along its edge | a million | 70 s or more, in some layouts |
+| One cycle through 1,000 crates in a row, which its marks leave no way to break | 1,000 | 7 s to refuse it |
 
 With `--walkable`, an ordinary town takes about twice as long as a run without it for each character, added together. A tangled scene can take longer: about 5 times for a lattice of 200 long beams, or a deck of crates with posts along its edges.
 
@@ -116,14 +130,14 @@ The proofs run from the scene's lines to the report, which is the answer before 
 
 **Proved**
 - The test for "hides" is true exactly when some line of sight meets the inside of one box and then the other.
-- When a scene is read, each line that isn't blank or a comment becomes one object, with the name, corner and size that it gives. No two have the same name.
-- A scene that has been read is refused exactly when two of its boxes share space. The line at fault is the first whose box shares space with one above it.
+- When a scene is read, each line that isn't blank or a comment becomes one object, with the name, corner, size and mark that it gives. No two have the same name.
+- A scene that has been read is refused if two of its boxes share space. The line at fault is the first whose box shares space with one above it. Any other refusal of it gives the line and the name of a marked object, so one with no marks is refused only for shared space.
 - The report's order has the pieces that were sorted, in that order, each with its object's name, its own corner and size, and the right "piece 1 of 2".
 - The pieces under an object's name fill its box exactly.
 - Each cut that's listed under "Cuts" is along a plane where some object has a face.
 - Without `--walkable`, a position, whole or at any fraction of a unit, is among the character's places exactly when it can stand there, on the ground or on a piece and inside none, and no order of the pieces and the character would look right.
 - No position is in two places.
-- `--at` is answered exactly when the character can stand there, on the ground or on a piece and inside none. Otherwise the reason is the first object in the scene that has a piece which shares space with it, or if there's none, that it has nothing to stand on.
+- Unless the scene is refused, `--at` is answered exactly when the character can stand there, on the ground or on a piece and inside none. Otherwise the reason is the first object in the scene that has a piece which shares space with it, or if there's none, that it has nothing to stand on.
 - The slot and the pieces to move are those that the rule above gives. If any order would look right, that one does.
 
 **Checked on every run,** by checks that are proved to miss nothing. If one failed, the program would stop and print no answer.
@@ -132,8 +146,13 @@ The proofs run from the scene's lines to the report, which is the answer before 
 - With `--walkable`, wherever any of the characters can stand, at any fraction of a unit, the pieces have an order that looks right.
 - Each cut that's listed under "Cuts for characters" is along a plane where some object has a face.
 
+One more is checked on every run, by a check that's also proved, and the scene is refused if it fails:
+- A marked object is drawn in one piece, and no cut in any of the three lists is of it.
+
 **Only tested**
-- That every scene whose boxes don't share space gets an answer, with no crash or hang. The tests include crowded scenes, the largest numbers and a town of 100,000 objects.
+- That every scene whose boxes don't share space gets an answer, or is refused for a mark, with no crash or hang. The tests include crowded scenes, the largest numbers and a town of 100,000 objects.
+- That marks get a scene refused only if no cuts could keep them, and which mark is named. These are compared with a model that cuts every unmarked object along every face.
+- That a mark on an object in no cycle changes nothing.
 - Which objects are in cycles, and how they're grouped. These are compared with a model that paints unit cubes.
 - That making the listed cuts gives the pieces in the order, and that the cycle given for each is real.
 - That the further cuts for a place are enough, and are along objects' faces. Small scenes are tried at every quarter of a unit. With large numbers, each place is tried at and beside its corners, and at a few other positions.
