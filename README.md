@@ -126,33 +126,32 @@ In an ordinary town, time and memory grow with the number of pairs that overlap 
 With `--walkable`, an ordinary town takes about twice as long as a run without it for each character, added together. A tangled scene can take longer: about 5 times for a lattice of 200 long beams, or a deck of crates with posts along its edges.
 
 ## How sure it is
-The proofs run from the scene's lines to the report, which is the answer before it's written as text, JSON or SVG. They're about runs that finish, so they rule out a wrong answer and not a crash. The main claims are in src/solver.stet and src/scene.stet.
+The proofs cover the answer before it's written as text, JSON or SVG. They rule out a wrong answer, but not a crash or a hang. The main claims are in src/solver.stet and src/scene.stet.
+
+Below, the character "can stand" wherever it's on the ground or on a piece, and inside none, at any fraction of a unit.
 
 **Proved**
-- The test for "hides" is true exactly when some line of sight meets the inside of one box and then the other.
-- When a scene is read, each line that isn't blank or a comment becomes one object, with the name, corner, size and mark that it gives. No two have the same name.
-- A scene that has been read is refused if two of its boxes share space. The line at fault is the first whose box shares space with one above it. Any other refusal of it gives the line and the name of a marked object, so one with no marks is refused only for shared space.
-- The report's order has the pieces that were sorted, in that order, each with its object's name, its own corner and size, and the right "piece 1 of 2".
-- The pieces under an object's name fill its box exactly.
-- Each cut that's listed under "Cuts" is along a plane where some object has a face.
-- Without `--walkable`, a position, whole or at any fraction of a unit, is among the character's places exactly when it can stand there, on the ground or on a piece and inside none, and no order of the pieces and the character would look right.
-- No position is in two places.
-- Unless the scene is refused, `--at` is answered exactly when the character can stand there, on the ground or on a piece and inside none. Otherwise the reason is the first object in the scene that has a piece which shares space with it, or if there's none, that it has nothing to stand on.
-- The slot and the pieces to move are those that the rule above gives. If any order would look right, that one does.
+- The program says that one box hides another exactly when some line of sight from the viewer passes through the inside of the first and then the second.
+- If a scene can be read, each line that isn't blank or a comment becomes one object, with the name, corner, size and mark that it gives. No two have the same name.
+- Such a scene is refused if two of its boxes share space. The line at fault is the first whose box shares space with one above it.
+- Otherwise it can only be refused for a `whole` mark, with the line and the name of a marked object. That the mark really can't be kept is only tested.
+- The pieces that the drawing order lists under an object's name fill its box exactly. They're numbered in the order drawn, as in "piece 1 of 2".
+- Each cut under "Cuts" is along a plane where some object has a face.
+- Without `--walkable`, a position is among the character's places exactly when it can stand there and no order of the pieces and the character would look right. No position is in two places. That the cuts listed for a place mend it is only tested.
+- Unless the scene is refused, `--at` is answered exactly when the character can stand there. If it can't, the reason given is the first object in the scene that it shares space with, or else that it has nothing to stand on.
+- The answer to `--at` follows the rule under "One set of pieces for all the characters", and drawing that way looks right.
 
-**Checked on every run,** by checks that are proved to miss nothing. If one failed, the program would stop and print no answer.
+**Checked on every run,** by checks that are proved to miss nothing. If one failed, the program would print no answer.
 - Wherever two pieces overlap on screen, the nearer one is drawn later.
 - An object is only split if it takes part in a cycle, among the objects alone or, with `--walkable`, with one of the characters at a position where it can stand.
-- With `--walkable`, wherever any of the characters can stand, at any fraction of a unit, the pieces have an order that looks right.
-- Each cut that's listed under "Cuts for characters" is along a plane where some object has a face.
-
-One more is checked on every run, by a check that's also proved, and the scene is refused if it fails:
-- A marked object is drawn in one piece, and no cut in any of the three lists is of it.
+- A marked object is drawn in one piece, and no listed cut is of it, whether for the scene or for a character. This is the check that refuses a scene whose marks can't all be kept.
+- With `--walkable`, wherever any of the characters can stand, the pieces have an order that looks right.
+- Each cut under "Cuts for characters" is along a plane where some object has a face.
 
 **Only tested**
 - That every scene whose boxes don't share space gets an answer, or is refused for a mark, with no crash or hang. The tests include crowded scenes, the largest numbers and a town of 100,000 objects.
-- That marks get a scene refused only if no cuts could keep them, and which mark is named. These are compared with a model that cuts every unmarked object along every face.
-- That a mark on an object in no cycle changes nothing.
+- That marks get a scene refused only if no cuts along objects' faces could keep them, and which mark is named. These are compared with a model that cuts every unmarked object along every face.
+- That a mark on an object that's in no cycle, alone or with a character, changes nothing.
 - Which objects are in cycles, and how they're grouped. These are compared with a model that paints unit cubes.
 - That making the listed cuts gives the pieces in the order, and that the cycle given for each is real.
 - That the further cuts for a place are enough, and are along objects' faces. Small scenes are tried at every quarter of a unit. With large numbers, each place is tried at and beside its corners, and at a few other positions.
