@@ -1,5 +1,41 @@
 # Reviews
 
+## 2027-01-09, a second look (e0cf917)
+One bug found.
+
+### Bug: a town with a long fence in each street takes minutes
+The scene is rows of houses, with one low fence along each row. It has no cycle, and needs no cuts.
+
+    awk 'BEGIN { n = 316; for (j = 0; j < n; j++) {
+      for (i = 0; i < n; i++) print "house-" i "-" j, 5*i, 8*j, 0, 4, 4, 6
+      print "fence-" j, 0, 8*j+6, 0, 5*n, 1, 1 } }' | tmp/main > /dev/null
+
+**It should take a second or two.** NOTES.md says that ordinary towns must be quick. README.md says that one of 100,000 objects takes about a second, and that time grows with the pairs that overlap on screen. This one has 100,172 objects and 298,305 such pairs, and nothing in it is tangled.
+
+**It takes 75 s,** or 151 s with `--walkable`, and then reports no cycles and no cuts. The time grows with the square of the number of objects:
+
+| n | Objects | Time | With each fence in lengths of 5 |
+|-|-|-|-|
+| 100 | 10,100 | 0.8 s | 0.2 s |
+| 200 | 40,200 | 12 s | 0.5 s |
+| 316 | 100,172 | 75 s | 1.4 s, for twice the objects and twice the pairs |
+| 450 | 202,950 | 6 minutes | not run |
+
+It doesn't depend on the regular grid. With houses of random sizes and gaps, 100,000 objects take 110 s, with or without one slab for a floor. Streets along y are as slow, and so is a town in pixels (28 s for 43,560 objects). The program was as slow before the `whole` mark.
+
+### What else was tried
+- The picture: the market was drawn and looked at, with and without `--at`. In 700 random frames, 210,000 points showed the object and the face that a ray from the viewer meets first. 2,900 red marks matched their places.
+- 4,000 random scenes of up to 90 objects, with up to 6 characters. Without marks, all three formats match the program from before the ticket (93d8104) byte for byte, and three large towns are as quick. With marks, text and JSON agree, and `--walkable`'s pieces need no more cuts. Mirroring, moving, scaling or shuffling a scene never changed whether it's refused.
+- About 30 odd command lines, 30 odd names in all three formats, UTF-16 and Latin-1, and a scene reached through a link or a pipe.
+- Large stairs, towers, pyramids, terraces, orchards, bridges, cellars and a walled town. None took over 3 s.
+
+### For the owner to decide
+The four questions of the review below are still open. NOTES.md allows this one too.
+
+**Should objects be cut, or a scene refused, for a place that no character can reach?** The artist can't say where the character walks, and an unmarked object that `--walkable` splits has to be redrawn in pieces.
+- Every roof counts. With the houses `a 0 0 0 4 4 7`, `b 5 0 0 4 4 8` and `c 0 4 0 7 4 6`, `--walkable` splits b for a character on the edge of c's roof, 6 units up. With all three marked, the scene is refused. In a random town of 123 objects in pixels, all 12 cuts were for places on roofs.
+- So does z=0 in mid-air. `floor 0 0 -6 8 8 1`, `rail 1 0 2 1 4 1 whole` and `post 2 0 -5 1 1 10 whole` are refused for a character that floats 5 units above the floor. Raise the scene by 5, and it needs no cuts.
+
 ## 2027-01-09, after the `whole` mark (3f4da36)
 No bug found.
 
