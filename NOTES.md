@@ -1,8 +1,7 @@
 # Notes
 
 ## Open questions
-- What should happen when the `whole` marks can't all be kept, as when three marked objects each hide the next? The ticket doesn't say. Any answer would break rule 1, 4, 5, 7 or 9, so the scene is refused, with exit code 1 and the line of a mark. The other choice is to cut a marked object and warn.
-- Is that too strict without `--walkable`, when the scene itself can be drawn and only the character is caught, as between a marked rail and a marked post? It's refused too, even for the default character, since the place has to be listed (rule 4) with cuts that are enough (rule 5). Listing it as a place that no cut can mend would need a new form of output.
+None.
 
 ## Rules that must always hold
 1. Wherever two pieces overlap on screen, the nearer one is drawn later.
@@ -25,12 +24,11 @@
 - If that line has several mistakes, the first of these is reported: another kind of line break, text that isn't UTF-8, the wrong number of words, a name that can't be printed, a name with an invisible end, a bad number (from left to right), a name that's taken, and shared space.
 - Marks are judged last, in a scene with no other mistake, since a line further down can give a face to cut along or keep the character out. They're judged for the scene alone, and if that can be drawn, with the characters. The line at fault has the first mark that can't be kept along with the marks above it. That comes before any complaint about where `--at` is.
 - The ground is at z=0 and has no edge, even in a scene that has floors of its own. The character can also stand on a piece if some area under its feet, however thin, is on it. An edge alone isn't enough. It may touch a piece, but not share space with it.
-- A place counts even if no path leads to it, or if it's at z=0 above a sunken floor.
 - No place is empty, and each of its ranges is the narrowest that holds its positions. The range of x-y is given only if it rules out a position that those of x and y allow.
 - The program selects the objects to cut, from the unmarked ones in a cycle. One of the scene's own cuts is never undone, even if later ones make it needless.
 - A mark on an object that's in no cycle, alone or with a character, changes nothing. The output never shows a mark.
 - Objects whose cycles share a member are listed on one line.
-- Every cut is along a plane where some object has a face. To spare a marked object, that may be the face of one that's far away.
+- Every cut is along a plane where some object has a face. To spare a marked object, that may be the face of one that's far away. If no face would do, the scene is refused, even where another grid plane would spare the mark.
 - The further cuts for a place are worked out for that place alone. They apply to the pieces of the drawing order, in the order listed, and may split an object that's only in a cycle when the character is there.
 - Without `--walkable`, only the last `--character` counts.
 - A character's cut names the character that it was made for, even if it's only kept because a later one needs it.

@@ -18,6 +18,13 @@ Each line has an object's name, its lowest corner and its size, in whole numbers
 
 On screen, x runs down to the right, y down to the left, and z up. A point hides another if it's further along all three by the same amount. So a unit of height is as tall on screen as a floor tile's diamond, whatever shape the diamond is. Boxes may touch, but not share space.
 
+### Where the character stands
+The character can stand on the ground at z=0, and on top of any object. isosort doesn't ask whether it could get there, so these count too:
+- **Every roof,** however high, and even if only a sliver of it is underfoot.
+- **z=0 above a sunken floor,** where the character would be in mid-air. So put the top of your lowest floor at z=0.
+
+Such a place is listed like any other. It can get an object cut with `--walkable`, or a scene refused for its marks.
+
 ### Keeping an object whole
 A line may end with the word `whole`, in lower case, after the height and before any comment:
 

@@ -793,6 +793,45 @@ test "a line further down can save the marks, by keeping the character out" {
   expect answer(input, Options { file: none, walkable: each(false, true) }) succeeds
 }
 
+test "a character on a roof counts, though nothing leads up there" with scenarios {
+  input = """
+    a 0 0 0 4 4 7
+    b 5 0 0 4 4 8
+    c 0 4 0 7 4 6
+    """
+
+  expected = """
+    Drawing order, back to front:
+      object  x  y  z  width  depth  height
+      a       0  0  0      4      4       7
+      b       5  0  0      4      4       8
+      c       0  4  0      7      4       6
+
+    Objects in cycles: none
+
+    Cuts: none
+
+    Further cuts for a 1x1x2 character:
+      b at z=6
+        when it stands at x=4 3<y<4 z=6
+
+    """
+
+  with_tool(() => {
+    expect run_command("", input: input) == CommandResult { stdout: expected }
+  })
+}
+
+test "so does one at z=0 above a sunken floor" with scenarios {
+  input = "floor 0 0 -6 8 8 1\nrail 1 0 2 1 4 1 whole\npost 2 0 -5 1 1 10 whole\n"
+  with_tool(() => {
+    expect run_command("", input: input) == CommandResult {
+      exit_code: 1,
+      stderr: "isosort: line 3: post can't be kept whole, because a 1x1x2 character needs it cut when it stands at 1<x<2 1<=y<2 z=0, where 0<x-y<1\n",
+    }
+  })
+}
+
 // A line of a scene whose objects are all in one row of cells.
 type Line = blank | unreadable | object(name: Int, x: Int, width: Int)
 
