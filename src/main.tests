@@ -832,6 +832,172 @@ test "so does one at z=0 above a sunken floor" with scenarios {
   })
 }
 
+test "a town with a long fence in each street needs no cuts" with scenarios {
+  input = """
+    house-0-0 0 0 0 4 4 6
+    house-1-0 5 0 0 4 4 6
+    fence-0 0 6 0 10 1 1
+    house-0-1 0 8 0 4 4 6
+    house-1-1 5 8 0 4 4 6
+    fence-1 0 14 0 10 1 1
+    """
+
+  expected = """
+    Drawing order, back to front:
+      object     x   y  z  width  depth  height
+      house-0-0  0   0  0      4      4       6
+      house-1-0  5   0  0      4      4       6
+      fence-0    0   6  0     10      1       1
+      house-0-1  0   8  0      4      4       6
+      house-1-1  5   8  0      4      4       6
+      fence-1    0  14  0     10      1       1
+
+    Objects in cycles: none
+
+    Cuts: none
+
+    Further cuts for a 1x1x2 character: none
+
+    """
+
+  with_tool(() => {
+    expect run_command("", input: input) == CommandResult { stdout: expected }
+  })
+}
+
+test "nor does one whose streets run along y, for a character behind a fence" with scenarios {
+  input = """
+    house-0-0 0 0 0 4 4 6
+    house-1-0 0 5 0 4 4 6
+    fence-0 6 0 0 1 10 1
+    house-0-1 8 0 0 4 4 6
+    house-1-1 8 5 0 4 4 6
+    fence-1 14 0 0 1 10 1
+    """
+
+  expected = """
+    Drawing order, back to front:
+      object      x  y  z  width  depth  height
+      house-0-0   0  0  0      4      4       6
+      house-1-0   0  5  0      4      4       6
+      fence-0     6  0  0      1     10       1
+      house-0-1   8  0  0      4      4       6
+      house-1-1   8  5  0      4      4       6
+      fence-1    14  0  0      1     10       1
+
+    Objects in cycles: none
+
+    Cuts: none
+
+    Cuts for characters: none
+
+    For a 1x1x2 character at x=4.5 y=4.75 z=0:
+      last piece that it hides: house-1-0
+      pieces to move after it: none
+
+    """
+
+  with_tool(() => {
+    expect run_command("--walkable --at 4.5,4.75,0", input: input)
+      == CommandResult { stdout: expected }
+  })
+}
+
+const fence_and_handrail =
+  "house 0 0 0 4 4 6\nfence 0 6 0 1580 1 1 whole\nhandrail 1500 4 1 1 4 1\n"
+
+test "a place is found at the far end of a long fence" with scenarios {
+  expected = """
+    Drawing order, back to front:
+      object       x  y  z  width  depth  height
+      house        0  0  0      4      4       6
+      fence        0  6  0   1580      1       1
+      handrail  1500  4  1      1      4       1
+
+    Objects in cycles: none
+
+    Cuts: none
+
+    Further cuts for a 1x1x2 character:
+      handrail at y=6
+        when it stands at 1501<=x<1502 4<y<=5 z=0
+
+    """
+
+  with_tool(() => {
+    expect run_command("", input: fence_and_handrail) == CommandResult { stdout: expected }
+  })
+}
+
+test "--walkable makes the cut for that place" with scenarios {
+  expected = """
+    Drawing order, back to front:
+      object       x  y  z  width  depth  height
+      house        0  0  0      4      4       6
+      fence        0  6  0   1580      1       1
+      handrail  1500  4  1      1      2       1  piece 1 of 2
+      handrail  1500  6  1      1      2       1  piece 2 of 2
+
+    Objects in cycles: none
+
+    Cuts: none
+
+    Cuts for characters:
+      handrail at y=6, for a 1x1x2 character
+
+    """
+
+  with_tool(() => {
+    expect run_command("--walkable", input: fence_and_handrail)
+      == CommandResult { stdout: expected }
+  })
+}
+
+const row_of_crates = """
+  beam 0 1 0 6 1 1
+  post 4 0 0 1 1 3 whole
+  rail 0 0 1 1 3 1 whole
+  crate1 1 0 1 1 1 2
+  crate2 2 0 1 1 1 1
+  crate3 3 0 1 1 1 2
+  """
+
+test "the beam is cut for a cycle through a row of crates" with scenarios {
+  expected = """
+    Drawing order, back to front:
+      object  x  y  z  width  depth  height
+      beam    0  1  0      1      1       1  piece 1 of 2
+      rail    0  0  1      1      3       1
+      crate1  1  0  1      1      1       2
+      crate2  2  0  1      1      1       1
+      crate3  3  0  1      1      1       2
+      post    4  0  0      1      1       3
+      beam    1  1  0      5      1       1  piece 2 of 2
+
+    Objects in cycles:
+      beam, post, rail, crate1, crate2, crate3
+
+    Cuts:
+      beam at x=1, because beam hides post hides crate3 hides crate2 hides crate1 hides rail hides beam
+
+    Further cuts for a 1x1x2 character: none
+
+    """
+
+  with_tool(() => {
+    expect run_command("", input: row_of_crates) == CommandResult { stdout: expected }
+  })
+}
+
+test "with the beam marked too, the row is refused at the rail's line" with scenarios {
+  with_tool(() => {
+    expect run_command("", input: row_of_crates.replace("6 1 1", "6 1 1 whole")) == CommandResult {
+      exit_code: 1,
+      stderr: "isosort: line 3: rail can't be kept whole, because rail hides beam hides post hides crate3 hides crate2 hides crate1 hides rail\n",
+    }
+  })
+}
+
 // A line of a scene whose objects are all in one row of cells.
 type Line = blank | unreadable | object(name: Int, x: Int, width: Int)
 
