@@ -1,6 +1,16 @@
 #!/usr/bin/env python3
 # An ordinary town takes time in step with its size, however long its fences are.
+import collections
+import random
+
 import timing
+
+# Walls along the whole town divide it into `districts`, unless that's 0. `unit` is how many times
+# finer its grid is.
+Style = collections.namedtuple(
+    "Style", "is_uneven fence_height mark districts floor unit is_along_y is_shuffled character walkable")
+CHOICES = Style((False, True, True), (1, 1, 3), ([], ["whole"]), (0, 1, 3), (None, "slab", "tiles"), (1, 16),
+                (False, True), (False, True), ((1, 1, 2), (2, 2, 3), (3, 2, 4)), ([], ["--walkable"]))
 
 
 def check_fence_in_each_street():
@@ -14,4 +24,55 @@ def check_fence_in_each_street():
         assert answer.endswith(f"Objects in cycles: none\n\nCuts: none\n\n{last}: none\n")
 
 
+def draw_styles(count, rng):
+    """Each choice comes up in its share of the styles."""
+    columns = [rng.sample(choices * (count // len(choices)), count) for choices in CHOICES]
+    return [Style(*row) for row in zip(*columns)]
+
+
+def make_town(style, streets, longest):
+    """Its fences and walls are in lengths of at most `longest`."""
+    rng = random.Random(1)
+
+    def pick(least, usual, most):
+        return rng.randint(least, most) if style.is_uneven else usual
+
+    width, depth = 6 * streets // max(style.districts, 1), 10 * streets
+    lefts = [(width + 3) * district for district in range(max(style.districts, 1))]
+    boxes = []
+    for left in lefts:
+        for y in range(0, depth, 10):
+            x = left
+            while x + 6 <= left + width:
+                boxes.append((x, y + pick(0, 1, 1), 0, pick(3, 4, 6), pick(3, 4, 5), pick(3, 6, 9)))
+                x += boxes[-1][3] + pick(0, 1, 3)
+            start, end = left + pick(0, 0, 9), left + width - pick(0, 0, 9)
+            boxes += [(x, y + 8, 0, min(longest, end - x), 1, style.fence_height, *style.mark)
+                      for x in range(start, end, longest)]
+
+    right = lefts[-1] + width + 3
+    if style.districts:
+        boxes += [(x - 2, y, 0, 1, min(longest, depth - y), 5)
+                  for x in lefts + [right] for y in range(0, depth, longest)]
+    if style.floor == "slab":
+        boxes.append((-10, -10, -1, right + 20, depth + 20, 1))
+    if style.floor == "tiles":
+        boxes += [(x, y, -1, 10, 10, 1) for x in range(-10, right, 10) for y in range(0, depth, 10)]
+    if style.is_shuffled:
+        rng.shuffle(boxes)
+
+    fields = (1, 0, 2, 4, 3, 5) if style.is_along_y else range(6)
+    return [(*(style.unit * box[field] for field in fields), *box[6:]) for box in boxes]
+
+
+def check_town(style, streets):
+    """It keeps up with a town that's a quarter of the size, and whose fences are short."""
+    print(style)
+    options = ["-c", "x".join(str(style.unit * side) for side in style.character), *style.walkable]
+    quarter = timing.answer(make_town(style, streets // 2, 5), *options).seconds
+    timing.answer(make_town(style, streets, 10**9), *options, within=2 * 4 * quarter)
+
+
 check_fence_in_each_street()
+for style in draw_styles(12, random.Random(1)):
+    check_town(style, 200)
