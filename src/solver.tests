@@ -1,6 +1,7 @@
 // Tests what the claims leave out: that there's always an answer, what the report says of its cuts,
 // and that the further cuts are enough. These use only the report, as a game would.
 import random
+import ./chains
 import ./geometry { Plane }
 import ./model
 import ./report { Cut, Interval, Place }
@@ -296,7 +297,7 @@ test "marks on objects that are in no cycle, alone or with the character, change
   boxes = model.jumble(seed, 8, 50)
   character = random_character(1, edit rng)
   drawing = order.arrange(boxes)
-  hides = walking.hidden_by_each(drawing.screen)
+  hides = chains.hidden_by_each(drawing.screen)
   var in_cycles = Set.of(drawing.knots.join([]))
   for place in walking.find_places(drawing, character).values().join([]) {
     for turn in walking.pieces_that_may_catch(drawing.screen, hides, character, place) {

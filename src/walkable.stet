@@ -4,6 +4,7 @@
 // has in the uncut drawing, and only by parts of the pieces that catch it there. Those are found
 // once, and all the rest of the work is on a few pieces at a time.
 import random
+import ./chains
 import ./character { Body, Character, is_body }
 import ./dissection { CharacterCut, Piece }
 import ./figure { body_of }
@@ -61,7 +62,7 @@ type Cutter {
 }
 
 fn choose_cuts(drawing: Drawing, characters: [Character]) -> List<CharacterCut> {
-  hides = walking.hidden_by_each(drawing.screen)
+  hides = chains.hidden_by_each(drawing.screen)
   snags = characters.flat_map(character => find_snags(drawing, hides, character))
   var cutter = Cutter { uncut: drawing.parts.pieces, marks: drawing.marks, snags }
   for id, snag in snags {
@@ -77,7 +78,7 @@ fn choose_cuts(drawing: Drawing, characters: [Character]) -> List<CharacterCut> 
 }
 
 fn find_snags(drawing: Drawing, hides: [List<Int>], character: Character) -> List<Snag> {
-  proved require walking.are_the_hidden(hides, drawing.screen.boxes)
+  proved require chains.are_the_hidden(hides, drawing.screen.boxes)
 
   walking.find_places(drawing, character).values().join([]).sorted_by(scattered).map(place => Snag {
     character,
@@ -134,7 +135,7 @@ fn halves(cut: CharacterCut) -> List<Piece> {
 
 fn still_catching(pieces: [Piece], character: Character, place: Place) -> List<Piece> {
   screen = Screen(pieces.map(piece => piece.box))
-  walking.pieces_that_may_catch(screen, walking.hidden_by_each(screen), character, place)
+  walking.pieces_that_may_catch(screen, chains.hidden_by_each(screen), character, place)
     .map(at => pieces[at])
 }
 

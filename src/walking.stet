@@ -2,6 +2,7 @@
 part proofs/walking
 
 import graph
+import ./chains { are_the_hidden, hidden_by_each }
 import ./character { Body, Character, is_behind, is_body, is_in_front, spot_of }
 import ./collision { Collision }
 import ./dissection { Cut, Dissection, Piece }
@@ -56,17 +57,6 @@ pub fn find_places(drawing: Drawing, character: Character) -> Places {
   }
 
   places
-}
-
-// The earlier boxes that each box hides, which in a drawing order are all that it hides.
-pub fn hidden_by_each(screen: Screen) -> List<List<Int>> {
-  claim are_the_hidden(result, screen.boxes)
-
-  List.filled_by(screen.boxes.size, near => {
-    var hidden = screen.hidden_behind(near)
-    hidden.retain(far => far < near)
-    hidden
-  })
 }
 
 // Where the character can stand on a box, at each height that has any, and at the ground's.
@@ -527,13 +517,6 @@ pub fn FurtherCut.new(pieces: [Piece], cut: Cut) -> FurtherCut {
   FurtherCut {
     piece: Piece { object: pieces[cut.piece.object].object, box: cut.piece.box.unscaled(3) },
     plane: Plane { ..cut.plane, at: cut.plane.at / 3 },
-  }
-}
-
-// `hides` lists the earlier boxes that each box hides.
-pub spec fn are_the_hidden(hides: [List<Int>], boxes: [Cuboid]) -> Bool {
-  hides.size == boxes.size and every near, hidden in hides {
-    every far: Int { hidden.has(far) == hides_earlier(boxes, near, far) }
   }
 }
 
