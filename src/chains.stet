@@ -58,11 +58,10 @@ pub fn Chains.new(screen: Screen, hides: [List<Int>], character: Character) -> C
 
 // This is true wherever there's a chain, and for some other pairs too.
 pub fn Chains.may_lead_to(self, near: Int, far: Int) -> Bool {
-  require 0 <= near < @boxes.size, 0 <= far < @boxes.size
-  claim if leads_to(@boxes, near, far) { result }
+  claim if 0 <= near < @boxes.size and leads_to(@boxes, near, far) { result }
 
   proof ranks_follow_chains(@ranks, @boxes, near, far)
-  far <= near and @ranks[far].is_at_most(@ranks[near])
+  0 <= far <= near < @boxes.size and @ranks[far].is_at_most(@ranks[near])
 }
 
 // The earlier boxes that each box hides, which in a drawing order are all that it hides.
@@ -80,6 +79,8 @@ pub fn hidden_by_each(screen: Screen) -> List<List<Int>> {
 fn sweep(boxes: [Cuboid], waits: graph.Graph, axis: Axis) -> List<Int> {
   var starts = List.filled_by(boxes.size, id => id), turns = List.filled(boxes.size, 0)
   starts.sort_by_int(id => boxes[id].along(axis).high)
+
+  // allow(slow-guard): it's one pass over the starts, and costs far less than sorting them.
   for turn, id in waits.postorder(starts) { turns[id] = turn }
   turns
 }
@@ -141,12 +142,14 @@ spec fn never_rise(ranks: [Rank], boxes: [Cuboid]) -> Bool {
 }
 
 proof fn ranks_follow_chains(ranks: [Rank], boxes: [Cuboid], near: Int, far: Int) {
-  require never_rise(ranks, boxes), 0 <= near < ranks.size, 0 <= far < ranks.size
+  require never_rise(ranks, boxes)
   decreases near
-  claim if leads_to(boxes, near, far) { ranks[far].is_at_most(ranks[near]) }
+  claim if 0 <= near < ranks.size and leads_to(boxes, near, far) {
+    0 <= far and ranks[far].is_at_most(ranks[near])
+  }
 
-  prove every next in 0..near {
-    if leads_to(boxes, next, far) { ranks[far].is_at_most(ranks[next]) }
+  prove every next in 0..min(near, ranks.size) {
+    if leads_to(boxes, next, far) { 0 <= far and ranks[far].is_at_most(ranks[next]) }
   } by {
     ranks_follow_chains(ranks, boxes, next, far)
   }

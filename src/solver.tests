@@ -1,7 +1,7 @@
 // Tests what the claims leave out: that there's always an answer, what the report says of its cuts,
 // and that the further cuts are enough. These use only the report, as a game would.
 import random
-import ./chains
+import ./chains { Chains, hidden_by_each }
 import ./geometry { Plane }
 import ./model
 import ./report { Cut, Interval, Place }
@@ -297,10 +297,11 @@ test "marks on objects that are in no cycle, alone or with the character, change
   boxes = model.jumble(seed, 8, 50)
   character = random_character(1, edit rng)
   drawing = order.arrange(boxes)
-  hides = chains.hidden_by_each(drawing.screen)
+  hides = hidden_by_each(drawing.screen)
+  chains = Chains(drawing.screen, hides, character)
   var in_cycles = Set.of(drawing.knots.join([]))
   for place in walking.find_places(drawing, character).values().join([]) {
-    for turn in walking.pieces_that_may_catch(drawing.screen, hides, character, place) {
+    for turn in walking.pieces_that_may_catch(drawing.screen, chains, character, place) {
       _ = in_cycles.add(drawing.parts.pieces[turn].object)
     }
   }

@@ -4,7 +4,7 @@
 // has in the uncut drawing, and only by parts of the pieces that catch it there. Those are found
 // once, and all the rest of the work is on a few pieces at a time.
 import random
-import ./chains
+import ./chains { Chains, are_the_hidden, hidden_by_each }
 import ./character { Body, Character, is_body }
 import ./dissection { CharacterCut, Piece }
 import ./figure { body_of }
@@ -62,7 +62,7 @@ type Cutter {
 }
 
 fn choose_cuts(drawing: Drawing, characters: [Character]) -> List<CharacterCut> {
-  hides = chains.hidden_by_each(drawing.screen)
+  hides = hidden_by_each(drawing.screen)
   snags = characters.flat_map(character => find_snags(drawing, hides, character))
   var cutter = Cutter { uncut: drawing.parts.pieces, marks: drawing.marks, snags }
   for id, snag in snags {
@@ -78,12 +78,13 @@ fn choose_cuts(drawing: Drawing, characters: [Character]) -> List<CharacterCut> 
 }
 
 fn find_snags(drawing: Drawing, hides: [List<Int>], character: Character) -> List<Snag> {
-  proved require chains.are_the_hidden(hides, drawing.screen.boxes)
+  proved require are_the_hidden(hides, drawing.screen.boxes)
 
+  chains = Chains(drawing.screen, hides, character)
   walking.find_places(drawing, character).values().join([]).sorted_by(scattered).map(place => Snag {
     character,
     place,
-    turns: walking.pieces_that_may_catch(drawing.screen, hides, character, place),
+    turns: walking.pieces_that_may_catch(drawing.screen, chains, character, place),
   })
 }
 
@@ -135,7 +136,8 @@ fn halves(cut: CharacterCut) -> List<Piece> {
 
 fn still_catching(pieces: [Piece], character: Character, place: Place) -> List<Piece> {
   screen = Screen(pieces.map(piece => piece.box))
-  walking.pieces_that_may_catch(screen, chains.hidden_by_each(screen), character, place)
+  hides = hidden_by_each(screen)
+  walking.pieces_that_may_catch(screen, Chains(screen, hides, character), character, place)
     .map(at => pieces[at])
 }
 

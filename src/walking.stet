@@ -2,7 +2,7 @@
 part proofs/walking
 
 import graph
-import ./chains { are_the_hidden, hidden_by_each }
+import ./chains { Chains, hidden_by_each }
 import ./character { Body, Character, is_behind, is_body, is_in_front, spot_of }
 import ./collision { Collision }
 import ./dissection { Cut, Dissection, Piece }
@@ -35,6 +35,7 @@ pub fn find_places(drawing: Drawing, character: Character) -> Places {
 
   boxes = drawing.screen.boxes
   hides = hidden_by_each(drawing.screen)
+  chains = Chains(drawing.screen, hides, character)
   tops = footholds_by_height(boxes, character)
   var places = Places()
   for z, footholds in tops {
@@ -53,7 +54,7 @@ pub fn find_places(drawing: Drawing, character: Character) -> Places {
       }
     }
 
-    Level { drawing, hides, character, z }.add_places(footholds, edit places)
+    Level { drawing, chains, character, z }.add_places(footholds, edit places)
   }
 
   places
@@ -76,8 +77,8 @@ fn footholds_by_height(boxes: [Cuboid], character: Character) -> Map<Int, List<Z
 }
 
 // The search at one height. Pieces go by their turns in the drawing order.
-type Level { drawing: read Drawing, hides: [List<Int>], character: Character, z: Int }
-  claim are_the_hidden(@hides, @drawing.screen.boxes)
+type Level { drawing: read Drawing, chains: read Chains, character: Character, z: Int }
+  claim @chains.boxes == @drawing.screen.boxes
 
 // The zone where the character and a piece overlap, with one of them in front.
 data Overlap { piece: Int, zone: Zone }
@@ -160,7 +161,7 @@ fn Level.pieces_around(self, zone: Zone) -> List<Int> {
 
 fn Level.survey(self, footholds: [Zone]) -> Surroundings {
   proved require are_footholds(footholds, @drawing.screen.boxes, @character, @z)
-  claim every back in result.behind { 0 <= back.piece < @hides.size }
+  claim every back in result.behind { 0 <= back.piece < @drawing.screen.boxes.size }
   claim every body: Body {
     if is_body(@character, body, @z) { is_true_of(result, body, @drawing.screen.boxes) }
   }
@@ -169,7 +170,7 @@ fn Level.survey(self, footholds: [Zone]) -> Surroundings {
   pieces = @pieces_in_view(footholds).keys()
   var nearby = Surroundings { footholds: if @z == 0 { none } else { copy footholds } }
   for at, piece in pieces {
-    invariant every back in nearby.behind { 0 <= back.piece < @hides.size }
+    invariant every back in nearby.behind { 0 <= back.piece < @drawing.screen.boxes.size }
     invariant every body: Body {
       if is_body(@character, body, @z) {
         every other: Int {
@@ -273,7 +274,7 @@ fn Surroundings.zones(self) -> List<Zone> {
 
 // Splits the zone until all its positions are alike, and then lets one of them stand for the rest.
 fn Level.search(self, zone: Zone, around: Surroundings, edit places: Places) {
-  proved require every back in around.behind { 0 <= back.piece < @hides.size }
+  proved require every back in around.behind { 0 <= back.piece < @drawing.screen.boxes.size }
   claim every spot: Spot {
     every z: Int {
       if is_listed(old places, spot, z) { is_listed(places, spot, z) }
@@ -314,7 +315,7 @@ fn Level.search(self, zone: Zone, around: Surroundings, edit places: Places) {
       if has(zone, spot) { can_be_at(nearby, spot) }
     }
 
-    caught = pieces_in_cycles(@drawing.screen.boxes, @hides, nearby)
+    caught = pieces_in_cycles(@chains, nearby)
     if caught.is_empty() { return }
     proof trapped_throughout(nearby, zone, @drawing.screen.boxes)
 
@@ -375,11 +376,11 @@ fn add_place(edit places: List<Place>, place: Place) {
 // others too, unless all the place's positions are alike.
 pub fn pieces_that_may_catch(
   screen: Screen,
-  hides: [List<Int>],
+  chains: Chains,
   character: Character,
   place: Place,
 ) -> List<Int> {
-  proved require are_the_hidden(hides, screen.boxes)
+  proved require chains.boxes == screen.boxes
 
   var nearby = Surroundings { footholds: none }
   for piece in screen.overlapping(character.sweep(place.zone, place.z).outline()) {
@@ -393,19 +394,19 @@ pub fn pieces_that_may_catch(
     }
   }
 
-  pieces_in_cycles(screen.boxes, hides, nearby)
+  pieces_in_cycles(chains, nearby)
 }
 
 // The pieces that are on a chain from one that the character hides to one that hides it, in order.
-fn pieces_in_cycles(boxes: [Cuboid], hides: [List<Int>], nearby: Surroundings) -> List<Int> {
-  proved require are_the_hidden(hides, boxes)
-  proved require every back in nearby.behind { 0 <= back.piece < hides.size }
+fn pieces_in_cycles(chains: Chains, nearby: Surroundings) -> List<Int> {
+  proved require every back in nearby.behind { 0 <= back.piece < chains.boxes.size }
   claim result.is_empty()
-    == every back in nearby.behind { not leads_to_any(boxes, back.piece, nearby.in_front) }
+    == every back in nearby.behind { not leads_to_any(chains.boxes, back.piece, nearby.in_front) }
 
+  spec boxes = chains.boxes
+  hides = chains.hides
   in_front = Set.of(nearby.in_front.map(overlap => overlap.piece))
-  earliest = in_front.keys().min() else return []
-  reached = reached_from(boxes, hides, nearby.behind.map(overlap => overlap.piece), earliest)
+  reached = reached_from(chains, nearby.behind.map(overlap => overlap.piece), nearby.in_front)
 
   var caught = Set<Int>()
   for at, piece in reached {
@@ -418,7 +419,7 @@ fn pieces_in_cycles(boxes: [Cuboid], hides: [List<Int>], nearby: Surroundings) -
     proof one_step(boxes, piece, nearby.in_front)
     prove every next: Int {
       if hides_earlier(boxes, piece, next) and leads_to_any(boxes, next, nearby.in_front) {
-        next >= earliest and reached.has(next) and caught.has(next)
+        reached.has(next) and caught.has(next)
       }
     }
 
@@ -448,38 +449,56 @@ fn pieces_in_cycles(boxes: [Cuboid], hides: [List<Int>], nearby: Surroundings) -
   caught.keys()
 }
 
-// The starts, and the pieces from `earliest` on that they lead to, in order.
-fn reached_from(boxes: [Cuboid], hides: [List<Int>], starts: [Int], earliest: Int) -> List<Int> {
-  proved require are_the_hidden(hides, boxes)
-  proved require every start in starts { 0 <= start < hides.size }
+// The starts, and some of the pieces that they lead to, in order. None is left out that's on the
+// way to one of the ends.
+fn reached_from(chains: Chains, starts: [Int], ends: [Overlap]) -> List<Int> {
+  proved require every start in starts { 0 <= start < chains.boxes.size }
   claim result.is_sorted()
   claim every start in starts { result.has(start) }
   claim every near in result {
-    every far in earliest..near {
-      if hides_earlier(boxes, near, far) { result.has(far) }
+    every far in 0..near {
+      if hides_earlier(chains.boxes, near, far) and leads_to_any(chains.boxes, far, ends) {
+        result.has(far)
+      }
     }
   }
 
   claim every piece in result {
-    any start in starts { leads_to(boxes, start, piece) }
+    any start in starts { leads_to(chains.boxes, start, piece) }
   }
 
-  reached = graph.reachable(starts, piece => hides[piece].filter(hidden => hidden >= earliest))
+  spec boxes = chains.boxes
+  reached = graph.reachable(starts, piece => steps_toward(chains, piece, ends))
   prove every at, piece in reached.keys() {
     starts.has(piece)
       or any earlier in 0..at { hides_earlier(boxes, reached.keys()[earlier], piece) }
   }
 
-  prove every piece in reached.keys() { 0 <= piece < hides.size }
+  prove every piece in reached.keys() { 0 <= piece < boxes.size }
 
   prove every near in reached.keys() {
-    every far in earliest..near {
-      if hides_earlier(boxes, near, far) { hides[near].has(far) and reached.has(far) }
+    every far in 0..near {
+      if hides_earlier(boxes, near, far) and leads_to_any(boxes, far, ends) { reached.has(far) }
     }
   }
 
   proof found_by_search(boxes, starts, reached.keys(), reached.size)
   reached.keys().sorted()
+}
+
+// The pieces that this one hides, less some that plainly lead to none of the ends.
+fn steps_toward(chains: Chains, near: Int, ends: [Overlap]) -> List<Int> {
+  claim every far in result { hides_earlier(chains.boxes, near, far) }
+  claim every far in 0..near {
+    if hides_earlier(chains.boxes, near, far) and leads_to_any(chains.boxes, far, ends) {
+      result.has(far)
+    }
+  }
+
+  proof one_step(chains.boxes, near, ends)
+  within_reach = ends.map(end => end.piece).filter(end => chains.may_lead_to(near, end))
+  earliest = within_reach.min() else return []
+  chains.hides[near].filter(far => far >= earliest)
 }
 
 // Returns the cuts that a character at the zone's corner needs, and the boxes that they leave. A
