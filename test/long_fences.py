@@ -30,14 +30,14 @@ def draw_styles(count, rng):
     return [Style(*row) for row in zip(*columns)]
 
 
-def make_town(style, streets, longest):
-    """Its fences and walls are in lengths of at most `longest`."""
+def make_town(style, streets, houses, longest):
+    """Each street has about that many houses. Its fences and walls are in lengths of at most `longest`."""
     rng = random.Random(1)
 
     def pick(least, usual, most):
         return rng.randint(least, most) if style.is_uneven else usual
 
-    width, depth = 6 * streets // max(style.districts, 1), 10 * streets
+    width, depth = 6 * houses // max(style.districts, 1), 10 * streets
     lefts = [(width + 3) * district for district in range(max(style.districts, 1))]
     boxes = []
     for left in lefts:
@@ -65,14 +65,18 @@ def make_town(style, streets, longest):
     return [(*(style.unit * box[field] for field in fields), *box[6:]) for box in boxes]
 
 
-def check_town(style, streets):
+def check_town(style, streets, houses):
     """It keeps up with a town that's a quarter of the size, and whose fences are short."""
     print(style)
     options = ["-c", "x".join(str(style.unit * side) for side in style.character), *style.walkable]
-    quarter = timing.answer(make_town(style, streets // 2, 5), *options).seconds
-    timing.answer(make_town(style, streets, 10**9), *options, within=2 * 4 * quarter)
+    quarter = timing.answer(make_town(style, streets // 2, houses // 2, 5), *options).seconds
+    timing.answer(make_town(style, streets, houses, 10**9), *options, within=2 * 4 * quarter)
 
 
 check_fence_in_each_street()
 for style in draw_styles(12, random.Random(1)):
-    check_town(style, 200)
+    check_town(style, 200, 200)
+
+# These fences are tall enough to hide their houses, and the character is deep enough to reach both.
+for is_along_y in (False, True):
+    check_town(Style(True, 5, [], 0, None, 1, is_along_y, False, (2, 4, 3), []), 2, 25_000)
