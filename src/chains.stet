@@ -1,9 +1,11 @@
-// A chain is some pieces of a drawing, of which each hides the next. This rules out most chains
-// without searching for them.
+// Finds the chains between pieces of a drawing, in which each piece hides the next. A search only
+// looks near its ends, however large the drawing is.
 //
 // A piece can't lead to one that comes after it in any drawing order. The real order alone says too
 // little, since a long fence may be drawn before half the town. So each piece is also ranked in
 // three other orders, which each sweep along an axis.
+part proofs/chains
+
 import graph
 import ./character { Character }
 import ./geometry { Axis, Cuboid }
@@ -16,6 +18,9 @@ const long_ratio = 8
 // Long pieces get this many neighbors in all, for each piece in the drawing.
 const neighbors_per_piece = 16
 
+// A search back from the ends is given up unless it's this many times shorter than going forward.
+const search_back_ratio = 8
+
 data Rank { x: Int, y: Int, z: Int }
 
 fn Rank.is_at_most(self, other: Rank) -> Bool { @x <= other.x and @y <= other.y and @z <= other.z }
@@ -25,14 +30,19 @@ fn Rank.join(self, other: Rank) -> Rank {
 }
 
 // Pieces go by their turns in the drawing order.
-pub type Chains { pub readonly boxes: [Cuboid], pub readonly hides: [List<Int>], ranks: List<Rank> }
-  claim are_the_hidden(@hides, @boxes)
-  claim @ranks.size == @boxes.size and never_rise(@ranks, @boxes)
+pub type Chains {
+  pub readonly screen: read Screen,
+  hides: [List<Int>],
+  hidden_by: List<List<Int>>,
+  ranks: List<Rank>,
+}
+  claim are_the_hidden(@hides, @screen.boxes) and is_the_reverse(@hidden_by, @hides)
+  claim @ranks.size == @screen.boxes.size and never_rise(@ranks, @screen.boxes)
 
 // The ranks rule out the most among pieces that this character can overlap at the same time.
 pub fn Chains.new(screen: Screen, hides: [List<Int>], character: Character) -> Chains {
   proved require are_the_hidden(hides, screen.boxes)
-  claim result.boxes == screen.boxes
+  claim result.screen.boxes == screen.boxes
 
   boxes = screen.boxes
   waits = waits_for(screen, hides, character)
@@ -53,15 +63,202 @@ pub fn Chains.new(screen: Screen, hides: [List<Int>], character: Character) -> C
     ranks.push(rank)
   }
 
-  Chains { boxes, hides, ranks }
+  Chains { screen, hides, hidden_by: reversed(hides), ranks }
+}
+
+// The pieces that are on a chain from one of the starts to one of the ends, in order.
+pub fn Chains.between(self, starts: [Int], ends: [Int]) -> List<Int> {
+  proved require every start in starts { 0 <= start < @screen.boxes.size }
+  claim result.is_empty() == every start in starts { not leads_to_any(@screen.boxes, start, ends) }
+
+  spec boxes = @screen.boxes
+  reached = @reached_from(starts, ends)
+  is_end = Set.of(ends)
+  var found = Set<Int>()
+  for at, piece in reached {
+    invariant every other: Int {
+      found.has(other) == (reached[..at].has(other) and leads_to_any(boxes, other, ends))
+    }
+
+    // All that this piece hides came earlier, so `found` is already right about those.
+    proof one_step(boxes, piece, ends)
+    prove every next: Int {
+      if hides_earlier(boxes, piece, next) and leads_to_any(boxes, next, ends) {
+        reached.has(next) and found.has(next)
+      }
+    }
+
+    if is_end.has(piece) or @hides_any(piece, found) {
+      prove leads_to_any(boxes, piece, ends)
+      _ = found.add(piece)
+    } else {
+      prove every next in 0..piece {
+        not (hides_earlier(boxes, piece, next) and leads_to_any(boxes, next, ends))
+      }
+    }
+  }
+
+  // Each of those was reached from a start.
+  prove every piece in found.keys() {
+    any start in starts { leads_to_any(boxes, start, ends) }
+  } by {
+    prove reached.has(piece) and leads_to_any(boxes, piece, ends)
+    prove every start in starts {
+      every end in ends {
+        if leads_to(boxes, start, piece) and leads_to(boxes, piece, end) {
+          leads_to(boxes, start, end)
+        }
+      }
+    } by {
+      is_transitive(boxes, start, piece, end)
+    }
+  }
+
+  found.keys()
+}
+
+// This goes through the shorter of the two lists.
+fn Chains.hides_any(self, near: Int, pieces: Set<Int>) -> Bool {
+  require 0 <= near < @screen.boxes.size
+  claim result == any far in 0..near { pieces.has(far) and hides_earlier(@screen.boxes, near, far) }
+
+  boxes = @screen.boxes
+  if @hides[near].size <= pieces.size { return @hides[near].any(far => pieces.has(far)) }
+  pieces.any(far => 0 <= far < near and boxes[near].hides(boxes[far]))
+}
+
+// The starts, and some of the pieces that they lead to, in order. None is left out that's on the
+// way to one of the ends.
+fn Chains.reached_from(self, starts: [Int], ends: [Int]) -> List<Int> {
+  claim result.is_sorted()
+  claim every start in starts { result.has(start) }
+  claim every near in result { has_those_after(result, near, @screen.boxes, ends) }
+  claim every piece in result {
+    any start in starts { leads_to(@screen.boxes, start, piece) }
+  }
+
+  spec boxes = @screen.boxes
+  var reached = Set.of(starts), done = 0
+  while done < reached.size {
+    invariant every start in starts { reached.has(start) }
+    invariant 0 <= done <= reached.size
+    invariant every at in 0..done {
+      has_those_after(reached.keys(), reached.keys()[at], boxes, ends)
+    }
+
+    invariant every piece in reached.keys() {
+      any start in starts { leads_to(boxes, start, piece) }
+    }
+
+    near = reached.key_at(done)
+    steps = @steps_toward(near, ends)
+    prove every start in starts {
+      every far in steps {
+        if leads_to(boxes, start, near) { leads_to(boxes, start, far) }
+      }
+    } by {
+      prove leads_to(boxes, far, far) and leads_to(boxes, near, far)
+      is_transitive(boxes, start, near, far)
+    }
+
+    reached.extend(steps)
+    done += 1
+  }
+
+  reached.keys().sorted()
+}
+
+// The pieces that `near` hides, less some that lead to none of the ends.
+fn Chains.steps_toward(self, near: Int, ends: [Int]) -> List<Int> {
+  require 0 <= near < @screen.boxes.size
+  claim every far in result { hides_earlier(@screen.boxes, near, far) }
+  claim has_those_after(result, near, @screen.boxes, ends)
+
+  boxes = @screen.boxes
+  within_reach = ends.filter(end => end < near and @may_lead_to(near, end))
+  prove every far in 0..near {
+    every end in ends {
+      if hides_earlier(boxes, near, far) and leads_to(boxes, far, end) {
+        leads_to(boxes, near, far) and within_reach.has(end)
+      }
+    }
+  } by {
+    prove leads_to(boxes, far, far)
+  }
+
+  earliest = within_reach.min() else return []
+
+  // A fence may hide a whole street, of which only the next few houses lead to an end.
+  if @search_back(near, within_reach, @hides[near].size / search_back_ratio) is some(found) {
+    return found.filter(far => boxes[near].hides(boxes[far]))
+  }
+
+  @hides[near].filter(far => far >= earliest)
+}
+
+// The pieces on the chains from `near` to the ends, apart from itself, and perhaps others. Returns
+// none if finding them would take more than `limit` steps.
+fn Chains.search_back(self, near: Int, ends: [Int], limit: Int) -> List<Int>? {
+  proved require every end in ends { 0 <= end < near < @screen.boxes.size }
+  claim if result is some(found) {
+    every piece in found { 0 <= piece < near }
+  }
+
+  claim if result is some(found) {
+    every piece in 0..near {
+      every end in ends {
+        if leads_to(@screen.boxes, near, piece) and leads_to(@screen.boxes, piece, end) {
+          found.has(piece)
+        }
+      }
+    }
+  }
+
+  if ends.size > limit { return none }
+
+  spec boxes = @screen.boxes
+  var found = Set.of(ends), done = 0, cost = 0
+  while done < found.size {
+    invariant every end in ends { found.has(end) }
+    invariant every piece in found.keys() { 0 <= piece < near }
+    invariant 0 <= done <= found.size
+    invariant every at in 0..done {
+      has_those_before(found.keys(), found.keys()[at], boxes, near)
+    }
+
+    far = found.key_at(done)
+    cost += @hidden_by[far].size
+    if cost > limit { return none }
+    found.extend(@steps_back(near, far))
+    done += 1
+  }
+
+  prove every piece in 0..near {
+    every end in ends {
+      if leads_to(boxes, near, piece) and leads_to(boxes, piece, end) { found.keys().has(piece) }
+    }
+  } by {
+    whole_chain_is_found(found.keys(), boxes, near, piece, end)
+  }
+
+  found.keys()
+}
+
+// The pieces before `near` that hide `far`, less some that `near` doesn't lead to.
+fn Chains.steps_back(self, near: Int, far: Int) -> List<Int> {
+  require 0 <= far < near < @screen.boxes.size
+  claim every other in result { 0 <= other < near }
+  claim has_those_before(result, far, @screen.boxes, near)
+
+  @hidden_by[far].filter(other => other < near and @may_lead_to(near, other))
 }
 
 // This is true wherever there's a chain, and for some other pairs too.
-pub fn Chains.may_lead_to(self, near: Int, far: Int) -> Bool {
-  claim if 0 <= near < @boxes.size and leads_to(@boxes, near, far) { result }
+fn Chains.may_lead_to(self, near: Int, far: Int) -> Bool {
+  claim if 0 <= near < @screen.boxes.size and leads_to(@screen.boxes, near, far) { result }
 
-  proof ranks_follow_chains(@ranks, @boxes, near, far)
-  0 <= far <= near < @boxes.size and @ranks[far].is_at_most(@ranks[near])
+  proof ranks_follow_chains(@ranks, @screen.boxes, near, far)
+  0 <= far <= near < @screen.boxes.size and @ranks[far].is_at_most(@ranks[near])
 }
 
 // The earlier boxes that each box hides, which in a drawing order are all that it hides.
@@ -73,6 +270,33 @@ pub fn hidden_by_each(screen: Screen) -> List<List<Int>> {
     hidden.retain(far => far < near)
     hidden
   })
+}
+
+fn reversed(hides: [List<Int>]) -> List<List<Int>> {
+  claim is_the_reverse(result, hides)
+
+  var hidden_by = List.filled(hides.size, List<Int>())
+  for near, hidden in hides {
+    invariant hidden_by.size == hides.size and every far, others in hidden_by {
+      every other: Int {
+        others.has(other) == (0 <= other < near and hides[other].has(far))
+      }
+    }
+
+    for at, next in hidden {
+      invariant hidden_by.size == hides.size and every far, others in hidden_by {
+        every other: Int {
+          others.has(other)
+            == (0 <= other < near and hides[other].has(far)
+              or other == near and hidden[..at].has(far))
+        }
+      }
+
+      hidden_by[next].push(near)
+    }
+  }
+
+  hidden_by
 }
 
 // Each box's turn, if they're taken along the axis, but each after those that it waits for.
@@ -130,27 +354,5 @@ fn could_hide(near: Cuboid, far: Cuboid) -> Bool {
 pub spec fn are_the_hidden(hides: [List<Int>], boxes: [Cuboid]) -> Bool {
   hides.size == boxes.size and every near, hidden in hides {
     every far: Int { hidden.has(far) == hides_earlier(boxes, near, far) }
-  }
-}
-
-spec fn never_rise(ranks: [Rank], boxes: [Cuboid]) -> Bool {
-  every near, rank in ranks {
-    every far in 0..near {
-      if hides_earlier(boxes, near, far) { ranks[far].is_at_most(rank) }
-    }
-  }
-}
-
-proof fn ranks_follow_chains(ranks: [Rank], boxes: [Cuboid], near: Int, far: Int) {
-  require never_rise(ranks, boxes)
-  decreases near
-  claim if 0 <= near < ranks.size and leads_to(boxes, near, far) {
-    0 <= far and ranks[far].is_at_most(ranks[near])
-  }
-
-  prove every next in 0..min(near, ranks.size) {
-    if leads_to(boxes, next, far) { 0 <= far and ranks[far].is_at_most(ranks[next]) }
-  } by {
-    ranks_follow_chains(ranks, boxes, next, far)
   }
 }

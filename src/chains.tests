@@ -1,3 +1,4 @@
+import random
 import ./model
 import ./order
 
@@ -27,6 +28,43 @@ test "no chain is ruled out, whichever pieces are long" (seed: u64) {
       expect chains.may_lead_to(near, far)
     }
   }
+}
+
+// A fence hides the whole street, so a search that meets it goes back from the ends.
+fn street(edit rng: random.Rng) -> List<Cuboid> {
+  var boxes = List<Cuboid>(), x = 0
+  for _ in 0..120 {
+    (width, depth) = (1 + rng.below(4), 1 + rng.below(4))
+    boxes.push(Cuboid(x, 4 - depth, 0, width, depth, 1 + rng.below(6)))
+    if rng.below(4) == 0 { boxes.push(Cuboid(x, 5, 0, 1, 1, 1 + rng.below(6))) }
+    x += width + rng.below(3)
+  }
+
+  boxes + [Cuboid(0, 4, 0, x, 1, 2)]
+}
+
+test "the pieces between are those that a start leads to and that lead to an end" (seed: u64) {
+  var rng = random.new(seed)
+  for boxes in [street(edit rng), model.jumble(seed, 8, 60)] {
+    screen = order.arrange(boxes).screen
+    hides = hidden_by_each(screen)
+    (chains, plain) = (Chains(screen, hides, person), graph.Graph.of_lists(hides))
+    turns = List.filled_by(hides.size, turn => turn)
+    for _ in 0..10 {
+      starts = List.filled_by(rng.below(5), _ => rng.below(turns.size))
+      ends = List.filled_by(rng.below(3), _ => rng.below(turns.size))
+      (reached, leads) = (plain.reached(starts), plain.reversed().reached(ends))
+      expect chains.between(starts, ends) == turns.filter(turn => reached[turn] and leads[turn])
+    }
+  }
+}
+
+test "a search through a fence only takes in the houses near its end" {
+  // They're in threes, and none hides a house of another three.
+  houses = List.filled_by(1000, at => Cuboid(4 * at + at / 3 * 9, 0, 0, 4, 4, 6))
+  screen = Screen(houses + [Cuboid(0, 4, 0, 7000, 1, 2)])
+  hides = hidden_by_each(screen)
+  expect Chains(screen, hides, person).reached_from([1000], [300]) == [300, 301, 302, 1000]
 }
 
 test "no house is taken to lead to the fence in front of it, even in a walled town" {

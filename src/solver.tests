@@ -301,7 +301,7 @@ test "marks on objects that are in no cycle, alone or with the character, change
   chains = Chains(drawing.screen, hides, character)
   var in_cycles = Set.of(drawing.knots.join([]))
   for place in walking.find_places(drawing, character).values().join([]) {
-    for turn in walking.pieces_that_may_catch(drawing.screen, chains, character, place) {
+    for turn in walking.pieces_that_may_catch(chains, character, place) {
       _ = in_cycles.add(drawing.parts.pieces[turn].object)
     }
   }

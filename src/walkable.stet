@@ -84,7 +84,7 @@ fn find_snags(drawing: Drawing, hides: [List<Int>], character: Character) -> Lis
   walking.find_places(drawing, character).values().join([]).sorted_by(scattered).map(place => Snag {
     character,
     place,
-    turns: walking.pieces_that_may_catch(drawing.screen, chains, character, place),
+    turns: walking.pieces_that_may_catch(chains, character, place),
   })
 }
 
@@ -137,7 +137,7 @@ fn halves(cut: CharacterCut) -> List<Piece> {
 fn still_catching(pieces: [Piece], character: Character, place: Place) -> List<Piece> {
   screen = Screen(pieces.map(piece => piece.box))
   hides = hidden_by_each(screen)
-  walking.pieces_that_may_catch(screen, Chains(screen, hides, character), character, place)
+  walking.pieces_that_may_catch(Chains(screen, hides, character), character, place)
     .map(at => pieces[at])
 }
 

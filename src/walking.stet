@@ -1,7 +1,6 @@
 // Finds the places where a character would be caught in a cycle, and the cuts that would free it.
 part proofs/walking
 
-import graph
 import ./chains { Chains, hidden_by_each }
 import ./character { Body, Character, is_behind, is_body, is_in_front, spot_of }
 import ./collision { Collision }
@@ -11,7 +10,7 @@ import ./geometry { Cuboid, Plane }
 import ./marks { Marks }
 import ./order { Drawing }
 import ./screen { Screen }
-import ./standing { can_stand, hides_earlier, is_on_top, leads_to, needs_cuts }
+import ./standing { can_stand, is_on_top, leads_to, needs_cuts }
 import ./zone { Spot, Zone, has, is_all_or_nothing, is_apart, is_within }
 
 pub data FurtherCut { piece: Piece, plane: Plane }
@@ -78,7 +77,7 @@ fn footholds_by_height(boxes: [Cuboid], character: Character) -> Map<Int, List<Z
 
 // The search at one height. Pieces go by their turns in the drawing order.
 type Level { drawing: read Drawing, chains: read Chains, character: Character, z: Int }
-  claim @chains.boxes == @drawing.screen.boxes
+  claim @chains.screen.boxes == @drawing.screen.boxes
 
 // The zone where the character and a piece overlap, with one of them in front.
 data Overlap { piece: Int, zone: Zone }
@@ -374,14 +373,8 @@ fn add_place(edit places: List<Place>, place: Place) {
 
 // The pieces that are in a cycle with the character somewhere in the place, in order. There may be
 // others too, unless all the place's positions are alike.
-pub fn pieces_that_may_catch(
-  screen: Screen,
-  chains: Chains,
-  character: Character,
-  place: Place,
-) -> List<Int> {
-  proved require chains.boxes == screen.boxes
-
+pub fn pieces_that_may_catch(chains: Chains, character: Character, place: Place) -> List<Int> {
+  screen = chains.screen
   var nearby = Surroundings { footholds: none }
   for piece in screen.overlapping(character.sweep(place.zone, place.z).outline()) {
     box = screen.boxes[piece]
@@ -399,106 +392,12 @@ pub fn pieces_that_may_catch(
 
 // The pieces that are on a chain from one that the character hides to one that hides it, in order.
 fn pieces_in_cycles(chains: Chains, nearby: Surroundings) -> List<Int> {
-  proved require every back in nearby.behind { 0 <= back.piece < chains.boxes.size }
-  claim result.is_empty()
-    == every back in nearby.behind { not leads_to_any(chains.boxes, back.piece, nearby.in_front) }
-
-  spec boxes = chains.boxes
-  hides = chains.hides
-  in_front = Set.of(nearby.in_front.map(overlap => overlap.piece))
-  reached = reached_from(chains, nearby.behind.map(overlap => overlap.piece), nearby.in_front)
-
-  var caught = Set<Int>()
-  for at, piece in reached {
-    invariant every other: Int {
-      caught.has(other)
-        == (reached[..at].has(other) and leads_to_any(boxes, other, nearby.in_front))
-    }
-
-    // All that this piece hides came earlier, so `caught` is already right about those.
-    proof one_step(boxes, piece, nearby.in_front)
-    prove every next: Int {
-      if hides_earlier(boxes, piece, next) and leads_to_any(boxes, next, nearby.in_front) {
-        reached.has(next) and caught.has(next)
-      }
-    }
-
-    if in_front.has(piece) or hides[piece].any(hidden => caught.has(hidden)) {
-      prove leads_to_any(boxes, piece, nearby.in_front)
-      _ = caught.add(piece)
-    } else {
-      prove every next: Int {
-        if hides_earlier(boxes, piece, next) { hides[piece].has(next) and not caught.has(next) }
-      }
-
-      prove every next in 0..piece {
-        not (hides_earlier(boxes, piece, next) and leads_to_any(boxes, next, nearby.in_front))
-      }
-
-      prove not nearby.in_front.any(end => end.piece == piece)
-    }
+  proved require every back in nearby.behind { 0 <= back.piece < chains.screen.boxes.size }
+  claim result.is_empty() == every back in nearby.behind {
+    not leads_to_any(chains.screen.boxes, back.piece, nearby.in_front)
   }
 
-  // Each caught piece was reached from one that the character hides.
-  prove every piece in caught.keys() {
-    any back in nearby.behind { leads_to_any(boxes, back.piece, nearby.in_front) }
-  } by {
-    prove reached.has(piece) and leads_to_any(boxes, piece, nearby.in_front)
-  }
-
-  caught.keys()
-}
-
-// The starts, and some of the pieces that they lead to, in order. None is left out that's on the
-// way to one of the ends.
-fn reached_from(chains: Chains, starts: [Int], ends: [Overlap]) -> List<Int> {
-  proved require every start in starts { 0 <= start < chains.boxes.size }
-  claim result.is_sorted()
-  claim every start in starts { result.has(start) }
-  claim every near in result {
-    every far in 0..near {
-      if hides_earlier(chains.boxes, near, far) and leads_to_any(chains.boxes, far, ends) {
-        result.has(far)
-      }
-    }
-  }
-
-  claim every piece in result {
-    any start in starts { leads_to(chains.boxes, start, piece) }
-  }
-
-  spec boxes = chains.boxes
-  reached = graph.reachable(starts, piece => steps_toward(chains, piece, ends))
-  prove every at, piece in reached.keys() {
-    starts.has(piece)
-      or any earlier in 0..at { hides_earlier(boxes, reached.keys()[earlier], piece) }
-  }
-
-  prove every piece in reached.keys() { 0 <= piece < boxes.size }
-
-  prove every near in reached.keys() {
-    every far in 0..near {
-      if hides_earlier(boxes, near, far) and leads_to_any(boxes, far, ends) { reached.has(far) }
-    }
-  }
-
-  proof found_by_search(boxes, starts, reached.keys(), reached.size)
-  reached.keys().sorted()
-}
-
-// The pieces that this one hides, less some that plainly lead to none of the ends.
-fn steps_toward(chains: Chains, near: Int, ends: [Overlap]) -> List<Int> {
-  claim every far in result { hides_earlier(chains.boxes, near, far) }
-  claim every far in 0..near {
-    if hides_earlier(chains.boxes, near, far) and leads_to_any(chains.boxes, far, ends) {
-      result.has(far)
-    }
-  }
-
-  proof one_step(chains.boxes, near, ends)
-  within_reach = ends.map(end => end.piece).filter(end => chains.may_lead_to(near, end))
-  earliest = within_reach.min() else return []
-  chains.hides[near].filter(far => far >= earliest)
+  chains.between(nearby.behind.map(it => it.piece), nearby.in_front.map(it => it.piece))
 }
 
 // Returns the cuts that a character at the zone's corner needs, and the boxes that they leave. A

@@ -61,47 +61,6 @@ spec fn leads_to_any(boxes: [Cuboid], piece: Int, ends: [Overlap]) -> Bool {
   any end in ends { leads_to(boxes, piece, end.piece) }
 }
 
-proof fn one_step(boxes: [Cuboid], piece: Int, ends: [Overlap]) {
-  claim leads_to_any(boxes, piece, ends)
-    == (ends.any(end => end.piece == piece) or any next in 0..piece {
-      hides_earlier(boxes, piece, next) and leads_to_any(boxes, next, ends)
-    })
-}
-
-proof fn is_transitive(boxes: [Cuboid], near: Int, middle: Int, far: Int) {
-  require leads_to(boxes, near, middle), leads_to(boxes, middle, far)
-  decreases near
-  claim leads_to(boxes, near, far)
-
-  prove every next in 0..near {
-    if leads_to(boxes, next, middle) { leads_to(boxes, next, far) }
-  } by {
-    is_transitive(boxes, next, middle, far)
-  }
-}
-
-// Whatever a search from `starts` finds, one of them leads to.
-proof fn found_by_search(boxes: [Cuboid], starts: [Int], found: [Int], count: Int) {
-  require 0 <= count <= found.size
-  require every at, piece in found {
-    starts.has(piece) or any earlier in 0..at { hides_earlier(boxes, found[earlier], piece) }
-  }
-
-  decreases count
-  claim every at in 0..count {
-    any start in starts { leads_to(boxes, start, found[at]) }
-  }
-
-  if count == 0 { return }
-  found_by_search(boxes, starts, found, count - 1)
-  piece = found[count - 1]
-  prove leads_to(boxes, piece, piece)
-  if found[..count - 1].first_where(it => hides_earlier(boxes, it, piece)) is some(near)
-      and starts.first_where(it => leads_to(boxes, it, near)) is some(start) {
-    is_transitive(boxes, start, near, piece)
-  }
-}
-
 // Where all the positions are alike, one chain catches the character at each of them.
 proof fn trapped_throughout(nearby: Surroundings, zone: Zone, boxes: [Cuboid]) {
   require every spot: Spot {
