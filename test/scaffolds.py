@@ -1,0 +1,20 @@
+#!/usr/bin/env python3
+# Even in a tangled scene, --walkable takes at most ten times as long as a run without it.
+import timing
+
+
+def make_scaffold(count, step, marked):
+    """`marked` is the axis whose bars are marked, if any."""
+    length = step * count
+    crossings = [(step * i, step * j) for i in range(count) for j in range(count)]
+    return [bar + ("whole",) * (axis == marked) for a, b in crossings for axis, bar in zip("xyz", (
+        (0, a, b, length, 1, 1), (a, 0, b + 1, 1, length, 1), (a + 1, b + 1, 0, 1, 1, length)))]
+
+
+def count_cuts_in_time(boxes, *options):
+    plain = timing.answer(boxes, *options).seconds
+    return timing.answer(boxes, "--walkable", *options, within=10 * plain).stdout.count(" character\n")
+
+
+assert count_cuts_in_time(make_scaffold(12, 4, None)) == 969
+assert count_cuts_in_time(make_scaffold(12, 4, "z")) == 1610
