@@ -1,5 +1,7 @@
 #!/usr/bin/env python3
 # Even in a tangled scene, --walkable takes at most ten times as long as a run without it.
+import random
+
 import timing
 
 
@@ -15,6 +17,18 @@ def count_cuts_in_time(boxes, *options):
     plain = timing.answer(boxes, *options).seconds
     return timing.answer(boxes, "--walkable", *options, within=10 * plain).stdout.count(" character\n")
 
+
+def check_drawn_scaffold(marked, rng):
+    step, share = rng.randint(3, 6), rng.choice((1, 0.9))
+    character = rng.choice(("1x1x2", "2x1x2", "1x1x3", "2x2x3"))
+    print(marked, step, share, character)
+    boxes = [bar for bar in make_scaffold(9, step, marked) if rng.random() < share]
+    assert count_cuts_in_time(boxes, "-c", character) > 0
+
+
+rng = random.Random(1)
+for marked in 3 * (None, "x", "y", "z"):
+    check_drawn_scaffold(marked, rng)
 
 assert count_cuts_in_time(make_scaffold(12, 4, None)) == 969
 assert count_cuts_in_time(make_scaffold(12, 4, "z")) == 1610
