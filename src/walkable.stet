@@ -6,12 +6,12 @@
 import random
 import ./chains { Chains, are_the_hidden, hidden_by_each }
 import ./character { Body, Character, is_body }
+import ./cluster { Cluster }
 import ./dissection { CharacterCut, Piece }
 import ./figure { body_of }
 import ./geometry { Cuboid }
 import ./marks { Marks }
 import ./order { Drawing }
-import ./screen { Screen }
 import ./standing { can_stand, needs_cuts }
 import ./walking { FurtherCut, Place }
 
@@ -53,6 +53,8 @@ data Tangle { place: Place, pieces: List<Piece> }
 
 type Cutter {
   uncut: [Piece],
+  // The turns of the uncut pieces that each one hides.
+  hides: [List<Int>],
   marks: read Marks,
   snags: [Snag],
   // By the piece that's cut. They're in the order made, until one is undone.
@@ -64,7 +66,7 @@ type Cutter {
 fn choose_cuts(drawing: Drawing, characters: [Character]) -> List<CharacterCut> {
   hides = hidden_by_each(drawing.screen)
   snags = characters.flat_map(character => find_snags(drawing, hides, character))
-  var cutter = Cutter { uncut: drawing.parts.pieces, marks: drawing.marks, snags }
+  var cutter = Cutter { uncut: drawing.parts.pieces, hides, marks: drawing.marks, snags }
   for id, snag in snags {
     while cutter.find_tangle(id) is some(tangle) { cutter.cut(snag.character, tangle) }
   }
@@ -99,24 +101,27 @@ fn scattered(place: Place) -> Int {
 // Returns none if the cuts so far are enough everywhere in the snag.
 fn Cutter.find_tangle(edit self, id: Int) -> Tangle? {
   snag = @snags[id]
-  @search(id, snag.place, snag.turns.map(turn => @uncut[turn]))
+  @search(id, snag.place, Cluster(@uncut, @hides, snag.turns))
 }
 
-// The pieces are back to front, and include all that catch the character in the place. This only
-// follows their cuts for as long as the halves may still catch it.
-fn Cutter.search(edit self, id: Int, place: Place, take pieces: List<Piece>) -> Tangle? {
+// The cluster has all the pieces that catch the character in the place. This only follows their
+// cuts for as long as the halves may still catch it.
+fn Cutter.search(edit self, id: Int, place: Place, take cluster: Cluster) -> Tangle? {
   character = @snags[id].character
-  while pieces.any(piece => @cuts.has(piece)) {
-    pieces = still_catching(pieces.flat_map(piece => @follow_cut(id, piece)), character, place)
+  while cluster.pieces.any(piece => @cuts.has(piece)) {
+    divided = cluster.divided(piece => @follow_cut(id, piece))
+    cluster = divided.thinned(divided.sides(character, place))
   }
 
+  pieces = cluster.pieces
   if pieces.is_empty() { return none }
 
   sides = pieces.flat_map(piece => character.overlap_zones(piece.box, place.z))
   (first, second) = place.zone.split_by(sides) else return Tangle { place, pieces }
   for zone in [first, second] {
     part = Place { ..place, zone }
-    if @search(id, part, still_catching(pieces, character, part)) is some(tangle) { return tangle }
+    catching = cluster.thinned(cluster.sides(character, part))
+    if @search(id, part, catching) is some(tangle) { return tangle }
   }
 
   none
@@ -132,13 +137,6 @@ fn Cutter.follow_cut(edit self, id: Int, piece: Piece) -> List<Piece> {
 fn halves(cut: CharacterCut) -> List<Piece> {
   (far, near) = cut.piece.box.split(cut.plane)
   [Piece { ..cut.piece, box: far }, Piece { ..cut.piece, box: near }]
-}
-
-fn still_catching(pieces: [Piece], character: Character, place: Place) -> List<Piece> {
-  screen = Screen(pieces.map(piece => piece.box))
-  hides = hidden_by_each(screen)
-  walking.pieces_that_may_catch(Chains(screen, hides, character), character, place)
-    .map(at => pieces[at])
 }
 
 // Makes the cuts that the character needs at the corner of the tangle's place.
