@@ -6,7 +6,7 @@
 import random
 import ./chains { Chains, are_the_hidden, hidden_by_each }
 import ./character { Body, Character, is_body }
-import ./cluster { Cluster }
+import ./cluster { Cluster, Side }
 import ./dissection { CharacterCut, Piece }
 import ./figure { body_of }
 import ./geometry { Cuboid }
@@ -59,7 +59,7 @@ type Cutter {
   snags: [Snag],
   // By the piece that's cut. They're in the order made, until one is undone.
   cuts: Map<Piece, CharacterCut> = Map(),
-  // The snags whose searches have followed each piece's cut. No other snag can need it.
+  // The snags that may need each piece's cut. The others are free of tangles without it.
   relied_on_by: Map<Piece, Set<Int>> = Map(),
 }
 
@@ -101,37 +101,56 @@ fn scattered(place: Place) -> Int {
 // Returns none if the cuts so far are enough everywhere in the snag.
 fn Cutter.find_tangle(edit self, id: Int) -> Tangle? {
   snag = @snags[id]
-  @search(id, snag.place, Cluster(@uncut, @hides, snag.turns))
+  first_tangle(@follow_cuts(id), snag.character, snag.place)
 }
 
-// The cluster has all the pieces that catch the character in the place. This only follows their
-// cuts for as long as the halves may still catch it.
-fn Cutter.search(edit self, id: Int, place: Place, take cluster: Cluster) -> Tangle? {
-  character = @snags[id].character
+// Returns the pieces that may still catch the character in the snag, once the cuts are made. This
+// only follows a piece's cuts for as long as its halves may catch it.
+fn Cutter.follow_cuts(edit self, id: Int) -> Cluster {
+  snag = @snags[id]
+  var cluster = Cluster(@uncut, @hides, snag.turns)
+  var followed = List<CharacterCut>(), side_of = Map<Piece, Side>()
   while cluster.pieces.any(piece => @cuts.has(piece)) {
-    divided = cluster.divided(piece => @follow_cut(id, piece))
-    cluster = divided.thinned(divided.sides(character, place))
+    divided = cluster.divided(piece => {
+      cut = @cuts.get(piece) else return [piece]
+      followed.push(cut)
+      halves(cut)
+    })
+
+    sides = divided.sides(snag.character, snag.place)
+    for at, piece in divided.pieces { side_of[piece] = sides[at] }
+    cluster = divided.thinned(sides)
   }
 
+  // If all of a piece ended up before the character, or all after, it could be drawn there uncut.
+  // In a tangled scene that's most of the cuts, and undoing one needn't bring us back to this snag.
+  for cut in reverse followed {
+    [far, near] = halves(cut).map(half => side_of[half]) else panic("a cut leaves two halves")
+    if far == near and far is not :may_catch {
+      side_of[cut.piece] = far
+    } else {
+      side_of[cut.piece] = :may_catch
+      _ = @relied_on_by.get_or_insert(cut.piece, Set()).add(id)
+    }
+  }
+
+  cluster
+}
+
+// The cluster has all the pieces that catch the character in the place.
+fn first_tangle(cluster: Cluster, character: Character, place: Place) -> Tangle? {
   pieces = cluster.pieces
   if pieces.is_empty() { return none }
 
-  sides = pieces.flat_map(piece => character.overlap_zones(piece.box, place.z))
-  (first, second) = place.zone.split_by(sides) else return Tangle { place, pieces }
+  overlaps = pieces.flat_map(piece => character.overlap_zones(piece.box, place.z))
+  (first, second) = place.zone.split_by(overlaps) else return Tangle { place, pieces }
   for zone in [first, second] {
     part = Place { ..place, zone }
     catching = cluster.thinned(cluster.sides(character, part))
-    if @search(id, part, catching) is some(tangle) { return tangle }
+    if first_tangle(catching, character, part) is some(tangle) { return tangle }
   }
 
   none
-}
-
-// Returns the piece's halves, or the piece itself if it isn't cut.
-fn Cutter.follow_cut(edit self, id: Int, piece: Piece) -> List<Piece> {
-  cut = @cuts.get(piece) else return [piece]
-  _ = @relied_on_by.get_or_insert(piece, Set()).add(id)
-  halves(cut)
 }
 
 fn halves(cut: CharacterCut) -> List<Piece> {

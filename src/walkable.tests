@@ -1,9 +1,9 @@
 import ./geometry { Axis }
 import ./model { rail_and_post }
 
-type Side = Int where 1 <= it <= 3
+type Extent = Int where 1 <= it <= 3
 
-data Build { width: Side, depth: Side, height: Side }
+data Build { width: Extent, depth: Extent, height: Extent }
 
 const person = Character { width: 1, depth: 1, height: 2 }
 
@@ -92,14 +92,35 @@ test "that's so with marks too" (seed: u64, first: Build, second: Build) {
 }
 
 // The model is too slow for these, so they go by the places, which are proved to be right.
-test "no cut is needless in a crowded scene" (seed: u64, builds: [Build; 3]) {
-  set_time_limit(120s)
-  characters = builds.map(build => build.character())
-  drawing = cut_for(order.arrange(model.jumble(seed, 9, 120)), characters)
+fn expect_no_needless_cut(uncut: Drawing, characters: [Character]) {
+  drawing = cut_for(uncut, characters)
   for cut in drawing.parts.character_cuts {
     boxes = joined(drawing, cut) else continue
     coarser = order.arrange(boxes)
     expect coarser.parts.cuts.is_empty()
     expect characters.any(character => not walking.find_places(coarser, character).is_empty())
   }
+}
+
+test "no cut is needless in a crowded scene" (seed: u64, builds: [Build; 3]) {
+  set_time_limit(120s)
+  characters = builds.map(build => build.character())
+  expect_no_needless_cut(order.arrange(model.jumble(seed, 9, 120)), characters)
+}
+
+test "nor in a scaffold, where a snag's search follows many cuts that it doesn't need" {
+  set_time_limit(120s)
+  var bars = List<Cuboid>()
+  for i in 0..16 by 4 {
+    for j in 0..16 by 4 {
+      bars.extend([
+        Cuboid(0, i, j, 16, 1, 1),
+        Cuboid(i, 0, j + 1, 1, 16, 1),
+        Cuboid(i + 1, j + 1, 0, 1, 1, 16),
+      ])
+    }
+  }
+
+  uprights = List.filled_by(16, at => 3 * at + 2)
+  expect_no_needless_cut(order.arrange(bars, Marks(bars, each([], uprights))), [person])
 }
