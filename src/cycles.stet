@@ -7,6 +7,10 @@ import ./marks { Role }
 // `position` is where the box to cut is in the cycle.
 pub data Candidate { position: Int, plane: Plane }
 
+// `size` boxes in a row, which take a cycle toward the viewer across a plane on `axis`. `before` is
+// the position of the box before them.
+data Run { before: Int, size: Int, axis: Axis }
+
 // Returns the positions that are left after taking every shortcut from the first box to the last.
 pub fn shorten(cycle: [Cuboid]) -> List<Int> {
   var kept: List<Int> = [0], at = 0
@@ -65,30 +69,50 @@ fn crossings(cycle: [Cuboid], roles: [Role]) -> List<Candidate> {
     }
   }
 
-  var found = List<Candidate>(), starts = List.filled_by(cycle.size, before => before)
-  for run_size in 1..cycle.size - 1 {
-    starts.retain(before => roles[(before + run_size) % cycle.size] is :plain)
-    for before in starts {
-      position = (before + 1) % cycle.size
-      after = (position + run_size) % cycle.size
-      for axis in Axis.all {
-        from = cycle[before].along(axis).high
-        to = cycle[after].along(axis).low
-        if from > to { continue }
-        if roles[before] is not :figure {
-          found.push_unique(Candidate { position, plane: Plane { axis, at: from } })
-        }
+  var runs = Axis.all.flat_map(axis => plain_runs(cycle, roles, axis))
+  shortest = runs.map(run => run.size).min()
+  runs.retain(run => run.size == shortest)
+  runs.sort_by_int(run => run.before)
 
-        if roles[after] is not :figure {
-          found.push_unique(Candidate { position, plane: Plane { axis, at: to } })
-        }
-      }
+  var found = Set<Candidate>()
+  for Run { before, size, axis } in runs {
+    position = (before + 1) % cycle.size
+    after = (position + size) % cycle.size
+    if roles[before] is not :figure {
+      _ = found.add(Candidate {
+        position,
+        plane: Plane { axis, at: cycle[before].along(axis).high },
+      })
     }
 
-    if not found.is_empty() { break }
+    if roles[after] is not :figure {
+      _ = found.add(Candidate { position, plane: Plane { axis, at: cycle[after].along(axis).low } })
+    }
   }
 
-  found
+  found.keys()
+}
+
+// The shortest run of plain boxes that leads up to each box, if it has one. This goes round twice,
+// since a run may go past the end of the list.
+fn plain_runs(cycle: [Cuboid], roles: [Role], axis: Axis) -> List<Run> {
+  // The boxes that a run could start after, each as its step and its high end. Both rise, since a
+  // later box that's no higher would give a shorter run.
+  var starts = List<(Int, Int)>(), runs = List<Run>()
+  for step in 0..2 * cycle.size {
+    position = step % cycle.size
+    span = cycle[position].along(axis)
+    beyond = starts.partition_point(((_, high)) => high <= span.low)
+    if step >= cycle.size and starts[..beyond].last() is some((start, _)) {
+      runs.push(Run { before: start % cycle.size, size: step - start - 1, axis })
+    }
+
+    if roles[position] is not :plain { starts.clear() }
+    while starts.last() is some((_, high)) and high >= span.high { _ = starts.pop() }
+    starts.push((step, span.high))
+  }
+
+  runs
 }
 
 // The cuts that take off a part of a box which the one before it doesn't hide, leaving less of the

@@ -1,4 +1,6 @@
+import random
 import ./model { pinwheel }
+import ./order
 
 fn cut_at(position: Int, axis: Axis, at: Int) -> Candidate {
   Candidate { position, plane: Plane { axis, at } }
@@ -65,4 +67,43 @@ test "where no single box crosses back over a plane, a longer run is cut" {
     cut_at(0, :y, 13),
     cut_at(0, :y, 18),
   ]
+}
+
+// Tries every run of plain boxes, from the shortest up.
+fn plain_crossings(cycle: [Cuboid], roles: [Role]) -> List<Candidate> {
+  var found = List<Candidate>()
+  for size in 1..cycle.size - 1 {
+    for before in 0..cycle.size {
+      run = List.filled_by(size, step => (before + 1 + step) % cycle.size)
+      if run.any(position => roles[position] is not :plain) { continue }
+
+      after = (before + size + 1) % cycle.size
+      for axis in Axis.all {
+        (from, to) = (cycle[before].along(axis).high, cycle[after].along(axis).low)
+        if from > to { continue }
+        if roles[before] is not :figure { found.push_unique(cut_at(run[0], axis, from)) }
+        if roles[after] is not :figure { found.push_unique(cut_at(run[0], axis, to)) }
+      }
+    }
+
+    if not found.is_empty() { break }
+  }
+
+  found
+}
+
+test "the crossings are those that trying every run finds, in the same order" (seed: u64) {
+  set_time_limit(120s)
+  var rng = random.new(seed)
+  boxes = model.jumble(seed, 10, 200)
+  for cut in order.arrange(
+    boxes,
+    marks.Marks(boxes, model.some_of(boxes.size, 50, seed)),
+  ).parts.cuts {
+    cycle = cut.cycle.map(object => boxes[object])
+    var roles =
+      cut.cycle.map(object => if rng.below(6) == 0 { Role.marked(object) } else { Role.plain })
+    if rng.below(2) == 0 { roles[rng.below(cycle.size)] = :figure }
+    expect crossings(cycle, roles) == plain_crossings(cycle, roles)
+  }
 }
