@@ -11,18 +11,6 @@ pub data Candidate { position: Int, plane: Plane }
 // the position of the box before them.
 data Run { before: Int, size: Int, axis: Axis }
 
-// Returns the positions that are left after taking every shortcut from the first box to the last.
-pub fn shorten(cycle: [Cuboid]) -> List<Int> {
-  var kept: List<Int> = [0], at = 0
-  while at < cycle.size - 1 {
-    near = cycle[at]
-    at = cycle.find_last_where(far => near.hides(far)) else panic("each box hides the next")
-    kept.push(at)
-  }
-
-  kept
-}
-
 // `roles` has the role of each box. Each plane is a face of another box or one of `faces`, so
 // cutting has to end, however large the numbers are.
 //

@@ -34,20 +34,6 @@ test "if all the boxes are marked, the one that's furthest down the scene is cut
     == [cut_at(0, :x, 1)]
 }
 
-test "a box that the cycle doesn't need is left out" {
-  expect shorten(pinwheel) == [0, 1, 2]
-
-  // The first bar is two planks, side by side, and both hide the post.
-  planks = [
-    Cuboid(0, 3, 0, 6, 1, 2),
-    Cuboid(0, 2, 0, 6, 1, 2),
-    Cuboid(2, 0, 0, 2, 2, 6),
-    Cuboid(0, 0, 2, 2, 6, 2),
-  ]
-  for at, box in planks { expect box.hides(planks[(at + 1) % 4]) }
-  expect shorten(planks) == [0, 2, 3]
-}
-
 test "where no single box crosses back over a plane, a longer run is cut" {
   ring = [
     Cuboid(3, 10, 8, 1, 16, 2),

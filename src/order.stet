@@ -135,7 +135,7 @@ fn Sorter.new(objects: [Cuboid], hides: [List<Int>], knot_of: [Int?]) -> Sorter 
   Sorter { nodes, starts }
 }
 
-// Returns a cycle of pieces at the end of the path, or none once everything is drawn.
+// Returns a cycle of pieces from the end of the path, or none once everything is drawn.
 fn Sorter.draw_until_stuck(edit self, parts: Dissection) -> List<Int>? {
   loop {
     if @path.last() is some(id) {
@@ -167,24 +167,41 @@ fn Sorter.next_hidden(edit self, parts: Dissection, id: Int) -> Int? {
   none
 }
 
-// Adds a piece to the path, and returns the shortest end of the path that it makes into a cycle.
+// Adds a piece to the path. If that makes an end of the path into a cycle, this returns the
+// shortest such end, less the pieces that the cycle doesn't need.
 fn Sorter.enter(edit self, parts: Dissection, id: Int) -> List<Int>? {
   @nodes[id].state = :on_path(@path.size)
   @path.push(id)
-  depths = @nodes[id].hides.filter_map(hidden => {
-    :on_path(depth) = @nodes[hidden].state else return none
-    if @waits_for(parts, id, hidden) { depth } else { none }
-  })
+  @shortcut_from(parts, try @deepest_hidden(parts, id))
+}
 
-  deepest = try depths.max()
-  copy @path[deepest..]
+// The depth of the last piece on the path that this one hides.
+fn Sorter.deepest_hidden(self, parts: Dissection, id: Int) -> Int? {
+  var deepest: Int? = none
+  for hidden in @nodes[id].hides {
+    if @nodes[hidden].state is :on_path(depth) and @waits_for(parts, id, hidden) {
+      deepest = max(depth, deepest else depth)
+    }
+  }
+
+  deepest
+}
+
+// The pieces on the path from `depth` on, less those that a shortcut passes by.
+fn Sorter.shortcut_from(self, parts: Dissection, depth: Int) -> List<Int> {
+  var kept: List<Int> = [@path[depth]], at = depth
+  while at < @path.size - 1 {
+    at = @deepest_hidden(parts, @path[at]) else panic("each piece hides the next")
+    kept.push(@path[at])
+  }
+
+  kept
 }
 
 // Makes one cut. If that isn't enough, the search will meet what's left of the cycle.
-fn Sorter.break_cycle(edit self, edit parts: Dissection, found: [Int], marks: Marks) {
+fn Sorter.break_cycle(edit self, edit parts: Dissection, cycle: [Int], marks: Marks) {
   claim parts.objects == old parts.objects and parts.faces == old parts.faces
 
-  cycle = cycles.shorten(boxes_of(parts, found)).map(position => found[position])
   roles = cycle.map(id => marks.role_of(parts.pieces[id].object))
   candidates = cycles.candidates(boxes_of(parts, cycle), roles, parts.faces)
   best = candidates.max_by(it => @routes_severed(parts, cycle[it.position], it.plane))

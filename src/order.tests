@@ -52,6 +52,28 @@ test "two cycles are one knot if they share a member, and not if one only hides 
   expect arrange(in_line).knots == [[0, 2, 4], [1, 3, 5]]
 }
 
+// Puts the boxes on the sorter's path, and takes every shortcut from the first to the last.
+fn shortened(boxes: [Cuboid]) -> List<Int> {
+  parts = Dissection(boxes, Marks {}.faces)
+  var sorter = Sorter(boxes, who_hides_whom(boxes), List.filled(boxes.size, 0))
+  for id in 0..boxes.size { _ = sorter.enter(parts, id) }
+  sorter.shortcut_from(parts, 0)
+}
+
+test "a box that the cycle doesn't need is left out" {
+  expect shortened(pinwheel) == [0, 1, 2]
+
+  // The first bar is two planks, side by side, and both hide the post.
+  planks = [
+    Cuboid(0, 3, 0, 6, 1, 2),
+    Cuboid(0, 2, 0, 6, 1, 2),
+    Cuboid(2, 0, 0, 2, 2, 6),
+    Cuboid(0, 0, 2, 2, 6, 2),
+  ]
+  for at, box in planks { expect box.hides(planks[(at + 1) % 4]) }
+  expect shortened(planks) == [0, 2, 3]
+}
+
 test "a character's cuts divide the pieces, which are sorted again" {
   character = Character { width: 1, depth: 1, height: 2 }
   cut = CharacterCut {
