@@ -277,12 +277,6 @@ fn reversed(hides: [List<Int>]) -> List<List<Int>> {
 
   var hidden_by = List.filled(hides.size, List<Int>())
   for near, hidden in hides {
-    invariant hidden_by.size == hides.size and every far, others in hidden_by {
-      every other: Int {
-        others.has(other) == (0 <= other < near and hides[other].has(far))
-      }
-    }
-
     for at, next in hidden {
       invariant hidden_by.size == hides.size and every far, others in hidden_by {
         every other: Int {

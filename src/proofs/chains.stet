@@ -83,7 +83,6 @@ proof fn whole_chain_is_found(found: [Int], boxes: [Cuboid], near: Int, piece: I
       found.has(next)
     }
   } by {
-    prove leads_to(boxes, next, next) and leads_to(boxes, piece, next)
     is_transitive(boxes, near, piece, next)
     whole_chain_is_found(found, boxes, near, next, end)
   }
