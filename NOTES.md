@@ -1,7 +1,7 @@
 # Notes
 
 ## Open questions
-None.
+- Is a town ordinary if a long fence catches the character in cycles with a whole street, as when it's built against the houses (README.md, Speed)? Rule 11 says that it should be quick, but which cut is listed for each such place depends on all the houses in its cycles, and answers have to stay as they are. So the answers are kept, and time grows with the square of the street's length. Choosing the cut from just the nearest houses could mend that, and would change some of the listed cuts.
 
 ## Rules that must always hold
 1. Wherever two pieces overlap on screen, the nearer one is drawn later.
@@ -14,6 +14,7 @@ None.
 8. No character's cut is needless: if both its halves are in the order, joining them would leave some character, somewhere, with no order that looks right.
 9. An object that's marked `whole` is never split, and no cut that's listed divides it.
 10. Marks get a scene refused only if no cuts of the unmarked objects, along objects' faces, would give an order that looks right, both for the scene alone and wherever one of the run's characters can stand.
+11. An ordinary town takes time in step with its size, however long its fences are. No place is missed and no needless cut is made for the sake of speed.
 
 ## Other rules
 - Lines end with LF or CR LF. A scene with another kind of line break inside a line, such as CR alone or U+2028, is refused, even if that's in a comment. A byte-order mark at the start of any line is skipped, so that files can be joined.
@@ -35,4 +36,5 @@ None.
 - In `--at`, a number may have a sign. A decimal point needs a digit on each side, and a fourth decimal place is refused even if it's 0. Z has no point, and nothing has an exponent or a space.
 - If the character at `--at` both shares space and has nothing to stand on, the message is about the shared space.
 - The same scene and options always give the same answer.
-- Ordinary towns must be quick. With `--walkable`, one takes at most about three times as long as a run without it for each character, added together. The tangled scenes in README.md may be slow.
+- With `--walkable`, an ordinary town takes at most about three times as long as a run without it for each character, added together, and a scaffold at most about ten times, marked or not.
+- A cycle through a row of 3,000 objects is refused within about two seconds. The other tangled scenes in README.md may be slow.

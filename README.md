@@ -121,16 +121,31 @@ def back_to_front(character, order):
 Boxes whose outlines only touch don't hide each other, and rounding can change that. So to agree with `--at` exactly, keep every number as a whole count of thousandths. This places one character at a time, and only where it can stand.
 
 ## Speed
-In an ordinary town, time and memory grow with the number of pairs that overlap on screen. One of 100,000 objects takes about a second and 150 MB, and one of a million about 10 seconds and 1.6 GB. Time grows faster than that where very many objects are tangled together:
+In an ordinary town, time and memory grow with the number of pairs that overlap on screen, however long its fences are. With `--walkable`, it takes about twice as long as a run without it for each character, added together. These times are for one core, and the default character.
 
-| Scene | Objects | Time |
-|-|-|-|
-| One beam that's in 50,000 cycles | 100,000 | 30 s |
-| A scaffold of 25 by 25 bars along each axis | 1,875 | 35 s or more, at some spacings |
-| A deck that's covered in crates, with 250 cycles along its edge | a million | 70 s or more, in some layouts |
-| One cycle through 1,000 crates in a row, which its marks leave no way to break | 1,000 | 7 s to refuse it |
+| A town with one long fence in each street | Objects | Time | With `--walkable` | Memory |
+|-|-|-|-|-|
+| Its houses are all alike | 100,000 | 0.9 s | 1.6 s | 240 MB |
+| Its houses are of uneven sizes | 100,000 | 1.5 s | 3.2 s | 240 MB |
+| Its houses are all alike | a million | 10 s | 18 s | 2.1 GB |
 
-With `--walkable`, an ordinary town takes about twice as long as a run without it for each character, added together. A tangled scene can take longer: about 5 times for a lattice of 200 long beams, or a deck of crates with posts along its edges.
+Time grows faster than that where very many objects are tangled together:
+
+| Scene | Objects | Time | With `--walkable` |
+|-|-|-|-|
+| A scaffold of 12 by 12 bars along each axis | 432 | 1.9 s | 3.4 s |
+| The same, with its uprights marked | 432 | 5.4 s | 12 s |
+| A scaffold of 16 by 16 | 768 | 12 s | 24 s |
+| A scaffold of 25 by 25 | 1,875 | 150 s | not measured |
+| A flat lattice of 400 long beams over 400 more | 800 | 1.3 s | 9 s |
+| One beam that's in 50,000 cycles | 100,000 | 30 s | not measured |
+| A deck that's covered in crates, with 250 cycles along its edge | a million | 10 s, and more in some layouts | 19 s |
+| One cycle through a row of crates, which its marks leave no way to break | 3,000 | 0.6 s to refuse it | the same |
+| The same, with a longer row | 10,000 | 8 s to refuse it | the same |
+| A town whose fences catch the character in cycles with a whole street | 100,000 | 8 s | 28 s |
+| The same, as one street | 5,000 | 6 s | not measured |
+
+The last two are what happens where a long fence hides the houses along it, each house hides the one before, and the character can overlap both the fence and a house. An example is a wall that's built against a row of houses, with alleys just wide enough to step into from its top. Each such place takes time for the rest of its street, so give that fence in shorter lengths.
 
 ## How sure it is
 The proofs cover the answer before it's written as text, JSON or SVG. They rule out a wrong answer, but not a crash or a hang. The main claims are in src/solver.stet and src/scene.stet.
@@ -165,6 +180,7 @@ Below, the character "can stand" wherever it's on the ground or on a piece, and 
 - That no character's cut is needless. Each one whose halves are both in the order is joined again, and small scenes are then tried at every quarter of a unit.
 - That `--walkable` keeps the scene's own cycles and cuts, which character a cut names, and the order that the cuts are listed in.
 - The code above for a game, which is run from this page and compared with `--at`.
+- Speed. Scripts time drawn towns against ones with short fences, `--walkable` on scaffolds against a plain run, and the refusal of long rows.
 - That no place is empty, that its ranges are the narrowest that hold it, and that x-y is only given where it rules something out.
 - Which lines can be read, what the messages say, and which mistake is reported if some line can't be read or repeats a name. The choice of mistake is compared with a model that reads from the top.
 - The options, the exit codes, reading a position, handing the scene and the characters to the proved code, and writing the report as text, JSON or SVG.

@@ -1,4 +1,5 @@
 # Reviews
+The bug below has since been fixed, and the owner has settled the questions.
 
 ## 2027-01-09, a second look (e0cf917)
 One bug found.
