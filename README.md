@@ -136,14 +136,14 @@ Time grows faster than that where very many objects are tangled together:
 | A scaffold of 12 by 12 bars along each axis | 432 | 1.9 s | 3.4 s |
 | The same, with its uprights marked | 432 | 5.4 s | 12 s |
 | A scaffold of 16 by 16 | 768 | 12 s | 24 s |
-| A scaffold of 25 by 25 | 1,875 | 150 s | not measured |
+| A scaffold of 25 by 25 | 1,875 | 150 s | 10 minutes |
 | A flat lattice of 400 long beams over 400 more | 800 | 1.3 s | 9 s |
-| One beam that's in 50,000 cycles | 100,000 | 30 s | not measured |
+| One beam that's in 50,000 cycles | 100,000 | 30 s | 33 s |
 | A deck that's covered in crates, with 250 cycles along its edge | a million | 10 s, and more in some layouts | 19 s |
-| One cycle through a row of crates, which its marks leave no way to break | 3,000 | 0.6 s to refuse it | the same |
-| The same, with a longer row | 10,000 | 8 s to refuse it | the same |
+| One cycle through a row of crates, which its marks leave no way to break | 3,000 | 0.6 s to refuse it | 0.6 s |
+| The same, with a longer row | 10,000 | 7.5 s to refuse it | 7.5 s |
 | A town whose fences catch the character in cycles with a whole street | 100,000 | 8 s | 28 s |
-| The same, as one street | 5,000 | 6 s | not measured |
+| The same, as one street | 5,000 | 6 s | 17 s |
 
 The last two are what happens where a long fence hides the houses along it, each house hides the one before, and the character can overlap both the fence and a house. An example is a wall that's built against a row of houses, with alleys just wide enough to step into from its top. Each such place takes time for the rest of its street, so give that fence in shorter lengths.
 
