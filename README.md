@@ -9,7 +9,7 @@ Works out the order to draw an isometric scene in. Sometimes objects each cover 
     ./isosort examples/market.txt --walkable -c 1x1x2 -c 2x2x3 --at 9.5,7.5,0
 
 ## A scene
-Each line has an object's name, its lowest corner and its size, in whole numbers. `#` starts a comment. With no file, or with `-`, the scene is read from standard input.
+Each line has an object's name, its lowest corner and its size, in whole numbers. No two objects have the same name. `#` starts a comment. With no file, or with `-`, the scene is read from standard input.
 
     # name  x y z  width depth height
     beam    0 1 0  3 1 1
@@ -58,7 +58,7 @@ It's also refused if marked objects would leave the character with no order some
         when it stands at 2<=x<3 -1<y<=0 z=0, where 2<=x-y<3
 
 - Each cut is made for a cycle that's still there, but they aren't always the fewest possible.
-- The character is a box, 1x1x2 unless `--character` says otherwise, and is never cut. It glides, so it can be at any x and y, whole or not.
+- The character is a box, 1x1x2 unless `--character` says otherwise, and is never cut. Without `--walkable`, only the last `--character` counts. The character glides, so it can be at any x and y, whole or not.
 - A place gives the positions of the character's lowest corner. Its bounds are whole numbers, and each is included (`<=`) or left out (`<`). So `2<=x<3` has 2 and 2.99 but not 3, and `x=2` is that one value. `where 2<=x-y<3` narrows a place that has a slanted side.
 - Without `--walkable`, further cuts are only listed, and aren't made in the drawing order. Anywhere else that the character can stand, some order of the same pieces suits it, though a game may have to sort them again.
 - `--format json` has the same answer, under `order`, `cycles`, `cuts`, `character` and `further_cuts`. A place has `x`, `y`, `z`, and `x_minus_y` if it has a slanted side. `2<=x<3` is `{"first":2,"last":3,"includes_first":true,"includes_last":false}`, and a single value includes both ends.
