@@ -6,13 +6,34 @@ import ./model
 import ./report { Report }
 import ./scene { BadLine }
 
+with scenarios
+
 const pinwheel = "beam 0 1 0 3 1 1\npost 1 0 0 1 1 3\nrail 0 0 1 1 3 1\n"
 
 fn with_tool(scene: fn()) {
   scenarios.run(main, autostart: false, files: [("pinwheel", pinwheel)], scene)
 }
 
-test "a cycle is found and cut, from a file or from standard input" with scenarios {
+// Each run has a new machine, with the pinwheel in a file of that name.
+fn run(arguments: Str, input: Str = "") -> CommandResult {
+  var ended = CommandResult {}
+  with_tool(() => { ended = run_command(arguments, input: input) })
+  ended
+}
+
+// What a run prints. It has to succeed, with no message.
+fn output(arguments: Str, input: Str = "") -> Text {
+  ended = run(arguments, input)
+  expect (ended.exit_code, ended.stderr) == (0, "")
+  ended.stdout
+}
+
+// How a run ends if it prints this message and no answer.
+fn refused(message: Str, exit_code: Int = 1) -> CommandResult {
+  CommandResult { exit_code, stderr: "isosort: {message}\n" }
+}
+
+test "a cycle is found and cut, from a file or from standard input" {
   expected = """
     Drawing order, back to front:
       object  x  y  z  width  depth  height
@@ -33,14 +54,12 @@ test "a cycle is found and cut, from a file or from standard input" with scenari
 
     """
 
-  with_tool(() => {
-    expect run_command("pinwheel") == CommandResult { stdout: expected }
-    expect run_command("", input: pinwheel) == CommandResult { stdout: expected }
-    expect run_command("-", input: pinwheel) == CommandResult { stdout: expected }
-  })
+  expect output("pinwheel") == expected
+  expect output("", pinwheel) == expected
+  expect output("-", pinwheel) == expected
 }
 
-test "JSON has the same answer" with scenarios {
+test "JSON has the same answer" {
   expected = [
     `{"order":[`,
     `{"object":"post","box":{"x":1,"y":0,"z":0,"width":1,"depth":1,"height":1},"piece":1,"pieces":2},`,
@@ -59,37 +78,31 @@ test "JSON has the same answer" with scenarios {
     "\n",
   ].join("")
 
-  with_tool(() => {
-    expect run_command("pinwheel --format json") == CommandResult { stdout: expected }
-  })
+  expect output("pinwheel --format json") == expected
 }
 
-test "the picture has three faces for each piece, in order, and then marks the places"
-    with scenarios {
-  with_tool(() => {
-    svg = run_command("-f svg", input: pinwheel.replace("beam", "<b&m>")).stdout
-    titles = svg.lines().filter_map(line => line.cut_text("<title>").1?.cut('<').0)
-    expect titles.chunks_by(title => title).map(run => "{run.size} {run[0]}") == [
-      "3 post, piece 1 of 2",
-      "3 &lt;b&amp;m&gt;",
-      "3 rail",
-      "3 post, piece 2 of 2",
-      "4 a character here needs cuts: rail at y=1",
-    ]
-    expect run_command("-f svg", input: "").stdout.ends_with(">\n</svg>\n")
-  })
+test "the picture has three faces for each piece, in order, and then marks the places" {
+  svg = output("-f svg", pinwheel.replace("beam", "<b&m>"))
+  expect counted_titles_in(svg) == [
+    "3 post, piece 1 of 2",
+    "3 &lt;b&amp;m&gt;",
+    "3 rail",
+    "3 post, piece 2 of 2",
+    "4 a character here needs cuts: rail at y=1",
+  ]
+  expect output("-f svg", "").ends_with(">\n</svg>\n")
 }
 
 test "a character that XML forbids is replaced in the picture's titles" {
   name = each("hut\u{FFFE}", "hut\u{FFFF}")
-  svg = answer("{name} 0 0 0 1 1 1", Options { file: none, format: :svg })
+  svg = output("-f svg", "{name} 0 0 0 1 1 1")
   expect not svg.contains(name) and svg.count("<title>hut\u{FFFD}</title>") == 3
 }
 
 test "the picture of a box is its top and its two near sides, with x running down to the right" {
-  svg = answer("hut 5 6 7 3 2 1", Options { file: none, format: :svg })
+  svg = output("-f svg", "hut 5 6 7 3 2 1")
   expect svg.contains(`viewBox="0 0 1020 720"`)
-  expect svg.lines().filter_map(line => line.cut_text(`points="`).1?.cut('"').0) == [
+  expect points_in(svg) == [
     "10.00,210.00 410.00,10.00 1010.00,310.00 610.00,510.00",
     "10.00,210.00 10.00,410.00 610.00,710.00 610.00,510.00",
     "1010.00,310.00 1010.00,510.00 610.00,710.00 610.00,510.00",
@@ -110,9 +123,8 @@ test "every format has the report's pieces, in its order" (seed: u64) {
     input.add("{box.x.size()} {box.y.size()} {box.z.size()}\n")
   }
 
-  options = Options { file: none }
   solved = solver.solve(scene.parse(input), Character { width: 1, depth: 1, height: 2 })
-  expect json.decode<Report>(answer(input, Options { ..options, format: :json })) == solved
+  expect json.decode<Report>(output("-f json", input)) == solved
 
   var rows: List<Text> = ["object x y z width depth height"], titles = List<Text>()
   for piece in solved.order {
@@ -123,42 +135,50 @@ test "every format has the report's pieces, in its order" (seed: u64) {
     titles.grow_by(3, if piece.pieces == 1 { piece.object } else { "{piece.object}, {number}" })
   }
 
-  text = answer(input, options)
+  text = output("", input)
   places = solved.further_cuts.sum(further => further.places.size)
   expect lines_under("Drawing order", text) == rows
   expect lines_under("Objects in cycles", text) == solved.cycles.map(names => names.join(", "))
   expect lines_under("Cuts", text).size == solved.cuts.size
   expect lines_under("Further cuts", text).size == solved.further_cuts.size + places
 
-  painted = titles_in(answer(input, Options { ..options, format: :svg }))
+  painted = titles_in(output("-f svg", input))
   expect painted.size == titles.size + 4 * places and painted[..titles.size] == titles
 }
 
-test "an empty scene has nothing to draw" with scenarios {
-  with_tool(() => {
-    expect run_command("", input: "# nothing yet\n").stdout
-      == "Drawing order, back to front: none\n\nObjects in cycles: none\n\nCuts: none\n\n"
-        + "Further cuts for a 1x1x2 character: none\n"
-  })
+test "an empty scene has nothing to draw" {
+  expect output("", "# nothing yet\n")
+    == "Drawing order, back to front: none\n\nObjects in cycles: none\n\nCuts: none\n\n"
+      + "Further cuts for a 1x1x2 character: none\n"
 }
 
-test "the character's size can be set, and a place can have a slanted side" with scenarios {
-  with_tool(() => {
-    expect run_command("-c 2x2x8", input: "beam 0 4 0 12 4 4\nrail 0 0 4 4 12 4\n").stdout
-      .ends_with("""
-        Further cuts for a 2x2x8 character:
-          rail at y=4
-            when it stands at 4<=x<8 -2<y<=2 z=0, where 2<=x-y<6
+test "the character's size can be set, and a place can have a slanted side" {
+  expect output("-c 2x2x8", "beam 0 4 0 12 4 4\nrail 0 0 4 4 12 4\n").ends_with("""
+    Further cuts for a 2x2x8 character:
+      rail at y=4
+        when it stands at 4<=x<8 -2<y<=2 z=0, where 2<=x-y<6
 
-        """)
-    expect run_command("pinwheel --character 1x0x2").exit_code == 2
-  })
+    """)
+  expect run("pinwheel --character 1x0x2").exit_code == 2
 }
 
 const rail_and_post = "rail 1 0 2 1 4 1\npost 2 0 0 1 1 5\n"
 
-test "a place that's wholly between cells is listed" with scenarios {
-  expected = """
+test "a place that's wholly between cells is listed" {
+  expected_json = [
+    `{"order":[`,
+    `{"object":"rail","box":{"x":1,"y":0,"z":2,"width":1,"depth":4,"height":1},"piece":1,"pieces":1},`,
+    `{"object":"post","box":{"x":2,"y":0,"z":0,"width":1,"depth":1,"height":5},"piece":1,"pieces":1}],`,
+    `"cycles":[],"cuts":[],"character":"1x1x2","further_cuts":[{"cuts":[`,
+    `{"object":"rail","box":{"x":1,"y":0,"z":2,"width":1,"depth":4,"height":1},`,
+    `"is_whole":true,"axis":"y","at":1}],`,
+    `"places":[{"x":{"first":1,"last":2,"includes_first":false,"includes_last":false},`,
+    `"y":{"first":1,"last":2,"includes_first":true,"includes_last":false},`,
+    `"x_minus_y":{"first":0,"last":1,"includes_first":false,"includes_last":false},"z":0}]}]}`,
+    "\n",
+  ].join("")
+
+  expect output("", rail_and_post) == """
     Drawing order, back to front:
       object  x  y  z  width  depth  height
       rail    1  0  2      1      4       1
@@ -173,26 +193,9 @@ test "a place that's wholly between cells is listed" with scenarios {
         when it stands at 1<x<2 1<=y<2 z=0, where 0<x-y<1
 
     """
-
-  expected_json = [
-    `{"order":[`,
-    `{"object":"rail","box":{"x":1,"y":0,"z":2,"width":1,"depth":4,"height":1},"piece":1,"pieces":1},`,
-    `{"object":"post","box":{"x":2,"y":0,"z":0,"width":1,"depth":1,"height":5},"piece":1,"pieces":1}],`,
-    `"cycles":[],"cuts":[],"character":"1x1x2","further_cuts":[{"cuts":[`,
-    `{"object":"rail","box":{"x":1,"y":0,"z":2,"width":1,"depth":4,"height":1},`,
-    `"is_whole":true,"axis":"y","at":1}],`,
-    `"places":[{"x":{"first":1,"last":2,"includes_first":false,"includes_last":false},`,
-    `"y":{"first":1,"last":2,"includes_first":true,"includes_last":false},`,
-    `"x_minus_y":{"first":0,"last":1,"includes_first":false,"includes_last":false},"z":0}]}]}`,
-    "\n",
-  ].join("")
-
-  with_tool(() => {
-    expect run_command("", input: rail_and_post) == CommandResult { stdout: expected }
-    expect run_command("-f json", input: rail_and_post) == CommandResult { stdout: expected_json }
-    expect run_command("-c 1x1x3", input: rail_and_post).stdout
-      .ends_with("Cuts: none\n\nFurther cuts for a 1x1x3 character: none\n")
-  })
+  expect output("-f json", rail_and_post) == expected_json
+  expect output("-c 1x1x3", rail_and_post)
+    .ends_with("Cuts: none\n\nFurther cuts for a 1x1x3 character: none\n")
 }
 
 test "a place has just the ends and the sides that the scene gives it" {
@@ -214,27 +217,24 @@ test "a place has just the ends and the sides that the scene gives it" {
     ),
   )
 
-  expect lines_under("Further cuts", answer(input, Options { file: none }))
-    == [cut, "when it stands at {place}"]
+  expect lines_under("Further cuts", output("", input)) == [cut, "when it stands at {place}"]
 }
 
 test "the picture marks a place between cells" {
-  svg = answer(rail_and_post, Options { file: none, format: :svg })
+  svg = output("-f svg", rail_and_post)
   expect svg.count("<title>a character here needs cuts: rail at y=1</title>") == 4
 }
 
-test "places are listed by position, whatever the order of the scene's lines" with scenarios {
+test "places are listed by position, whatever the order of the scene's lines" {
   lines = ["beam 0 1 0 9 1 1", "west 0 0 1 1 3 1", "east 4 0 1 1 3 1"]
   input = each(lines.join("\n"), lines.reversed().join("\n"))
-  with_tool(() => {
-    expect run_command("", input: input).stdout.ends_with("""
-        west at y=1
-          when it stands at 1<=x<2 -1<y<=0 z=0, where 1<=x-y<2
-        east at y=1
-          when it stands at 5<=x<6 -1<y<=0 z=0, where 5<=x-y<6
+  expect output("", input).ends_with("""
+      west at y=1
+        when it stands at 1<=x<2 -1<y<=0 z=0, where 1<=x-y<2
+      east at y=1
+        when it stands at 5<=x<6 -1<y<=0 z=0, where 5<=x-y<6
 
-      """)
-  })
+    """)
 }
 
 const rail_in_two = """
@@ -253,12 +253,10 @@ const rail_in_two = """
 
   """
 
-test "--walkable makes the character's cuts in the drawing order" with scenarios {
-  with_tool(() => {
-    expect run_command("--walkable", input: rail_and_post) == CommandResult { stdout: rail_in_two }
-    expect run_command("--walkable -c 1x1x2 -c 2x1x2 -c 01x1x2 -f json", input: rail_and_post)
-      == CommandResult { stdout: rail_in_two_json + "}\n" }
-  })
+test "--walkable makes the character's cuts in the drawing order" {
+  expect output("--walkable", rail_and_post) == rail_in_two
+  expect output("--walkable -c 1x1x2 -c 2x1x2 -c 01x1x2 -f json", rail_and_post)
+    == rail_in_two_json + "}\n"
 }
 
 // All but the closing brace.
@@ -272,9 +270,9 @@ const rail_in_two_json = [
   `"is_whole":true,"axis":"y","at":1},"character":"1x1x2"}]`,
 ].join("")
 
-test "characters are taken in the order given, and their cuts are listed by object" with scenarios {
+test "characters are taken in the order given, and their cuts are listed by object" {
   input = rail_and_post + "fence 8 9 0 5 1 1\nhandrail 8 7 1 1 4 1\n"
-  expected = """
+  expect output("--walkable -c 2x2x3 -c 1x1x2 -c 2x2x3", input) == """
     Drawing order, back to front:
       object    x  y  z  width  depth  height
       rail      1  0  2      1      1       1  piece 1 of 2
@@ -293,28 +291,20 @@ test "characters are taken in the order given, and their cuts are listed by obje
       handrail at y=9, for a 2x2x3 character
 
     """
-
-  with_tool(() => {
-    expect run_command("--walkable -c 2x2x3 -c 1x1x2 -c 2x2x3", input: input)
-      == CommandResult { stdout: expected }
-  })
 }
 
-test "every size counts with --walkable, and only the last without it" with scenarios {
-  refused = CommandResult {
+test "every size counts with --walkable, and only the last without it" {
+  bad_size = refused(
+    "--character must be WIDTHxDEPTHxHEIGHT, such as 1x1x2, each from 1 to 10^15 (see --help)",
     exit_code: 2,
-    stderr: "isosort: --character must be WIDTHxDEPTHxHEIGHT, such as 1x1x2, each from 1 to 10^15"
-      + " (see --help)\n",
-  }
+  )
 
-  with_tool(() => {
-    expect run_command("pinwheel -c 2x2x3 -c tall -c 1x1x3") == run_command("pinwheel -c 1x1x3")
-    expect run_command("pinwheel -c 1x1x3 -c tall") == refused
-    expect run_command("pinwheel --walkable -c tall -c 1x1x3") == refused
-  })
+  expect run("pinwheel -c 2x2x3 -c tall -c 1x1x3") == run("pinwheel -c 1x1x3")
+  expect run("pinwheel -c 1x1x3 -c tall") == bad_size
+  expect run("pinwheel --walkable -c tall -c 1x1x3") == bad_size
 }
 
-test "--at names the last piece that the character hides" with scenarios {
+test "--at names the last piece that the character hides" {
   input = """
     counter 2 7 0 4 1 1
     flagpole 3 6 0 1 1 4
@@ -323,7 +313,7 @@ test "--at names the last piece that the character hides" with scenarios {
     handrail 8 7 1 1 4 1
     """
 
-  expected = """
+  expect output("--walkable --at 9.5,10,0", input) == """
     Drawing order, back to front:
       object    x  y  z  width  depth  height
       counter   2  7  0      1      1       1  piece 1 of 2
@@ -348,14 +338,9 @@ test "--at names the last piece that the character hides" with scenarios {
       pieces to move after it: none
 
     """
-
-  with_tool(() => {
-    expect run_command("--walkable --at 9.5,10,0", input: input)
-      == CommandResult { stdout: expected }
-  })
 }
 
-test "--at lists the pieces that have to move after the character" with scenarios {
+test "--at lists the pieces that have to move after the character" {
   input = """
     shed 0 0 0 2 2 2
     fence 0 4 0 9 1 1
@@ -364,7 +349,7 @@ test "--at lists the pieces that have to move after the character" with scenario
     well 9 6 0 1 1 1
     """
 
-  expected = """
+  expect output("--walkable --at 6.50,2.5,0", input) == """
     Drawing order, back to front:
       object  x  y  z  width  depth  height
       shed    0  0  0      2      2       2
@@ -384,19 +369,12 @@ test "--at lists the pieces that have to move after the character" with scenario
       pieces to move after it: fence, sign
 
     """
-
-  with_tool(() => {
-    expect run_command("--walkable --at 6.50,2.5,0", input: input)
-      == CommandResult { stdout: expected }
-  })
 }
 
-test "the character can stand on a thousandth of a unit" with scenarios {
-  input = """
-    crate 0 0 0 1 1 1
-    """
+test "the character can stand on a thousandth of a unit" {
+  input = "crate 0 0 0 1 1 1"
 
-  expected = """
+  expect output("--walkable --at -0.999,0,1", input) == """
     Drawing order, back to front:
       object  x  y  z  width  depth  height
       crate   0  0  0      1      1       1
@@ -412,32 +390,22 @@ test "the character can stand on a thousandth of a unit" with scenarios {
       pieces to move after it: none
 
     """
-
-  with_tool(() => {
-    expect run_command("--walkable --at -0.999,0,1", input: input)
-      == CommandResult { stdout: expected }
-  })
 }
 
-test "--at only adds a last section, or a last field" with scenarios {
-  with_tool(() => {
-    expect run_command("--walkable -c 1x1x2 -c 2x1x2 --at 1.5,1.25,0 -f json", input: rail_and_post)
-      == CommandResult {
-        stdout: rail_in_two_json + `,"character_at":{"slot":2,"moved":[]}}` + "\n",
-      }
+test "--at only adds a last section, or a last field" {
+  expect output("--walkable -c 1x1x2 -c 2x1x2 --at 1.5,1.25,0 -f json", rail_and_post)
+    == rail_in_two_json + `,"character_at":{"slot":2,"moved":[]}}` + "\n"
 
-    expect run_command("--walkable --at -0,20.100,0", input: rail_and_post).stdout
-      == rail_in_two + """
+  expect output("--walkable --at -0,20.100,0", rail_and_post) == rail_in_two + """
 
-        For a 1x1x2 character at x=0 y=20.1 z=0:
-          last piece that it hides: none
-          pieces to move after it: none
+    For a 1x1x2 character at x=0 y=20.1 z=0:
+      last piece that it hides: none
+      pieces to move after it: none
 
-        """
-  })
+    """
 }
 
-test "a position where the character can't stand gets no answer" with scenarios {
+test "a position where the character can't stand gets no answer" {
   (input, position, problem) = each(
     ("crate 0 0 0 1 1 1\n", "-1,0,1", "has nothing to stand on"),
     ("", "0,0,-1", "has nothing to stand on"),
@@ -448,50 +416,46 @@ test "a position where the character can't stand gets no answer" with scenarios 
     (pinwheel, "1,0,1", "shares space with post"),
   )
 
-  with_tool(() => {
-    expect run_command("--walkable --at {position} -f {each("text", "json", "svg")}", input: input)
-      == CommandResult { exit_code: 2, stderr: "isosort: the character {problem}\n" }
-  })
+  expect run("--walkable --at {position} -f {each("text", "json", "svg")}", input)
+    == refused("the character {problem}", exit_code: 2)
 }
 
-test "a wrong option comes before a mistake in the scene, and that before the position"
-    with scenarios {
+test "a wrong option comes before a mistake in the scene, and that before the position" {
   input = "a 0 0 0 1 1 1\nb 0 0 0 1 1 1\n"
-  with_tool(() => {
-    expect run_command("--walkable --at 0,0,0", input: input) == CommandResult {
-      exit_code: 1,
-      stderr: "isosort: line 2: b shares space with a on line 1\n",
-    }
+  expect run("--walkable --at 0,0,0", input) == refused("line 2: b shares space with a on line 1")
 
-    expect run_command("--at 0,0,0", input: input)
-      == CommandResult { exit_code: 2, stderr: "isosort: --at needs --walkable (see --help)\n" }
+  expect run("--at 0,0,0", input) == refused("--at needs --walkable (see --help)", exit_code: 2)
 
-    malformed = run_command("--walkable --at 0,0,0.5", input: input)
-    expect malformed.exit_code == 2 and malformed.stdout == ""
-    expect malformed.stderr.starts_with("isosort: --at must be X,Y,Z")
-  })
+  malformed = run("--walkable --at 0,0,0.5", input)
+  expect malformed.exit_code == 2 and malformed.stdout == ""
+  expect malformed.stderr.starts_with("isosort: --at must be X,Y,Z")
 }
 
 fn titles_in(svg: Str) -> List<Text> {
   svg.lines().filter_map(line => line.cut_text("<title>").1?.cut('<').0).map(title => "{title}")
 }
 
+// Titles that come in a row are given once, after their count.
+fn counted_titles_in(svg: Str) -> List<Text> {
+  titles_in(svg).chunks_by(title => title).map(same => "{same.size} {same[0]}")
+}
+
+fn points_in(svg: Str) -> List<Text> {
+  svg.lines().filter_map(line => line.cut_text(`points="`).1?.cut('"').0).map(points => "{points}")
+}
+
 test "the picture of a walkable scene colors what's cut for a character, and marks no places" {
-  svg = answer(rail_and_post, Options { file: none, walkable: true, format: :svg })
+  svg = output("--walkable -f svg", rail_and_post)
   expect titles_in(svg)
     == ["rail, piece 1 of 2", "post", "rail, piece 2 of 2"].flat_map(it => List.filled(3, "{it}"))
   expect svg.count("hsl(40,65%") == 6 and svg.count("hsl(35,10%") == 3
 }
 
-fn picture_at(input: Str, position: Str) -> Text {
-  answer(input, Options { file: none, walkable: true, at: Position.read(position), format: :svg })
-}
-
 test "the picture of a frame has the character in red, and then the pieces that move" {
   input =
     "shed 0 0 0 2 2 2\nfence 0 4 0 9 1 1\nsign 1 5 0 1 1 2\nbarrel 6 1 0 1 1 1\nwell 9 6 0 1 1 1"
-  svg = picture_at(input, "6.5,2.5,0")
-  expect titles_in(svg).chunks_by(title => title).map(run => "{run.size} {run[0]}")
+  svg = output("--walkable --at 6.5,2.5,0 -f svg", input)
+  expect counted_titles_in(svg)
     == ["3 shed", "3 barrel", "3 a 1x1x2 character", "3 fence", "3 sign", "3 well"]
   expect svg.lines().all(line => line.contains("hsl(0,") == line.contains("character"))
 }
@@ -503,52 +467,35 @@ test "the character is painted between cells, however far out it is" {
   )
 
   // The picture is 5.5 steps wide and 7.75 high. These are the tops of the crate and the character.
-  svg = picture_at(input, position)
-  points = svg.lines().filter_map(line => line.cut_text(`points="`).1?.cut('"').0)
+  svg = output("--walkable --at {position} -f svg", input)
+  points = points_in(svg)
   expect svg.contains(`viewBox="0 0 730 1020"`)
   expect points[0] == "10.00,622.90 268.06,493.87 526.13,622.90 268.06,751.94"
   expect points[3] == "203.55,139.03 461.61,10.00 719.68,139.03 461.61,268.06"
 }
 
-test "each failure has its message and exit code, and prints no order" with scenarios {
-  with_tool(() => {
-    expect run_command("", input: "\nwell 1 2 3\n") == CommandResult {
-      exit_code: 1,
-      stderr: "isosort: line 2: expected NAME X Y Z WIDTH DEPTH HEIGHT [whole]\n",
-    }
+test "each failure has its message and exit code, and prints no order" {
+  expect run("", "\nwell 1 2 3\n")
+    == refused("line 2: expected NAME X Y Z WIDTH DEPTH HEIGHT [whole]")
 
-    expect run_command("", input: "{pinwheel}\nbird 1 0 2 1 1 1") == CommandResult {
-      exit_code: 1,
-      stderr: "isosort: line 5: bird shares space with post on line 2\n",
-    }
+  expect run("", "{pinwheel}\nbird 1 0 2 1 1 1")
+    == refused("line 5: bird shares space with post on line 2")
 
-    expect run_command("x")
-      == CommandResult { exit_code: 2, stderr: "isosort: \"x\": no such file or folder\n" }
-    expect run_command("--nonsense").exit_code == 2
-  })
+  expect run("x") == refused("\"x\": no such file or folder", exit_code: 2)
+  expect run("--nonsense").exit_code == 2
 }
 
-test "a name is taken even if it's repeated after a byte-order mark, as in two joined files"
-    with scenarios {
-  with_tool(() => {
-    expect run_command("", input: "\u{FEFF}well 0 0 0 1 1 1\n\u{FEFF}well 5 0 0 1 1 1\n")
-      == CommandResult {
-        exit_code: 1,
-        stderr: "isosort: line 2: well is already the name on line 1\n",
-      }
-  })
+test "a name is taken even if it's repeated after a byte-order mark, as in two joined files" {
+  expect run("", "\u{FEFF}well 0 0 0 1 1 1\n\u{FEFF}well 5 0 0 1 1 1\n")
+    == refused("line 2: well is already the name on line 1")
 }
 
-test "a scene whose lines end with CR alone isn't taken for one long comment" with scenarios {
-  with_tool(() => {
-    expect run_command("", input: "# a pinwheel\n{pinwheel}".replace("\n", "\r")) == CommandResult {
-      exit_code: 1,
-      stderr: "isosort: line 1: a line must end with LF or CR LF\n",
-    }
-  })
+test "a scene whose lines end with CR alone isn't taken for one long comment" {
+  expect run("", "# a pinwheel\n{pinwheel}".replace("\n", "\r"))
+    == refused("line 1: a line must end with LF or CR LF")
 }
 
-test "the first line that's wrong is reported, whatever is wrong further down" with scenarios {
+test "the first line that's wrong is reported, whatever is wrong further down" {
   (input, message) = each(
     (
       "a 0 0 0 2 2 2\nb 9 9 9 1 1 1\nc 9 9 9 1 1 1\nd 0 0 0 1 1 1",
@@ -565,15 +512,12 @@ test "the first line that's wrong is reported, whatever is wrong further down" w
     ("a 1 0 0 1 1 1\nb 0 0 0 1 1 1\nc 0 0 0 2 1 1", "line 3: c shares space with a on line 1"),
   )
 
-  with_tool(() => {
-    expect run_command("", input: input)
-      == CommandResult { exit_code: 1, stderr: "isosort: {message}\n" }
-  })
+  expect run("", input) == refused(message)
 }
 
-test "a cycle's one plain object is cut in place of its marked ones" with scenarios {
+test "a cycle's one plain object is cut in place of its marked ones" {
   input = "beam 0 1 3 3 1 1 whole\npost 1 0 0 1 1 6\nrail 0 0 4 1 3 1 whole\n"
-  expected = """
+  expect output("", input) == """
     Drawing order, back to front:
       object  x  y  z  width  depth  height
       post    1  0  0      1      1       4  piece 1 of 2
@@ -590,14 +534,9 @@ test "a cycle's one plain object is cut in place of its marked ones" with scenar
     Further cuts for a 1x1x2 character: none
 
     """
-
-  with_tool(() => {
-    expect run_command("", input: input) == CommandResult { stdout: expected }
-  })
 }
 
-test "JSON doesn't show the marks, and `is_whole` is still about the box that's cut"
-    with scenarios {
+test "JSON doesn't show the marks, and `is_whole` is still about the box that's cut" {
   input = "beam 0 1 0 3 1 1\npost 1 0 0 1 1 3 whole  # it has a flag\nrail 0 0 1 1 3 1 whole\n"
   expected = [
     `{"order":[`,
@@ -612,15 +551,13 @@ test "JSON doesn't show the marks, and `is_whole` is still about the box that's 
     "\n",
   ].join("")
 
-  with_tool(() => {
-    expect run_command("-f json", input: input) == CommandResult { stdout: expected }
-  })
+  expect output("-f json", input) == expected
 }
 
 const marked_rail_and_post = "rail 1 0 2 1 4 1 whole\npost 2 0 0 1 1 5\n"
 
-test "a further cut spares a marked object" with scenarios {
-  expected = """
+test "a further cut spares a marked object" {
+  expect output("", marked_rail_and_post) == """
     Drawing order, back to front:
       object  x  y  z  width  depth  height
       rail    1  0  2      1      4       1
@@ -635,14 +572,10 @@ test "a further cut spares a marked object" with scenarios {
         when it stands at 1<x<2 1<=y<2 z=0, where 0<x-y<1
 
     """
-
-  with_tool(() => {
-    expect run_command("", input: marked_rail_and_post) == CommandResult { stdout: expected }
-  })
 }
 
-test "--walkable spares a marked object, and --at goes by the other's pieces" with scenarios {
-  expected = """
+test "--walkable spares a marked object, and --at goes by the other's pieces" {
+  expect output("--walkable --at 1.5,1.25,0", marked_rail_and_post) == """
     Drawing order, back to front:
       object  x  y  z  width  depth  height
       post    2  0  0      1      1       2  piece 1 of 2
@@ -661,15 +594,10 @@ test "--walkable spares a marked object, and --at goes by the other's pieces" wi
       pieces to move after it: none
 
     """
-
-  with_tool(() => {
-    expect run_command("--walkable --at 1.5,1.25,0", input: marked_rail_and_post)
-      == CommandResult { stdout: expected }
-  })
 }
 
-test "--walkable cuts a handrail along the face of a marked fence" with scenarios {
-  expected = """
+test "--walkable cuts a handrail along the face of a marked fence" {
+  expect output("--walkable", "fence 8 9 0 5 1 1 whole\nhandrail 8 7 1 1 4 1\n") == """
     Drawing order, back to front:
       object    x  y  z  width  depth  height
       handrail  8  7  1      1      2       1  piece 1 of 2
@@ -684,14 +612,9 @@ test "--walkable cuts a handrail along the face of a marked fence" with scenario
       handrail at y=9, for a 1x1x2 character
 
     """
-
-  with_tool(() => {
-    expect run_command("--walkable", input: "fence 8 9 0 5 1 1 whole\nhandrail 8 7 1 1 4 1\n")
-      == CommandResult { stdout: expected }
-  })
 }
 
-test "an object that's named `whole` isn't marked by that, nor by a comment" with scenarios {
+test "an object that's named `whole` isn't marked by that, nor by a comment" {
   input = """
     whole 2 7 0 4 1 1  # whole
     flagpole 3 6 0 1 1 4 whole
@@ -699,7 +622,7 @@ test "an object that's named `whole` isn't marked by that, nor by a comment" wit
     well 30 20 0 2 2 1 whole
     """
 
-  expected = """
+  expect output("", input) == """
     Drawing order, back to front:
       object     x   y  z  width  depth  height
       whole      2   7  0      1      1       1  piece 1 of 2
@@ -717,62 +640,46 @@ test "an object that's named `whole` isn't marked by that, nor by a comment" wit
     Further cuts for a 1x1x2 character: none
 
     """
-
-  with_tool(() => {
-    expect run_command("", input: input) == CommandResult { stdout: expected }
-  })
 }
 
-test "any other eighth word, or a ninth, is the wrong number of words" with scenarios {
+test "any other eighth word, or a ninth, is the wrong number of words" {
   (input, line_number) = each(
     ("well 0 0 0 2 2 1 whole\nmill 5 0 0 3 3 6 Whole\n", 2),
     ("well 0 0 0 2 2 1 whole whole\n", 1),
   )
 
-  with_tool(() => {
-    expect run_command("", input: input) == CommandResult {
-      exit_code: 1,
-      stderr: "isosort: line {line_number}: expected NAME X Y Z WIDTH DEPTH HEIGHT [whole]\n",
-    }
-  })
+  expect run("", input)
+    == refused("line {line_number}: expected NAME X Y Z WIDTH DEPTH HEIGHT [whole]")
 }
 
 test "a mark that spares nothing changes nothing, in any format" {
-  options = Options { file: none, walkable: each(false, true), format: each(Format.all) }
-  expect answer(pinwheel + "well 30 20 0 2 2 1 whole", options)
-    == answer(pinwheel + "well 30 20 0 2 2 1", options)
+  options = "{each("", "--walkable")} -f {each("text", "json", "svg")}"
+  expect output(options, pinwheel + "well 30 20 0 2 2 1 whole")
+    == output(options, pinwheel + "well 30 20 0 2 2 1")
 }
 
 fn all_marked(input: Str) -> Text { input.replace("\n", " whole\n") }
 
-test "a cycle of marked objects is refused, at the last of them" with scenarios {
+test "a cycle of marked objects is refused, at the last of them" {
   options = each("", "-f json", "-f svg", "--walkable", "--walkable --at 1,0,0")
-  with_tool(() => {
-    expect run_command(options, input: all_marked(pinwheel)) == CommandResult {
-      exit_code: 1,
-      stderr: "isosort: line 3: rail can't be kept whole, because rail hides beam hides post hides rail\n",
-    }
-  })
+  expect run(options, all_marked(pinwheel))
+    == refused("line 3: rail can't be kept whole, because rail hides beam hides post hides rail")
 }
 
-test "marked objects that catch the character between them are refused" with scenarios {
+test "marked objects that catch the character between them are refused" {
   (options, why) = each(
     ("", "needs it cut when it stands at 1<x<2 1<=y<2 z=0, where 0<x-y<1"),
     ("--walkable -c 1x1x3 -c 1x1x2", "hides post hides rail hides the character"),
   )
 
   input = all_marked(rail_and_post)
-  with_tool(() => {
-    expect run_command(options, input: input) == CommandResult {
-      exit_code: 1,
-      stderr: "isosort: line 2: post can't be kept whole, because a 1x1x2 character {why}\n",
-    }
+  expect run(options, input)
+    == refused("line 2: post can't be kept whole, because a 1x1x2 character {why}")
 
-    expect run_command("-c 1x1x3", input: input) == run_command("-c 1x1x3", input: rail_and_post)
-  })
+  expect run("-c 1x1x3", input) == run("-c 1x1x3", rail_and_post)
 }
 
-test "marks are judged last, for the scene alone and then for the character" with scenarios {
+test "marks are judged last, for the scene alone and then for the character" {
   far_rail_and_post = all_marked("bar 21 0 2 1 4 1\npole 22 0 0 1 1 5\n")
   (input, start) = each(
     (all_marked(pinwheel) + "nonsense", "line 4: expected"),
@@ -782,25 +689,23 @@ test "marks are judged last, for the scene alone and then for the character" wit
     (all_marked(rail_and_post) + far_rail_and_post, "line 2: post can't"),
   )
 
-  with_tool(() => {
-    refused = run_command(each("", "--walkable"), input: input)
-    expect refused.exit_code == 1 and refused.stderr.starts_with("isosort: {start}")
-  })
+  ended = run(each("", "--walkable"), input)
+  expect ended.exit_code == 1 and ended.stderr.starts_with("isosort: {start}")
 }
 
 test "a line further down can save the marks, by keeping the character out" {
   input = all_marked(rail_and_post) + "crate 1 1 0 1 1 1"
-  expect answer(input, Options { file: none, walkable: each(false, true) }) succeeds
+  expect run(each("", "--walkable"), input).exit_code == 0
 }
 
-test "a character on a roof counts, though nothing leads up there" with scenarios {
+test "a character on a roof counts, though nothing leads up there" {
   input = """
     a 0 0 0 4 4 7
     b 5 0 0 4 4 8
     c 0 4 0 7 4 6
     """
 
-  expected = """
+  expect output("", input) == """
     Drawing order, back to front:
       object  x  y  z  width  depth  height
       a       0  0  0      4      4       7
@@ -816,23 +721,16 @@ test "a character on a roof counts, though nothing leads up there" with scenario
         when it stands at x=4 3<y<4 z=6
 
     """
-
-  with_tool(() => {
-    expect run_command("", input: input) == CommandResult { stdout: expected }
-  })
 }
 
-test "so does one at z=0 above a sunken floor" with scenarios {
+test "so does one at z=0 above a sunken floor" {
   input = "floor 0 0 -6 8 8 1\nrail 1 0 2 1 4 1 whole\npost 2 0 -5 1 1 10 whole\n"
-  with_tool(() => {
-    expect run_command("", input: input) == CommandResult {
-      exit_code: 1,
-      stderr: "isosort: line 3: post can't be kept whole, because a 1x1x2 character needs it cut when it stands at 1<x<2 1<=y<2 z=0, where 0<x-y<1\n",
-    }
-  })
+  expect run("", input) == refused(
+    "line 3: post can't be kept whole, because a 1x1x2 character needs it cut when it stands at 1<x<2 1<=y<2 z=0, where 0<x-y<1"
+  )
 }
 
-test "a town with a long fence in each street needs no cuts" with scenarios {
+test "a town with a long fence in each street needs no cuts" {
   input = """
     house-0-0 0 0 0 4 4 6
     house-1-0 5 0 0 4 4 6
@@ -842,7 +740,7 @@ test "a town with a long fence in each street needs no cuts" with scenarios {
     fence-1 0 14 0 10 1 1
     """
 
-  expected = """
+  expect output("", input) == """
     Drawing order, back to front:
       object     x   y  z  width  depth  height
       house-0-0  0   0  0      4      4       6
@@ -859,13 +757,9 @@ test "a town with a long fence in each street needs no cuts" with scenarios {
     Further cuts for a 1x1x2 character: none
 
     """
-
-  with_tool(() => {
-    expect run_command("", input: input) == CommandResult { stdout: expected }
-  })
 }
 
-test "nor does one whose streets run along y, for a character behind a fence" with scenarios {
+test "nor does one whose streets run along y, for a character behind a fence" {
   input = """
     house-0-0 0 0 0 4 4 6
     house-1-0 0 5 0 4 4 6
@@ -875,7 +769,7 @@ test "nor does one whose streets run along y, for a character behind a fence" wi
     fence-1 14 0 0 1 10 1
     """
 
-  expected = """
+  expect output("--walkable --at 4.5,4.75,0", input) == """
     Drawing order, back to front:
       object      x  y  z  width  depth  height
       house-0-0   0  0  0      4      4       6
@@ -896,18 +790,13 @@ test "nor does one whose streets run along y, for a character behind a fence" wi
       pieces to move after it: none
 
     """
-
-  with_tool(() => {
-    expect run_command("--walkable --at 4.5,4.75,0", input: input)
-      == CommandResult { stdout: expected }
-  })
 }
 
 const fence_and_handrail =
   "house 0 0 0 4 4 6\nfence 0 6 0 1580 1 1 whole\nhandrail 1500 4 1 1 4 1\n"
 
-test "a place is found at the far end of a long fence" with scenarios {
-  expected = """
+test "a place is found at the far end of a long fence" {
+  expect output("", fence_and_handrail) == """
     Drawing order, back to front:
       object       x  y  z  width  depth  height
       house        0  0  0      4      4       6
@@ -923,14 +812,10 @@ test "a place is found at the far end of a long fence" with scenarios {
         when it stands at 1501<=x<1502 4<y<=5 z=0
 
     """
-
-  with_tool(() => {
-    expect run_command("", input: fence_and_handrail) == CommandResult { stdout: expected }
-  })
 }
 
-test "--walkable makes the cut for that place" with scenarios {
-  expected = """
+test "--walkable makes the cut for that place" {
+  expect output("--walkable", fence_and_handrail) == """
     Drawing order, back to front:
       object       x  y  z  width  depth  height
       house        0  0  0      4      4       6
@@ -946,11 +831,6 @@ test "--walkable makes the cut for that place" with scenarios {
       handrail at y=6, for a 1x1x2 character
 
     """
-
-  with_tool(() => {
-    expect run_command("--walkable", input: fence_and_handrail)
-      == CommandResult { stdout: expected }
-  })
 }
 
 const row_of_crates = """
@@ -962,8 +842,8 @@ const row_of_crates = """
   crate3 3 0 1 1 1 2
   """
 
-test "the beam is cut for a cycle through a row of crates" with scenarios {
-  expected = """
+test "the beam is cut for a cycle through a row of crates" {
+  expect output("", row_of_crates) == """
     Drawing order, back to front:
       object  x  y  z  width  depth  height
       beam    0  1  0      1      1       1  piece 1 of 2
@@ -983,19 +863,12 @@ test "the beam is cut for a cycle through a row of crates" with scenarios {
     Further cuts for a 1x1x2 character: none
 
     """
-
-  with_tool(() => {
-    expect run_command("", input: row_of_crates) == CommandResult { stdout: expected }
-  })
 }
 
-test "with the beam marked too, the row is refused at the rail's line" with scenarios {
-  with_tool(() => {
-    expect run_command("", input: row_of_crates.replace("6 1 1", "6 1 1 whole")) == CommandResult {
-      exit_code: 1,
-      stderr: "isosort: line 3: rail can't be kept whole, because rail hides beam hides post hides crate3 hides crate2 hides crate1 hides rail\n",
-    }
-  })
+test "with the beam marked too, the row is refused at the rail's line" {
+  expect run("", row_of_crates.replace("6 1 1", "6 1 1 whole")) == refused(
+    "line 3: rail can't be kept whole, because rail hides beam hides post hides crate3 hides crate2 hides crate1 hides rail"
+  )
 }
 
 // A line of a scene whose objects are all in one row of cells.
@@ -1046,9 +919,9 @@ test "a scene is refused just when it has a mistake, and for the first from the 
     .join("\n")
 
   if first_mistake(lines) is some(mistake) {
-    expect answer(input, Options { file: none }) fails BadLine(bad) and bad == mistake
+    expect run("", input) == refused("line {mistake.line_number}: {mistake.problem}")
   } else {
-    expect answer(input, Options { file: none }) succeeds
+    expect run("", input).exit_code == 0
   }
 }
 
@@ -1063,7 +936,7 @@ test "damaged input is answered or refused, with no hang or panic" (position: u1
   )
 }
 
-test "a reader that goes away ends the tool with 141" with scenarios {
+test "a reader that goes away ends the tool with 141" {
   with_tool(() => {
     process = start_command("pinwheel")
     process.close_output()
