@@ -1,8 +1,6 @@
 import random
-import ./model
+import ./model { person }
 import ./order
-
-const person = Character { width: 1, depth: 1, height: 2 }
 
 // Two districts, each with a wall on its right. In each street, a fence runs up to the wall.
 fn walled_town(streets: Int) -> List<Cuboid> {

@@ -1,11 +1,9 @@
 import random
 import ./chains { Chains, hidden_by_each }
 import ./geometry { Axis, Plane }
-import ./model
+import ./model { person }
 import ./order
 import ./screen { Screen }
-
-const person = Character { width: 1, depth: 1, height: 2 }
 
 fn screen_of(pieces: [Piece]) -> Screen { Screen(pieces.map(piece => piece.box)) }
 

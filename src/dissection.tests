@@ -1,4 +1,4 @@
-import ./model { pinwheel, rail_and_post }
+import ./model { person, pinwheel, rail_and_post }
 
 test "a cut replaces a piece with its halves, and is recorded" {
   var parts = Dissection(pinwheel, Faces([]))
@@ -24,20 +24,16 @@ test "only a real cycle is a reason to cut" {
 }
 
 test "only a real cycle with the character is a reason to cut for it" {
-  character = Character { width: 1, depth: 1, height: 2 }
   cut = CharacterCut {
     piece: Piece { object: 0, box: rail_and_post[0] },
     plane: Plane { axis: :y, at: 1 },
-    character,
-    figure: Figure(character, 6, 5, 0, 4),
+    character: person,
+    figure: Figure(person, 6, 5, 0, 4),
     chain: [1, 0],
   }
 
   expect has_a_cycle(cut, rail_and_post)
-  expect not has_a_cycle(
-    CharacterCut { ..cut, figure: Figure(character, 4, 4, 0, 4) },
-    rail_and_post,
-  )
+  expect not has_a_cycle(CharacterCut { ..cut, figure: Figure(person, 4, 4, 0, 4) }, rail_and_post)
   expect not has_a_cycle(
     CharacterCut { ..cut, chain: each([], [0], [1], [0, 1], [1, 1, 0]) },
     rail_and_post,

@@ -1,5 +1,5 @@
 import random
-import ./model
+import ./model { person }
 
 test "a figure agrees with the same boxes on a finer grid" (seed: u64) {
   var rng = random.new(seed)
@@ -20,7 +20,6 @@ test "a figure agrees with the same boxes on a finer grid" (seed: u64) {
 
 test "it can stand on a sliver of a box, but not on its edge alone" {
   screen = Screen([Cuboid(0, 0, 0, 1, 1, 1)])
-  character = Character { width: 1, depth: 1, height: 2 }
-  expect Figure(character, each(-999, 999), each(-999, 999), 1, 1000).can_stand(screen)
-  expect not Figure(character, each(-1000, 1000), 0, 1, 1000).can_stand(screen)
+  expect Figure(person, each(-999, 999), each(-999, 999), 1, 1000).can_stand(screen)
+  expect not Figure(person, each(-1000, 1000), 0, 1, 1000).can_stand(screen)
 }

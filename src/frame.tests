@@ -1,10 +1,8 @@
 import random
 import ./character { Character }
 import ./geometry { Cuboid }
-import ./model
+import ./model { person }
 import ./walkable
-
-const person = Character { width: 1, depth: 1, height: 2 }
 
 // The ticket's rule, on boxes that are in the same units as the body.
 fn expected_frame(body: Cuboid, boxes: [Cuboid]) -> Frame {

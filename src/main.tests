@@ -2,7 +2,7 @@
 // formats. Those in command/ take one subject each, and share these helpers.
 import tasks
 import server/scenarios { CommandResult, run_command, start_command }
-import ./model
+import ./model { person }
 import ./report { Report }
 import ./scene { BadLine }
 
@@ -100,7 +100,7 @@ test "every format has the report's pieces, in its order" (seed: u64) {
     input.add("{box.x.size()} {box.y.size()} {box.z.size()}\n")
   }
 
-  solved = solver.solve(scene.parse(input), Character { width: 1, depth: 1, height: 2 })
+  solved = solver.solve(scene.parse(input), person)
   expect json.decode<Report>(output("-f json", input)) == solved
 
   var rows: List<Text> = ["object x y z width depth height"], titles = List<Text>()

@@ -45,10 +45,13 @@ pub fn is_in_front(near: Picture, far: Picture) -> Bool {
 
 pub fn share_a_cell(a: Cuboid, b: Cuboid) -> Bool { Set.of(cells(a)).has_any(Set.of(cells(b))) }
 
+// The default character.
+pub const person = Character { width: 1, depth: 1, height: 2 }
+
 // Three bars, each along one axis. Each hides the next, and the last hides the first.
 pub const pinwheel = [Cuboid(0, 1, 0, 3, 1, 1), Cuboid(1, 0, 0, 1, 1, 3), Cuboid(0, 0, 1, 1, 3, 1)]
 
-// These two have no cycle, but a 1x1x2 character at x=1.5 y=1.25 hides the post, which hides the
+// These two have no cycle, but a person at x=1.5 y=1.25 hides the post, which hides the
 // rail, which hides the character.
 pub const rail_and_post = [Cuboid(1, 0, 2, 1, 4, 1), Cuboid(2, 0, 0, 1, 1, 5)]
 

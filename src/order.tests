@@ -1,7 +1,6 @@
-import ./character { Character }
 import ./dissection { Piece }
 import ./figure { Figure }
-import ./model { pinwheel, rail_and_post }
+import ./model { person, pinwheel, rail_and_post }
 
 // Checks the spec's three rules, the groups and the planes of the cuts against the model.
 fn expect_the_rules(objects: [Cuboid], drawing: Drawing) {
@@ -75,12 +74,11 @@ test "a box that the cycle doesn't need is left out" {
 }
 
 test "a character's cuts divide the pieces, which are sorted again" {
-  character = Character { width: 1, depth: 1, height: 2 }
   cut = CharacterCut {
     piece: Piece { object: 0, box: rail_and_post[0] },
     plane: Plane { axis: :y, at: 1 },
-    character,
-    figure: Figure(character, 6, 5, 0, 4),
+    character: person,
+    figure: Figure(person, 6, 5, 0, 4),
     chain: [1, 0],
   }
 
@@ -100,12 +98,12 @@ fn with_figure(figure: Int?) -> Marks {
   Marks { roles: Map.of_pairs([(id, marks.Role.figure)]) }
 }
 
-test "jumbles follow the rules, whichever object has to stay whole" (seed: u64, spared: u8?) {
+test "jumbles follow the rules, whichever box stands for the character" (seed: u64, choice: u8?) {
   objects = model.jumble(seed, 8, 100)
-  uncut = spared.map(number => Int(number) % objects.size)
-  drawing = arrange(objects, with_figure(uncut))
+  figure = choice.map(number => Int(number) % objects.size)
+  drawing = arrange(objects, with_figure(figure))
   expect_the_rules(objects, drawing)
-  expect drawing.parts.cuts.all(cut => cut.piece.object != uncut)
+  expect drawing.parts.cuts.all(cut => cut.piece.object != figure)
 }
 
 test "the jumbles do have cycles, including long ones, and some have several knots" {
@@ -124,13 +122,16 @@ test "finer units don't change the answer" (seed: u64) {
 }
 
 // `arrange` checks its own answer, so this is mainly a search for a scene that makes it panic.
-test "crowded scenes get an answer, whichever object has to stay whole" (seed: u64, spared: u8) {
+test "crowded scenes get an answer, whichever box stands for the character" (
+  seed: u64,
+  choice: u8,
+) {
   set_time_limit(120s)
   objects = model.jumble(seed, 12, 500)
-  uncut = Int(spared) % objects.size
-  for cut in arrange(objects, with_figure(uncut)).parts.cuts {
-    expect cut.piece.object != uncut
-    expect model.is_a_face(cut.plane, objects[..uncut] + objects[uncut + 1..])
+  figure = Int(choice) % objects.size
+  for cut in arrange(objects, with_figure(figure)).parts.cuts {
+    expect cut.piece.object != figure
+    expect model.is_a_face(cut.plane, objects[..figure] + objects[figure + 1..])
   }
 }
 

@@ -1,11 +1,9 @@
 import ./geometry { Axis }
-import ./model { rail_and_post }
+import ./model { person, rail_and_post }
 
 type Extent = Int where 1 <= it <= 3
 
 data Build { width: Extent, depth: Extent, height: Extent }
-
-const person = Character { width: 1, depth: 1, height: 2 }
 
 fn Build.character(self) -> Character {
   Character { width: @width, depth: @depth, height: @height }

@@ -1,4 +1,4 @@
-import ./model { has_cycle, pinwheel, rail_and_post }
+import ./model { has_cycle, person, pinwheel, rail_and_post }
 
 type Side = Int where 1 <= it <= 3
 
@@ -42,15 +42,14 @@ fn expect_the_right_places(objects: [Cuboid], character: Character, marked: [Int
 
 test "a character in place of a pinwheel's post needs one of the bars cut" {
   drawing = order.arrange([pinwheel[0], pinwheel[2]])
-  character = Character { width: 1, depth: 1, height: 2 }
-  places = find_places(drawing, character)
+  places = find_places(drawing, person)
   expect all_spots(places).filter(((x, y, _)) => x % 4 == 0 and y % 4 == 0) == [(4, 0, 0)]
-  expect all_spots(places) == model.caught_spots(drawing.screen.boxes, character)
+  expect all_spots(places) == model.caught_spots(drawing.screen.boxes, person)
   expect places.keys()[0].size == 1
   expect find_places(drawing, Character { width: 1, depth: 1, height: 1 }).is_empty()
 }
 
-expect find_places(order.arrange([]), Character { width: 1, depth: 1, height: 2 }).is_empty()
+expect find_places(order.arrange([]), person).is_empty()
 
 test "the places are those that trying every position finds, and their cuts are enough" (
   seed: u64,
@@ -73,7 +72,7 @@ test "the further cut is of whichever of a rail and a post isn't marked" {
   (marked, object, plane) =
     each((0, 1, Plane { axis: :z, at: 2 }), (1, 0, Plane { axis: :y, at: 1 }))
   drawing = order.arrange(rail_and_post, Marks(rail_and_post, [marked]))
-  expect find_places(drawing, Character { width: 1, depth: 1, height: 2 }).keys()
+  expect find_places(drawing, person).keys()
     == [[FurtherCut { piece: Piece { object, box: rail_and_post[object] }, plane }]]
 }
 
