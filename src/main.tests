@@ -71,6 +71,29 @@ test "a cycle is found and cut, from a file or from standard input" {
   expect output("-", pinwheel) == expected
 }
 
+test "a file in a folder can have comments, tabs and CR LF" {
+  yard =
+    "# a yard\r\n\r\nlamp\t1 1 1 1 1 1  # on the crate\r\ncrate 1 1 0 1 1 1\r\nfloor 0 0 -1 9 9 1"
+  expected = """
+    Drawing order, back to front:
+      object  x  y   z  width  depth  height
+      floor   0  0  -1      9      9       1
+      crate   1  1   0      1      1       1
+      lamp    1  1   1      1      1       1
+
+    Objects in cycles: none
+
+    Cuts: none
+
+    Further cuts for a 1x1x2 character: none
+
+    """
+
+  scenarios.run(main, autostart: false, files: [("maps/yard.txt", yard)], () => {
+    expect run_command("maps/yard.txt") == CommandResult { stdout: expected }
+  })
+}
+
 test "JSON has the same answer" {
   expected = [
     `{"order":[`,

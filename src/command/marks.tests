@@ -38,6 +38,38 @@ test "a cycle's one plain object is cut in place of its marked ones" {
     """
 }
 
+test "it's cut again for a second cycle" {
+  input = """
+    beam 0 1 0 9 1 1
+    post1 1 0 0 1 1 3 whole
+    rail1 0 0 1 1 3 1 whole
+    post2 5 0 0 1 1 3 whole
+    rail2 4 0 1 1 3 1 whole
+    """
+
+  expect output("", input) == """
+    Drawing order, back to front:
+      object  x  y  z  width  depth  height
+      beam    0  1  0      1      1       1  piece 1 of 3
+      rail1   0  0  1      1      3       1
+      post1   1  0  0      1      1       3
+      beam    1  1  0      4      1       1  piece 2 of 3
+      rail2   4  0  1      1      3       1
+      post2   5  0  0      1      1       3
+      beam    5  1  0      4      1       1  piece 3 of 3
+
+    Objects in cycles:
+      beam, post1, rail1, post2, rail2
+
+    Cuts:
+      beam at x=5, because beam hides post2 hides rail2 hides beam
+      beam (its piece 0 1 0 5 1 1) at x=1, because beam hides post1 hides rail1 hides beam
+
+    Further cuts for a 1x1x2 character: none
+
+    """
+}
+
 test "JSON doesn't show the marks, and `is_whole` is still about the box that's cut" {
   input = "beam 0 1 0 3 1 1\npost 1 0 0 1 1 3 whole  # it has a flag\nrail 0 0 1 1 3 1 whole\n"
   expected = [
@@ -70,6 +102,35 @@ test "a further cut spares a marked object" {
     Further cuts for a 1x1x2 character:
       post at z=2
         when it stands at 1<x<2 1<=y<2 z=0, where 0<x-y<1
+
+    """
+}
+
+test "that may take two cuts, one of them along the face of an object that's far away" {
+  input = """
+    beam 1 4 7 11 1 1 whole
+    post 9 2 2 2 1 13 whole
+    rail 1 -4 10 2 12 1 whole
+    mast 6 0 5 1 3 9
+    tower 90 0 0 1 1 13
+    """
+
+  expect output("", input) == """
+    Drawing order, back to front:
+      object   x   y   z  width  depth  height
+      rail     1  -4  10      2     12       1
+      mast     6   0   5      1      3       9
+      post     9   2   2      2      1      13
+      beam     1   4   7     11      1       1
+      tower   90   0   0      1      1      13
+
+    Objects in cycles: none
+
+    Cuts: none
+
+    Further cuts for a 1x1x2 character:
+      mast at z=8, and mast (its piece 6 0 8 1 3 6) at z=13
+        when it stands at 0<x<3 3<y<5 z=8
 
     """
 }

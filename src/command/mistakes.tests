@@ -54,6 +54,10 @@ test "the first line that's wrong is reported, whatever is wrong further down" {
       "a 0 0 0 2 2 2\nb 9 9 9 1 1 1\nc 9 9 9 1 1 1\nd 0 0 0 1 1 1",
       "line 3: c shares space with b on line 2",
     ),
+    (
+      "a 0 0 0 2 2 2\nb 9 9 9 1 1 1\nc 9 9 9 1 1 1\nd 0 0 0 1 1 1\nnonsense\n",
+      "line 3: c shares space with b on line 2",
+    ),
     ("a 0 0 0 1 1 1\nb 0 0 0 1 1 1\nc 1 2", "line 2: b shares space with a on line 1"),
     ("a 0 0 0 1 1 1\nb 0 0 0 1 1 1\na 5 5 5 1 1 1", "line 2: b shares space with a on line 1"),
     (

@@ -9,18 +9,15 @@ fn counted_titles_in(svg: Str) -> List<Text> {
   titles_in(svg).chunks_by(title => title).map(same => "{same.size} {same[0]}")
 }
 
-fn points_in(svg: Str) -> List<Text> {
-  svg.lines().filter_map(line => line.cut_text(`points="`).1?.cut('"').0).map(points => "{points}")
-}
-
 test "the picture of a box is its top and its two near sides, with x running down to the right" {
-  svg = output("-f svg", "hut 5 6 7 3 2 1")
-  expect svg.contains(`viewBox="0 0 1020 720"`)
-  expect points_in(svg) == [
-    "10.00,210.00 410.00,10.00 1010.00,310.00 610.00,510.00",
-    "10.00,210.00 10.00,410.00 610.00,710.00 610.00,510.00",
-    "1010.00,310.00 1010.00,510.00 610.00,710.00 610.00,510.00",
-  ]
+  expect output("-f svg", "hut 5 6 7 3 2 1\n") == """
+    <svg xmlns="http://www.w3.org/2000/svg" viewBox="0 0 1020 720" stroke-width="1.00" stroke-linejoin="round">
+    <polygon points="10.00,210.00 410.00,10.00 1010.00,310.00 610.00,510.00" fill="hsl(35,10%,84%)" stroke="#333"><title>hut</title></polygon>
+    <polygon points="10.00,210.00 10.00,410.00 610.00,710.00 610.00,510.00" fill="hsl(35,10%,68%)" stroke="#333"><title>hut</title></polygon>
+    <polygon points="1010.00,310.00 1010.00,510.00 610.00,710.00 610.00,510.00" fill="hsl(35,10%,52%)" stroke="#333"><title>hut</title></polygon>
+    </svg>
+
+    """
 }
 
 test "the picture has three faces for each piece, in order, and then marks the places" {
@@ -70,7 +67,7 @@ test "the character is painted between cells, however far out it is" {
 
   // The picture is 5.5 steps wide and 7.75 high. These are the tops of the crate and the character.
   svg = output("--walkable --at {position} -f svg", input)
-  points = points_in(svg)
+  points = svg.lines().filter_map(line => line.cut_text(`points="`).1?.cut('"').0)
   expect svg.contains(`viewBox="0 0 730 1020"`)
   expect points[0] == "10.00,622.90 268.06,493.87 526.13,622.90 268.06,751.94"
   expect points[3] == "203.55,139.03 461.61,10.00 719.68,139.03 461.61,268.06"

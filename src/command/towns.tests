@@ -106,3 +106,54 @@ test "--walkable makes the cut for that place" {
 
     """
 }
+
+const walled_street = """
+  inn 0 0 0 4 4 6
+  forge 5 0 0 4 4 6
+  mill 10 0 0 4 4 6
+  wall 0 4 0 15 1 3
+  """
+
+test "a wall that's built against the houses catches the character at each alley" {
+  expect output("", walled_street) == """
+    Drawing order, back to front:
+      object   x  y  z  width  depth  height
+      inn      0  0  0      4      4       6
+      forge    5  0  0      4      4       6
+      mill    10  0  0      4      4       6
+      wall     0  4  0     15      1       3
+
+    Objects in cycles: none
+
+    Cuts: none
+
+    Further cuts for a 1x1x2 character:
+      wall at x=5
+        when it stands at x=4 3<y<4 z=3
+      mill at z=3
+        when it stands at x=9 3<y<4 z=3
+
+    """
+}
+
+test "--walkable cuts the houses there, and leaves the wall in one piece" {
+  expect output("--walkable", walled_street) == """
+    Drawing order, back to front:
+      object   x  y  z  width  depth  height
+      inn      0  0  0      4      4       6
+      forge    5  0  0      4      4       3  piece 1 of 2
+      mill    10  0  0      4      4       3  piece 1 of 2
+      wall     0  4  0     15      1       3
+      forge    5  0  3      4      4       3  piece 2 of 2
+      mill    10  0  3      4      4       3  piece 2 of 2
+
+    Objects in cycles: none
+
+    Cuts: none
+
+    Cuts for characters:
+      forge at z=3, for a 1x1x2 character
+      mill at z=3, for a 1x1x2 character
+
+    """
+}
