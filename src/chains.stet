@@ -9,7 +9,7 @@ part proofs/chains
 import graph
 import ./character { Character }
 import ./geometry { Axis, Cuboid }
-import ./screen { Screen }
+import ./hiding { Hiding }
 import ./standing { hides_earlier, leads_to }
 
 // A piece is long if its sides add up to more than this many times the character's.
@@ -30,27 +30,20 @@ fn Rank.join(self, other: Rank) -> Rank {
 }
 
 // Pieces go by their turns in the drawing order.
-pub type Chains {
-  pub readonly screen: read Screen,
-  hides: [List<Int>],
-  hidden_by: List<List<Int>>,
-  ranks: List<Rank>,
-}
-  claim are_the_hidden(@hides, @screen.boxes) and is_the_reverse(@hidden_by, @hides)
-  claim @ranks.size == @screen.boxes.size and never_rise(@ranks, @screen.boxes)
+pub type Chains { pub readonly hiding: read Hiding, ranks: List<Rank> }
+  claim @ranks.size == @hiding.screen.boxes.size and never_rise(@ranks, @hiding.screen.boxes)
 
 // The ranks rule out the most among pieces that this character can overlap at the same time.
-pub fn Chains.new(screen: Screen, hides: [List<Int>], character: Character) -> Chains {
-  proved require are_the_hidden(hides, screen.boxes)
-  claim result.screen.boxes == screen.boxes
+pub fn Chains.new(hiding: Hiding, character: Character) -> Chains {
+  claim result.boxes() == hiding.screen.boxes
 
-  boxes = screen.boxes
-  waits = waits_for(screen, hides, character)
+  boxes = hiding.screen.boxes
+  waits = waits_for(hiding, character)
   (x, y, z) = (sweep(boxes, waits, :x), sweep(boxes, waits, :y), sweep(boxes, waits, :z))
 
   // Where the waits go round in a circle, a sweep may put a piece before one that it hides.
   var ranks = List<Rank>()
-  for near, hidden in hides {
+  for near, hidden in hiding.hides {
     invariant ranks.size == near and never_rise(ranks, boxes)
 
     var rank = Rank { x: x[near], y: y[near], z: z[near] }
@@ -63,15 +56,17 @@ pub fn Chains.new(screen: Screen, hides: [List<Int>], character: Character) -> C
     ranks.push(rank)
   }
 
-  Chains { screen, hides, hidden_by: reversed(hides), ranks }
+  Chains { hiding, ranks }
 }
+
+pub fn Chains.boxes(self) -> [Cuboid] { @hiding.screen.boxes }
 
 // The pieces that are on a chain from one of the starts to one of the ends, in order.
 pub fn Chains.between(self, starts: [Int], ends: [Int]) -> List<Int> {
-  proved require every start in starts { 0 <= start < @screen.boxes.size }
-  claim result.is_empty() == every start in starts { not leads_to_any(@screen.boxes, start, ends) }
+  proved require every start in starts { 0 <= start < @boxes().size }
+  claim result.is_empty() == every start in starts { not leads_to_any(@boxes(), start, ends) }
 
-  spec boxes = @screen.boxes
+  spec boxes = @boxes()
   reached = @reached_from(starts, ends)
   is_end = Set.of(ends)
   var found = Set<Int>()
@@ -119,11 +114,14 @@ pub fn Chains.between(self, starts: [Int], ends: [Int]) -> List<Int> {
 
 // This goes through the shorter of the two lists.
 fn Chains.hides_any(self, near: Int, pieces: Set<Int>) -> Bool {
-  require 0 <= near < @screen.boxes.size
-  claim result == any far in 0..near { pieces.has(far) and hides_earlier(@screen.boxes, near, far) }
+  require 0 <= near < @boxes().size
+  claim result == any far in 0..near { pieces.has(far) and hides_earlier(@boxes(), near, far) }
 
-  boxes = @screen.boxes
-  if @hides[near].size <= pieces.size { return @hides[near].any(far => pieces.has(far)) }
+  boxes = @boxes()
+  if @hiding.hides[near].size <= pieces.size {
+    return @hiding.hides[near].any(far => pieces.has(far))
+  }
+
   pieces.any(far => 0 <= far < near and boxes[near].hides(boxes[far]))
 }
 
@@ -132,12 +130,12 @@ fn Chains.hides_any(self, near: Int, pieces: Set<Int>) -> Bool {
 fn Chains.reached_from(self, starts: [Int], ends: [Int]) -> List<Int> {
   claim result.is_sorted()
   claim every start in starts { result.has(start) }
-  claim every near in result { has_those_after(result, near, @screen.boxes, ends) }
+  claim every near in result { has_those_after(result, near, @boxes(), ends) }
   claim every piece in result {
-    any start in starts { leads_to(@screen.boxes, start, piece) }
+    any start in starts { leads_to(@boxes(), start, piece) }
   }
 
-  spec boxes = @screen.boxes
+  spec boxes = @boxes()
   var reached = Set.of(starts), done = 0
   while done < reached.size {
     invariant every start in starts { reached.has(start) }
@@ -170,11 +168,11 @@ fn Chains.reached_from(self, starts: [Int], ends: [Int]) -> List<Int> {
 
 // The pieces that `near` hides, less some that lead to none of the ends.
 fn Chains.steps_toward(self, near: Int, ends: [Int]) -> List<Int> {
-  require 0 <= near < @screen.boxes.size
-  claim every far in result { hides_earlier(@screen.boxes, near, far) }
-  claim has_those_after(result, near, @screen.boxes, ends)
+  require 0 <= near < @boxes().size
+  claim every far in result { hides_earlier(@boxes(), near, far) }
+  claim has_those_after(result, near, @boxes(), ends)
 
-  boxes = @screen.boxes
+  boxes = @boxes()
   within_reach = ends.filter(end => end < near and @may_lead_to(near, end))
   prove every far in 0..near {
     every end in ends {
@@ -189,17 +187,17 @@ fn Chains.steps_toward(self, near: Int, ends: [Int]) -> List<Int> {
   earliest = within_reach.min() else return []
 
   // A fence may hide a whole street, of which only the next few houses lead to an end.
-  if @search_back(near, within_reach, @hides[near].size / search_back_ratio) is some(found) {
+  if @search_back(near, within_reach, @hiding.hides[near].size / search_back_ratio) is some(found) {
     return found.filter(far => boxes[near].hides(boxes[far]))
   }
 
-  @hides[near].filter(far => far >= earliest)
+  @hiding.hides[near].filter(far => far >= earliest)
 }
 
 // The pieces on the chains from `near` to the ends, apart from itself, and perhaps others. Returns
 // none if finding them would take more than `limit` steps.
 fn Chains.search_back(self, near: Int, ends: [Int], limit: Int) -> List<Int>? {
-  proved require every end in ends { 0 <= end < near < @screen.boxes.size }
+  proved require every end in ends { 0 <= end < near < @boxes().size }
   claim if result is some(found) {
     every piece in found { 0 <= piece < near }
   }
@@ -207,16 +205,14 @@ fn Chains.search_back(self, near: Int, ends: [Int], limit: Int) -> List<Int>? {
   claim if result is some(found) {
     every piece in 0..near {
       every end in ends {
-        if leads_to(@screen.boxes, near, piece) and leads_to(@screen.boxes, piece, end) {
-          found.has(piece)
-        }
+        if leads_to(@boxes(), near, piece) and leads_to(@boxes(), piece, end) { found.has(piece) }
       }
     }
   }
 
   if ends.size > limit { return none }
 
-  spec boxes = @screen.boxes
+  spec boxes = @boxes()
   var found = Set.of(ends), done = 0, cost = 0
   while done < found.size {
     invariant every end in ends { found.has(end) }
@@ -227,7 +223,7 @@ fn Chains.search_back(self, near: Int, ends: [Int], limit: Int) -> List<Int>? {
     }
 
     far = found.key_at(done)
-    cost += @hidden_by[far].size
+    cost += @hiding.hidden_by[far].size
     if cost > limit { return none }
     found.extend(@steps_back(near, far))
     done += 1
@@ -246,51 +242,19 @@ fn Chains.search_back(self, near: Int, ends: [Int], limit: Int) -> List<Int>? {
 
 // The pieces before `near` that hide `far`, less some that `near` doesn't lead to.
 fn Chains.steps_back(self, near: Int, far: Int) -> List<Int> {
-  require 0 <= far < near < @screen.boxes.size
+  require 0 <= far < near < @boxes().size
   claim every other in result { 0 <= other < near }
-  claim has_those_before(result, far, @screen.boxes, near)
+  claim has_those_before(result, far, @boxes(), near)
 
-  @hidden_by[far].filter(other => other < near and @may_lead_to(near, other))
+  @hiding.hidden_by[far].filter(other => other < near and @may_lead_to(near, other))
 }
 
 // This is true wherever there's a chain, and for some other pairs too.
 fn Chains.may_lead_to(self, near: Int, far: Int) -> Bool {
-  claim if 0 <= near < @screen.boxes.size and leads_to(@screen.boxes, near, far) { result }
+  claim if 0 <= near < @boxes().size and leads_to(@boxes(), near, far) { result }
 
-  proof ranks_follow_chains(@ranks, @screen.boxes, near, far)
-  0 <= far <= near < @screen.boxes.size and @ranks[far].is_at_most(@ranks[near])
-}
-
-// The earlier boxes that each box hides, which in a drawing order are all that it hides.
-pub fn hidden_by_each(screen: Screen) -> List<List<Int>> {
-  claim are_the_hidden(result, screen.boxes)
-
-  List.filled_by(screen.boxes.size, near => {
-    var hidden = screen.hidden_behind(near)
-    hidden.retain(far => far < near)
-    hidden
-  })
-}
-
-fn reversed(hides: [List<Int>]) -> List<List<Int>> {
-  claim is_the_reverse(result, hides)
-
-  var hidden_by = List.filled(hides.size, List<Int>())
-  for near, hidden in hides {
-    for at, next in hidden {
-      invariant hidden_by.size == hides.size and every far, others in hidden_by {
-        every other: Int {
-          others.has(other)
-            == (0 <= other < near and hides[other].has(far)
-              or other == near and hidden[..at].has(far))
-        }
-      }
-
-      hidden_by[next].push(near)
-    }
-  }
-
-  hidden_by
+  proof ranks_follow_chains(@ranks, @boxes(), near, far)
+  0 <= far <= near < @boxes().size and @ranks[far].is_at_most(@ranks[near])
 }
 
 // Each box's turn, if they're taken along the axis, but each after those that it waits for.
@@ -305,7 +269,8 @@ fn sweep(boxes: [Cuboid], waits: graph.Graph, axis: Axis) -> List<Int> {
 
 // A piece waits for those that it hides. A long one also waits for the others just behind it, or a
 // wall that hides one end of a fence would bring the fence in ahead of the houses along it.
-fn waits_for(screen: Screen, hides: [List<Int>], character: Character) -> graph.Graph {
+fn waits_for(hiding: Hiding, character: Character) -> graph.Graph {
+  screen = hiding.screen
   boxes = screen.boxes
   least = long_ratio * length(character.at(0, 0, 0))
   long = List.filled_by(boxes.size, id => id).filter(id => length(boxes[id]) > least)
@@ -320,7 +285,7 @@ fn waits_for(screen: Screen, hides: [List<Int>], character: Character) -> graph.
   }
 
   graph.Graph.filled_by(boxes.size, (waits, id) => {
-    if behind.get(id) is some(others) { waits.add_all(others) } else { waits.add_all(hides[id]) }
+    waits.add_all(behind.get(id) else hiding.hides[id])
   })
 }
 
@@ -342,11 +307,4 @@ fn grown(box: Cuboid, character: Character) -> Cuboid {
 // Whether `near` would hide `far`, if their outlines overlapped.
 fn could_hide(near: Cuboid, far: Cuboid) -> Bool {
   Axis.all.all(axis => far.along(axis).low < near.along(axis).high)
-}
-
-// `hides` lists the earlier boxes that each box hides.
-pub spec fn are_the_hidden(hides: [List<Int>], boxes: [Cuboid]) -> Bool {
-  hides.size == boxes.size and every near, hidden in hides {
-    every far: Int { hidden.has(far) == hides_earlier(boxes, near, far) }
-  }
 }

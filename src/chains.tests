@@ -1,6 +1,7 @@
 import random
 import ./model { person }
 import ./order
+import ./screen { Screen }
 
 // Two districts, each with a wall on its right. In each street, a fence runs up to the wall.
 fn walled_town(streets: Int) -> List<Cuboid> {
@@ -19,8 +20,8 @@ fn walled_town(streets: Int) -> List<Cuboid> {
 
 test "no chain is ruled out, whichever pieces are long" (seed: u64) {
   screen = order.arrange(model.jumble(seed, 8, 60).map(box => model.scaled(box, 5))).screen
-  hides = hidden_by_each(screen)
-  chains = Chains(screen, hides, person)
+  chains = Chains(Hiding(screen), person)
+  hides = chains.hiding.hides
   for near in 0..hides.size {
     for far in graph.reachable([near], piece => copy hides[piece]) {
       expect chains.may_lead_to(near, far)
@@ -45,9 +46,9 @@ test "the pieces between are those that a start leads to and that lead to an end
   var rng = random.new(seed)
   for boxes in [street(edit rng), model.jumble(seed, 8, 60)] {
     screen = order.arrange(boxes).screen
-    hides = hidden_by_each(screen)
-    (chains, plain) = (Chains(screen, hides, person), graph.Graph.of_lists(hides))
-    turns = List.filled_by(hides.size, turn => turn)
+    chains = Chains(Hiding(screen), person)
+    plain = graph.Graph.of_lists(chains.hiding.hides)
+    turns = List.filled_by(screen.boxes.size, turn => turn)
     for _ in 0..10 {
       starts = List.filled_by(rng.below(5), _ => rng.below(turns.size))
       ends = List.filled_by(rng.below(3), _ => rng.below(turns.size))
@@ -61,14 +62,12 @@ test "a search through a fence only takes in the houses near its end" {
   // They're in threes, and none hides a house of another three.
   houses = List.filled_by(1000, at => Cuboid(4 * at + at / 3 * 9, 0, 0, 4, 4, 6))
   screen = Screen(houses + [Cuboid(0, 4, 0, 7000, 1, 2)])
-  hides = hidden_by_each(screen)
-  expect Chains(screen, hides, person).reached_from([1000], [300]) == [300, 301, 302, 1000]
+  expect Chains(Hiding(screen), person).reached_from([1000], [300]) == [300, 301, 302, 1000]
 }
 
 test "no house is taken to lead to the fence in front of it, even in a walled town" {
   screen = order.arrange(walled_town(12)).screen
-  hides = hidden_by_each(screen)
-  chains = Chains(screen, hides, person)
+  chains = Chains(Hiding(screen), person)
   var drawn_later = 0
   for fence, box in screen.boxes {
     if box.z.size() > 1 { continue }
@@ -86,6 +85,5 @@ test "no house is taken to lead to the fence in front of it, even in a walled to
 test "planks that a huge character makes neighbors of each other only wait for a few" {
   screen = order.arrange(List.filled_by(200, x => Cuboid(x, 0, 0, 1, 1_000_000, 1))).screen
   giant = Character { width: 1000, depth: 1000, height: 1000 }
-  expect waits_for(screen, hidden_by_each(screen), giant).targets.size
-    <= (neighbors_per_piece + 1) * 200
+  expect waits_for(Hiding(screen), giant).targets.size <= (neighbors_per_piece + 1) * 200
 }

@@ -3,6 +3,7 @@
 import graph
 import ./character { Character }
 import ./dissection { Piece }
+import ./hiding { Hiding }
 import ./walking { Place }
 import ./zone { Zone }
 
@@ -13,18 +14,18 @@ pub type Cluster { pub readonly pieces: List<Piece>, hides: graph.Graph }
 // whose side comes later.
 pub type Side = before | may_catch | after
 
-// Takes the pieces at some turns of a drawing, in order. `hidden` has those that each piece hides.
-pub fn Cluster.new(drawn: [Piece], hidden: [List<Int>], turns: [Int]) -> Cluster {
+// Takes the pieces at some turns of a drawing, in order.
+pub fn Cluster.new(drawn: [Piece], hiding: Hiding, turns: [Int]) -> Cluster {
   pieces = turns.map(turn => drawn[turn])
   positions = Set.of(turns)
   hides = graph.Graph.filled_by(turns.size, (edges, near) => {
     // A long fence may hide far more pieces than there are here.
-    if near < hidden[turns[near]].size {
+    if near < hiding.hides[turns[near]].size {
       for far in 0..near {
         if pieces[near].box.hides(pieces[far].box) { edges.add(far) }
       }
     } else {
-      for turn in hidden[turns[near]] {
+      for turn in hiding.hides[turns[near]] {
         if positions.position(turn) is some(far) { edges.add(far) }
       }
     }

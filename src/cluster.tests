@@ -1,5 +1,5 @@
 import random
-import ./chains { Chains, hidden_by_each }
+import ./chains { Chains }
 import ./geometry { Axis, Plane }
 import ./model { person }
 import ./order
@@ -8,8 +8,7 @@ import ./screen { Screen }
 fn screen_of(pieces: [Piece]) -> Screen { Screen(pieces.map(piece => piece.box)) }
 
 fn expect_the_right_edges(cluster: Cluster) {
-  expect cluster.hides.to_lists().map(it => it.sorted())
-    == hidden_by_each(screen_of(cluster.pieces))
+  expect cluster.hides.to_lists().map(it => it.sorted()) == Hiding(screen_of(cluster.pieces)).hides
 }
 
 fn cut_at_random(piece: Piece, edit rng: random.Rng) -> List<Piece> {
@@ -25,18 +24,17 @@ test "cutting and thinning give what starting again from the pieces would" (seed
   var rng = random.new(seed)
   drawing = order.arrange(model.jumble(seed, 7, 50))
   pieces = drawing.parts.pieces
-  whole = Cluster(pieces, hidden_by_each(drawing.screen), model.some_of(pieces.size, 90, seed))
+  whole = Cluster(pieces, Hiding(drawing.screen), model.some_of(pieces.size, 90, seed))
   expect_the_right_edges(whole)
 
   divided = whole.divided(piece => cut_at_random(piece, edit rng))
   expect_the_right_edges(divided)
 
   screen = screen_of(divided.pieces)
-  hides = hidden_by_each(screen)
-  chains = Chains(screen, hides, person)
+  chains = Chains(Hiding(screen), person)
   for place in walking.find_places(drawing, person).values().join([]) {
     sides = divided.sides(person, place)
-    for near, hidden in hides {
+    for near, hidden in chains.hiding.hides {
       expect hidden.all(far => Int(sides[far]) <= Int(sides[near]))
     }
 

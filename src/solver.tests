@@ -1,7 +1,8 @@
 // Tests what the claims leave out: that there's always an answer, what the report says of its cuts,
 // and that the further cuts are enough. These use only the report, as a game would.
 import random
-import ./chains { Chains, hidden_by_each }
+import ./chains { Chains }
+import ./hiding { Hiding }
 import ./geometry { Plane }
 import ./model
 import ./report { Cut, Interval, Place }
@@ -297,8 +298,7 @@ test "marks on objects that are in no cycle, alone or with the character, change
   boxes = model.jumble(seed, 8, 50)
   character = random_character(1, edit rng)
   drawing = order.arrange(boxes)
-  hides = hidden_by_each(drawing.screen)
-  chains = Chains(drawing.screen, hides, character)
+  chains = Chains(Hiding(drawing.screen), character)
   var in_cycles = Set.of(drawing.knots.join([]))
   for place in walking.find_places(drawing, character).values().join([]) {
     for turn in walking.pieces_that_may_catch(chains, character, place) {

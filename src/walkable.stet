@@ -4,7 +4,8 @@
 // has in the uncut drawing, and only by parts of the pieces that catch it there. Those are found
 // once, and all the rest of the work is on a few pieces at a time.
 import random
-import ./chains { Chains, are_the_hidden, hidden_by_each }
+import ./chains { Chains }
+import ./hiding { Hiding }
 import ./character { Body, Character, is_body }
 import ./cluster { Cluster, Side }
 import ./dissection { CharacterCut, Piece }
@@ -53,8 +54,8 @@ data Tangle { place: Place, pieces: List<Piece> }
 
 type Cutter {
   uncut: [Piece],
-  // The turns of the uncut pieces that each one hides.
-  hides: [List<Int>],
+  // Who hides whom among the uncut pieces.
+  hiding: read Hiding,
   marks: read Marks,
   snags: [Snag],
   // By the piece that's cut. They're in the order made, until one is undone.
@@ -64,9 +65,9 @@ type Cutter {
 }
 
 fn choose_cuts(drawing: Drawing, characters: [Character]) -> List<CharacterCut> {
-  hides = hidden_by_each(drawing.screen)
-  snags = characters.flat_map(character => find_snags(drawing, hides, character))
-  var cutter = Cutter { uncut: drawing.parts.pieces, hides, marks: drawing.marks, snags }
+  hiding = Hiding(drawing.screen)
+  snags = characters.flat_map(character => find_snags(drawing, hiding, character))
+  var cutter = Cutter { uncut: drawing.parts.pieces, hiding, marks: drawing.marks, snags }
   for id, snag in snags {
     while cutter.find_tangle(id) is some(tangle) { cutter.cut(snag.character, tangle) }
   }
@@ -79,10 +80,8 @@ fn choose_cuts(drawing: Drawing, characters: [Character]) -> List<CharacterCut> 
   made.filter(cut => cutter.cuts.has(cut.piece))
 }
 
-fn find_snags(drawing: Drawing, hides: [List<Int>], character: Character) -> List<Snag> {
-  proved require are_the_hidden(hides, drawing.screen.boxes)
-
-  chains = Chains(drawing.screen, hides, character)
+fn find_snags(drawing: Drawing, hiding: Hiding, character: Character) -> List<Snag> {
+  chains = Chains(hiding, character)
   walking.find_places(drawing, character).values().join([]).sorted_by(scattered).map(place => Snag {
     character,
     place,
@@ -108,7 +107,7 @@ fn Cutter.find_tangle(edit self, id: Int) -> Tangle? {
 // only follows a piece's cuts for as long as its halves may catch it.
 fn Cutter.follow_cuts(edit self, id: Int) -> Cluster {
   snag = @snags[id]
-  var cluster = Cluster(@uncut, @hides, snag.turns)
+  var cluster = Cluster(@uncut, @hiding, snag.turns)
   var followed = List<CharacterCut>(), side_of = Map<Piece, Side>()
   while cluster.pieces.any(piece => @cuts.has(piece)) {
     divided = cluster.divided(piece => {

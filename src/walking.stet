@@ -1,7 +1,8 @@
 // Finds the places where a character would be caught in a cycle, and the cuts that would free it.
 part proofs/walking
 
-import ./chains { Chains, hidden_by_each }
+import ./chains { Chains }
+import ./hiding { Hiding }
 import ./character { Body, Character, is_behind, is_body, is_in_front, spot_of }
 import ./collision { Collision }
 import ./dissection { Cut, Dissection, Piece }
@@ -33,8 +34,7 @@ pub fn find_places(drawing: Drawing, character: Character) -> Places {
   }
 
   boxes = drawing.screen.boxes
-  hides = hidden_by_each(drawing.screen)
-  chains = Chains(drawing.screen, hides, character)
+  chains = Chains(Hiding(drawing.screen), character)
   tops = footholds_by_height(boxes, character)
   var places = Places()
   for z, footholds in tops {
@@ -77,7 +77,7 @@ fn footholds_by_height(boxes: [Cuboid], character: Character) -> Map<Int, List<Z
 
 // The search at one height. Pieces go by their turns in the drawing order.
 type Level { drawing: read Drawing, chains: read Chains, character: Character, z: Int }
-  claim @chains.screen.boxes == @drawing.screen.boxes
+  claim @chains.boxes() == @drawing.screen.boxes
 
 // The zone where the character and a piece overlap, with one of them in front.
 data Overlap { piece: Int, zone: Zone }
@@ -374,7 +374,7 @@ fn add_place(edit places: List<Place>, place: Place) {
 // The pieces that are in a cycle with the character somewhere in the place, in order. There may be
 // others too, unless all the place's positions are alike.
 pub fn pieces_that_may_catch(chains: Chains, character: Character, place: Place) -> List<Int> {
-  screen = chains.screen
+  screen = chains.hiding.screen
   var nearby = Surroundings { footholds: none }
   for piece in screen.overlapping(character.sweep(place.zone, place.z).outline()) {
     box = screen.boxes[piece]
@@ -392,9 +392,9 @@ pub fn pieces_that_may_catch(chains: Chains, character: Character, place: Place)
 
 // The pieces that are on a chain from one that the character hides to one that hides it, in order.
 fn pieces_in_cycles(chains: Chains, nearby: Surroundings) -> List<Int> {
-  proved require every back in nearby.behind { 0 <= back.piece < chains.screen.boxes.size }
+  proved require every back in nearby.behind { 0 <= back.piece < chains.boxes().size }
   claim result.is_empty() == every back in nearby.behind {
-    not leads_to_any(chains.screen.boxes, back.piece, nearby.in_front)
+    not leads_to_any(chains.boxes(), back.piece, nearby.in_front)
   }
 
   chains.between(nearby.behind.map(it => it.piece), nearby.in_front.map(it => it.piece))

@@ -24,14 +24,6 @@ proof fn is_transitive(boxes: [Cuboid], near: Int, middle: Int, far: Int) {
   }
 }
 
-spec fn is_the_reverse(hidden_by: [List<Int>], hides: [List<Int>]) -> Bool {
-  hidden_by.size == hides.size and every far, others in hidden_by {
-    every near: Int {
-      others.has(near) == (0 <= near < hides.size and hides[near].has(far))
-    }
-  }
-}
-
 spec fn never_rise(ranks: [Rank], boxes: [Cuboid]) -> Bool {
   every near, rank in ranks {
     every far in 0..near {
