@@ -3,14 +3,14 @@
 //
 // A piece can't lead to one that comes after it in any drawing order. The real order alone says too
 // little, since a long fence may be drawn before half the town. So each piece is also ranked in
-// three other orders, which each sweep along an axis.
+// three other orders, which each run along an axis.
 part proofs/chains
 
 import graph
 import ./character { Character }
 import ./geometry { Axis, Cuboid }
 import ./hiding { Hiding }
-import ./standing { hides_earlier, leads_to }
+import ./standing { hides_earlier, leads_to, leads_to_any }
 
 // A piece is long if its sides add up to more than this many times the character's.
 const long_ratio = 8
@@ -38,10 +38,12 @@ pub fn Chains.new(hiding: Hiding, character: Character) -> Chains {
   claim result.boxes() == hiding.screen.boxes
 
   boxes = hiding.screen.boxes
-  waits = waits_for(hiding, character)
-  (x, y, z) = (sweep(boxes, waits, :x), sweep(boxes, waits, :y), sweep(boxes, waits, :z))
+  prerequisites = prerequisites_of(hiding, character)
+  x = turns_along(boxes, prerequisites, :x)
+  y = turns_along(boxes, prerequisites, :y)
+  z = turns_along(boxes, prerequisites, :z)
 
-  // Where the waits go round in a circle, a sweep may put a piece before one that it hides.
+  // Where prerequisites go round in a circle, an order may put a piece before one that it hides.
   var ranks = List<Rank>()
   for near, hidden in hiding.hides {
     invariant ranks.size == near and never_rise(ranks, boxes)
@@ -257,19 +259,19 @@ fn Chains.may_lead_to(self, near: Int, far: Int) -> Bool {
   0 <= far <= near < @boxes().size and @ranks[far].is_at_most(@ranks[near])
 }
 
-// Each box's turn, if they're taken along the axis, but each after those that it waits for.
-fn sweep(boxes: [Cuboid], waits: graph.Graph, axis: Axis) -> List<Int> {
+// Each box's turn, if they're taken along the axis, but each after its prerequisites.
+fn turns_along(boxes: [Cuboid], prerequisites: graph.Graph, axis: Axis) -> List<Int> {
   var starts = List.filled_by(boxes.size, id => id), turns = List.filled(boxes.size, 0)
   starts.sort_by_int(id => boxes[id].along(axis).high)
 
   // allow(slow-guard): it's one pass over the starts, and costs far less than sorting them.
-  for turn, id in waits.postorder(starts) { turns[id] = turn }
+  for turn, id in prerequisites.postorder(starts) { turns[id] = turn }
   turns
 }
 
-// A piece waits for those that it hides. A long one also waits for the others just behind it, or a
-// wall that hides one end of a fence would bring the fence in ahead of the houses along it.
-fn waits_for(hiding: Hiding, character: Character) -> graph.Graph {
+// A piece's prerequisites are those that it hides. A long one also has the others just behind it,
+// or a wall that hides one end of a fence would bring the fence in ahead of the houses along it.
+fn prerequisites_of(hiding: Hiding, character: Character) -> graph.Graph {
   screen = hiding.screen
   boxes = screen.boxes
   least = long_ratio * length(character.at(0, 0, 0))
@@ -284,8 +286,8 @@ fn waits_for(hiding: Hiding, character: Character) -> graph.Graph {
     behind[id] = neighbors.filter(other => could_hide(boxes[id], boxes[other]))
   }
 
-  graph.Graph.filled_by(boxes.size, (waits, id) => {
-    waits.add_all(behind.get(id) else hiding.hides[id])
+  graph.Graph.filled_by(boxes.size, (edges, id) => {
+    edges.add_all(behind.get(id) else hiding.hides[id])
   })
 }
 

@@ -82,8 +82,8 @@ test "no house is taken to lead to the fence in front of it, even in a walled to
   expect drawn_later > 100
 }
 
-test "planks that a huge character makes neighbors of each other only wait for a few" {
+test "planks that a huge character makes neighbors of each other have few prerequisites" {
   screen = order.arrange(List.filled_by(200, x => Cuboid(x, 0, 0, 1, 1_000_000, 1))).screen
   giant = Character { width: 1000, depth: 1000, height: 1000 }
-  expect waits_for(Hiding(screen), giant).targets.size <= (neighbors_per_piece + 1) * 200
+  expect prerequisites_of(Hiding(screen), giant).targets.size <= (neighbors_per_piece + 1) * 200
 }

@@ -42,6 +42,10 @@ pub spec fn leads_to(boxes: [Cuboid], near: Int, far: Int) -> Bool {
   }
 }
 
+pub spec fn leads_to_any(boxes: [Cuboid], piece: Int, ends: [Int]) -> Bool {
+  any end in ends { leads_to(boxes, piece, end) }
+}
+
 // An order for the pieces and the character, as the turn at which each is drawn.
 pub spec data Turns { pieces: List<Int>, character: Int }
 

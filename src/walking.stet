@@ -11,7 +11,7 @@ import ./geometry { Cuboid, Plane }
 import ./marks { Marks }
 import ./order { Drawing }
 import ./screen { Screen }
-import ./standing { can_stand, is_on_top, leads_to, needs_cuts }
+import ./standing { can_stand, is_on_top, leads_to, leads_to_any, needs_cuts }
 import ./zone { Spot, Zone, has, is_all_or_nothing, is_apart, is_within }
 
 pub data FurtherCut { piece: Piece, plane: Plane }
@@ -81,6 +81,8 @@ type Level { drawing: read Drawing, chains: read Chains, character: Character, z
 
 // The zone where the character and a piece overlap, with one of them in front.
 data Overlap { piece: Int, zone: Zone }
+
+fn pieces_of(overlaps: [Overlap]) -> List<Int> { overlaps.map(overlap => overlap.piece) }
 
 // All that matters to a character in some zone.
 data Surroundings {
@@ -246,8 +248,8 @@ fn Surroundings.within(self, zone: Zone) -> Surroundings? {
   var behind = @behind.filter(overlap => overlap.zone.overlaps(zone))
   var in_front = @in_front.filter(overlap => overlap.zone.overlaps(zone))
 
-  latest = try behind.map(overlap => overlap.piece).max()
-  earliest = try in_front.map(overlap => overlap.piece).min()
+  latest = try pieces_of(behind).max()
+  earliest = try pieces_of(in_front).min()
 
   if latest <= earliest { return none }
 
@@ -394,10 +396,10 @@ pub fn pieces_that_may_catch(chains: Chains, character: Character, place: Place)
 fn pieces_in_cycles(chains: Chains, nearby: Surroundings) -> List<Int> {
   proved require every back in nearby.behind { 0 <= back.piece < chains.boxes().size }
   claim result.is_empty() == every back in nearby.behind {
-    not leads_to_any(chains.boxes(), back.piece, nearby.in_front)
+    not leads_to_any(chains.boxes(), back.piece, pieces_of(nearby.in_front))
   }
 
-  chains.between(nearby.behind.map(it => it.piece), nearby.in_front.map(it => it.piece))
+  chains.between(pieces_of(nearby.behind), pieces_of(nearby.in_front))
 }
 
 // Returns the cuts that a character at the zone's corner needs, and the boxes that they leave. A

@@ -1,10 +1,6 @@
 // The terms and lemmas for proving that no chain is missed.
 part of chains
 
-spec fn leads_to_any(boxes: [Cuboid], piece: Int, ends: [Int]) -> Bool {
-  any end in ends { leads_to(boxes, piece, end) }
-}
-
 proof fn one_step(boxes: [Cuboid], piece: Int, ends: [Int]) {
   claim leads_to_any(boxes, piece, ends)
     == (ends.has(piece) or any next in 0..piece {

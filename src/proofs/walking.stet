@@ -57,10 +57,6 @@ spec fn all_matter(nearby: Surroundings, zone: Zone) -> Bool {
     }
 }
 
-spec fn leads_to_any(boxes: [Cuboid], piece: Int, ends: [Overlap]) -> Bool {
-  any end in ends { leads_to(boxes, piece, end.piece) }
-}
-
 // Where all the positions are alike, one chain catches the character at each of them.
 proof fn trapped_throughout(nearby: Surroundings, zone: Zone, boxes: [Cuboid]) {
   require every spot: Spot {
@@ -69,12 +65,13 @@ proof fn trapped_throughout(nearby: Surroundings, zone: Zone, boxes: [Cuboid]) {
 
   require every overlap in nearby.behind { is_within(zone, overlap.zone) }
   require every overlap in nearby.in_front { is_within(zone, overlap.zone) }
-  require any back in nearby.behind { leads_to_any(boxes, back.piece, nearby.in_front) }
+  require any back in nearby.behind { leads_to_any(boxes, back.piece, pieces_of(nearby.in_front)) }
   claim every spot: Spot {
     if has(zone, spot) { is_trapped(nearby, spot, boxes) }
   }
 
-  if nearby.behind.first_where(it => leads_to_any(boxes, it.piece, nearby.in_front)) is some(back)
+  ends = pieces_of(nearby.in_front)
+  if nearby.behind.first_where(it => leads_to_any(boxes, it.piece, ends)) is some(back)
       and nearby.in_front.first_where(it => leads_to(boxes, back.piece, it.piece)) is some(front) {
     prove every spot: Spot {
       if has(zone, spot) { is_trapped(nearby, spot, boxes) }
