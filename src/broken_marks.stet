@@ -2,9 +2,9 @@
 // would give a right order, so this is where such a cut is stopped from reaching an answer.
 import ./character { Character }
 import ./dissection { CharacterCut, Cut }
-import ./report { Place }
+import ./report { ReportedPlace }
 import ./scene { Object }
-import ./walking { Places }
+import ./walking { Place, Places }
 
 pub data BrokenMark { line_number: Int, name: Text, reason: Reason }
 
@@ -14,7 +14,7 @@ pub type Reason =
   // The character hides the first object, each hides the next, and the last hides the character.
   | chain(Character, List<Text>)
   // The character needs the object cut when it stands there.
-  | place(Character, Place)
+  | place(Character, ReportedPlace)
 
 pub fn check_cuts(objects: [Object], cuts: [Cut]) {
   claim succeeds == every cut in cuts { is_plain(cut.piece.object, objects) }
@@ -42,7 +42,7 @@ pub fn check_further_cuts(objects: [Object], character: Character, places: Place
 
   claim if fails BrokenMark(broken) { is_about_a_mark(broken, objects) }
 
-  var needs = List<(Int, walking.Place)>()
+  var needs = List<(Int, Place)>()
   for cuts, alike in places {
     if first_marked(objects, cuts, it => it.piece.object) is some(cut) {
       needs.push((cut.piece.object, alike[0]))
@@ -50,7 +50,7 @@ pub fn check_further_cuts(objects: [Object], character: Character, places: Place
   }
 
   (object, place) = needs.min_by(it => it.0) else return
-  fail BrokenMark(objects[object], :place(character, Place(place)))
+  fail BrokenMark(objects[object], :place(character, ReportedPlace(place)))
 }
 
 // Of the cuts that divide a marked object, the one whose object is first in the scene.

@@ -5,7 +5,7 @@ import markup
 import ./character { Character }
 import ./figure { Figure }
 import ./frame { Frame }
-import ./report { Bounds, Piece, Place, Report, WalkableReport }
+import ./report { Bounds, Report, ReportedPiece, ReportedPlace, WalkableReport }
 
 // The picture's longer side, and the space around it, in pixels.
 const extent = 1000.0
@@ -15,18 +15,20 @@ const faces_per_box = 3
 
 // A point on screen, in steps of half a floor tile's height. Tiles are twice as wide as they're
 // high.
-data Point { across: Int, down: Int }
+data ScreenPoint { across: Int, down: Int }
 
-fn project(x: Int, y: Int, z: Int) -> Point { Point { across: 2 * (x - y), down: x + y - 2 * z } }
+fn project(x: Int, y: Int, z: Int) -> ScreenPoint {
+  ScreenPoint { across: 2 * (x - y), down: x + y - 2 * z }
+}
 
 // `nudge` moves every corner, in thousandths of a step. The corners themselves are too large for
 // such units.
 data Shape {
   title: Text,
-  corners: List<Point>,
+  corners: List<ScreenPoint>,
   fill: Text,
   stroke: Text,
-  nudge: Point = Point { across: 0, down: 0 },
+  nudge: ScreenPoint = ScreenPoint { across: 0, down: 0 },
 }
 
 pub fn write(report: Report) -> Text {
@@ -69,7 +71,7 @@ fn paint_figure(figure: Figure, title: Str) -> List<Shape> {
   })
 }
 
-fn paint(order: [Piece]) -> List<Shape> {
+fn paint(order: [ReportedPiece]) -> List<Shape> {
   var shapes = List<Shape>(), hues = Map<Text, Int>()
   for piece in order {
     var title = piece.object, tint = "35,10%"
@@ -88,7 +90,7 @@ fn paint(order: [Piece]) -> List<Shape> {
 }
 
 // The top and the two sides that face the viewer, each with its lightness in percent.
-fn faces(box: Bounds) -> List<(List<Point>, Int)> {
+fn faces(box: Bounds) -> List<(List<ScreenPoint>, Int)> {
   Bounds { x, y, z, width, depth, height } = box
   (x_end, y_end, top) = (x + width, y + depth, z + height)
   nearest = project(x_end, y_end, top)
@@ -102,7 +104,7 @@ fn faces(box: Bounds) -> List<(List<Point>, Int)> {
 // A place is often behind something, so a mark on the ground alone would seem to be on top of that.
 // A ghost of the character, standing at the place's far corner, shows where it really is. The
 // marks are the same whether or not the ends of the place's ranges are included.
-fn marker(place: Place, character: Character, title: Str) -> List<Shape> {
+fn marker(place: ReportedPlace, character: Character, title: Str) -> List<Shape> {
   ghost = Bounds(character.at(place.x.first, place.y.first, place.z))
   ground = Shape { title, corners: footprints(place, character), fill: "#e0202080", stroke: "#b00" }
   [ground] + faces(ghost)
@@ -110,7 +112,7 @@ fn marker(place: Place, character: Character, title: Str) -> List<Shape> {
 }
 
 // The ground that the character covers as it moves around a place.
-fn footprints(place: Place, character: Character) -> List<Point> {
+fn footprints(place: ReportedPlace, character: Character) -> List<ScreenPoint> {
   (x, x_end) = (place.x.first, place.x.last + character.width)
   (y, y_end) = (place.y.first, place.y.last + character.depth)
   (least, most) = if place.x_minus_y is some(slant) {
@@ -130,7 +132,8 @@ fn footprints(place: Place, character: Character) -> List<Point> {
 }
 
 fn svg(shapes: [Shape]) -> Html {
-  (across, down) = (Side(shapes, point => point.across), Side(shapes, point => point.down))
+  (across, down) =
+    (Dimension(shapes, point => point.across), Dimension(shapes, point => point.down))
   scale = extent / max(across.size, down.size)
 
   // In a large scene, lines of the usual width would cover the faces.
@@ -161,12 +164,12 @@ fn svg(shapes: [Shape]) -> Html {
 
 // The picture's width or height, in steps. It begins `start` steps after `origin`, which is kept
 // whole so that a scene far from zero loses nothing to rounding.
-data Side { origin: Int, start: F64, size: F64 }
+data Dimension { origin: Int, start: F64, size: F64 }
 
 // An empty picture is one step each way.
-fn Side.new(shapes: [Shape], along: fn(Point) -> Int) -> Side {
+fn Dimension.new(shapes: [Shape], along: fn(ScreenPoint) -> Int) -> Dimension {
   origin = shapes.flat_map(shape => shape.corners.map(along)).min()
-    else return Side { origin: 0, start: 0.0, size: 1.0 }
+    else return Dimension { origin: 0, start: 0.0, size: 1.0 }
 
   var least = F64.infinity(), most = -F64.infinity()
   for shape in shapes {
@@ -177,10 +180,10 @@ fn Side.new(shapes: [Shape], along: fn(Point) -> Int) -> Side {
     }
   }
 
-  Side { origin, start: least, size: most - least }
+  Dimension { origin, start: least, size: most - least }
 }
 
-fn Side.pixels(self, at: Int, nudge: Int, scale: F64) -> Text {
+fn Dimension.pixels(self, at: Int, nudge: Int, scale: F64) -> Text {
   (margin + (steps(at - @origin, nudge) - @start) * scale).to_fixed(2)
 }
 

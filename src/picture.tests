@@ -3,7 +3,7 @@ import ./report { Interval }
 test "a place's mark is the ground that the character covers" {
   side = Interval { first: 0, last: 1, includes_first: each(true, false), includes_last: true }
   slant = Interval { first: 0, last: 0, includes_first: true, includes_last: true }
-  place = Place { x: side, y: side, x_minus_y: slant, z: 5 }
+  place = ReportedPlace { x: side, y: side, x_minus_y: slant, z: 5 }
   expect footprints(place, Character { width: 2, depth: 1, height: 9 })
     == [(0, 0), (2, 0), (3, 1), (3, 2), (1, 2), (0, 1)].map(
       ((across, down)) => project(across, down, 5)
@@ -13,7 +13,7 @@ test "a place's mark is the ground that the character covers" {
 test "the mark of a place with no slanted side is a rectangle, with the ghost at its far corner" {
   x = Interval { first: 1, last: 2, includes_first: false, includes_last: false }
   y = Interval { first: 4, last: 4, includes_first: true, includes_last: true }
-  place = Place { x, y, x_minus_y: none, z: 5 }
+  place = ReportedPlace { x, y, x_minus_y: none, z: 5 }
   shapes = marker(place, Character { width: 2, depth: 1, height: 9 }, "")
   expect shapes[0].corners == [(1, 4), (4, 4), (4, 4), (4, 5), (1, 5), (1, 5)].map(
     ((across, down)) => project(across, down, 5)

@@ -4,7 +4,8 @@ import ./broken_marks { BrokenMark }
 import ./frame { Frame }
 import ./position { fine_text }
 import ./report {
-  Bounds, Cut, ForcedCut, FurtherCuts, Interval, Piece, Place, Report, WalkableReport,
+  Bounds, ForcedCut, FurtherCuts, Interval, Report, ReportedCut, ReportedPiece, ReportedPlace,
+  WalkableReport,
 }
 
 pub fn write(report: Report) -> Text {
@@ -52,7 +53,7 @@ pub fn write_refusal(broken: BrokenMark) -> Text {
   "{broken.name} can't be kept whole, because {why}"
 }
 
-fn scene_sections(order: [Piece], cycles: [List<Text>], cuts: [ForcedCut]) -> List<Text> {
+fn scene_sections(order: [ReportedPiece], cycles: [List<Text>], cuts: [ForcedCut]) -> List<Text> {
   [
     order_table(order),
     section("Objects in cycles", cycles.map(names => names.join(", "))),
@@ -68,7 +69,7 @@ fn section(title: Str, lines: [Text]) -> Text {
   text
 }
 
-fn order_table(order: [Piece]) -> Text {
+fn order_table(order: [ReportedPiece]) -> Text {
   var rows = List<List<Text>>()
   if not order.is_empty() {
     rows.push(["object", "x", "y", "z", "width", "depth", "height"])
@@ -88,7 +89,7 @@ fn numbers(box: Bounds) -> List<Text> {
   [box.x, box.y, box.z, box.width, box.depth, box.height].map(number => "{number}")
 }
 
-fn cut_text(cut: Cut) -> Text {
+fn cut_text(cut: ReportedCut) -> Text {
   piece = if cut.is_whole { "" } else { " (its piece {numbers(cut.box).join(" ")})" }
   "{cut.object}{piece} at {cut.axis.name}={cut.at}"
 }
@@ -99,7 +100,7 @@ fn forced_text(forced: ForcedCut) -> Text {
 
 fn cycle_text(names: [Text]) -> Text { "{names.join(" hides ")} hides {names[0]}" }
 
-fn frame_lines(frame: Frame, order: [Piece]) -> List<Text> {
+fn frame_lines(frame: Frame, order: [ReportedPiece]) -> List<Text> {
   last = if frame.slot == 0 { "none" } else { piece_text(order[frame.slot - 1]) }
   moved = frame.moved.map(turn => piece_text(order[turn]))
   [
@@ -108,7 +109,7 @@ fn frame_lines(frame: Frame, order: [Piece]) -> List<Text> {
   ]
 }
 
-fn piece_text(piece: Piece) -> Text {
+fn piece_text(piece: ReportedPiece) -> Text {
   if piece.pieces == 1 { return piece.object }
   "{piece.object} (piece {piece.piece} of {piece.pieces})"
 }
@@ -118,7 +119,7 @@ fn further_lines(further: FurtherCuts) -> List<Text> {
     + further.places.map(place => "  when it stands at {place_text(place)}")
 }
 
-fn place_text(place: Place) -> Text {
+fn place_text(place: ReportedPlace) -> Text {
   position = "{interval_text("x", place.x)} {interval_text("y", place.y)} z={place.z}"
   slant = place.x_minus_y else return position
   "{position}, where {interval_text("x-y", slant)}"

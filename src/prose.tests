@@ -2,9 +2,9 @@ import ./report
 
 test "a cut names its piece if the object was cut before, and the cuts for a place are one line" {
   box = Bounds { x: 0, y: -1, z: 2, width: 9, depth: 1, height: 1 }
-  first = Cut { object: "beam", box, is_whole: true, axis: :x, at: 5 }
-  second = Cut { ..first, box: Bounds { ..box, width: 5 }, is_whole: false, at: 2 }
-  place = Place {
+  first = ReportedCut { object: "beam", box, is_whole: true, axis: :x, at: 5 }
+  second = ReportedCut { ..first, box: Bounds { ..box, width: 5 }, is_whole: false, at: 2 }
+  place = ReportedPlace {
     x: Interval { first: 1, last: 3, includes_first: true, includes_last: true },
     y: Interval { first: 0, last: 0, includes_first: true, includes_last: true },
     x_minus_y: none,
@@ -32,7 +32,7 @@ test "each end of a range is included or left out" {
 test "a piece that moves keeps its number" {
   box = Bounds { x: 0, y: 0, z: 0, width: 1, depth: 1, height: 1 }
   order = [("wall", 1, 2), ("sign", 1, 1), ("wall", 2, 2), ("well", 1, 1)].map(
-    ((object, piece, pieces)) => Piece { object, box, piece, pieces }
+    ((object, piece, pieces)) => ReportedPiece { object, box, piece, pieces }
   )
   expect frame_lines(Frame { slot: 4, moved: [1, 2] }, order[..])
     == ["last piece that it hides: well", "pieces to move after it: sign, wall (piece 2 of 2)"]

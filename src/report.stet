@@ -1,18 +1,19 @@
 // The answer for a scene, in the terms that its author used: names, corners and sizes.
+// A type whose name starts with `Reported` is one of the search's types, put in those terms.
 import json { Json }
 import ./character { Body, Character, spot_of }
-import ./dissection
+import ./dissection { Piece }
 import ./frame { Frame }
 import ./geometry { Axis, Cuboid, Plane }
 import ./order { Drawing }
 import ./position { Position }
 import ./scene { Object }
-import ./walking { Places, is_among, is_at, is_listed, times_among, times_listed }
+import ./walking { Place, Places, is_among, is_at, is_listed, times_among, times_listed }
 import ./zone { Range }
 
 pub data Report {
   // Back to front.
-  order: List<Piece>,
+  order: List<ReportedPiece>,
   // The names of the objects in cycles, grouped so that cycles which meet are together.
   cycles: List<List<Text>>,
   cuts: List<ForcedCut>,
@@ -24,11 +25,11 @@ pub Report is Json
 
 // The answer for a scene that's cut for its characters.
 pub data WalkableReport {
-  order: List<Piece>,
+  order: List<ReportedPiece>,
   cycles: List<List<Text>>,
   cuts: List<ForcedCut>,
   characters: List<Character>,
-  character_cuts: List<CharacterCut>,
+  character_cuts: List<ReportedCharacterCut>,
   // How to draw the first character, if a position was given.
   character_at: Frame? = none,
   position: Position? = none,
@@ -39,25 +40,25 @@ pub WalkableReport is Json { skip position }
 pub data Bounds { x: Int, y: Int, z: Int, width: Int, depth: Int, height: Int }
 
 // An object's pieces are numbered from 1, in drawing order.
-pub data Piece { object: Text, box: Bounds, piece: Int, pieces: Int }
+pub data ReportedPiece { object: Text, box: Bounds, piece: Int, pieces: Int }
 
 // `box` is what gets cut: the whole object, or a piece that an earlier cut left.
-pub data Cut { object: Text, box: Bounds, is_whole: Bool, axis: Axis, at: Int }
+pub data ReportedCut { object: Text, box: Bounds, is_whole: Bool, axis: Axis, at: Int }
 
 // Each object in the cycle hides the next, and the last hides the first.
-pub data ForcedCut { cut: Cut, cycle: List<Text> }
+pub data ForcedCut { cut: ReportedCut, cycle: List<Text> }
 
 // `character` is the one that the cut was made for.
-pub data CharacterCut { cut: Cut, character: Character }
+pub data ReportedCharacterCut { cut: ReportedCut, character: Character }
 
 // The cuts to make when the character stands in any of the places.
-pub data FurtherCuts { cuts: List<Cut>, places: List<Place> }
+pub data FurtherCuts { cuts: List<ReportedCut>, places: List<ReportedPlace> }
 
 // The numbers between `first` and `last`, and each of those two if it's included.
 pub data Interval { first: Int, last: Int, includes_first: Bool, includes_last: Bool }
 
 // The positions whose x and y are in range, and x - y too if the place has a slanted side.
-pub data Place { x: Interval, y: Interval, x_minus_y: Interval?, z: Int }
+pub data ReportedPlace { x: Interval, y: Interval, x_minus_y: Interval?, z: Int }
 
 pub fn Report.new(
   objects: [Object],
@@ -116,8 +117,8 @@ pub fn WalkableReport.new(
     cycles: drawing.knots.map(knot => names(objects, knot)),
     cuts: forced_cuts(objects, drawing),
     characters: copy characters,
-    character_cuts: cuts.map(cut => CharacterCut {
-      cut: Cut(objects, cut.piece, cut.plane),
+    character_cuts: cuts.map(cut => ReportedCharacterCut {
+      cut: ReportedCut(objects, cut.piece, cut.plane),
       character: cut.character,
     }),
   }
@@ -125,14 +126,14 @@ pub fn WalkableReport.new(
 
 fn forced_cuts(objects: [Object], drawing: Drawing) -> List<ForcedCut> {
   drawing.parts.cuts.sorted_by(cut => cut.piece.object).map(cut => ForcedCut {
-    cut: Cut(objects, cut.piece, cut.plane),
+    cut: ReportedCut(objects, cut.piece, cut.plane),
     cycle: names(objects, cut.cycle),
   })
 }
 
-fn Cut.new(objects: [Object], piece: dissection.Piece, plane: Plane) -> Cut {
+fn ReportedCut.new(objects: [Object], piece: Piece, plane: Plane) -> ReportedCut {
   object = objects[piece.object]
-  Cut {
+  ReportedCut {
     object: object.name,
     box: Bounds(piece.box),
     is_whole: piece.box == object.box,
@@ -153,7 +154,7 @@ fn further_cuts(objects: [Object], places: Places) -> List<FurtherCuts> {
   claim every group in result { is_from(group, places, objects) }
 
   var groups = places.map((cuts, alike) => FurtherCuts {
-    cuts: cuts.map(cut => Cut(objects, cut.piece, cut.plane)),
+    cuts: cuts.map(cut => ReportedCut(objects, cut.piece, cut.plane)),
     places: in_reading_order(alike),
   })
 
@@ -161,7 +162,7 @@ fn further_cuts(objects: [Object], places: Places) -> List<FurtherCuts> {
   groups
 }
 
-fn in_reading_order(places: [walking.Place]) -> List<Place> {
+fn in_reading_order(places: [Place]) -> List<ReportedPlace> {
   claim every body: Body {
     has_position(result, body) == is_among(places, spot_of(body), body.box.z.low)
   }
@@ -170,19 +171,19 @@ fn in_reading_order(places: [walking.Place]) -> List<Place> {
     times_included(result, body) == times_among(places, spot_of(body), body.box.z.low)
   }
 
-  places.map(place => Place(place)).sorted_by(reading_order)
+  places.map(place => ReportedPlace(place)).sorted_by(reading_order)
 }
 
-fn reading_order(place: Place) -> (Int, Int, Bool, Int, Bool) {
+fn reading_order(place: ReportedPlace) -> (Int, Int, Bool, Int, Bool) {
   (place.z, place.x.first, not place.x.includes_first, place.y.first, not place.y.includes_first)
 }
 
-pub fn Place.new(place: walking.Place) -> Place {
+pub fn ReportedPlace.new(place: Place) -> ReportedPlace {
   claim every body: Body {
     includes(result, body) == is_at(place, spot_of(body), body.box.z.low)
   }
 
-  Place {
+  ReportedPlace {
     x: Interval(place.zone.x),
     y: Interval(place.zone.y),
     x_minus_y: if place.zone.is_rectangle() { none } else { Interval(place.zone.xy) },
@@ -214,7 +215,7 @@ pub fn Bounds.new(box: Cuboid) -> Bounds {
 
 pub fn names(objects: [Object], ids: [Int]) -> List<Text> { ids.map(id => objects[id].name) }
 
-fn number_pieces(objects: [Object], pieces: [dissection.Piece]) -> List<Piece> {
+fn number_pieces(objects: [Object], pieces: [Piece]) -> List<ReportedPiece> {
   claim lists(result, pieces, objects)
 
   var totals = List.filled(objects.size, 0), seen = List.filled(objects.size, 0)
@@ -224,12 +225,12 @@ fn number_pieces(objects: [Object], pieces: [dissection.Piece]) -> List<Piece> {
     totals[piece.object] += 1
   }
 
-  var order = List<Piece>()
+  var order = List<ReportedPiece>()
   for at, piece in pieces {
     invariant every object, count in seen { count == count_pieces(pieces[..at], object) }
 
     seen[piece.object] += 1
-    order.push(Piece {
+    order.push(ReportedPiece {
       object: objects[piece.object].name,
       box: Bounds(piece.box),
       piece: seen[piece.object],
@@ -240,10 +241,10 @@ fn number_pieces(objects: [Object], pieces: [dissection.Piece]) -> List<Piece> {
   order
 }
 
-pub spec fn plane_of(cut: Cut) -> Plane { Plane { axis: cut.axis, at: cut.at } }
+pub spec fn plane_of(cut: ReportedCut) -> Plane { Plane { axis: cut.axis, at: cut.at } }
 
 // The cut has the name of the piece's object.
-pub spec fn is_of(cut: Cut, piece: dissection.Piece, objects: [Object]) -> Bool {
+pub spec fn is_of(cut: ReportedCut, piece: Piece, objects: [Object]) -> Bool {
   0 <= piece.object < objects.size and cut.object == objects[piece.object].name
 }
 
@@ -256,12 +257,12 @@ pub spec fn is_from(group: FurtherCuts, places: Places, objects: [Object]) -> Bo
 }
 
 // The order has a line for each piece, in turn, and no others.
-pub spec fn lists(order: [Piece], pieces: [dissection.Piece], objects: [Object]) -> Bool {
+pub spec fn lists(order: [ReportedPiece], pieces: [Piece], objects: [Object]) -> Bool {
   order.size == pieces.size and every turn, line in order { is_line(line, turn, pieces, objects) }
 }
 
 // The line has the name, the box and the number of the piece that's drawn at `turn`.
-pub spec fn is_line(line: Piece, turn: Int, pieces: [dissection.Piece], objects: [Object]) -> Bool {
+pub spec fn is_line(line: ReportedPiece, turn: Int, pieces: [Piece], objects: [Object]) -> Bool {
   piece = pieces.get(turn) else return false
   0 <= piece.object < objects.size
     and line.object == objects[piece.object].name
@@ -270,7 +271,7 @@ pub spec fn is_line(line: Piece, turn: Int, pieces: [dissection.Piece], objects:
     and line.pieces == count_pieces(pieces, piece.object)
 }
 
-pub spec fn count_pieces(pieces: [dissection.Piece], object: Int) -> Int {
+pub spec fn count_pieces(pieces: [Piece], object: Int) -> Int {
   pieces.count(piece => piece.object == object)
 }
 
@@ -287,7 +288,7 @@ pub spec fn is_reported(groups: [FurtherCuts], body: Body) -> Bool {
   any group in groups { has_position(group.places, body) }
 }
 
-pub spec fn has_position(places: [Place], body: Body) -> Bool {
+pub spec fn has_position(places: [ReportedPlace], body: Body) -> Bool {
   any place in places { includes(place, body) }
 }
 
@@ -295,12 +296,12 @@ pub spec fn times_reported(groups: [FurtherCuts], body: Body) -> Int {
   groups.sum(group => times_included(group.places, body))
 }
 
-pub spec fn times_included(places: [Place], body: Body) -> Int {
+pub spec fn times_included(places: [ReportedPlace], body: Body) -> Int {
   places.count(place => includes(place, body))
 }
 
 // The body's lowest corner is in the place.
-pub spec fn includes(place: Place, body: Body) -> Bool {
+pub spec fn includes(place: ReportedPlace, body: Body) -> Bool {
   scale = body.scale
   (x, y) = (body.box.x.low * scale + body.x_part, body.box.y.low * scale + body.y_part)
   place.z == body.box.z.low

@@ -6,10 +6,10 @@ const leaf_size = 8
 data Entry { id: Int, outline: Outline }
 
 // An outline that surrounds some entries, and the least of their ids.
-data Bounds { outline: Outline, least_id: Int }
+data Envelope { outline: Outline, least_id: Int }
 
-// A fork has the bounds of all the entries below it.
-type Tree = leaf(List<Entry>) | fork(Bounds, Tree, Tree)
+// A fork has the envelope of all the entries below it.
+type Tree = leaf(List<Entry>) | fork(Envelope, Tree, Tree)
 
 // `entries` has the outline of each box, in the same order, and `tree` has them sorted by place.
 pub type Screen { pub readonly boxes: List<Cuboid>, entries: List<Entry>, tree: Tree }
@@ -80,13 +80,13 @@ fn build(take entries: List<Entry>) -> Tree {
 
   if entries.size <= leaf_size { return :leaf(entries) }
 
-  bounds = surround(entries)
+  envelope = surround(entries)
   sort_along_widest(edit entries)
   second_half = entries.split_off(entries.size / 2)
-  :fork(bounds, build(entries), build(second_half))
+  :fork(envelope, build(entries), build(second_half))
 }
 
-fn surround(entries: [Entry]) -> Bounds {
+fn surround(entries: [Entry]) -> Envelope {
   require entries.size > 0
   claim every entry in entries { surrounds(result, entry) }
 
@@ -96,7 +96,7 @@ fn surround(entries: [Entry]) -> Bounds {
     least_id = min(least_id, entry.id)
   }
 
-  Bounds { outline, least_id }
+  Envelope { outline, least_id }
 }
 
 // This goes by the outlines' middles, so that one long wall or one huge floor doesn't decide it.
@@ -137,7 +137,8 @@ fn search(tree: Tree, outline: Outline, end: Int, edit found: List<Int>) {
     :leaf(entries) => for entry in entries {
       if entry.id < end and entry.outline.overlaps(outline) { found.push(entry.id) }
     }
-    :fork(bounds, first, second) => if bounds.least_id < end and bounds.outline.overlaps(outline) {
+    :fork(envelope, first, second) => if envelope.least_id < end
+        and envelope.outline.overlaps(outline) {
       search(first, outline, end, edit found)
       search(second, outline, end, edit found)
     }
@@ -148,11 +149,11 @@ spec fn includes(outer: Span, inner: Span) -> Bool {
   outer.low <= inner.low and inner.high <= outer.high
 }
 
-spec fn surrounds(bounds: Bounds, entry: Entry) -> Bool {
-  bounds.least_id <= entry.id
-    and includes(bounds.outline.xy, entry.outline.xy)
-    and includes(bounds.outline.xz, entry.outline.xz)
-    and includes(bounds.outline.yz, entry.outline.yz)
+spec fn surrounds(envelope: Envelope, entry: Entry) -> Bool {
+  envelope.least_id <= entry.id
+    and includes(envelope.outline.xy, entry.outline.xy)
+    and includes(envelope.outline.xz, entry.outline.xz)
+    and includes(envelope.outline.yz, entry.outline.yz)
 }
 
 spec fn holds(tree: Tree, entry: Entry) -> Bool {
@@ -163,8 +164,8 @@ spec fn holds(tree: Tree, entry: Entry) -> Bool {
 }
 
 spec fn is_sound(tree: Tree) -> Bool {
-  :fork(bounds, first, second) = tree else return true
+  :fork(envelope, first, second) = tree else return true
   is_sound(first) and is_sound(second) and every entry: Entry {
-    if holds(tree, entry) { surrounds(bounds, entry) }
+    if holds(tree, entry) { surrounds(envelope, entry) }
   }
 }

@@ -2,7 +2,7 @@
 import ./broken_marks { BrokenMark, is_about_a_mark }
 import ./character { Body, Character, is_body }
 import ./collision { Collision, are_apart, is_first }
-import ./dissection { Dissection, fill_exactly, only_cycles_are_split }
+import ./dissection { Dissection, Piece, fill_exactly, only_cycles_are_split }
 import ./faces { is_a_face }
 import ./figure { body_of }
 import ./frame { Frame, follows_the_rule, is_the_reason, turns_in }
@@ -11,8 +11,8 @@ import ./marks { Marks }
 import ./order { Drawing }
 import ./position { Position, is_at }
 import ./report {
-  Bounds, Cut, FurtherCuts, Piece, Report, WalkableReport, describes, is_reported, lists, plane_of,
-  times_reported,
+  Bounds, FurtherCuts, Report, ReportedCut, ReportedPiece, WalkableReport, describes, is_reported,
+  lists, plane_of, times_reported,
 }
 import ./scene { BadLine, Object, have_different_names }
 import ./standing { can_stand, has_an_order, is_caught, looks_right }
@@ -207,12 +207,7 @@ spec fn is_the_frame(
   }
 }
 
-spec fn is_refused_for(
-  bad: BadPosition,
-  body: Body,
-  pieces: [dissection.Piece],
-  objects: [Object],
-) -> Bool {
+spec fn is_refused_for(bad: BadPosition, body: Body, pieces: [Piece], objects: [Object]) -> Bool {
   not can_stand(body, pieces.map(piece => piece.box)) and match bad {
     :inside(name) => any id, object in objects {
       object.name == name and is_the_reason(:inside(id), body, pieces)
@@ -221,7 +216,7 @@ spec fn is_refused_for(
   }
 }
 
-spec fn draws_marked_objects_whole(lines: [Piece], objects: [Object]) -> Bool {
+spec fn draws_marked_objects_whole(lines: [ReportedPiece], objects: [Object]) -> Bool {
   every object in objects {
     every line in lines {
       if object.is_marked and line.object == object.name { describes(line.box, object.box) }
@@ -229,12 +224,12 @@ spec fn draws_marked_objects_whole(lines: [Piece], objects: [Object]) -> Bool {
   }
 }
 
-spec fn spares_the_marked(cut: Cut, objects: [Object]) -> Bool {
+spec fn spares_the_marked(cut: ReportedCut, objects: [Object]) -> Bool {
   every object in objects { not (object.is_marked and object.name == cut.object) }
 }
 
 // A game that only has the names draws each cell of an object once, and nothing else as it.
-spec fn draws_each_cell_once(lines: [Piece], objects: [Object]) -> Bool {
+spec fn draws_each_cell_once(lines: [ReportedPiece], objects: [Object]) -> Bool {
   every object in objects {
     every cell: Point {
       times_drawn(lines, object.name, cell) == Int(has_cell(object.box, cell))
@@ -242,7 +237,7 @@ spec fn draws_each_cell_once(lines: [Piece], objects: [Object]) -> Bool {
   }
 }
 
-spec fn times_drawn(lines: [Piece], name: Str, cell: Point) -> Int {
+spec fn times_drawn(lines: [ReportedPiece], name: Str, cell: Point) -> Int {
   lines.count(line => line.object == name and is_within(line.box, cell))
 }
 
@@ -252,7 +247,7 @@ spec fn is_within(bounds: Bounds, cell: Point) -> Bool {
     and 0 <= cell.z - bounds.z < bounds.height
 }
 
-proof fn each_cell_is_drawn_once(lines: [Piece], pieces: [dissection.Piece], objects: [Object]) {
+proof fn each_cell_is_drawn_once(lines: [ReportedPiece], pieces: [Piece], objects: [Object]) {
   require lists(lines, pieces, objects), have_different_names(objects)
   require fill_exactly(pieces, boxes_of(objects))
   claim draws_each_cell_once(lines, objects)
@@ -267,8 +262,8 @@ proof fn each_cell_is_drawn_once(lines: [Piece], pieces: [dissection.Piece], obj
 }
 
 proof fn names_stand_for_objects(
-  lines: [Piece],
-  pieces: [dissection.Piece],
+  lines: [ReportedPiece],
+  pieces: [Piece],
   objects: [Object],
   id: Int,
 ) {

@@ -2,10 +2,10 @@
 // and that the further cuts are enough. These use only the report, as a game would.
 import random
 import ./chains { Chains }
-import ./hiding { Hiding }
 import ./geometry { Plane }
+import ./hiding { Hiding }
 import ./model
-import ./report { Cut, Interval, Place }
+import ./report { Interval, ReportedCut, ReportedPlace }
 
 data Sprite { name: Text, box: Cuboid }
 
@@ -20,7 +20,7 @@ fn named(boxes: [Cuboid], marked: [Int] = []) -> List<Object> {
   })
 }
 
-fn sprites_of(lines: [Piece]) -> List<Sprite> {
+fn sprites_of(lines: [ReportedPiece]) -> List<Sprite> {
   lines.map(piece => Sprite { name: piece.object, box: piece.box.cuboid() })
 }
 
@@ -29,7 +29,7 @@ fn box_of(objects: [Object], name: Str) -> Cuboid {
 }
 
 // Makes the cuts in the order listed.
-fn after_cuts(take sprites: List<Sprite>, cuts: [Cut], objects: [Object]) -> List<Sprite> {
+fn after_cuts(take sprites: List<Sprite>, cuts: [ReportedCut], objects: [Object]) -> List<Sprite> {
   for cut in cuts {
     (box, plane) = (cut.box.cuboid(), Plane { axis: cut.axis, at: cut.at })
     expect not objects.any(object => object.name == cut.object and object.is_marked)
@@ -49,7 +49,7 @@ fn after_cuts(take sprites: List<Sprite>, cuts: [Cut], objects: [Object]) -> Lis
 }
 
 // The range of x - y, whether or not the place gives it.
-fn slant_of(place: Place) -> Interval {
+fn slant_of(place: ReportedPlace) -> Interval {
   place.x_minus_y else Interval {
     first: place.x.first - place.y.last,
     last: place.x.last - place.y.first,
@@ -63,13 +63,13 @@ fn Interval.has(self, quarters: Int) -> Bool {
 }
 
 // Here x and y are in quarters of a unit, and z is in whole units.
-fn has_spot(place: Place, x: Int, y: Int, z: Int) -> Bool {
+fn has_spot(place: ReportedPlace, x: Int, y: Int, z: Int) -> Bool {
   place.z == z and place.x.has(x) and place.y.has(y) and slant_of(place).has(x - y)
 }
 
 // A place may have too many positions to try, so this picks those at or beside its corners, and a
 // few others.
-fn some_spots(place: Place, edit rng: random.Rng) -> List<(Int, Int)> {
+fn some_spots(place: ReportedPlace, edit rng: random.Rng) -> List<(Int, Int)> {
   (x, y, slant) = (place.x, place.y, slant_of(place))
   corners = [
     (x.first, y.first),
@@ -100,7 +100,7 @@ fn pick(interval: Interval, edit rng: random.Rng) -> Int {
 }
 
 // There's a position in the place, and at each end of each range or within a unit of it.
-fn expect_the_narrowest_ranges(place: Place, spots: [(Int, Int)]) {
+fn expect_the_narrowest_ranges(place: ReportedPlace, spots: [(Int, Int)]) {
   for (interval, values) in [
     (place.x, spots.map(spot => spot.0)),
     (place.y, spots.map(spot => spot.1)),
@@ -112,7 +112,7 @@ fn expect_the_narrowest_ranges(place: Place, spots: [(Int, Int)]) {
     expect values.has(4 * interval.last) == interval.includes_last
   }
 
-  expect place.x_minus_y != slant_of(Place { ..place, x_minus_y: none })
+  expect place.x_minus_y != slant_of(ReportedPlace { ..place, x_minus_y: none })
 }
 
 fn expect_sound_cuts(objects: [Object], character: Character, edit rng: random.Rng) -> Report {

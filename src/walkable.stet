@@ -5,12 +5,12 @@
 // once, and all the rest of the work is on a few pieces at a time.
 import random
 import ./chains { Chains }
-import ./hiding { Hiding }
 import ./character { Body, Character, is_body }
 import ./cluster { Cluster, Side }
 import ./dissection { CharacterCut, Piece }
 import ./figure { body_of }
 import ./geometry { Cuboid }
+import ./hiding { Hiding }
 import ./marks { Marks }
 import ./order { Drawing }
 import ./standing { can_stand, needs_cuts }

@@ -2,12 +2,12 @@
 part proofs/walking
 
 import ./chains { Chains }
-import ./hiding { Hiding }
 import ./character { Body, Character, is_behind, is_body, is_in_front, spot_of }
 import ./collision { Collision }
 import ./dissection { Cut, Dissection, Piece }
 import ./figure { Figure }
 import ./geometry { Cuboid, Plane }
+import ./hiding { Hiding }
 import ./marks { Marks }
 import ./order { Drawing }
 import ./screen { Screen }

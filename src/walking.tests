@@ -1,6 +1,6 @@
 import ./model { has_cycle, person, pinwheel, rail_and_post }
 
-type Side = Int where 1 <= it <= 3
+type Extent = Int where 1 <= it <= 3
 
 // Here x and y are in quarters of a unit, and z is in whole units.
 fn spots(place: Place) -> List<(Int, Int, Int)> {
@@ -53,15 +53,15 @@ expect find_places(order.arrange([]), person).is_empty()
 
 test "the places are those that trying every position finds, and their cuts are enough" (
   seed: u64,
-  width: Side,
-  depth: Side,
-  height: Side,
+  width: Extent,
+  depth: Extent,
+  height: Extent,
 ) {
   set_time_limit(120s)
   _ = expect_the_right_places(model.jumble(seed, 7, 20), Character { width, depth, height })
 }
 
-test "so they are with marks" (seed: u64, width: Side, depth: Side, height: Side) {
+test "so they are with marks" (seed: u64, width: Extent, depth: Extent, height: Extent) {
   set_time_limit(120s)
   objects = model.jumble(seed, 7, 20)
   marked = model.some_of(objects.size, 50, seed)
