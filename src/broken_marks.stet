@@ -2,9 +2,9 @@
 // would give a right order, so this is where such a cut is stopped from reaching an answer.
 import ./character { Character }
 import ./dissection { CharacterCut, Cut }
+import ./place { Place, Places }
 import ./report { ReportedPlace }
 import ./scene { Object }
-import ./walking { Place, Places }
 
 pub data BrokenMark { line_number: Int, name: Text, reason: Reason }
 

@@ -4,7 +4,7 @@ import graph
 import ./character { Character }
 import ./dissection { Piece }
 import ./hiding { Hiding }
-import ./walking { Place }
+import ./place { Place }
 import ./zone { Zone }
 
 // The pieces are back to front.

@@ -4,6 +4,7 @@ import ./geometry { Axis, Plane }
 import ./model { person }
 import ./order
 import ./screen { Screen }
+import ./walking
 
 fn screen_of(pieces: [Piece]) -> Screen { Screen(pieces.map(piece => piece.box)) }
 

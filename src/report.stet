@@ -6,9 +6,9 @@ import ./dissection { Piece }
 import ./frame { Frame }
 import ./geometry { Axis, Cuboid, Plane }
 import ./order { Drawing }
+import ./place { Place, Places, is_among, is_at, is_listed, times_among, times_listed }
 import ./position { Position }
 import ./scene { Object }
-import ./walking { Place, Places, is_among, is_at, is_listed, times_among, times_listed }
 import ./zone { Range }
 
 pub data Report {

@@ -6,6 +6,7 @@
 import random
 import ./chains { Chains }
 import ./character { Body, Character, is_body }
+import ./close_up { CloseUp }
 import ./cluster { Cluster, Side }
 import ./dissection { CharacterCut, Piece }
 import ./figure { body_of }
@@ -13,8 +14,9 @@ import ./geometry { Cuboid }
 import ./hiding { Hiding }
 import ./marks { Marks }
 import ./order { Drawing }
+import ./place { Place }
 import ./standing { can_stand, needs_cuts }
-import ./walking { FurtherCut, Place }
+import ./walking
 
 pub fn cut_for(take drawing: Drawing, characters: [Character]) -> Drawing {
   claim result.parts.objects == (old drawing).parts.objects
@@ -159,15 +161,8 @@ fn halves(cut: CharacterCut) -> List<Piece> {
 
 // Makes the cuts that the character needs at the corner of the tangle's place.
 fn Cutter.cut(edit self, character: Character, tangle: Tangle) {
-  pieces = tangle.pieces
-  figure = walking.corner_figure(character, tangle.place)
-  for local in walking.arrange_around(pieces, figure, @marks).cuts {
-    FurtherCut { piece, plane } = FurtherCut(pieces, local)
-    at = local.cycle.find(pieces.size) else panic("the pieces have no cycle without the character")
-    var chain = (local.cycle[at + 1..] + local.cycle[..at]).map(each => pieces[each].object)
-    chain.dedup()
-    @cuts[piece] = CharacterCut { piece, plane, character, figure, chain }
-  }
+  close_up = CloseUp(tangle.pieces, character, tangle.place, @marks)
+  for cut in close_up.character_cuts() { @cuts[cut.piece] = cut }
 }
 
 fn Cutter.undo_if_needless(edit self, cut: CharacterCut) {

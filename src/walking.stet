@@ -1,26 +1,16 @@
-// Finds the places where a character would be caught in a cycle, and the cuts that would free it.
+// Finds the places where a character would be caught in a cycle.
 part proofs/walking
 
 import ./chains { Chains }
 import ./character { Body, Character, is_behind, is_body, is_in_front, spot_of }
-import ./collision { Collision }
-import ./dissection { Cut, Dissection, Piece }
-import ./figure { Figure }
-import ./geometry { Cuboid, Plane }
+import ./close_up { CloseUp }
+import ./geometry { Cuboid }
 import ./hiding { Hiding }
-import ./marks { Marks }
 import ./order { Drawing }
+import ./place { Place, Places, is_listed, record, times_listed }
 import ./screen { Screen }
 import ./standing { can_stand, is_on_top, leads_to, leads_to_any, needs_cuts }
 import ./zone { Spot, Zone, has, is_all_or_nothing, is_apart, is_within }
-
-pub data FurtherCut { piece: Piece, plane: Plane }
-
-pub data Place { z: Int, zone: Zone }
-
-// The places where the character needs further cuts, by the cuts that are enough there. No position
-// is in two of the places.
-pub type Places = Map<List<FurtherCut>, List<Place>>
 
 pub fn find_places(drawing: Drawing, character: Character) -> Places {
   claim every body: Body {
@@ -320,57 +310,19 @@ fn Level.search(self, zone: Zone, around: Surroundings, edit places: Places) {
     if caught.is_empty() { return }
     proof trapped_throughout(nearby, zone, @drawing.screen.boxes)
 
+    place = Place { z: @z, zone }
+    pieces = caught.map(turn => @drawing.parts.pieces[turn])
+    close_up = CloseUp(pieces, @character, place, @drawing.marks)
+
     // New pieces have new outlines, which may tell the zone's positions apart after all.
-    (cuts, new_boxes) = @cut_around(zone, caught)
-    halves = zone.split_by(new_boxes.flat_map(box => @character.overlap_zones(box, @z)))
-    if halves is none { record(edit places, cuts, Place { z: @z, zone }) }
+    halves = zone.split_by(close_up.boxes().flat_map(box => @character.overlap_zones(box, @z)))
+    if halves is none { record(edit places, close_up.further_cuts(), place) }
   }
 
   if halves is some((first, second)) {
     @search(first, nearby, edit places)
     @search(second, nearby, edit places)
   }
-}
-
-fn record(edit places: Places, cuts: [FurtherCut], place: Place) {
-  claim every spot: Spot {
-    every z: Int {
-      is_listed(places, spot, z) == (is_listed(old places, spot, z) or is_at(place, spot, z))
-    }
-  }
-
-  claim every spot: Spot {
-    every z: Int {
-      times_listed(places, spot, z)
-        == times_listed(old places, spot, z) + Int(is_at(place, spot, z))
-    }
-  }
-
-  add_place(edit places.get_or_insert(cuts, []), place)
-}
-
-// The search splits zones for all sorts of reasons, so this joins them up again where it can.
-fn add_place(edit places: List<Place>, place: Place) {
-  claim every spot: Spot {
-    every z: Int {
-      is_among(places, spot, z) == (is_among(old places, spot, z) or is_at(place, spot, z))
-    }
-  }
-
-  claim every spot: Spot {
-    every z: Int {
-      times_among(places, spot, z) == times_among(old places, spot, z) + Int(is_at(place, spot, z))
-    }
-  }
-
-  for at, other in reverse places {
-    if other.z == place.z and other.zone.merged_with(place.zone) is some(zone) {
-      _ = places.remove(at)
-      return add_place(edit places, Place { z: place.z, zone })
-    }
-  }
-
-  places.push(place)
 }
 
 // The pieces that are in a cycle with the character somewhere in the place, in order. There may be
@@ -400,62 +352,4 @@ fn pieces_in_cycles(chains: Chains, nearby: Surroundings) -> List<Int> {
   }
 
   chains.between(pieces_of(nearby.behind), pieces_of(nearby.in_front))
-}
-
-// Returns the cuts that a character at the zone's corner needs, and the boxes that they leave. A
-// cut can't bring a piece into a cycle, so the rest of the scene needn't be looked at.
-fn Level.cut_around(self, zone: Zone, caught: [Int]) -> (List<FurtherCut>, List<Cuboid>) {
-  pieces = caught.map(piece => @drawing.parts.pieces[piece])
-  local = arrange_around(pieces, corner_figure(@character, Place { z: @z, zone }), @drawing.marks)
-  cuts = local.cuts.sorted_by(cut => cut.piece.object).map(cut => FurtherCut(pieces, cut))
-  left = local.pieces.filter(piece => piece.object < pieces.size)
-  (cuts, left.map(piece => piece.box.unscaled(3)))
-}
-
-// A place's corner may not be whole, so the figure is in thirds.
-pub fn corner_figure(character: Character, place: Place) -> Figure {
-  (x, y) = place.zone.corner_in_thirds()
-  Figure(character, x, y, place.z, 3)
-}
-
-// Cuts the pieces until they have an order with a corner figure. The result is in thirds, and its
-// objects are the pieces and then the figure.
-pub fn arrange_around(pieces: [Piece], figure: Figure, marks: Marks) -> Dissection {
-  boxes = pieces.map(piece => piece.box.scaled(3)) + [figure.fine_box()]
-  local = order.arrange(
-    boxes,
-    marks.around(pieces.map(piece => piece.object), 3),
-  ) catch Collision(_) {
-    panic("no place is inside a piece")
-  }
-
-  local.parts
-}
-
-// Takes a cut from `arrange_around`. None is along one of the figure's faces, so it's whole again.
-pub fn FurtherCut.new(pieces: [Piece], cut: Cut) -> FurtherCut {
-  FurtherCut {
-    piece: Piece { object: pieces[cut.piece.object].object, box: cut.piece.box.unscaled(3) },
-    plane: Plane { ..cut.plane, at: cut.plane.at / 3 },
-  }
-}
-
-pub spec fn is_at(place: Place, spot: Spot, z: Int) -> Bool {
-  place.z == z and has(place.zone, spot)
-}
-
-pub spec fn is_among(places: [Place], spot: Spot, z: Int) -> Bool {
-  any place in places { is_at(place, spot, z) }
-}
-
-pub spec fn is_listed(places: Places, spot: Spot, z: Int) -> Bool {
-  any _, alike in places { is_among(alike, spot, z) }
-}
-
-pub spec fn times_among(places: [Place], spot: Spot, z: Int) -> Int {
-  places.count(place => is_at(place, spot, z))
-}
-
-pub spec fn times_listed(places: Places, spot: Spot, z: Int) -> Int {
-  places.values().sum(alike => times_among(alike, spot, z))
 }

@@ -1,4 +1,8 @@
+import ./dissection { Piece }
+import ./geometry { Plane }
+import ./marks { Marks }
 import ./model { has_cycle, person, pinwheel, rail_and_post }
+import ./place { FurtherCut }
 
 type Extent = Int where 1 <= it <= 3
 
