@@ -4,6 +4,7 @@ import ./geometry { Axis, Plane }
 import ./model { person }
 import ./order
 import ./screen { Screen }
+import ./snag { pieces_that_may_catch }
 import ./walking
 
 fn screen_of(pieces: [Piece]) -> Screen { Screen(pieces.map(piece => piece.box)) }
@@ -42,6 +43,6 @@ test "cutting and thinning give what starting again from the pieces would" (seed
     thinned = divided.thinned(sides)
     expect_the_right_edges(thinned)
     expect thinned.pieces
-      == walking.pieces_that_may_catch(chains, person, place).map(at => divided.pieces[at])
+      == pieces_that_may_catch(chains, person, place).map(at => divided.pieces[at])
   }
 }

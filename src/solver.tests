@@ -6,6 +6,7 @@ import ./geometry { Plane }
 import ./hiding { Hiding }
 import ./model
 import ./report { Interval, ReportedCut, ReportedPlace }
+import ./snag { pieces_that_may_catch }
 
 data Sprite { name: Text, box: Cuboid }
 
@@ -301,7 +302,7 @@ test "marks on objects that are in no cycle, alone or with the character, change
   chains = Chains(Hiding(drawing.screen), character)
   var in_cycles = Set.of(drawing.knots.join([]))
   for place in walking.find_places(drawing, character).values().join([]) {
-    for turn in walking.pieces_that_may_catch(chains, character, place) {
+    for turn in pieces_that_may_catch(chains, character, place) {
       _ = in_cycles.add(drawing.parts.pieces[turn].object)
     }
   }

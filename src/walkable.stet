@@ -3,8 +3,6 @@
 // Cutting a piece never makes a new cycle. So a character can only be caught at the places that it
 // has in the uncut drawing, and only by parts of the pieces that catch it there. Those are found
 // once, and all the rest of the work is on a few pieces at a time.
-import random
-import ./chains { Chains }
 import ./character { Body, Character, is_body }
 import ./close_up { CloseUp }
 import ./cluster { Cluster, Side }
@@ -15,6 +13,7 @@ import ./hiding { Hiding }
 import ./marks { Marks }
 import ./order { Drawing }
 import ./place { Place }
+import ./snag { Snag, find_snags }
 import ./standing { can_stand, needs_cuts }
 import ./walking
 
@@ -47,10 +46,6 @@ pub fn cut_for(take drawing: Drawing, characters: [Character]) -> Drawing {
   walkable
 }
 
-// A place where a character is caught in the uncut drawing, and the turns of the pieces that may
-// catch it there.
-data Snag { character: Character, place: Place, turns: List<Int> }
-
 // A place where all the positions are alike, and the pieces that catch the character there.
 data Tangle { place: Place, pieces: List<Piece> }
 
@@ -80,23 +75,6 @@ fn choose_cuts(drawing: Drawing, characters: [Character]) -> List<CharacterCut> 
   for cut in made.reversed() { cutter.undo_if_needless(cut) }
 
   made.filter(cut => cutter.cuts.has(cut.piece))
-}
-
-fn find_snags(drawing: Drawing, hiding: Hiding, character: Character) -> List<Snag> {
-  chains = Chains(hiding, character)
-  walking.find_places(drawing, character).values().join([]).sorted_by(scattered).map(place => Snag {
-    character,
-    place,
-    turns: walking.pieces_that_may_catch(chains, character, place),
-  })
-}
-
-// Working along a wall from one end would put each cut inside the half that the last one left, and
-// a search would have to follow them all. This order jumps about, and goes only by the position, so
-// that an edit to one part of a town doesn't change the order in the rest.
-fn scattered(place: Place) -> Int {
-  var rng = random.new(i128(place.zone.x.first) * 1_000_003 + place.zone.y.first)
-  rng.below(Int.max_value())
 }
 
 // Returns none if the cuts so far are enough everywhere in the snag.

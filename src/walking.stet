@@ -325,25 +325,6 @@ fn Level.search(self, zone: Zone, around: Surroundings, edit places: Places) {
   }
 }
 
-// The pieces that are in a cycle with the character somewhere in the place, in order. There may be
-// others too, unless all the place's positions are alike.
-pub fn pieces_that_may_catch(chains: Chains, character: Character, place: Place) -> List<Int> {
-  screen = chains.hiding.screen
-  var nearby = Surroundings { footholds: none }
-  for piece in screen.overlapping(character.sweep(place.zone, place.z).outline()) {
-    box = screen.boxes[piece]
-    if character.in_front_of(box, place.z) is some(zone) and zone.overlaps(place.zone) {
-      nearby.behind.push(Overlap { piece, zone })
-    }
-
-    if character.behind(box, place.z) is some(zone) and zone.overlaps(place.zone) {
-      nearby.in_front.push(Overlap { piece, zone })
-    }
-  }
-
-  pieces_in_cycles(chains, nearby)
-}
-
 // The pieces that are on a chain from one that the character hides to one that hides it, in order.
 fn pieces_in_cycles(chains: Chains, nearby: Surroundings) -> List<Int> {
   proved require every back in nearby.behind { 0 <= back.piece < chains.boxes().size }
