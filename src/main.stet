@@ -5,10 +5,11 @@ import system
 import ./broken_marks { BrokenMark }
 import ./character { Character }
 import ./picture
+import ./placement { BadPosition }
 import ./position { Position }
 import ./prose
 import ./scene { BadLine }
-import ./solver { BadPosition }
+import ./solver
 
 // Prints an order to draw an isometric scene in, and cuts the objects that no order would suit.
 // The scene has a line for each object: NAME X Y Z WIDTH DEPTH HEIGHT, then "whole" to keep it

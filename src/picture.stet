@@ -45,9 +45,10 @@ pub fn write(report: Report) -> Text {
 
 pub fn write_walkable(report: WalkableReport) -> Text {
   var shapes = paint(report.order)
-  if report.position is some(at) and report.character_at is some(frame) {
+  if report.character_at is some(placement) {
     character = report.characters[0]
-    shapes = in_frame(shapes, frame, paint_figure(at.figure(character), "a {character} character"))
+    figure = paint_figure(placement.position.figure(character), "a {character} character")
+    shapes = in_frame(shapes, placement.frame.value, figure)
   }
 
   svg(shapes).xml()

@@ -8,6 +8,8 @@ pub type FineCoordinate = Thousandths where -max_number * 1000 <= it.units <= ma
 
 pub data Position { x: FineCoordinate, y: FineCoordinate, z: Coordinate }
 
+pub const origin = Position { x: 0, y: 0, z: 0 }
+
 pub Position is Shown {
   fn text(self) -> Text { "{fine_text(@x)},{fine_text(@y)},{@z}" }
 }

@@ -29,11 +29,12 @@ pub fn write_walkable(report: WalkableReport) -> Text {
     )
   )
 
-  if report.position is some(at) and report.character_at is some(frame) {
+  if report.character_at is some(placement) {
+    at = placement.position
     sections.push(
       section(
         "For a {report.characters[0]} character at x={fine_text(at.x)} y={fine_text(at.y)} z={at.z}",
-        frame_lines(frame, report.order),
+        frame_lines(placement.frame.value, report.order),
       )
     )
   }

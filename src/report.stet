@@ -3,11 +3,10 @@
 import json { Json }
 import ./character { Body, Character, spot_of }
 import ./dissection { Piece }
-import ./frame { Frame }
 import ./geometry { Axis, Cuboid, Plane }
 import ./order { Drawing }
 import ./place { Place, Places, is_among, is_at, is_listed, times_among, times_listed }
-import ./position { Position }
+import ./placement { Placement }
 import ./scene { Object }
 import ./zone { Range }
 
@@ -31,11 +30,10 @@ pub data WalkableReport {
   characters: List<Character>,
   character_cuts: List<ReportedCharacterCut>,
   // How to draw the first character, if a position was given.
-  character_at: Frame? = none,
-  position: Position? = none,
+  character_at: Placement?,
 }
 
-pub WalkableReport is Json { skip position }
+pub WalkableReport is Json
 
 pub data Bounds { x: Int, y: Int, z: Int, width: Int, depth: Int, height: Int }
 
@@ -96,9 +94,10 @@ pub fn WalkableReport.new(
   objects: [Object],
   drawing: Drawing,
   characters: [Character],
+  character_at: Placement?,
 ) -> WalkableReport {
   claim lists(result.order, drawing.parts.pieces, objects)
-  claim result.character_at is none
+  claim result.character_at == character_at
   claim every forced in result.cuts {
     any cut in drawing.parts.cuts {
       cut.plane == plane_of(forced.cut) and is_of(forced.cut, cut.piece, objects)
@@ -121,6 +120,7 @@ pub fn WalkableReport.new(
       cut: ReportedCut(objects, cut.piece, cut.plane),
       character: cut.character,
     }),
+    character_at,
   }
 }
 

@@ -4,18 +4,17 @@ import ./character { Body, Character, is_body }
 import ./collision { Collision, are_apart, is_first }
 import ./dissection { Dissection, Piece, fill_exactly, only_cycles_are_split }
 import ./faces { is_a_face }
-import ./figure { body_of }
-import ./frame { Frame, follows_the_rule, is_the_reason, turns_in }
 import ./geometry { Cuboid, Point, has_cell, is_back_to_front }
 import ./marks { Marks }
 import ./order { Drawing }
+import ./placement { BadPosition, Placement, is_refused_for, is_right_for }
 import ./position { Position, is_at }
 import ./report {
   Bounds, FurtherCuts, Report, ReportedCut, ReportedPiece, WalkableReport, describes, is_reported,
   lists, plane_of, times_reported,
 }
 import ./scene { BadLine, Object, have_different_names }
-import ./standing { can_stand, has_an_order, is_caught, looks_right }
+import ./standing { can_stand, has_an_order, is_caught }
 import ./walkable { is_for_one_that_stands }
 import ./walking
 
@@ -67,9 +66,6 @@ pub fn solve(objects: [Object], character: Character) -> Report {
   solved
 }
 
-// Why the character can't stand at the position that was given.
-pub type BadPosition = inside(name: Text) | unsupported
-
 // A size that's repeated counts once. `position` is for the first.
 pub fn solve_walkable(
   objects: [Object],
@@ -99,7 +95,7 @@ pub fn solve_walkable(
           is_for_one_that_stands(cut, sizes, parts.pieces.map(piece => piece.box))
         })
         and always_have_an_order(sizes, parts.pieces.map(piece => piece.box))
-        and is_the_frame(
+        and is_the_placement(
           result.character_at,
           position,
           sizes[0],
@@ -123,29 +119,15 @@ pub fn solve_walkable(
   characters = Set.of(sizes).keys()
   drawing = walkable.cut_for(arrange(objects), characters)
   broken_marks.check_character_cuts(objects, drawing.parts.character_cuts)
-  var solved = WalkableReport(objects, drawing, characters)
+  placement = position.map(at => Placement(objects, drawing, characters[0], at))
+  solved = WalkableReport(objects, drawing, characters, placement)
   spec pieces = drawing.screen.boxes
   prove every body: Body { is_caught(body, pieces) == not has_an_order(body, pieces) } by {
     standing.caught_is_having_no_order(body, pieces)
   }
 
   proof each_cell_is_drawn_once(solved.order, drawing.parts.pieces, objects)
-  if position is some(at) {
-    figure = at.figure(characters[0])
-    solved.position = at
-    composed = frame.compose(drawing, figure) catch misstep {
-      fail match misstep {
-        :inside(object) => BadPosition.inside(objects[object].name)
-        :unsupported => BadPosition.unsupported
-      }
-    }
-
-    proof frame.the_rule_looks_right(composed, body_of(figure), pieces)
-    solved.character_at = composed
-    prove is_at(body_of(figure), sizes[0], at)
-  }
-
-  prove is_the_frame(solved.character_at, position, sizes[0], pieces)
+  prove is_the_placement(solved.character_at, position, sizes[0], pieces)
   prove always_have_an_order(sizes, pieces)
   prove every cut in drawing.parts.character_cuts { is_for_one_that_stands(cut, sizes, pieces) }
 
@@ -191,29 +173,15 @@ spec fn always_have_an_order(characters: [Character], pieces: [Cuboid]) -> Bool 
   }
 }
 
-// There's a frame just if there's a position. The character can stand there, and it looks right.
-spec fn is_the_frame(
-  given: Frame?,
+// There's a placement just if there's a position, and it's right for that position.
+spec fn is_the_placement(
+  given: Placement?,
   position: Position?,
   character: Character,
   pieces: [Cuboid],
 ) -> Bool {
   at = position else return given is none
-  given is some(it) and any body: Body {
-    is_at(body, character, at)
-      and can_stand(body, pieces)
-      and follows_the_rule(it, body, pieces)
-      and looks_right(turns_in(it, pieces.size), body, pieces)
-  }
-}
-
-spec fn is_refused_for(bad: BadPosition, body: Body, pieces: [Piece], objects: [Object]) -> Bool {
-  not can_stand(body, pieces.map(piece => piece.box)) and match bad {
-    :inside(name) => any id, object in objects {
-      object.name == name and is_the_reason(:inside(id), body, pieces)
-    }
-    :unsupported => is_the_reason(:unsupported, body, pieces)
-  }
+  given is some(it) and it.position == at and is_right_for(it, character, pieces)
 }
 
 spec fn draws_marked_objects_whole(lines: [ReportedPiece], objects: [Object]) -> Bool {
