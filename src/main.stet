@@ -1,13 +1,14 @@
 import cli
 import io
-import json
+import json { Json }
 import system
 import ./broken_marks { BrokenMark }
 import ./character { Character }
-import ./picture
+import ./picture { Painted }
 import ./placement { BadPosition }
 import ./position { Position }
-import ./prose
+import ./prose { Described }
+import ./report { Report }
 import ./scene { BadLine }
 import ./solver
 
@@ -54,20 +55,19 @@ table Failure  | exit_code: u8 {
 // With no ports, this can't read a clock or a random number, so its answer is always the same.
 fn answer(input: [u8], options: Options) -> Text uses nothing {
   characters = characters_given(options.sizes, options.walkable) else panic("Options checks them")
+  objects = scene.parse(input)
   if options.walkable {
-    result = solver.solve_walkable(scene.parse(input), characters, options.at)
-    match options.format {
-      :text => prose.write_walkable(result)
-      :json => json.encode(result) + "\n"
-      :svg => picture.write_walkable(result)
-    }
+    write(solver.solve_walkable(objects, characters, options.at), options.format)
   } else {
-    result = solver.solve(scene.parse(input), characters[0])
-    match options.format {
-      :text => prose.write(result)
-      :json => json.encode(result) + "\n"
-      :svg => picture.write(result)
-    }
+    write(solver.solve(objects, characters[0]), options.format)
+  }
+}
+
+fn write<Ending: Described + Json + Painted>(report: Report<Ending>, format: Format) -> Text {
+  match format {
+    :text => prose.write(report)
+    :json => json.encode(report) + "\n"
+    :svg => picture.write(report)
   }
 }
 

@@ -3,7 +3,7 @@
 import tasks
 import server/scenarios { CommandResult, run_command, start_command }
 import ./model { person }
-import ./report { Report }
+import ./report { PlainEnding }
 import ./scene { BadLine }
 
 with scenarios
@@ -124,7 +124,7 @@ test "every format has the report's pieces, in its order" (seed: u64) {
   }
 
   solved = solver.solve(scene.parse(input), person)
-  expect json.decode<Report>(output("-f json", input)) == solved
+  expect json.decode<Report<PlainEnding>>(output("-f json", input)) == solved
 
   var rows: List<Text> = ["object x y z width depth height"], titles = List<Text>()
   for piece in solved.order {
@@ -136,11 +136,12 @@ test "every format has the report's pieces, in its order" (seed: u64) {
   }
 
   text = output("", input)
-  places = solved.further_cuts.sum(further => further.places.size)
+  further_cuts = solved.ending.value.further_cuts
+  places = further_cuts.sum(further => further.places.size)
   expect lines_under("Drawing order", text) == rows
   expect lines_under("Objects in cycles", text) == solved.cycles.map(names => names.join(", "))
   expect lines_under("Cuts", text).size == solved.cuts.size
-  expect lines_under("Further cuts", text).size == solved.further_cuts.size + places
+  expect lines_under("Further cuts", text).size == further_cuts.size + places
 
   painted = titles_in(output("-f svg", input))
   expect painted.size == titles.size + 4 * places and painted[..titles.size] == titles

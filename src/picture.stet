@@ -5,7 +5,7 @@ import markup
 import ./character { Character }
 import ./figure { Figure }
 import ./frame { Frame }
-import ./report { Bounds, Report, ReportedPiece, ReportedPlace, WalkableReport }
+import ./report { Bounds, PlainEnding, Report, ReportedPiece, ReportedPlace, WalkableEnding }
 
 // The picture's longer side, and the space around it, in pixels.
 const extent = 1000.0
@@ -31,27 +31,33 @@ data Shape {
   nudge: ScreenPoint = ScreenPoint { across: 0, down: 0 },
 }
 
-pub fn write(report: Report) -> Text {
-  var shapes = paint(report.order)
-  for further in report.further_cuts {
-    cuts = further.cuts.map(cut => "{cut.object} at {cut.axis.name}={cut.at}").join(", and ")
-    for place in further.places {
-      shapes.append(marker(place, report.character, "a character here needs cuts: {cuts}"))
-    }
-  }
-
-  svg(shapes).xml()
+pub fn write<Ending: Painted>(report: Report<Ending>) -> Text {
+  svg(report.ending.value.add_to(paint(report.order))).xml()
 }
 
-pub fn write_walkable(report: WalkableReport) -> Text {
-  var shapes = paint(report.order)
-  if report.character_at is some(placement) {
-    character = report.characters[0]
-    figure = paint_figure(placement.position.figure(character), "a {character} character")
-    shapes = in_frame(shapes, placement.frame.value, figure)
-  }
+// A report's ending, which adds its own shapes to those of the pieces.
+pub trait Painted { add_to(self, take shapes: List<Shape>) -> List<Shape> }
 
-  svg(shapes).xml()
+pub PlainEnding is Painted {
+  fn add_to(self, take shapes: List<Shape>) -> List<Shape> {
+    for further in @further_cuts {
+      cuts = further.cuts.map(cut => "{cut.object} at {cut.axis.name}={cut.at}").join(", and ")
+      for place in further.places {
+        shapes.append(marker(place, @character, "a character here needs cuts: {cuts}"))
+      }
+    }
+
+    shapes
+  }
+}
+
+pub WalkableEnding is Painted {
+  fn add_to(self, take shapes: List<Shape>) -> List<Shape> {
+    placement = @character_at else return shapes
+    character = @characters[0]
+    figure = paint_figure(placement.position.figure(character), "a {character} character")
+    in_frame(shapes, placement.frame.value, figure)
+  }
 }
 
 fn in_frame(take pieces: List<Shape>, frame: Frame, take figure: List<Shape>) -> List<Shape> {

@@ -2,44 +2,43 @@
 import unicode
 import ./broken_marks { BrokenMark }
 import ./frame { Frame }
-import ./position { fine_text }
+import ./position { Position, fine_text }
 import ./report {
-  Bounds, ForcedCut, FurtherCuts, Interval, Report, ReportedCut, ReportedPiece, ReportedPlace,
-  WalkableReport,
+  Bounds, ForcedCut, FurtherCuts, Interval, PlainEnding, Report, ReportedCut, ReportedPiece,
+  ReportedPlace, WalkableEnding,
 }
 
-pub fn write(report: Report) -> Text {
-  var sections = scene_sections(report.order, report.cycles, report.cuts)
-  sections.push(
-    section(
-      "Further cuts for a {report.character} character",
-      report.further_cuts.flat_map(further_lines),
-    )
-  )
+pub fn write<Ending: Described>(report: Report<Ending>) -> Text {
+  var sections: List<Text> = [
+    order_table(report.order),
+    section("Objects in cycles", report.cycles.map(names => names.join(", "))),
+    section("Cuts", report.cuts.map(forced_text)),
+  ]
 
+  sections.append(report.ending.value.sections(report.order))
   sections.join("\n")
 }
 
-pub fn write_walkable(report: WalkableReport) -> Text {
-  var sections = scene_sections(report.order, report.cycles, report.cuts)
-  sections.push(
-    section(
-      "Cuts for characters",
-      report.character_cuts.map(it => "{cut_text(it.cut)}, for a {it.character} character"),
-    )
-  )
+// A report's ending, which adds the last sections.
+pub trait Described { sections(self, order: [ReportedPiece]) -> List<Text> }
 
-  if report.character_at is some(placement) {
-    at = placement.position
-    sections.push(
-      section(
-        "For a {report.characters[0]} character at x={fine_text(at.x)} y={fine_text(at.y)} z={at.z}",
-        frame_lines(placement.frame.value, report.order),
-      )
-    )
+pub PlainEnding is Described {
+  fn sections(self, _order: [ReportedPiece]) -> List<Text> {
+    [section("Further cuts for a {@character} character", @further_cuts.flat_map(further_lines))]
   }
+}
 
-  sections.join("\n")
+pub WalkableEnding is Described {
+  fn sections(self, order: [ReportedPiece]) -> List<Text> {
+    lines = @character_cuts.map(it => "{cut_text(it.cut)}, for a {it.character} character")
+    var sections: List<Text> = [section("Cuts for characters", lines)]
+    if @character_at is some(placement) {
+      title = "For a {@characters[0]} character at {position_text(placement.position)}"
+      sections.push(section(title, frame_lines(placement.frame.value, order)))
+    }
+
+    sections
+  }
 }
 
 pub fn write_refusal(broken: BrokenMark) -> Text {
@@ -52,14 +51,6 @@ pub fn write_refusal(broken: BrokenMark) -> Text {
   }
 
   "{broken.name} can't be kept whole, because {why}"
-}
-
-fn scene_sections(order: [ReportedPiece], cycles: [List<Text>], cuts: [ForcedCut]) -> List<Text> {
-  [
-    order_table(order),
-    section("Objects in cycles", cycles.map(names => names.join(", "))),
-    section("Cuts", cuts.map(forced_text)),
-  ]
 }
 
 fn section(title: Str, lines: [Text]) -> Text {
@@ -100,6 +91,8 @@ fn forced_text(forced: ForcedCut) -> Text {
 }
 
 fn cycle_text(names: [Text]) -> Text { "{names.join(" hides ")} hides {names[0]}" }
+
+fn position_text(at: Position) -> Text { "x={fine_text(at.x)} y={fine_text(at.y)} z={at.z}" }
 
 fn frame_lines(frame: Frame, order: [ReportedPiece]) -> List<Text> {
   last = if frame.slot == 0 { "none" } else { piece_text(order[frame.slot - 1]) }

@@ -1,5 +1,6 @@
 // The answer for a scene, in the terms that its author used: names, corners and sizes.
 // A type whose name starts with `Reported` is one of the search's types, put in those terms.
+import format { Flat }
 import json { Json }
 import ./character { Body, Character, spot_of }
 import ./dissection { Piece }
@@ -10,30 +11,33 @@ import ./placement { Placement }
 import ./scene { Object }
 import ./zone { Range }
 
-pub data Report {
+// `Ending` is what it says of the characters: a PlainEnding, or with --walkable a WalkableEnding.
+pub data Report<Ending> {
   // Back to front.
   order: List<ReportedPiece>,
   // The names of the objects in cycles, grouped so that cycles which meet are together.
   cycles: List<List<Text>>,
   cuts: List<ForcedCut>,
-  character: Character,
-  further_cuts: List<FurtherCuts>,
+  // In JSON, its members follow the others.
+  ending: Flat<Ending>,
 }
 
-pub Report is Json
+pub Report<Ending: Json> is Json
 
-// The answer for a scene that's cut for its characters.
-pub data WalkableReport {
-  order: List<ReportedPiece>,
-  cycles: List<List<Text>>,
-  cuts: List<ForcedCut>,
+// The cuts that one character would need, which aren't made in the order.
+pub data PlainEnding { character: Character, further_cuts: List<FurtherCuts> }
+
+pub PlainEnding is Json
+
+// The cuts that were made in the order, for all the characters.
+pub data WalkableEnding {
   characters: List<Character>,
   character_cuts: List<ReportedCharacterCut>,
   // How to draw the first character, if a position was given.
   character_at: Placement?,
 }
 
-pub WalkableReport is Json
+pub WalkableEnding is Json
 
 pub data Bounds { x: Int, y: Int, z: Int, width: Int, depth: Int, height: Int }
 
@@ -58,13 +62,25 @@ pub data Interval { first: Int, last: Int, includes_first: Bool, includes_last: 
 // The positions whose x and y are in range, and x - y too if the place has a slanted side.
 pub data ReportedPlace { x: Interval, y: Interval, x_minus_y: Interval?, z: Int }
 
-pub fn Report.new(
-  objects: [Object],
-  drawing: Drawing,
-  character: Character,
-  places: Places,
-) -> Report {
+pub fn Report.new(objects: [Object], drawing: Drawing, take ending: Ending) -> Report<Ending> {
   claim lists(result.order, drawing.parts.pieces, objects)
+  claim every forced in result.cuts {
+    any cut in drawing.parts.cuts {
+      cut.plane == plane_of(forced.cut) and is_of(forced.cut, cut.piece, objects)
+    }
+  }
+
+  claim identical(result.ending.value, old ending)
+
+  Report {
+    order: number_pieces(objects, drawing.parts.pieces),
+    cycles: drawing.knots.map(knot => names(objects, knot)),
+    cuts: forced_cuts(objects, drawing),
+    ending: Flat(ending),
+  }
+}
+
+pub fn PlainEnding.new(objects: [Object], character: Character, places: Places) -> PlainEnding {
   claim every body: Body {
     is_reported(result.further_cuts, body) == is_listed(places, spot_of(body), body.box.z.low)
   }
@@ -73,37 +89,18 @@ pub fn Report.new(
     times_reported(result.further_cuts, body) == times_listed(places, spot_of(body), body.box.z.low)
   }
 
-  claim every forced in result.cuts {
-    any cut in drawing.parts.cuts {
-      cut.plane == plane_of(forced.cut) and is_of(forced.cut, cut.piece, objects)
-    }
-  }
-
   claim every group in result.further_cuts { is_from(group, places, objects) }
 
-  Report {
-    order: number_pieces(objects, drawing.parts.pieces),
-    cycles: drawing.knots.map(knot => names(objects, knot)),
-    cuts: forced_cuts(objects, drawing),
-    character,
-    further_cuts: further_cuts(objects, places),
-  }
+  PlainEnding { character, further_cuts: further_cuts(objects, places) }
 }
 
-pub fn WalkableReport.new(
+pub fn WalkableEnding.new(
   objects: [Object],
   drawing: Drawing,
   characters: [Character],
   character_at: Placement?,
-) -> WalkableReport {
-  claim lists(result.order, drawing.parts.pieces, objects)
+) -> WalkableEnding {
   claim result.character_at == character_at
-  claim every forced in result.cuts {
-    any cut in drawing.parts.cuts {
-      cut.plane == plane_of(forced.cut) and is_of(forced.cut, cut.piece, objects)
-    }
-  }
-
   claim every made in result.character_cuts {
     any cut in drawing.parts.character_cuts {
       cut.plane == plane_of(made.cut) and is_of(made.cut, cut.piece, objects)
@@ -111,10 +108,7 @@ pub fn WalkableReport.new(
   }
 
   cuts = drawing.parts.character_cuts.sorted_by(cut => cut.piece.object)
-  WalkableReport {
-    order: number_pieces(objects, drawing.parts.pieces),
-    cycles: drawing.knots.map(knot => names(objects, knot)),
-    cuts: forced_cuts(objects, drawing),
+  WalkableEnding {
     characters: copy characters,
     character_cuts: cuts.map(cut => ReportedCharacterCut {
       cut: ReportedCut(objects, cut.piece, cut.plane),

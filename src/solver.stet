@@ -10,15 +10,15 @@ import ./order { Drawing }
 import ./placement { BadPosition, Placement, is_refused_for, is_right_for }
 import ./position { Position, is_at }
 import ./report {
-  Bounds, FurtherCuts, Report, ReportedCut, ReportedPiece, WalkableReport, describes, is_reported,
-  lists, plane_of, times_reported,
+  Bounds, FurtherCuts, PlainEnding, Report, ReportedCut, ReportedPiece, WalkableEnding, describes,
+  is_reported, lists, plane_of, times_reported,
 }
 import ./scene { BadLine, Object, have_different_names }
 import ./standing { can_stand, has_an_order, is_caught }
 import ./walkable { is_for_one_that_stands }
 import ./walking
 
-pub fn solve(objects: [Object], character: Character) -> Report {
+pub fn solve(objects: [Object], character: Character) -> Report<PlainEnding> {
   proved require have_different_names(objects)
   claim (fails BadLine(_)) == not are_apart(boxes_of(objects))
   claim if fails BadLine(bad) { is_the_first_collision(bad, objects) }
@@ -31,13 +31,17 @@ pub fn solve(objects: [Object], character: Character) -> Report {
         and is_back_to_front(parts.pieces.map(piece => piece.box))
         and fill_exactly(parts.pieces, boxes_of(objects))
         and only_cycles_are_split(parts.pieces, boxes_of(objects), parts.cuts, [])
-        and are_the_places(result.further_cuts, character, parts.pieces.map(piece => piece.box))
+        and are_the_places(
+          result.ending.value.further_cuts,
+          character,
+          parts.pieces.map(piece => piece.box),
+        )
     }
   }
 
   // A position is never in two places, so a game never has two sets of cuts to choose from.
   claim if succeeds {
-    every body: Body { times_reported(result.further_cuts, body) <= 1 }
+    every body: Body { times_reported(result.ending.value.further_cuts, body) <= 1 }
   }
 
   claim if succeeds { draws_each_cell_once(result.order, objects) }
@@ -48,7 +52,7 @@ pub fn solve(objects: [Object], character: Character) -> Report {
   claim if succeeds { draws_marked_objects_whole(result.order, objects) }
   claim if succeeds {
     (every forced in result.cuts { spares_the_marked(forced.cut, objects) })
-      and every group in result.further_cuts {
+      and every group in result.ending.value.further_cuts {
         every cut in group.cuts { spares_the_marked(cut, objects) }
       }
   }
@@ -56,7 +60,7 @@ pub fn solve(objects: [Object], character: Character) -> Report {
   drawing = arrange(objects)
   places = walking.find_places(drawing, character)
   broken_marks.check_further_cuts(objects, character, places)
-  solved = Report(objects, drawing, character, places)
+  solved = Report(objects, drawing, PlainEnding(objects, character, places))
   spec pieces = drawing.screen.boxes
   prove every body: Body { is_caught(body, pieces) == not has_an_order(body, pieces) } by {
     standing.caught_is_having_no_order(body, pieces)
@@ -71,7 +75,7 @@ pub fn solve_walkable(
   objects: [Object],
   sizes: [Character],
   position: Position? = none,
-) -> WalkableReport {
+) -> Report<WalkableEnding> {
   require sizes.size > 0
   proved require have_different_names(objects)
   claim (fails BadLine(_)) == not are_apart(boxes_of(objects))
@@ -96,7 +100,7 @@ pub fn solve_walkable(
         })
         and always_have_an_order(sizes, parts.pieces.map(piece => piece.box))
         and is_the_placement(
-          result.character_at,
+          result.ending.value.character_at,
           position,
           sizes[0],
           parts.pieces.map(piece => piece.box),
@@ -107,27 +111,29 @@ pub fn solve_walkable(
   claim if succeeds { draws_each_cell_once(result.order, objects) }
   claim if succeeds {
     (every forced in result.cuts { is_a_face(plane_of(forced.cut), boxes_of(objects)) })
-      and every made in result.character_cuts { is_a_face(plane_of(made.cut), boxes_of(objects)) }
+      and every made in result.ending.value.character_cuts {
+        is_a_face(plane_of(made.cut), boxes_of(objects))
+      }
   }
 
   claim if succeeds { draws_marked_objects_whole(result.order, objects) }
   claim if succeeds {
     (every forced in result.cuts { spares_the_marked(forced.cut, objects) })
-      and every made in result.character_cuts { spares_the_marked(made.cut, objects) }
+      and every made in result.ending.value.character_cuts { spares_the_marked(made.cut, objects) }
   }
 
   characters = Set.of(sizes).keys()
   drawing = walkable.cut_for(arrange(objects), characters)
   broken_marks.check_character_cuts(objects, drawing.parts.character_cuts)
   placement = position.map(at => Placement(objects, drawing, characters[0], at))
-  solved = WalkableReport(objects, drawing, characters, placement)
+  solved = Report(objects, drawing, WalkableEnding(objects, drawing, characters, placement))
   spec pieces = drawing.screen.boxes
   prove every body: Body { is_caught(body, pieces) == not has_an_order(body, pieces) } by {
     standing.caught_is_having_no_order(body, pieces)
   }
 
   proof each_cell_is_drawn_once(solved.order, drawing.parts.pieces, objects)
-  prove is_the_placement(solved.character_at, position, sizes[0], pieces)
+  prove is_the_placement(solved.ending.value.character_at, position, sizes[0], pieces)
   prove always_have_an_order(sizes, pieces)
   prove every cut in drawing.parts.character_cuts { is_for_one_that_stands(cut, sizes, pieces) }
 

@@ -116,7 +116,11 @@ fn expect_the_narrowest_ranges(place: ReportedPlace, spots: [(Int, Int)]) {
   expect place.x_minus_y != slant_of(ReportedPlace { ..place, x_minus_y: none })
 }
 
-fn expect_sound_cuts(objects: [Object], character: Character, edit rng: random.Rng) -> Report {
+fn expect_sound_cuts(
+  objects: [Object],
+  character: Character,
+  edit rng: random.Rng,
+) -> Report<PlainEnding> {
   solved = solve(objects, character)
   drawn = sprites_of(solved.order)
 
@@ -133,8 +137,8 @@ fn expect_sound_cuts(objects: [Object], character: Character, edit rng: random.R
     }
   }
 
-  places = solved.further_cuts.flat_map(further => further.places)
-  for further in solved.further_cuts {
+  places = solved.ending.value.further_cuts.flat_map(further => further.places)
+  for further in solved.ending.value.further_cuts {
     mended = after_cuts(drawn, further.cuts, objects).map(sprite => model.scaled(sprite.box, 4))
     for place in further.places {
       spots = some_spots(place, edit rng)
@@ -175,7 +179,7 @@ fn random_character(unit: Int, edit rng: random.Rng) -> Character {
   }
 }
 
-fn try_a_scene(seed: u64, unit: Int) -> Report {
+fn try_a_scene(seed: u64, unit: Int) -> Report<PlainEnding> {
   var rng = random.new(seed)
   boxes = random_scene(seed, unit, edit rng)
   character = random_character(unit, edit rng)
@@ -190,7 +194,7 @@ test "the cuts make the pieces, and further cuts are enough, on a grid of any si
 test "those scenes do have slanted places, and pieces that are cut again" {
   set_time_limit(120s)
   reports = List.filled_by(40, seed => try_a_scene(u64(seed), 1000))
-  further = reports.flat_map(solved => solved.further_cuts)
+  further = reports.flat_map(solved => solved.ending.value.further_cuts)
   expect reports.sum(solved => solved.cuts.size) > 10
   expect further.any(group => group.places.any(place => place.x_minus_y is not none))
   expect further.any(group => group.cuts.size > 1 and group.cuts.any(cut => not cut.is_whole))
@@ -210,9 +214,9 @@ test "a walkable scene keeps its own cuts, and both sections' cuts make its piec
     characters = List.filled_by(3, _ => random_character(unit, edit rng))
     (solved, plain) = (solve_walkable(objects, characters), solve(objects, characters[0]))
     expect solved.cycles == plain.cycles and solved.cuts == plain.cuts
-    expect solved.order == plain.order or not solved.character_cuts.is_empty()
+    expect solved.order == plain.order or not solved.ending.value.character_cuts.is_empty()
 
-    cuts = solved.character_cuts.map(made => made.cut)
+    cuts = solved.ending.value.character_cuts.map(made => made.cut)
     expect cuts.map(cut => objects.find_where(it => it.name == cut.object) else -1).is_sorted()
     pieces = after_cuts(sprites_of(plain.order), cuts, objects)
     drawn = sprites_of(solved.order)
@@ -284,7 +288,7 @@ test "with marks, the cuts are as sound and none is of a marked object, on any g
     objects = named(boxes, marks_that_can_be_kept(boxes, characters, seed))
     plain = expect_sound_cuts(objects, characters[0], edit rng)
     solved = solve_walkable(objects, characters)
-    cuts = solved.character_cuts.map(made => made.cut)
+    cuts = solved.ending.value.character_cuts.map(made => made.cut)
     pieces = after_cuts(sprites_of(plain.order), cuts, objects)
     drawn = sprites_of(solved.order)
     expect pieces.size == drawn.size and drawn.all(sprite => pieces.has(sprite))
