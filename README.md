@@ -62,7 +62,7 @@ It's also refused if marked objects would leave the character with no order some
 - A place gives the positions of the character's lowest corner. Its bounds are whole numbers, and each is included (`<=`) or left out (`<`). So `2<=x<3` has 2 and 2.99 but not 3, and `x=2` is that one value. `where 2<=x-y<3` narrows a place that has a slanted side.
 - Without `--walkable`, further cuts are only listed, and aren't made in the drawing order. Anywhere else that the character can stand, some order of the same pieces suits it, though a game may have to sort them again.
 - `--format json` has the same answer, under `order`, `cycles`, `cuts`, `character` and `further_cuts`. A place has `x`, `y`, `z`, and `x_minus_y` if it has a slanted side. `2<=x<3` is `{"first":2,"last":3,"includes_first":true,"includes_last":false}`, and a single value includes both ends.
-- `--format svg` paints it, with split objects in color and the character's places in red. The marks don't show which ends are left out.
+- `--format svg` paints it, with split objects in color and the character's places in red. The red patches don't show which ends are left out.
 
 It exits with 1 for a mistake in the scene, and names the first line that's wrong. Marks that can't be kept count as one, if there's no other. It exits with 2 for a wrong option, a file that can't be read or an `--at` where the character can't stand, 3 if the answer couldn't be written, and 141 if a pipe's reader went away.
 
@@ -92,7 +92,7 @@ It exits with 1 for a mistake in the scene, and names the first line that's wron
 - If both halves of a character's cut are in the order, joining them would leave some character, somewhere, with no order that looks right. The cuts still aren't always the fewest possible.
 - The character is drawn just after the last piece that it hides, or first if there's none. The pieces to move are drawn just after the character, in their order.
 - In JSON, `characters` and `character_cuts` replace `character` and `further_cuts`. `--at` adds `character_at`, whose `slot` counts the pieces up to and including the last one hidden, and whose `moved` has positions in `order`, from 0.
-- The picture marks no places. With `--at`, it paints that frame, with the character in red.
+- The picture shows no places. With `--at`, it paints that frame, with the character in red.
 
 ### Placing a character in a game
 A game ships the order from `--walkable`, and works out each frame as `--at` does. Here a box is `(x, y, z, width, depth, height)`, and `order` is the pieces' boxes.

@@ -4,6 +4,7 @@ import ./geometry { Cuboid, Span, covers }
 import ./scene { Length }
 import ./zone { Range, Spot, Zone, has }
 
+// Just its size. With a position, it's a Figure in code, and a Body in claims.
 pub data Character { width: Length, depth: Length, height: Length }
 
 pub Character is Shown {

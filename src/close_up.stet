@@ -5,10 +5,10 @@
 // more box on the grid. All that goes in or comes out is in whole units.
 import ./character { Character }
 import ./collision { Collision }
+import ./cut_rules { CutRules }
 import ./dissection { CharacterCut, Cut, Dissection, Piece }
 import ./figure { Figure }
 import ./geometry { Cuboid, Plane }
-import ./marks { Marks }
 import ./order
 import ./place { FurtherCut, Place }
 
@@ -23,12 +23,17 @@ pub type CloseUp {
 }
 
 // Cuts the pieces until they have an order with the character.
-pub fn CloseUp.new(pieces: [Piece], character: Character, place: Place, marks: Marks) -> CloseUp {
+pub fn CloseUp.new(
+  pieces: [Piece],
+  character: Character,
+  place: Place,
+  rules: CutRules,
+) -> CloseUp {
   (x, y) = place.zone.corner_in_thirds()
   figure = Figure(character, x, y, place.z, thirds_per_unit)
   boxes = pieces.map(piece => piece.box.scaled(thirds_per_unit)) + [figure.fine_box()]
-  fine_marks = marks.around(pieces.map(piece => piece.object), thirds_per_unit)
-  drawing = order.arrange(boxes, fine_marks) catch Collision(_) {
+  fine_rules = rules.around(pieces.map(piece => piece.object), thirds_per_unit)
+  drawing = order.arrange(boxes, fine_rules) catch Collision(_) {
     panic("no place is inside a piece")
   }
 

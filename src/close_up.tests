@@ -6,7 +6,7 @@ test "a close-up is in whole units, and goes by the scene's objects" {
     (Piece { object: 7, box: rail_and_post[0] }, Piece { object: 4, box: rail_and_post[1] })
   place = walking.find_places(order.arrange(rail_and_post), person).values()[0][0]
   pieces = [rail, post]
-  close_up = CloseUp(pieces, person, place, Marks {})
+  close_up = CloseUp(pieces, person, place, CutRules {})
   plane = Plane { axis: :y, at: 1 }
   figure = Figure(person, 4, 3, 0, 3)
   expect close_up.further_cuts() == [FurtherCut { piece: rail, plane }]

@@ -1,8 +1,8 @@
 // Finds the planes that can break a cycle. A cycle is a list of boxes, of which each hides the
 // next, and the last hides the first.
+import ./cut_rules { Role }
 import ./faces { Faces, is_among }
 import ./geometry { Axis, Cuboid, Plane, has_face }
-import ./marks { Role }
 
 // `position` is where the box to cut is in the cycle.
 pub data Candidate { position: Int, plane: Plane }

@@ -1,4 +1,5 @@
 import random
+import ./cut_rules { CutRules }
 import ./model { pinwheel }
 import ./order
 
@@ -82,10 +83,7 @@ test "the crossings are those that trying every run finds, in the same order" (s
   set_time_limit(120s)
   var rng = random.new(seed)
   boxes = model.jumble(seed, 10, 200)
-  for cut in order.arrange(
-    boxes,
-    marks.Marks(boxes, model.some_of(boxes.size, 50, seed)),
-  ).parts.cuts {
+  for cut in order.arrange(boxes, CutRules(boxes, model.some_of(boxes.size, 50, seed))).parts.cuts {
     cycle = cut.cycle.map(object => boxes[object])
     var roles =
       cut.cycle.map(object => if rng.below(6) == 0 { Role.marked(object) } else { Role.plain })

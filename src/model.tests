@@ -202,14 +202,14 @@ pub fn caught_spots(pieces: [Cuboid], character: Character) -> List<(Int, Int, I
   found.sorted()
 }
 
-pub fn mark_of(quarters: Int) -> Int { quarters.floor_div(4) + quarters.ceil_div(4) }
+pub fn notch_of(quarters: Int) -> Int { quarters.floor_div(4) + quarters.ceil_div(4) }
 
 pub fn is_in_zone(area: Zone, x: Int, y: Int) -> Bool {
   is_in_range(area.x, x) and is_in_range(area.y, y) and is_in_range(area.xy, x - y)
 }
 
 fn is_in_range(range: Range, quarters: Int) -> Bool {
-  range.first <= mark_of(quarters) <= range.last
+  range.first <= notch_of(quarters) <= range.last
 }
 
 // All the zone's positions that are on the grid of quarters, in order.

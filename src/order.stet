@@ -1,11 +1,11 @@
 // Puts boxes in drawing order, and cuts them where a cycle is in the way.
 import graph
 import ./collision { Collision }
+import ./cut_rules { CutRules }
 import ./cycles
 import ./dissection { CharacterCut, Dissection, fill_exactly, only_cycles_are_split }
 import ./faces { is_a_face, is_among }
 import ./geometry { Cuboid, Plane, is_back_to_front }
-import ./marks { Marks }
 import ./screen { Screen }
 
 pub type Drawing {
@@ -15,15 +15,15 @@ pub type Drawing {
   pub readonly screen: Screen,
   // All the objects that take part in cycles, grouped so that cycles which meet are together.
   pub readonly knots: List<List<Int>>,
-  // Cuts for a character have to keep these too.
-  pub readonly marks: Marks,
+  // Cuts for a character have to follow these too.
+  pub readonly rules: CutRules,
 }
   claim @screen.boxes == @parts.pieces.map(piece => piece.box)
   claim is_back_to_front(@screen.boxes)
 
 // The pieces are back to front, as in any Drawing. Plain objects are cut in place of the others,
 // wherever that's enough.
-pub fn arrange(objects: [Cuboid], marks: Marks = Marks {}) -> Drawing {
+pub fn arrange(objects: [Cuboid], rules: CutRules = CutRules {}) -> Drawing {
   claim succeeds == collision.are_apart(objects)
   claim if fails Collision(pair) { collision.is_first(pair, objects) }
   claim if succeeds { result.parts.objects == objects }
@@ -34,18 +34,18 @@ pub fn arrange(objects: [Cuboid], marks: Marks = Marks {}) -> Drawing {
 
   claim if succeeds {
     every cut in result.parts.cuts {
-      is_a_face(cut.plane, objects) or is_among(cut.plane, marks.faces)
+      is_a_face(cut.plane, objects) or is_among(cut.plane, rules.faces)
     }
   }
 
   hides = who_hides_whom(objects)
   knot_of = graph.Graph.of_lists(hides).cycles()
-  var parts = Dissection(objects, marks.faces), sorter = Sorter(objects, hides, knot_of)
+  var parts = Dissection(objects, rules.faces), sorter = Sorter(objects, hides, knot_of)
   while sorter.draw_until_stuck(parts) is some(cycle) {
-    sorter.break_cycle(edit parts, cycle, marks)
+    sorter.break_cycle(edit parts, cycle, rules)
   }
 
-  Drawing(parts, sorter.turns(), group_knots(knot_of), marks)
+  Drawing(parts, sorter.turns(), group_knots(knot_of), rules)
 }
 
 // Makes the cuts, and sorts the pieces again. With no cuts, the order stays as it is.
@@ -55,26 +55,26 @@ pub fn Drawing.with_cuts(take self, cuts: [CharacterCut]) -> Drawing {
 
   if cuts.is_empty() { return self }
 
-  Drawing { parts: uncut, knots, marks, .. } = take self
+  Drawing { parts: uncut, knots, rules, .. } = take self
   var parts = uncut
   parts.cut_for_characters(cuts)
   boxes = parts.pieces.map(piece => piece.box)
   hides = who_hides_whom(boxes) catch Collision(_) { panic("pieces don't share space") }
   var sorter = Sorter(boxes, hides, List.filled(boxes.size, none))
   if sorter.draw_until_stuck(parts) is not none { panic("a cut can't make a cycle") }
-  Drawing(parts, sorter.turns(), knots, marks)
+  Drawing(parts, sorter.turns(), knots, rules)
 }
 
 fn Drawing.new(
   take parts: Dissection,
   turns: [Int],
   take knots: List<List<Int>>,
-  take marks: Marks,
+  take rules: CutRules,
 ) -> Drawing {
   parts.arrange(turns)
   screen = Screen(parts.pieces.map(piece => piece.box))
   if not screen.is_back_to_front() { panic("a piece was drawn before one that it hides") }
-  Drawing { parts, screen, knots, marks }
+  Drawing { parts, screen, knots, rules }
 }
 
 // This stops as soon as it meets a collision, since a pile of boxes in one place would all hide
@@ -199,10 +199,10 @@ fn Sorter.shortcut_from(self, parts: Dissection, depth: Int) -> List<Int> {
 }
 
 // Makes one cut. If that isn't enough, the search will meet what's left of the cycle.
-fn Sorter.break_cycle(edit self, edit parts: Dissection, cycle: [Int], marks: Marks) {
+fn Sorter.break_cycle(edit self, edit parts: Dissection, cycle: [Int], rules: CutRules) {
   claim parts.objects == old parts.objects and parts.faces == old parts.faces
 
-  roles = cycle.map(id => marks.role_of(parts.pieces[id].object))
+  roles = cycle.map(id => rules.role_of(parts.pieces[id].object))
   candidates = cycles.candidates(boxes_of(parts, cycle), roles, parts.faces)
   best = candidates.max_by(it => @routes_severed(parts, cycle[it.position], it.plane))
     else panic("every cycle has a candidate")

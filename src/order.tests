@@ -53,7 +53,7 @@ test "two cycles are one knot if they share a member, and not if one only hides 
 
 // Puts the boxes on the sorter's path, and takes every shortcut from the first to the last.
 fn shortened(boxes: [Cuboid]) -> List<Int> {
-  parts = Dissection(boxes, Marks {}.faces)
+  parts = Dissection(boxes, CutRules {}.faces)
   var sorter = Sorter(boxes, who_hides_whom(boxes), List.filled(boxes.size, 0))
   for id in 0..boxes.size { _ = sorter.enter(parts, id) }
   sorter.shortcut_from(parts, 0)
@@ -93,9 +93,9 @@ test "objects that share space are refused" {
   expect arrange([pinwheel[0], pinwheel[0]]) fails Collision { first: 0, second: 1 }
 }
 
-fn with_figure(figure: Int?) -> Marks {
-  id = figure else return Marks {}
-  Marks { roles: Map.of_pairs([(id, marks.Role.figure)]) }
+fn with_figure(figure: Int?) -> CutRules {
+  id = figure else return CutRules {}
+  CutRules { roles: Map.of_pairs([(id, cut_rules.Role.figure)]) }
 }
 
 test "jumbles follow the rules, whichever box stands for the character" (seed: u64, choice: u8?) {
@@ -170,7 +170,7 @@ test "a cycle can come back to another piece of the object that it starts from" 
 
 // Returns the first marked object that had to be cut.
 fn expect_marks_to_be_kept(objects: [Cuboid], marked: [Int]) -> Int? {
-  drawing = arrange(objects, Marks(objects, marked))
+  drawing = arrange(objects, CutRules(objects, marked))
   expect_the_rules(objects, drawing)
   broken = drawing.parts.cuts.map(cut => cut.piece.object).filter(id => marked.has(id)).min()
   if broken is some(first) {

@@ -1,5 +1,5 @@
 // Paints a report's pieces in their order, as SVG. Whole objects are gray, each split object has a
-// color, and the places that need further cuts are marked in red on top of everything. A walkable
+// color, and the places that need further cuts have red patches on top of everything. A walkable
 // scene has no such places, but may have the character in red, in its turn.
 import markup
 import ./character { Character }
@@ -43,7 +43,7 @@ pub PlainEnding is Painted {
     for further in @further_cuts {
       cuts = further.cuts.map(cut => "{cut.object} at {cut.axis.name}={cut.at}").join(", and ")
       for place in further.places {
-        shapes.append(marker(place, @character, "a character here needs cuts: {cuts}"))
+        shapes.append(red_patches(place, @character, "a character here needs cuts: {cuts}"))
       }
     }
 
@@ -108,10 +108,10 @@ fn faces(box: Bounds) -> List<(List<ScreenPoint>, Int)> {
   ]
 }
 
-// A place is often behind something, so a mark on the ground alone would seem to be on top of that.
+// A place is often behind something, so a patch on the ground alone would seem to be on top of it.
 // A ghost of the character, standing at the place's far corner, shows where it really is. The
-// marks are the same whether or not the ends of the place's ranges are included.
-fn marker(place: ReportedPlace, character: Character, title: Str) -> List<Shape> {
+// patches are the same whether or not the ends of the place's ranges are included.
+fn red_patches(place: ReportedPlace, character: Character, title: Str) -> List<Shape> {
   ghost = Bounds(character.at(place.x.first, place.y.first, place.z))
   ground = Shape { title, corners: footprints(place, character), fill: "#e0202080", stroke: "#b00" }
   [ground] + faces(ghost)

@@ -54,13 +54,13 @@ fn read_objects(input: [u8], edit objects: List<Object>) {
     invariant are_written_in(lines_of(input)[..line_number], objects)
 
     line_number += 1
-    if other_line_breaks.any(mark => line.trim().contains(mark)) {
+    if other_line_breaks.any(it => line.trim().contains(it)) {
       fail BadLine { line_number, problem: "a line must end with LF or CR LF" }
     }
 
     // Files that were joined may each begin with a byte-order mark.
-    unmarked = line.strip_prefix("\u{FEFF}") else line
-    object = parse_line(unmarked.cut('#').0, line_number) else continue
+    stripped = line.strip_prefix("\u{FEFF}") else line
+    object = parse_line(stripped.cut('#').0, line_number) else continue
     if line_of.get(object.name) is some(earlier) {
       fail BadLine { line_number, problem: "{object.name} is already the name on line {earlier}" }
     }

@@ -2,10 +2,10 @@
 import ./broken_marks { BrokenMark, is_about_a_mark }
 import ./character { Body, Character, is_body }
 import ./collision { Collision, are_apart, is_first }
+import ./cut_rules { CutRules }
 import ./dissection { Dissection, Piece, fill_exactly, only_cycles_are_split }
 import ./faces { is_a_face }
 import ./geometry { Cuboid, Point, has_cell, is_back_to_front }
-import ./marks { Marks }
 import ./order { Drawing }
 import ./placement { BadPosition, Placement, is_refused_for, is_right_for }
 import ./position { Position, is_at }
@@ -143,7 +143,7 @@ pub fn solve_walkable(
 fn arrange(objects: [Object]) -> Drawing {
   boxes = objects.map(object => object.box)
   marked = List.filled_by(objects.size, id => id).filter(id => objects[id].is_marked)
-  drawing = order.arrange(boxes, Marks(boxes, marked)) catch pair {
+  drawing = order.arrange(boxes, CutRules(boxes, marked)) catch pair {
     fail scene.shared_space(objects, pair)
   }
 

@@ -6,11 +6,11 @@
 import ./character { Body, Character, is_body }
 import ./close_up { CloseUp }
 import ./cluster { Cluster, Side }
+import ./cut_rules { CutRules }
 import ./dissection { CharacterCut, Piece }
 import ./figure { body_of }
 import ./geometry { Cuboid }
 import ./hiding { Hiding }
-import ./marks { Marks }
 import ./order { Drawing }
 import ./place { Place }
 import ./snag { Snag, find_snags }
@@ -53,7 +53,7 @@ type Cutter {
   uncut: [Piece],
   // Who hides whom among the uncut pieces.
   hiding: read Hiding,
-  marks: read Marks,
+  rules: read CutRules,
   snags: [Snag],
   // By the piece that's cut. They're in the order made, until one is undone.
   cuts: Map<Piece, CharacterCut> = Map(),
@@ -64,7 +64,7 @@ type Cutter {
 fn choose_cuts(drawing: Drawing, characters: [Character]) -> List<CharacterCut> {
   hiding = Hiding(drawing.screen)
   snags = characters.flat_map(character => find_snags(drawing, hiding, character))
-  var cutter = Cutter { uncut: drawing.parts.pieces, hiding, marks: drawing.marks, snags }
+  var cutter = Cutter { uncut: drawing.parts.pieces, hiding, rules: drawing.rules, snags }
   for id, snag in snags {
     while cutter.find_tangle(id) is some(tangle) { cutter.cut(snag.character, tangle) }
   }
@@ -139,7 +139,7 @@ fn halves(cut: CharacterCut) -> List<Piece> {
 
 // Makes the cuts that the character needs at the corner of the tangle's place.
 fn Cutter.cut(edit self, character: Character, tangle: Tangle) {
-  close_up = CloseUp(tangle.pieces, character, tangle.place, @marks)
+  close_up = CloseUp(tangle.pieces, character, tangle.place, @rules)
   for cut in close_up.character_cuts() { @cuts[cut.piece] = cut }
 }
 

@@ -24,7 +24,7 @@ fn joined(drawing: Drawing, cut: CharacterCut) -> List<Cuboid>? {
 
 // Tries the characters at every quarter of a unit.
 fn expect_walkable(objects: [Cuboid], characters: [Character], marked: [Int] = []) {
-  uncut = order.arrange(objects, Marks(objects, marked))
+  uncut = order.arrange(objects, CutRules(objects, marked))
   drawing = cut_for(uncut, characters)
   expect drawing.parts.cuts == uncut.parts.cuts and drawing.knots == uncut.knots
   for character in characters {
@@ -47,7 +47,7 @@ test "a rail is cut for a character that it would catch, and not for one that's 
 }
 
 test "the post is cut in place of a marked rail" {
-  drawing = order.arrange(rail_and_post, Marks(rail_and_post, [0]))
+  drawing = order.arrange(rail_and_post, CutRules(rail_and_post, [0]))
   expect cuts_of(cut_for(drawing, [person])) == [(1, :z, 2, person)]
 }
 
@@ -120,5 +120,5 @@ test "nor in a scaffold, where a snag's search follows many cuts that it doesn't
   }
 
   uprights = List.filled_by(16, at => 3 * at + 2)
-  expect_no_needless_cut(order.arrange(bars, Marks(bars, each([], uprights))), [person])
+  expect_no_needless_cut(order.arrange(bars, CutRules(bars, each([], uprights))), [person])
 }

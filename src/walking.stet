@@ -312,7 +312,7 @@ fn Level.search(self, zone: Zone, around: Surroundings, edit places: Places) {
 
     place = Place { z: @z, zone }
     pieces = caught.map(turn => @drawing.parts.pieces[turn])
-    close_up = CloseUp(pieces, @character, place, @drawing.marks)
+    close_up = CloseUp(pieces, @character, place, @drawing.rules)
 
     // New pieces have new outlines, which may tell the zone's positions apart after all.
     halves = zone.split_by(close_up.boxes().flat_map(box => @character.overlap_zones(box, @z)))

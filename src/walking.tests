@@ -1,6 +1,6 @@
+import ./cut_rules { CutRules }
 import ./dissection { Piece }
 import ./geometry { Plane }
-import ./marks { Marks }
 import ./model { has_cycle, person, pinwheel, rail_and_post }
 import ./place { FurtherCut }
 
@@ -29,7 +29,7 @@ fn after_cuts(drawing: Drawing, cuts: [FurtherCut]) -> List<Cuboid> {
 
 // Returns the number of positions that need cuts.
 fn expect_the_right_places(objects: [Cuboid], character: Character, marked: [Int] = []) -> Int {
-  drawing = order.arrange(objects, Marks(objects, marked))
+  drawing = order.arrange(objects, CutRules(objects, marked))
   places = find_places(drawing, character)
   listed = all_spots(places)
   expect listed == model.caught_spots(drawing.screen.boxes, character)
@@ -75,7 +75,7 @@ test "so they are with marks" (seed: u64, width: Extent, depth: Extent, height: 
 test "the further cut is of whichever of a rail and a post isn't marked" {
   (marked, object, plane) =
     each((0, 1, Plane { axis: :z, at: 2 }), (1, 0, Plane { axis: :y, at: 1 }))
-  drawing = order.arrange(rail_and_post, Marks(rail_and_post, [marked]))
+  drawing = order.arrange(rail_and_post, CutRules(rail_and_post, [marked]))
   expect find_places(drawing, person).keys()
     == [[FurtherCut { piece: Piece { object, box: rail_and_post[object] }, plane }]]
 }

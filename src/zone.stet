@@ -2,15 +2,15 @@
 // hexagon, so working with hexagons costs the same however fine the grid is.
 //
 // Positions needn't be whole, but a hexagon's sides are where x, y or x - y is. So all that matters
-// about each of those numbers is its mark, which is 2n if it's the whole number n, and 2n + 1 if
+// about each of those numbers is its notch, which is 2n if it's the whole number n, and 2n + 1 if
 // it's anywhere between n and n + 1.
 
-pub fn is_whole(mark: Int) -> Bool { mark.floor_mod(2) == 0 }
+pub fn is_whole(notch: Int) -> Bool { notch.floor_mod(2) == 0 }
 
-// How far the mark of a sum or a difference can be from the sum or the difference of the marks.
+// How far the notch of a sum or a difference can be from the sum or the difference of the notches.
 fn leeway(a: Int, b: Int) -> Int { Int(not is_whole(a) and not is_whole(b)) }
 
-// The numbers whose marks are from `first` to `last`. It's empty if they're the wrong way round.
+// The numbers whose notches are from `first` to `last`. It's empty if they're the wrong way round.
 pub data Range { first: Int, last: Int }
 
 // The numbers that are above `low` and below `high`.
@@ -211,15 +211,15 @@ pub fn Zone.merged_with(self, other: Zone) -> Zone? {
   none
 }
 
-// The marks of a position's x, y and x - y.
+// The notches of a position's x, y and x - y.
 pub spec data Spot { x: Int, y: Int, xy: Int }
   where if x % 2 == 0 or y % 2 == 0 { xy == x - y } else { x - y - 1 <= xy <= x - y + 1 }
 
 spec fn spot_in_thirds(x: Int, y: Int) -> Spot {
-  Spot { x: mark_of_thirds(x), y: mark_of_thirds(y), xy: mark_of_thirds(x - y) }
+  Spot { x: notch_of_thirds(x), y: notch_of_thirds(y), xy: notch_of_thirds(x - y) }
 }
 
-spec fn mark_of_thirds(thirds: Int) -> Int { thirds.floor_div(3) + thirds.ceil_div(3) }
+spec fn notch_of_thirds(thirds: Int) -> Int { thirds.floor_div(3) + thirds.ceil_div(3) }
 
 pub spec fn is_in_ranges(x: Range, y: Range, xy: Range, spot: Spot) -> Bool {
   x.first <= spot.x <= x.last and y.first <= spot.y <= y.last and xy.first <= spot.xy <= xy.last
@@ -251,13 +251,13 @@ pub spec fn are_halves(first: Zone, second: Zone, whole: Zone) -> Bool {
   }
 }
 
-// The spot with these two marks, whose x - y is as near to `xy` as it can be.
+// The spot with these two notches, whose x - y is as near to `xy` as it can be.
 spec fn spot_near(x: Int, y: Int, xy: Int) -> Spot {
   if x % 2 == 0 or y % 2 == 0 { return Spot { x, y, xy: x - y } }
   Spot { x, y, xy: max(x - y - 1, min(xy, x - y + 1)) }
 }
 
-// The spot with these marks for y and x - y, whose x is as near to `x` as it can be.
+// The spot with these notches for y and x - y, whose x is as near to `x` as it can be.
 spec fn spot_along(x: Int, y: Int, xy: Int) -> Spot {
   if y % 2 == 0 or xy % 2 == 0 { return Spot { x: y + xy, y, xy } }
   Spot { x: max(y + xy - 1, min(x, y + xy + 1)), y, xy }

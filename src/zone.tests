@@ -17,9 +17,9 @@ fn spots(zone: Zone) -> List<(Int, Int)> { model.quarters_in(zone) }
 test "a zone has just the positions that are in all three ranges" (sketch: Sketch) {
   ranges = [range(sketch.x, -2), range(sketch.y, -3), range(sketch.xy, -2)]
   for (x, y, _) in model.cells(Cuboid(-8, -8, 0, 17, 17, 1)) {
-    marks = [x, y, x - y].map(model.mark_of)
+    notches = [x, y, x - y].map(model.notch_of)
     expect (sketch.zone() is some(zone) and model.is_in_zone(zone, x, y))
-      == [0, 1, 2].all(at => ranges[at].first <= marks[at] <= ranges[at].last)
+      == [0, 1, 2].all(at => ranges[at].first <= notches[at] <= ranges[at].last)
   }
 }
 
@@ -32,8 +32,8 @@ test "a zone has its corner, and reaches both ends of each range" (sketch: Sketc
     (zone.xy, x - y, spots(zone).map(spot => spot.0 - spot.1)),
   ] {
     expect range.first <= corner.floor_div(3) + corner.ceil_div(3) <= range.last
-    marks = values.map(model.mark_of)
-    expect marks.min() == range.first and marks.max() == range.last
+    notches = values.map(model.notch_of)
+    expect notches.min() == range.first and notches.max() == range.last
   }
 }
 

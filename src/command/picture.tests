@@ -20,7 +20,7 @@ test "the picture of a box is its top and its two near sides, with x running dow
     """
 }
 
-test "the picture has three faces for each piece, in order, and then marks the places" {
+test "the picture has three faces for each piece, in order, and then the places" {
   svg = output("-f svg", pinwheel.replace("beam", "<b&m>"))
   expect counted_titles_in(svg) == [
     "3 post, piece 1 of 2",
@@ -38,12 +38,12 @@ test "a character that XML forbids is replaced in the picture's titles" {
   expect not svg.contains(name) and svg.count("<title>hut\u{FFFD}</title>") == 3
 }
 
-test "the picture marks a place between cells" {
+test "the picture shows a place between cells" {
   svg = output("-f svg", rail_and_post)
   expect svg.count("<title>a character here needs cuts: rail at y=1</title>") == 4
 }
 
-test "the picture of a walkable scene colors what's cut for a character, and marks no places" {
+test "the picture of a walkable scene colors what's cut for a character, and shows no places" {
   svg = output("--walkable -f svg", rail_and_post)
   expect titles_in(svg)
     == ["rail, piece 1 of 2", "post", "rail, piece 2 of 2"].flat_map(it => List.filled(3, "{it}"))

@@ -1,7 +1,8 @@
-// Which of the boxes that are being sorted have to stay whole.
+// What limits the cuts while boxes are being sorted: the role of each box, and the scene's faces.
 import ./faces { Faces, is_a_face, is_among }
 import ./geometry { Cuboid, Plane }
 
+// Whether a box may be cut, and cut along.
 pub type Role =
   | plain
   // Its object is marked, and is at this position in the scene. It's cut only if nothing else would
@@ -10,7 +11,7 @@ pub type Role =
   // The character, which is never cut, and whose faces are never cut along.
   | figure
 
-pub data Marks {
+pub data CutRules {
   // By position among the boxes. One that isn't here is plain.
   roles: Map<Int, Role> = Map(),
   // Sparing a marked box may take a cut along any face in the scene. With no marks, none is needed.
@@ -18,24 +19,24 @@ pub data Marks {
 }
 
 // `marked` has positions in `objects`.
-pub fn Marks.new(objects: [Cuboid], marked: [Int]) -> Marks {
+pub fn CutRules.new(objects: [Cuboid], marked: [Int]) -> CutRules {
   claim every plane: Plane {
     if is_among(plane, result.faces) { is_a_face(plane, objects) }
   }
 
-  if marked.is_empty() { return Marks {} }
-  Marks { roles: Map.of(marked, object => (object, Role.marked(object))), faces: Faces(objects) }
+  if marked.is_empty() { return CutRules {} }
+  CutRules { roles: Map.of(marked, object => (object, Role.marked(object))), faces: Faces(objects) }
 }
 
-pub fn Marks.role_of(self, id: Int) -> Role { @roles.get(id) else :plain }
+pub fn CutRules.role_of(self, id: Int) -> Role { @roles.get(id) else :plain }
 
-// The marks for a few pieces and then a figure, in units that are `scale` times finer. `objects`
+// The rules for a few pieces and then a figure, in units that are `scale` times finer. `objects`
 // has the object of each piece.
-pub fn Marks.around(self, objects: [Int], scale: Int) -> Marks {
+pub fn CutRules.around(self, objects: [Int], scale: Int) -> CutRules {
   var roles = Map.of_pairs([(objects.size, Role.figure)])
   for id, object in objects {
     if @roles.get(object) is some(role) { roles[id] = role }
   }
 
-  Marks { roles, faces: @faces.scaled(scale) }
+  CutRules { roles, faces: @faces.scaled(scale) }
 }
