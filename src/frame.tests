@@ -4,7 +4,7 @@ import ./geometry { Cuboid }
 import ./model { person }
 import ./walkable
 
-// The ticket's rule, on boxes that are in the same units as the body.
+// README.md's rule for placing a character, on boxes that are in the same units as the body.
 fn expected_frame(body: Cuboid, boxes: [Cuboid]) -> Frame {
   var slot = 0, moved = List<Int>()
   for turn, box in boxes {

@@ -1,56 +1,58 @@
 #!/usr/bin/env python3
-# Runs the built program, $PROGRAM, on a large town and on the largest numbers. It checks the town by
-# painting its pieces cube by cube, in the order given: no cube may be painted over a nearer one.
+# Checks the built program's answers for scenes that are too large for the other tests:
+# - a town of over 100,000 objects, in every format, with --walkable and with marks;
+# - a lattice whose beams are each cut many times;
+# - thousands of places that are wholly between cells;
+# - a pile of boxes that all share space, which has to be refused quickly;
+# - the largest numbers that a scene and a character can have.
 import itertools
-import json
-import os
 import random
-import subprocess
 import xml.etree.ElementTree as ElementTree
 
+import program
+from program import Box
+
 SIDE = 300
-FIELDS = ("x", "y", "z", "width", "depth", "height")
 # The triangles of the screen that a unit cube covers, from its corner at (x - z, y - z).
 TRIANGLES = [(0, 0, 0), (0, 0, 1), (-1, -1, 0), (-1, -1, 1), (-1, 0, 1), (0, -1, 0)]
 
 
-def write_scene(boxes, marked):
-    return "".join(f"{name} {' '.join(map(str, box))}{' whole' * (name in marked)}\n"
-                   for name, box in enumerate(boxes))
-
-
-def run(boxes, *options, marked=()):
-    scene = write_scene(boxes, marked)
-    command = [os.environ["PROGRAM"], *options]
-    return subprocess.run(command, input=scene, text=True, stdout=subprocess.PIPE, check=True).stdout
-
-
-def cells(x, y, z, width, depth, height):
+def cells(box):
+    x, y, z, width, depth, height = box.numbers()
     return itertools.product(range(x, x + width), range(y, y + depth), range(z, z + height))
+
+
+def with_marks(boxes, names):
+    return [box._replace(is_marked=name in names) for name, box in enumerate(boxes)]
+
+
+def picture(boxes, *options):
+    return ElementTree.fromstring(program.answer(boxes, *options, "--format", "svg").stdout)
 
 
 def make_town():
     """Returns floor tiles, walls, posts, huts and beams, and which of them has each cell."""
     rng = random.Random(1)
-    tries = [(x, y, -1, 1, 1, 1) for x in range(SIDE) for y in range(SIDE)]
+    tries = [Box(x, y, -1, 1, 1, 1) for x in range(SIDE) for y in range(SIDE)]
     for _ in range(SIDE * SIDE // 3):
         length, lift = rng.randint(2, 7), rng.randint(1, 3)
         shapes = [(0, length, 1, 1), (0, 1, length, 2), (0, 1, 1, length), (0, 3, 3, 3),
                   (lift, length, 1, 1), (lift, 1, length, 1)]
-        tries.append((rng.randrange(SIDE), rng.randrange(SIDE), *rng.choice(shapes)))
+        tries.append(Box(rng.randrange(SIDE), rng.randrange(SIDE), *rng.choice(shapes)))
 
     boxes, owner = [], {}
     for box in tries:
-        if not any(cell in owner for cell in cells(*box)):
-            owner.update((cell, len(boxes)) for cell in cells(*box))
+        if not any(cell in owner for cell in cells(box)):
+            owner.update((cell, len(boxes)) for cell in cells(box))
             boxes.append(box)
     return boxes, owner
 
 
 def check_painting(order, owner):
+    """Paints the pieces cube by cube, in the order given. No cube may be painted over a nearer one."""
     unpainted, painted = dict(owner), {}
-    for piece in order:
-        for x, y, z in cells(*(piece["box"][field] for field in FIELDS)):
+    for piece, box in zip(order, program.boxes_in(order)):
+        for x, y, z in cells(box):
             assert unpainted.pop((x, y, z)) == int(piece["object"]), piece
             for across, down, half in TRIANGLES:
                 triangle = (x - z + across, y - z + down, half)
@@ -60,7 +62,7 @@ def check_painting(order, owner):
 
 
 def check_town(boxes, owner):
-    answer = json.loads(run(boxes, "--format", "json"))
+    answer = program.json_answer(boxes)
     assert len(answer["cuts"]) > 50 and len(answer["further_cuts"]) > 50
     assert len(answer["order"]) == len(boxes) + len(answer["cuts"])
 
@@ -69,21 +71,22 @@ def check_town(boxes, owner):
         assert piece["pieces"] == 1 or piece["object"] in in_cycles, piece
     check_painting(answer["order"], owner)
 
-    assert run(boxes).count(", because ") == len(answer["cuts"])
-    assert len(ElementTree.fromstring(run(boxes, "--format", "svg"))) > 3 * len(answer["order"])
+    assert program.answer(boxes).stdout.count(", because ") == len(answer["cuts"])
+    assert len(picture(boxes)) > 3 * len(answer["order"])
 
 
 def check_walkable_town(boxes, owner):
     """Taken as a scene of their own, the pieces need no cuts for any of the characters."""
     sizes = ["1x1x2", "2x2x3", "2x1x2"]
-    answer = json.loads(run(boxes, "--walkable", "--format", "json", *(f"-c{size}" for size in sizes)))
+    answer = program.json_answer(boxes, "--walkable", *(f"-c{size}" for size in sizes))
     assert {made["character"] for made in answer["character_cuts"]} == set(sizes)
     assert len(answer["order"]) == len(boxes) + len(answer["cuts"]) + len(answer["character_cuts"])
     check_painting(answer["order"], owner)
 
-    pieces = [[piece["box"][field] for field in FIELDS] for piece in answer["order"]]
+    pieces = program.boxes_in(answer["order"])
     for size in sizes:
-        assert run(pieces, "-c", size).endswith(f"Cuts: none\n\nFurther cuts for a {size} character: none\n")
+        text = program.answer(pieces, "-c", size).stdout
+        assert text.endswith(f"Cuts: none\n\nFurther cuts for a {size} character: none\n")
 
 
 def objects_cut(answer):
@@ -92,68 +95,68 @@ def objects_cut(answer):
     return {int(cut["object"]) for cut in cuts}
 
 
-def refusal(boxes, marked):
-    ended = subprocess.run([os.environ["PROGRAM"]], input=write_scene(boxes, marked), text=True, capture_output=True)
-    assert (ended.returncode, ended.stdout) == (1, "") and "can't be kept whole" in ended.stderr
-    return ended.stderr
+def refusal_with_marks_above(boxes, end):
+    message = program.refusal(with_marks(boxes, range(end)))
+    assert "can't be kept whole" in message
+    return message
 
 
 def check_marked_town(boxes, owner):
     """The tiles and the posts can all stay whole, but not the whole town."""
-    marked = {name for name, box in enumerate(boxes) if box[3:5] == (1, 1)}
-    for options in (["--format", "json"], ["--format", "json", "--walkable"]):
-        assert objects_cut(json.loads(run(boxes, *options))) & marked
-        answer = json.loads(run(boxes, *options, marked=marked))
+    marked = {name for name, box in enumerate(boxes) if box.width == box.depth == 1}
+    for options in ([], ["--walkable"]):
+        assert objects_cut(program.json_answer(boxes, *options)) & marked
+        answer = program.json_answer(with_marks(boxes, marked), *options)
         assert not objects_cut(answer) & marked
         assert all(piece["pieces"] == 1 for piece in answer["order"] if int(piece["object"]) in marked)
         check_painting(answer["order"], owner)
 
     # The marks below the line at fault make no difference, and those above it only stop a character.
-    message = refusal(boxes, range(len(boxes)))
+    message = refusal_with_marks_above(boxes, len(boxes))
     line_number = int(message.split()[2].rstrip(":"))
     assert "character" not in message
-    assert refusal(boxes, range(line_number)).startswith(f"isosort: line {line_number}: ")
-    assert "character" in refusal(boxes, range(line_number - 1))
+    assert refusal_with_marks_above(boxes, line_number).startswith(f"isosort: line {line_number}: ")
+    assert "character" in refusal_with_marks_above(boxes, line_number - 1)
 
 
 def check_lattice():
     """Long beams need a cut wherever they cross, so each is cut many times."""
     count = 150
-    boxes = [(0, 6 * at, 0, 6 * count, 1, 1) for at in range(count)]
-    boxes += [(6 * at, 0, 1, 1, 6 * count, 1) for at in range(count)]
-    answer = json.loads(run(boxes, "--walkable", "--format", "json"))
+    boxes = [Box(0, 6 * at, 0, 6 * count, 1, 1) for at in range(count)]
+    boxes += [Box(6 * at, 0, 1, 1, 6 * count, 1) for at in range(count)]
+    answer = program.json_answer(boxes, "--walkable")
     assert len(answer["character_cuts"]) == count * (count - 1)
 
 
 def check_places_between_cells():
     """Each rail and post catches the character, but never at a whole position."""
     corners = [(8 * x, 8 * y) for x in range(SIDE // 2) for y in range(SIDE // 2)]
-    boxes = [box for x, y in corners for box in ((x + 1, y, 2, 1, 4, 1), (x + 2, y, 0, 1, 1, 5))]
+    boxes = [box for x, y in corners for box in (Box(x + 1, y, 2, 1, 4, 1), Box(x + 2, y, 0, 1, 1, 5))]
     expected = "".join(
         f"  {2 * number} at y={y + 1}\n    when it stands at {x + 1}<x<{x + 2} {y + 1}<=y<{y + 2} z=0,"
         f" where {x - y}<x-y<{x - y + 1}\n" for number, (x, y) in enumerate(corners))
-    assert run(boxes).endswith("Further cuts for a 1x1x2 character:\n" + expected)
+    assert program.answer(boxes).stdout.endswith("Further cuts for a 1x1x2 character:\n" + expected)
 
 
 def check_largest_numbers():
     most = 10**15
     third = most // 3
-    boxes = [(x, y, z, most, most, most) for x, y, z in itertools.product((-most, most), repeat=3)]
-    boxes += [(0, third, 0, most, third, third), (third, 0, 0, third, third, most),
-              (0, 0, third, third, most, third)]
+    boxes = [Box(x, y, z, most, most, most) for x, y, z in itertools.product((-most, most), repeat=3)]
+    boxes += [Box(0, third, 0, most, third, third), Box(third, 0, 0, third, third, most),
+              Box(0, 0, third, third, most, third)]
     for character in ("1x1x2", f"{most}x{most}x{most}"):
-        answer = json.loads(run(boxes, "--format", "json", "--character", character))
+        answer = program.json_answer(boxes, "--character", character)
         assert answer["cycles"] == [["8", "9", "10"]] and len(answer["cuts"]) == 1
-        ElementTree.fromstring(run(boxes, "--format", "svg", "--character", character))
+        picture(boxes, "--character", character)
 
-        answer = json.loads(run(boxes, "--format", "json", "--character", character, marked={8}))
+        answer = program.json_answer(with_marks(boxes, {8}), "--character", character)
         assert len(answer["cuts"]) == 1 and 8 not in objects_cut(answer)
 
         walkable = ["--walkable", "-c", character, "-c", f"{third}x{third}x{2 * third}"]
         for position in (f"-{most},{most - 1}.999,0", f"{most},-{most - 1}.001,0"):
-            answer = json.loads(run(boxes, *walkable, "--at", position, "--format", "json"))
+            answer = program.json_answer(boxes, *walkable, "--at", position)
             assert len(answer["cuts"]) == 1 and answer["character_cuts"] and "character_at" in answer
-            ElementTree.fromstring(run(boxes, *walkable, "--at", position, "--format", "svg"))
+            picture(boxes, *walkable, "--at", position)
 
 
 def check_pile():
@@ -162,9 +165,7 @@ def check_pile():
     pile = [f"pile-{number} 0 0 0 {SIDE} {SIDE} 1\n" for number in range(len(tiles))]
     expected = f"isosort: line {len(tiles) + 1}: pile-0 shares space with tile-0-0 on line 1\n"
     for ending in ("", "nonsense\n"):
-        ended = subprocess.run([os.environ["PROGRAM"]], input="".join(tiles + pile) + ending,
-                               text=True, capture_output=True, timeout=60)
-        assert (ended.returncode, ended.stdout, ended.stderr) == (1, "", expected), ended.stderr
+        assert program.refusal("".join(tiles + pile) + ending, within=60) == expected
 
 
 town = make_town()

@@ -1,12 +1,11 @@
 #!/usr/bin/env python3
 # Runs the code that README.md gives to games, and compares it with --at in the built program, $PROGRAM.
 import json
-import os
 import pathlib
 import random
-import subprocess
 
-FIELDS = ("x", "y", "z", "width", "depth", "height")
+import program
+
 README = pathlib.Path(__file__).resolve().parent.parent / "README.md"
 SCENE = """
     fence 0 4 0 9 1 1
@@ -24,17 +23,17 @@ rng = random.Random(1)
 moves = []
 for _ in range(500):
     x, y = (rng.randrange(0, 11_000, rng.choice((1, 250))) for _ in "xy")
-    command = [os.environ["PROGRAM"], "--walkable", "--format", "json", "--at", f"{x / 1000:.3f},{y / 1000:.3f},0"]
-    ended = subprocess.run(command, input=SCENE, text=True, capture_output=True)
-    if ended.returncode == 2 and "shares space with" in ended.stderr:
+    position = f"{x / 1000:.3f},{y / 1000:.3f},0"
+    ended = program.run(SCENE, "--walkable", "--format", "json", "--at", position)
+    if ended.exit_code == 2 and "shares space with" in ended.stderr:
         continue
 
-    assert ended.returncode == 0, ended.stderr
+    assert ended.exit_code == 0, ended.stderr
     answer = json.loads(ended.stdout)
-    order = [tuple(1000 * piece["box"][field] for field in FIELDS) for piece in answer["order"]]
+    order = [box.scaled(1000).numbers() for box in program.boxes_in(answer["order"])]
     character = (x, y, 0, 1000, 1000, 2000)
     slot, moved = game["place"](character, order)
-    assert answer["character_at"] == {"slot": slot, "moved": moved}, command
+    assert answer["character_at"] == {"slot": slot, "moved": moved}, position
 
     frame = game["back_to_front"](character, order)
     assert sorted(frame) == sorted(order + [character])

@@ -2,20 +2,23 @@
 # Even in a tangled scene, --walkable takes at most ten times as long as a run without it.
 import random
 
-import timing
+import program
+from program import Box
 
 
 def make_scaffold(count, step, marked):
     """`marked` is the axis whose bars are marked, if any."""
     length = step * count
     crossings = [(step * i, step * j) for i in range(count) for j in range(count)]
-    return [bar + ("whole",) * (axis == marked) for a, b in crossings for axis, bar in zip("xyz", (
-        (0, a, b, length, 1, 1), (a, 0, b + 1, 1, length, 1), (a + 1, b + 1, 0, 1, 1, length)))]
+    return [bar for a, b in crossings for bar in (
+        Box(0, a, b, length, 1, 1, is_marked=marked == "x"),
+        Box(a, 0, b + 1, 1, length, 1, is_marked=marked == "y"),
+        Box(a + 1, b + 1, 0, 1, 1, length, is_marked=marked == "z"))]
 
 
 def count_cuts_in_time(boxes, *options):
-    plain = timing.answer(boxes, *options).seconds
-    return timing.answer(boxes, "--walkable", *options, within=10 * plain).stdout.count(" character\n")
+    plain = program.answer(boxes, *options).seconds
+    return program.answer(boxes, "--walkable", *options, within=10 * plain).stdout.count(" character\n")
 
 
 def check_drawn_scaffold(marked, rng):
