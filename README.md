@@ -1,44 +1,21 @@
 # isosort
 
-Works out the order to draw an isometric scene in. Sometimes objects each cover the next, and no order looks right. isosort finds those cycles and cuts some of their objects along grid planes. It also lists the places where a walking character would need further cuts, or with `--walkable`, makes those cuts for all of a game's characters.
+isosort works out the order in which to draw the objects of an isometric scene, such as a town in a role-playing game. You give it a box for each object, and it lists them from back to front. Sometimes objects each cover the next, and no order looks right. isosort finds those cycles, and cuts some of their objects into pieces that do have an order. It also says where a walking character would need further cuts.
 
-    stet build -o isosort
-    ./isosort examples/market.txt
-    ./isosort examples/market.txt --format svg > market.svg
-    ./isosort examples/market.txt --format json --character 3x2x3
-    ./isosort examples/market.txt --walkable -c 1x1x2 -c 2x2x3 --at 9.5,7.5,0
-
-## A scene
-Each line has an object's name, its lowest corner and its size, in whole numbers. No two objects have the same name. `#` starts a comment. With no file, or with `-`, the scene is read from standard input.
+## An example
+The file examples/pinwheel.txt has three bars, each of which hides part of the next:
 
     # name  x y z  width depth height
     beam    0 1 0  3 1 1
     post    1 0 0  1 1 3
     rail    0 0 1  1 3 1
 
-On screen, x runs down to the right, y down to the left, and z up. A point hides another if it's further along all three by the same amount. So a unit of height is as tall on screen as a floor tile's diamond, whatever shape the diamond is. Boxes may touch, but not share space.
+From this folder, build the program and run it on that file:
 
-### Where the character stands
-The character can stand on the ground at z=0, and on top of any object. isosort doesn't ask whether it could get there, so these count too:
-- **Every roof,** however high, and even if only a sliver of it is underfoot.
-- **z=0 above a sunken floor,** where the character would be in mid-air. So put the top of your lowest floor at z=0.
+    stet build -o isosort
+    ./isosort examples/pinwheel.txt
 
-Such a place is listed like any other. It can get an object cut with `--walkable`, or a scene refused for its marks.
-
-### Keeping an object whole
-A line may end with the word `whole`, in lower case, after the height and before any comment:
-
-    rail 0 0 4  1 3 1  whole  # it swings
-
-That object is never cut, whether for the scene or for a character, and others in its cycles are cut in its place. It's still listed under "Objects in cycles" and named in the reason for a cut. The answer doesn't show the marks, and `is_whole` in JSON only says that a cut is of an object that hadn't been cut before.
-
-Sometimes no cuts of the unmarked objects, along objects' faces, would be enough. The scene is then refused, with the first mark that can't be kept along with those above it. Take that mark off, or move something. With all three objects of the scene above marked, it says:
-
-    isosort: line 4: rail can't be kept whole, because rail hides beam hides post hides rail
-
-It's also refused if marked objects would leave the character with no order somewhere that it can stand, with or without `--walkable`. The message then names the character.
-
-## The answer
+It prints:
 
     Drawing order, back to front:
       object  x  y  z  width  depth  height
@@ -57,19 +34,62 @@ It's also refused if marked objects would leave the character with no order some
       rail at y=1
         when it stands at 2<=x<3 -1<y<=0 z=0, where 2<=x-y<3
 
+So cut the post in two at z=1, and draw the four pieces in that order. The last section says that while a character stands in one small area, the rail has to be cut as well.
+
+Add `--format json` to get the answer for a game to read, or `--format svg` to get a picture of it. Add `--walkable` to have the character's cuts made too, so that one set of pieces works wherever it stands. There's a larger scene to try in examples/market.txt.
+
+## How far you can trust it
+It's proved that the pieces of each object fill its box exactly, and that the places listed for the character are just those where it can stand and no order would look right.
+
+Every run checks its own answer, by checks that are proved to miss nothing. They make sure that the nearer of two overlapping pieces is drawn later, that only objects in cycles are split, and that with `--walkable` the characters always have an order.
+
+It's only tested that the cuts listed for a place are enough, that the answer is printed correctly, and that the program is quick and doesn't crash or hang. The full lists are under [What's proved and what's tested](#whats-proved-and-whats-tested).
+
+## A scene
+Each line has an object's name, its lowest corner and its size, in whole numbers. No two objects have the same name, and `#` starts a comment. With no file, or with `-`, the scene is read from standard input.
+
+On screen, x runs down to the right, y down to the left, and z up. A point hides another if it's further along all three by the same amount. So a unit of height is as tall on screen as a floor tile's diamond, whatever shape the diamond is. Boxes may touch, but not share space.
+
+### Where the character stands
+The character can stand on the ground at z=0, and on top of any object. isosort doesn't ask whether it could get there, so these count too:
+- **Every roof,** however high, and even if only a sliver of it is underfoot.
+- **z=0 above a sunken floor,** where the character would be in mid-air. So put the top of your lowest floor at z=0.
+
+Such a place is listed like any other. It can get an object cut with `--walkable`, or a scene refused for its marks.
+
+### Keeping an object whole
+To mark an object that mustn't be cut, put the word `whole`, in lower case, after its height and before any comment:
+
+    rail 0 0 4  1 3 1  whole  # it swings
+
+That object is never cut, whether for the scene or for a character, and others in its cycles are cut in its place. It's still listed under "Objects in cycles" and named in the reason for a cut. The answer doesn't show the marks, and `is_whole` in JSON only says that a cut is of an object that hadn't been cut before.
+
+Sometimes no cuts of the unmarked objects, along objects' faces, would be enough. The scene is then refused, with the first mark that can't be kept along with those above it. Take that mark off, or move something. With all three objects of examples/pinwheel.txt marked, it says:
+
+    isosort: line 4: rail can't be kept whole, because rail hides beam hides post hides rail
+
+It's also refused if marked objects would leave the character with no order somewhere that it can stand, with or without `--walkable`. The message then names the character.
+
+## The answer
+As in the example, the answer gives the drawing order, the objects that are in cycles, the cuts that were made for those, and the further cuts for a character.
+
 - Each cut is made for a cycle that's still there, but they aren't always the fewest possible.
-- The character is a box, 1x1x2 unless `--character` says otherwise, and is never cut. Without `--walkable`, only the last `--character` counts. The character glides, so it can be at any x and y, whole or not.
+- The character is a box, 1x1x2 unless an option such as `--character 2x2x3` (or `-c`) says otherwise, and is never cut. Without `--walkable`, only the last `--character` counts. The character glides, so it can be at any x and y, whole or not.
 - A place gives the positions of the character's lowest corner. Its bounds are whole numbers, and each is included (`<=`) or left out (`<`). So `2<=x<3` has 2 and 2.99 but not 3, and `x=2` is that one value. `where 2<=x-y<3` narrows a place that has a slanted side.
 - Without `--walkable`, further cuts are only listed, and aren't made in the drawing order. Anywhere else that the character can stand, some order of the same pieces suits it, though a game may have to sort them again.
 - `--format json` has the same answer, under `order`, `cycles`, `cuts`, `character` and `further_cuts`. A place has `x`, `y`, `z`, and `x_minus_y` if it has a slanted side. `2<=x<3` is `{"first":2,"last":3,"includes_first":true,"includes_last":false}`, and a single value includes both ends.
 - `--format svg` paints it, with split objects in color and the character's places in red. The red patches don't show which ends are left out.
 
-It exits with 1 for a mistake in the scene, and names the first line that's wrong. Marks that can't be kept count as one, if there's no other. It exits with 2 for a wrong option, a file that can't be read or an `--at` where the character can't stand, 3 if the answer couldn't be written, and 141 if a pipe's reader went away.
+The program exits with 1 for a mistake in the scene, and names the first line that's wrong. Marks that can't be kept count as one, if there's no other. It exits with 2 for a wrong option, a file that can't be read or an `--at` where the character can't stand, 3 if the answer couldn't be written, and 141 if a pipe's reader went away.
 
 ## One set of pieces for all the characters
 `--walkable` makes the characters' cuts in the drawing order. Then wherever any of them can stand, the same pieces have an order that looks right. Give `--character` once for each size. They're taken in that order, each alone in the scene, and a repeated size counts once.
 
-`--at X,Y,Z` adds how to draw the first character with its lowest corner there. X and Y may have up to three decimal places, and Z is whole. For `rail 1 0 2 1 4 1` and `post 2 0 0 1 1 5`, `--walkable --at 1.5,1.25,0` prints:
+`--at X,Y,Z` adds how to draw the first character with its lowest corner there. X and Y may have up to three decimal places, and Z is whole. The file examples/rail.txt has `rail 1 0 2 1 4 1` and `post 2 0 0 1 1 5`, which are only in a cycle when the character is between them:
+
+    ./isosort examples/rail.txt --walkable --at 1.5,1.25,0
+
+It prints:
 
     Drawing order, back to front:
       object  x  y  z  width  depth  height
@@ -145,9 +165,9 @@ Time grows faster than that where very many objects are tangled together:
 | A town whose fences catch the character in cycles with a whole street | 100,000 | 8 s | 28 s |
 | The same, as one street | 5,000 | 6 s | 17 s |
 
-The last two are what happens where a long fence hides the houses along it, each house hides the one before, and the character can overlap both the fence and a house. An example is a wall that's built against a row of houses, with alleys just wide enough to step into from its top. Each such place takes time for the rest of its street, so give that fence in shorter lengths.
+The last two are what happens where a long fence hides the houses along it, each house hides the one before, and the character can overlap both the fence and a house. An example is a wall that's built against a row of houses, with alleys just wide enough to step into from its top. Such a town doesn't count as ordinary. Each of those places takes time for the rest of its street, so give that fence in shorter lengths.
 
-## How sure it is
+## What's proved and what's tested
 The proofs cover the answer before it's written as text, JSON or SVG. They rule out a wrong answer, but not a crash or a hang. The main claims are in src/solver.stet and src/scene.stet.
 
 Below, the character "can stand" wherever it's on the ground or on a piece, and inside none, at any fraction of a unit.
@@ -179,8 +199,13 @@ Below, the character "can stand" wherever it's on the ground or on a piece, and 
 - That the further cuts for a place are enough, and are along objects' faces. Small scenes are tried at every quarter of a unit. With large numbers, each place is tried at and beside its corners, and at a few other positions.
 - That no character's cut is needless. Each one whose halves are both in the order is joined again, and small scenes are then tried at every quarter of a unit.
 - That `--walkable` keeps the scene's own cycles and cuts, which character a cut names, and the order that the cuts are listed in.
-- The code above for a game, which is run from this page and compared with `--at`.
-- Speed. Scripts time drawn towns against ones with short fences, `--walkable` on scaffolds against a plain run, and the refusal of long rows.
+- That the two examples on this page print what it shows, and that its code for a game agrees with `--at`.
+- That the program is quick. Scripts time drawn towns against ones with short fences, `--walkable` on scaffolds against a plain run, and the refusal of long rows.
 - That no place is empty, that its ranges are the narrowest that hold it, and that x-y is only given where it rules something out.
 - Which lines can be read, what the messages say, and which mistake is reported if some line can't be read or repeats a name. The choice of mistake is compared with a model that reads from the top.
 - The options, the exit codes, reading a position, handing the scene and the characters to the proved code, and writing the report as text, JSON or SVG.
+
+## Working on it
+`stet prove --thorough` proves the claims, and `stet test --thorough --scripts` runs the tests. A module's tests are beside it in src/. Those of the whole command are in src/main.tests and src/command/, and the scripts in test/ run the built program on large scenes.
+
+[NOTES.md](NOTES.md) has the rules that must always hold, and the details that this page leaves out. [GLOSSARY.md](GLOSSARY.md) explains the words that the code uses.
